@@ -1,0 +1,1 @@
+// Runs a trial between the headlines that editors wrote for one story.
