@@ -1,0 +1,107 @@
+// Holds each view open while its reports come in, and gives it up once they've had time to.
+
+// What the page service learned about a view. A reader who left or stayed must have clicked, so
+// it doesn't matter if the click's own report is late or lost.
+pub type Report = clicked | left | stayed
+
+// A report is `repeated` if it says nothing new, and `too_late` once its view's window has closed.
+pub type Receipt = recorded | repeated | too_late
+
+// What a reader was given to look at.
+pub data Assignment {
+  // The headline's place in the list that the trial began with.
+  version: Int,
+  // How many times that headline had been reworded.
+  revision: Int,
+  // Whether the reader had been given one of this story's headlines before.
+  is_returning: Bool,
+}
+
+pub data View {
+  id: Int,
+  assignment: Assignment,
+  position: Int,
+  shown_at: Moment,
+  clicked: Bool = false,
+  stayed: Bool = false,
+}
+
+// Views close in the order that they were shown, so a closed one takes no memory: any id below
+// the oldest open one is closed.
+pub type OpenViews {
+  pub readonly window: Duration,
+  // The latest time that any call has given.
+  pub readonly clock: Moment,
+  pub readonly first_id: Int,
+  pub readonly next_id: Int,
+  pub readonly open: Deque<View> = Deque(),
+  // Every view that has closed, as it was when it did.
+  pub readonly closed: ProofOnly<List<View>> = proof_only([]),
+}
+  // Every view is either open or closed, and none closes twice.
+  claim @first_id + @closed.size + @open.size == @next_id
+  claim every i, view in @closed { view.id == @first_id + i }
+  claim every i, view in @open.items() { view.id == @first_id + @closed.size + i }
+  // No view closes before it has had time to report back.
+  claim every view in @closed { @clock - view.shown_at >= @window }
+
+pub fn OpenViews.new(window: Duration, first_id: Int, now: Moment) -> OpenViews {
+  OpenViews { window, clock: now, first_id, next_id: first_id }
+}
+
+// A time that's earlier than one already given counts as that later one, so that a clock that
+// steps back can't reopen a view or shorten a new one's window.
+pub fn OpenViews.advance(edit self, now: Moment) { @clock = max(@clock, now) }
+
+// Opens a view at the current time, and returns its id.
+pub fn OpenViews.add(edit self, assignment: Assignment, position: Int) -> Int {
+  claim @open.items()
+    == old @open.items() + [View { id: result, assignment, position, shown_at: @clock }]
+
+  id = @next_id
+  @open.push_back(View { id, assignment, position, shown_at: @clock })
+  @next_id += 1
+  id
+}
+
+// Returns none if no view was given this id.
+pub fn OpenViews.report(edit self, id: Int, report: Report) -> Receipt? {
+  claim (result is none) == not @first_id <= id < @next_id
+  claim (result == :too_late) == (@first_id <= id < @first_id + @closed.size)
+
+  // Only the view that's named changes, and only a report that its reader stayed makes it a
+  // success.
+  claim @open.size == old @open.size
+  claim every i, was in old @open.items() {
+    @open.items()[i]
+      == if was.id == id {
+        View { ..was, clicked: true, stayed: was.stayed or report == :stayed }
+      } else {
+        was
+      }
+  }
+
+  if not @first_id <= id < @next_id { return none }
+  edit view = @open.get(id - (@next_id - @open.size)) else return :too_late
+
+  is_news = match report {
+    :clicked | :left => not view.clicked
+    :stayed => not view.stayed
+  }
+
+  view.clicked = true
+  if report is :stayed { view.stayed = true }
+  if is_news { :recorded } else { :repeated }
+}
+
+// Closes and returns the oldest view, if its window has passed.
+pub fn OpenViews.close_next(edit self) -> View? {
+  claim @closed == if result is some(view) { old @closed + [view] } else { old @closed }
+  claim @closed + @open.items() == old (@closed + @open.items())
+  claim (result is none) == old (@open.is_empty() or @clock - @open.items()[0].shown_at < @window)
+
+  oldest = try @open.first()
+  if @clock - oldest.shown_at < @window { return none }
+  @closed = proof_only(@closed + [oldest])
+  @open.pop_front()
+}
