@@ -3,15 +3,29 @@ import random
 import siphash
 import unicode
 import ./core/lineup { Version, is_in_trial }
-import ./core/views { Assignment }
+import ./core/settings { Settings }
+import ./core/tally { Counts }
+import ./core/views { Assignment, OpenViews, Receipt, Report }
 
-pub type Problem = too_few_headlines | blank_headline | no_reader
+pub type Problem = too_few_headlines | blank_headline | no_reader | unknown_version | unknown_view
 
 // The headline to show a reader.
 pub data Choice { headline: Text, assignment: Assignment }
 
+// How a version is doing.
+pub data Standing {
+  headline: Text,
+  is_dropped: Bool,
+  // Its share of new readers, from 0 to 1.
+  share: F64,
+  // The views of this wording that have had time to report back, in all positions.
+  counts: Counts,
+}
+
 pub type Trial {
+  settings: Settings,
   versions: List<Version>,
+  views: OpenViews,
   // The version that each reader was last given, by a hash of the reader's id, so that ids aren't
   // kept and a long one costs nothing. Two readers with the same hash just share a version.
   readers: Map<u64, Int> = Map(),
@@ -19,16 +33,31 @@ pub type Trial {
   rng: random.Rng,
 }
   claim @versions.any(version => not version.is_dropped)
+  claim lineup.is_counted(@versions, @views)
+  claim @views.window == @settings.report_window
+
+export fn default_settings() -> Settings { Settings {} }
 
 // Begins a trial. Versions are numbered from 0, in the order of `headlines`. The same seed and the
 // same calls give the same trial.
-export fn Trial.new(headlines: [Text], seed: u64) -> Trial fails Problem {
+export fn Trial.new(headlines: [Text], settings: Settings, seed: u64, now: Moment) -> Trial
+    fails Problem {
   if headlines.size < 2 { fail :too_few_headlines }
   if headlines.any(is_blank) { fail :blank_headline }
 
   var rng = random.new(seed), hash_key = [u8(0); 16]
   hash_key.copy_from(rng.bytes(16))
-  Trial { versions: headlines.map(headline => Version { headline }), hash_key, rng }
+
+  // View ids start at random, so that a report that was meant for another trial is refused. They're
+  // never 0, and stay small enough for JavaScript's numbers.
+  views = OpenViews(settings.report_window, 1 + rng.below(1 << 52), now)
+  Trial {
+    settings,
+    versions: headlines.map(headline => Version { headline }),
+    views,
+    hash_key,
+    rng,
+  }
 }
 
 fn is_blank(headline: Str) -> Bool { unicode.trim(headline).is_empty() }
@@ -59,4 +88,37 @@ export fn Trial.assign(edit self, reader: [u8]) -> Choice fails Problem {
 fn Trial.choice(self, version: Int, is_returning: Bool) -> Choice {
   Version { headline, revision, .. } = @versions[version]
   Choice { headline, assignment: Assignment { version, revision, is_returning } }
+}
+
+// Records that a reader saw their headline, and returns the id to report on that view by.
+// `position` is any number that names the story's place on the page.
+export fn Trial.record_view(edit self, assignment: Assignment, position: Int, now: Moment) -> Int
+    fails Problem {
+  claim fails == not lineup.is_known(old @versions, assignment)
+
+  if not lineup.is_known(@versions, assignment) { fail :unknown_version }
+  @advance(now)
+  @views.add(assignment, position)
+}
+
+// Records what a view's reader did. Reports may come in any order, and more than once.
+export fn Trial.report(edit self, view: Int, report: Report, now: Moment) -> Receipt fails Problem {
+  @advance(now)
+  @views.report(view, report) else fail :unknown_view
+}
+
+fn Trial.advance(edit self, now: Moment) {
+  @views.advance(now)
+  lineup.count_closed_views(edit @versions, edit @views)
+}
+
+// Returns how each version was doing at the latest time that a call gave.
+export fn Trial.standings(self) -> List<Standing> {
+  total_weight = F64(lineup.total_weight(@versions))
+  @versions.map(version => Standing {
+    headline: version.headline,
+    is_dropped: version.is_dropped,
+    share: if version.is_dropped { 0.0 } else { F64(version.weight) / total_weight },
+    counts: version.tally.total,
+  })
 }

@@ -1,9 +1,18 @@
-fn new_trial() -> Trial { Trial.new(["Alpha", "Bravo", "Charlie"], 1) }
+const start = Moment.epoch()
+
+fn new_trial() -> Trial {
+  Trial.new(["Alpha", "Bravo", "Charlie"], Settings {}, 1, start)
+}
 
 test "a trial needs two headlines, and none may be blank" {
-  expect Trial.new([], 1) fails :too_few_headlines
-  expect Trial.new(["Alpha"], 1) fails :too_few_headlines
-  expect Trial.new(["Alpha", each("", " \n", "\u{a0}")], 1) fails :blank_headline
+  expect Trial.new([], Settings {}, 1, start) fails :too_few_headlines
+  expect Trial.new(["Alpha"], Settings {}, 1, start) fails :too_few_headlines
+  expect Trial.new(
+    ["Alpha", each("", " \n", "\u{a0}")],
+    Settings {},
+    1,
+    start,
+  ) fails :blank_headline
 }
 
 test "a reader needs an id" {
@@ -23,4 +32,34 @@ test "new readers are shared evenly, and each keeps their headline" {
     expect again.headline == choice.headline
     expect again.assignment.is_returning and not choice.assignment.is_returning
   }
+}
+
+test "a view and its success are counted together, once its window has passed" {
+  var trial = new_trial()
+  assignment = trial.assign("ann").assignment
+  stayed = trial.record_view(assignment, 1, start)
+  left = trial.record_view(assignment, 1, start)
+  late = trial.record_view(assignment, 1, start)
+  expect trial.report(stayed, :stayed, start + 30s) == :recorded
+  expect trial.report(stayed, :stayed, start + 31s) == :repeated
+  expect trial.report(left, :left, start + 2m - 1us) == :recorded
+  expect trial.standings()[assignment.version].counts == Counts {}
+
+  expect trial.report(late, :stayed, start + 2m) == :too_late
+  expect trial.standings()[assignment.version].counts
+    == Counts { views: 3, clicks: 2, successes: 1 }
+}
+
+test "a view of a wording that the trial never had is refused" {
+  var trial = new_trial()
+  (version, revision) = each((-1, 0), (3, 0), (0, 1), (0, -1))
+  assignment = Assignment { version, revision, is_returning: false }
+  expect trial.record_view(assignment, 1, start) fails :unknown_version
+}
+
+test "a report that was meant for another trial is refused" {
+  var trial = new_trial(), other = Trial.new(["Delta", "Echo"], Settings {}, 2, start)
+  _ = trial.record_view(trial.assign("ann").assignment, 1, start)
+  view = other.record_view(other.assign("ann").assignment, 1, start)
+  expect trial.report(each(view, 0), :stayed, start) fails :unknown_view
 }

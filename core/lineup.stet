@@ -1,5 +1,7 @@
 // The versions of a story's headline, and how new readers are shared among them.
 import random
+import ./tally { Tally }
+import ./views { Assignment, OpenViews, View }
 
 const max_weight = 1000
 
@@ -15,6 +17,7 @@ pub data Version {
   is_dropped: Bool = false,
   // Its share of new readers, relative to the other versions that are still in the trial.
   weight: Weight = (min_weight + max_weight) / 2,
+  tally: Tally = Tally(),
 }
 
 pub fn is_in_trial(versions: [Version], index: Int) -> Bool {
@@ -39,4 +42,48 @@ pub fn pick(versions: [Version], edit rng: random.Rng) -> Int {
   }
 
   panic("the ticket is less than the total weight")
+}
+
+// Whether the assignment names a wording that this trial has had.
+pub fn is_known(versions: [Version], assignment: Assignment) -> Bool {
+  0 <= assignment.version < versions.size
+    and 0 <= assignment.revision <= versions[assignment.version].revision
+}
+
+pub spec fn views_of(views: [View], version: Int, revision: Int) -> [View] {
+  views.filter(view => view.assignment.version == version and view.assignment.revision == revision)
+}
+
+// Each version's counts are of exactly the closed views of its present wording.
+pub spec fn is_counted(versions: [Version], views: OpenViews) -> Bool {
+  (every view in views.closed { is_known(versions, view.assignment) })
+    and (every view in views.open.items() { is_known(versions, view.assignment) })
+    and every index, version in versions {
+      version.tally.counted == views_of(views.closed, index, version.revision)
+    }
+}
+
+// Only the counts differ, and they've only grown.
+pub spec fn only_counts_grew(before: [Version], after: [Version]) -> Bool {
+  after.size == before.size and every index, was in before {
+    identical(after[index], Version { ..was, tally: after[index].tally })
+      and after[index].tally.total.views >= was.tally.total.views
+  }
+}
+
+// Counts the views whose report windows have passed. A view and its success are counted together,
+// so that a version doesn't look worse for having more reports still on their way.
+pub fn count_closed_views(edit versions: [Version], edit views: OpenViews) {
+  proved require is_counted(versions, views)
+
+  claim is_counted(versions, views)
+  claim only_counts_grew(old versions, versions)
+
+  while views.close_next() is some(view) {
+    invariant is_counted(versions, views)
+    invariant only_counts_grew(old versions, versions)
+
+    edit version = versions[view.assignment.version]
+    if version.revision == view.assignment.revision { version.tally.add(view) }
+  }
 }

@@ -1,0 +1,53 @@
+// Counts one wording's closed views, in groups that can fairly be compared with another's.
+import ./views { View }
+
+pub data Counts { views: Size = 0, clicks: Size = 0, successes: Size = 0 }
+
+// Views that had the same chance of success, apart from their headline. A story draws more readers
+// at the top of the page, while it's fresh, and among those who haven't seen it before. Shifting
+// traffic gives each version its own mix of all three, so plain totals would mislead.
+pub data Group { position: Int, minute: Moment, is_returning: Bool }
+
+pub type Tally {
+  pub readonly total: Counts = Counts {},
+  pub readonly groups: Map<Group, Counts> = Map(),
+  pub readonly counted: ProofOnly<List<View>> = proof_only([]),
+}
+  // Each view is counted once, and is one success if its reader stayed.
+  claim @total.views == @counted.size
+  claim @total.successes == @counted.count(view => view.stayed)
+  // A group has the views of its own position, and no others.
+  claim every group: Group {
+    @counts_in(group).views == @counted.count(view => is_in(view, group))
+      and @counts_in(group).successes == @counted.count(view => is_in(view, group) and view.stayed)
+  }
+
+spec fn is_in(view: View, group: Group) -> Bool {
+  view.position == group.position
+    and view.shown_at.round_down(1m) == group.minute
+    and view.assignment.is_returning == group.is_returning
+}
+
+pub fn Tally.new() -> Tally { Tally {} }
+
+pub fn Tally.counts_in(self, group: Group) -> Counts { @groups.get(group) else Counts {} }
+
+pub fn Tally.add(edit self, view: View) {
+  claim @counted == old @counted + [view]
+
+  group = Group {
+    position: view.position,
+    minute: view.shown_at.round_down(1m),
+    is_returning: view.assignment.is_returning,
+  }
+
+  @total.add(view)
+  @groups.get_or_insert(group, Counts {}).add(view)
+  @counted = proof_only(@counted + [view])
+}
+
+fn Counts.add(edit self, view: View) {
+  @views += 1
+  @clicks += Int(view.clicked)
+  @successes += Int(view.stayed)
+}

@@ -1,0 +1,22 @@
+import ./views { Assignment }
+
+const start = Moment.epoch()
+
+fn view(position: Int, elapsed: Duration, is_returning: Bool = false) -> View {
+  assignment = Assignment { version: 0, revision: 0, is_returning }
+  View { id: 0, assignment, position, shown_at: start + elapsed }
+}
+
+test "views are grouped by position, minute and whether the reader had been before" {
+  var tally = Tally()
+  tally.add(View { ..view(1, 0s), clicked: true, stayed: true })
+  tally.add(View { ..view(1, 59s), clicked: true })
+  tally.add(view(1, 60s))
+  tally.add(view(2, 0s))
+  tally.add(view(1, 0s, is_returning: true))
+
+  first = Group { position: 1, minute: start, is_returning: false }
+  expect tally.counts_in(first) == Counts { views: 2, clicks: 2, successes: 1 }
+  expect tally.groups.size == 4
+  expect tally.total == Counts { views: 5, clicks: 2, successes: 1 }
+}
