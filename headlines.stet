@@ -2,6 +2,7 @@
 import random
 import siphash
 import unicode
+import ./core/judging { Verdict }
 import ./core/lineup { Version, is_in_trial }
 import ./core/settings { Settings }
 import ./core/tally { Counts }
@@ -22,6 +23,9 @@ pub data Standing {
   counts: Counts,
 }
 
+// `dropped` has the versions that this review dropped, so each is announced once.
+pub data Review { dropped: List<Int>, verdict: Verdict }
+
 pub type Trial {
   settings: Settings,
   versions: List<Version>,
@@ -31,10 +35,20 @@ pub type Trial {
   readers: Map<u64, Int> = Map(),
   hash_key: [u8; 16],
   rng: random.Rng,
+  verdict: Verdict = :running,
 }
   claim @versions.any(version => not version.is_dropped)
   claim lineup.is_counted(@versions, @views)
   claim @views.window == @settings.report_window
+  // No version is dropped before its minimum number of views have had time to report back.
+  claim every version in @versions {
+    if version.is_dropped { version.tally.total.views >= @settings.min_views }
+  }
+  claim if @verdict is :winner(winner) {
+    every index: Int { is_in_trial(@versions, index) == (index == winner) }
+  }
+  // A verdict is never taken back.
+  claim every method { old @verdict == :running or @verdict == old @verdict }
 
 export fn default_settings() -> Settings { Settings {} }
 
@@ -80,6 +94,9 @@ export fn Trial.assign(edit self, reader: [u8]) -> Choice fails Problem {
     return @choice(version, is_returning)
   }
 
+  // The answer can't change once the trial is over, so there's no need to remember more readers.
+  if @verdict is :winner(version) { return @choice(version, is_returning) }
+
   version = lineup.pick(@versions, edit @rng)
   @readers[key] = version
   @choice(version, is_returning)
@@ -105,6 +122,20 @@ export fn Trial.record_view(edit self, assignment: Assignment, position: Int, no
 export fn Trial.report(edit self, view: Int, report: Report, now: Moment) -> Receipt fails Problem {
   @advance(now)
   @views.report(view, report) else fail :unknown_view
+}
+
+// Drops any losers, shifts traffic and looks for a verdict. Call it every few seconds. Calling it
+// more often doesn't make a wrong verdict likelier than the settings allow.
+export fn Trial.review(edit self, now: Moment) -> Review {
+  claim result.verdict == @verdict
+
+  @advance(now)
+  if @verdict is not :running { return Review { dropped: [], verdict: @verdict } }
+
+  dropped = judging.drop_losers(edit @versions, @settings)
+  judging.shift_traffic(edit @versions)
+  @verdict = judging.verdict(@versions)
+  Review { dropped, verdict: @verdict }
 }
 
 fn Trial.advance(edit self, now: Moment) {

@@ -63,3 +63,42 @@ test "a report that was meant for another trial is refused" {
   view = other.record_view(other.assign("ann").assignment, 1, start)
   expect trial.report(each(view, 0), :stayed, start) fails :unknown_view
 }
+
+// Shows the story to 3,600 new readers, of whom the given percentage stay for each version.
+// Returns each reader's version, where a reader's id is `name` and their number.
+fn Trial.show_to_crowd(edit self, name: Str, percents: [Int], now: Moment) -> List<Int> {
+  var given = List<Int>(), shown = List.filled(percents.size, 0)
+  for reader in 0..3600 {
+    assignment = @assign("{name} {reader}").assignment
+    view = @record_view(assignment, 1, now)
+    version = assignment.version
+    if shown[version] % 100 < percents[version] { _ = @report(view, :stayed, now) }
+    shown[version] += 1
+    given.push(version)
+  }
+
+  given
+}
+
+test "losers are dropped once their views have had time to report back" {
+  var trial = new_trial()
+  _ = trial.show_to_crowd("early", [1, 50, 1], start)
+  expect trial.review(start + 2m - 1us) == Review { dropped: [], verdict: :running }
+  expect trial.review(start + 2m) == Review { dropped: [0, 2], verdict: :winner(1) }
+  expect trial.review(start + 3m) == Review { dropped: [], verdict: :winner(1) }
+  expect trial.standings().map(standing => standing.share) == [0.0, 1.0, 0.0]
+  expect trial.assign("{each("early", "new")} {each(0..3)}").headline == "Bravo"
+}
+
+test "only a dropped version's readers move, and then they stay put" {
+  var trial = new_trial()
+  given = trial.show_to_crowd("early", [20, 23, 1], start)
+  expect trial.review(start + 2m) == Review { dropped: [2], verdict: :running }
+  expect trial.standings()[1].share > 0.7
+
+  for reader, version in given {
+    now_given = trial.assign("early {reader}").assignment.version
+    expect if version == 2 { now_given != 2 } else { now_given == version }
+    expect trial.assign("early {reader}").assignment.version == now_given
+  }
+}

@@ -3,11 +3,11 @@ import random
 import ./tally { Tally }
 import ./views { Assignment, OpenViews, View }
 
-const max_weight = 1000
+pub const max_weight = 1000
 
 // A version keeps a fifth of the greatest weight however badly it's doing, so that one with an
 // unlucky start can still catch up.
-const min_weight = max_weight / 5
+pub const min_weight = max_weight / 5
 
 pub type Weight = Int where min_weight <= it <= max_weight
 

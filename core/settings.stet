@@ -3,6 +3,9 @@ pub data Settings {
   min_views: Int = 1000,
   // How long a view's reports may take to arrive. It isn't counted until then.
   report_window: Duration = 2m,
+  // Roughly how often it's acceptable to name a winner between equally good headlines.
+  risk: F64 = 0.05,
 }
   where min_views >= 1, "the minimum number of views must be at least 1",
-    report_window > 0s, "the report window must be positive"
+    report_window > 0s, "the report window must be positive",
+    0.0 < risk < 1.0, "the risk must be between 0 and 1"

@@ -1,0 +1,45 @@
+import ./tally { tally_of }
+
+const defaults = Settings {}
+
+// Each row is a position, a number of views and how many of those succeeded.
+fn version(rows: [(Int, Int, Int)]) -> Version {
+  Version { headline: "any", tally: tally_of(rows) }
+}
+
+test "a hopeless version is dropped at its minimum of views, and not before" {
+  views = each(999, 1000)
+  var versions = [version([(1, views, 0)]), version([(1, 5000, 2500)])]
+  is_due = views == 1000
+  expect drop_losers(edit versions, defaults).has(0) == is_due
+  expect verdict(versions) == if is_due { :winner(1) } else { :running }
+}
+
+test "a rival needs its own minimum of views to beat a version" {
+  var versions = [version([(1, 5000, 0)]), version([(1, 999, 999)])]
+  expect drop_losers(edit versions, defaults).is_empty()
+}
+
+test "a small lead drops nobody, but draws more new readers" {
+  var versions = [version([(1, 2000, 80)]), version([(1, 2000, 100)])]
+  expect drop_losers(edit versions, defaults).is_empty()
+  shift_traffic(edit versions)
+  expect versions[1].weight > 2 * versions[0].weight
+}
+
+test "versions that beat each other in a circle aren't all dropped" {
+  var versions = [
+    version([(1, 1000, 500), (3, 1000, 0)]),
+    version([(2, 1000, 500), (1, 1000, 0)]),
+    version([(3, 1000, 500), (2, 1000, 0)]),
+  ]
+
+  expect drop_losers(edit versions, defaults) == [0, 2]
+  expect verdict(versions) == :winner(1)
+}
+
+test "with no evidence, new readers are shared evenly" {
+  var versions = [version([]), version([(1, 1000, 900)]), version([(2, 1000, 0)])]
+  shift_traffic(edit versions)
+  expect versions.map(version => version.weight) == [600, 600, 600]
+}
