@@ -35,6 +35,7 @@ pub type Trial {
   readers: Map<u64, Int> = Map(),
   hash_key: [u8; 16],
   rng: random.Rng,
+  deadline: Moment,
   verdict: Verdict = :running,
 }
   claim @versions.any(version => not version.is_dropped)
@@ -44,9 +45,7 @@ pub type Trial {
   claim every version in @versions {
     if version.is_dropped { version.tally.total.views >= @settings.min_views }
   }
-  claim if @verdict is :winner(winner) {
-    every index: Int { is_in_trial(@versions, index) == (index == winner) }
-  }
+  claim judging.is_sound(@verdict, @versions, @settings)
   // A verdict is never taken back.
   claim every method { old @verdict == :running or @verdict == old @verdict }
 
@@ -71,6 +70,7 @@ export fn Trial.new(headlines: [Text], settings: Settings, seed: u64, now: Momen
     views,
     hash_key,
     rng,
+    deadline: now + settings.time_limit,
   }
 }
 
@@ -95,7 +95,7 @@ export fn Trial.assign(edit self, reader: [u8]) -> Choice fails Problem {
   }
 
   // The answer can't change once the trial is over, so there's no need to remember more readers.
-  if @verdict is :winner(version) { return @choice(version, is_returning) }
+  if @verdict is :winner(version) | :draw(version) { return @choice(version, is_returning) }
 
   version = lineup.pick(@versions, edit @rng)
   @readers[key] = version
@@ -134,7 +134,7 @@ export fn Trial.review(edit self, now: Moment) -> Review {
 
   dropped = judging.drop_losers(edit @versions, @settings)
   judging.shift_traffic(edit @versions)
-  @verdict = judging.verdict(@versions)
+  @verdict = judging.verdict(@versions, @settings, is_out_of_time: @views.clock >= @deadline)
   Review { dropped, verdict: @verdict }
 }
 
@@ -145,11 +145,22 @@ fn Trial.advance(edit self, now: Moment) {
 
 // Returns how each version was doing at the latest time that a call gave.
 export fn Trial.standings(self) -> List<Standing> {
-  total_weight = F64(lineup.total_weight(@versions))
-  @versions.map(version => Standing {
-    headline: version.headline,
-    is_dropped: version.is_dropped,
-    share: if version.is_dropped { 0.0 } else { F64(version.weight) / total_weight },
-    counts: version.tally.total,
+  List.filled_by(@versions.size, index => {
+    version = @versions[index]
+    Standing {
+      headline: version.headline,
+      is_dropped: version.is_dropped,
+      share: @share_of(index),
+      counts: version.tally.total,
+    }
   })
+}
+
+fn Trial.share_of(self, index: Int) -> F64 {
+  if @verdict is :winner(chosen) | :draw(chosen) {
+    return if index == chosen { 1.0 } else { 0.0 }
+  }
+
+  if @versions[index].is_dropped { return 0.0 }
+  F64(@versions[index].weight) / F64(lineup.total_weight(@versions))
 }

@@ -102,3 +102,23 @@ test "only a dropped version's readers move, and then they stay put" {
     expect trial.assign("early {reader}").assignment.version == now_given
   }
 }
+
+test "after a draw, returning readers keep their headline and new ones get the leader" {
+  var trial = new_trial()
+  given = trial.show_to_crowd("early", [20, 21, 20], start)
+  expect trial.review(start + 1h - 1us).verdict == :running
+  expect trial.review(start + 1h) == Review { dropped: [], verdict: :draw(1) }
+  expect trial.standings().map(standing => standing.share) == [0.0, 1.0, 0.0]
+
+  for reader, version in given {
+    expect trial.assign("early {reader}").assignment.version == version
+    expect trial.assign("late {reader}").headline == "Bravo"
+  }
+
+  expect trial.readers.size == given.size
+}
+
+test "a trial that nobody saw has no verdict, however long it runs" {
+  var trial = new_trial()
+  expect trial.review(start + 1_000_000h) == Review { dropped: [], verdict: :running }
+}

@@ -55,6 +55,11 @@ pub fn Evidence.shows_worse(self, risk: F64) -> Bool {
   @surplus < 0.0 and -@surplus > @reach_of_luck(risk)
 }
 
+// Whether neither version's odds of success can be better than the other's by `margin`, a fraction.
+pub fn Evidence.shows_close(self, risk: F64, margin: F64) -> Bool {
+  @surplus.abs() + @reach_of_luck(risk) < @variance * (1.0 + margin).ln()
+}
+
 // Roughly the chance that the first version is the better one.
 pub fn Evidence.chance_of_better(self) -> F64 {
   deviations = @surplus / (@variance + prior_variance).sqrt()

@@ -51,3 +51,12 @@ test "the order of the two versions only changes the sign" (rows: List<(Bool, u8
   expect (forward.variance - backward.variance).abs() < 1e-9
   expect 0.0 <= forward.chance_of_better() <= 1.0
 }
+
+test "two versions are only shown to be close by plenty of views with similar results" {
+  few = tally_of([(1, 1000, 300)])
+  many = tally_of([(1, 20_000, 6000)])
+  expect not compare(few, few).shows_close(0.05, 0.1)
+  expect compare(many, many).shows_close(0.05, 0.1)
+  expect not compare(many, many).shows_close(0.05, 0.0)
+  expect not compare(many, tally_of([(1, 20_000, each(5700, 6300))])).shows_close(0.05, 0.1)
+}

@@ -3,7 +3,8 @@ import ./evidence { compare, share_a_position }
 import ./lineup { Version, Weight, is_in_trial, max_weight, min_weight }
 import ./settings { Settings }
 
-pub type Verdict = running | winner(Int)
+// A winner or a draw holds the version that new readers get from then on.
+pub type Verdict = running | winner(Int) | draw(Int)
 
 // Whether a version is still in the trial, and has had enough views to be judged or to judge by.
 fn is_contender(version: Version, settings: Settings) -> Bool {
@@ -100,11 +101,60 @@ fn earned_weight(versions: [Version], index: Int) -> Weight {
   weight.round().to_int(min_weight, max_weight) else panic("a chance is from 0 to 1")
 }
 
-pub fn verdict(versions: [Version]) -> Verdict {
-  claim if result is :winner(winner) {
-    every index: Int { is_in_trial(versions, index) == (index == winner) }
+// What a verdict says about the versions.
+pub spec fn is_sound(verdict: Verdict, versions: [Version], settings: Settings) -> Bool {
+  all_had_minimum = every version in versions {
+    version.is_dropped or version.tally.total.views >= settings.min_views
   }
 
-  first = versions.find_where(version => not version.is_dropped) else panic("one is always left")
-  if versions[first + 1..].all(version => version.is_dropped) { :winner(first) } else { :running }
+  match verdict {
+    :running => true
+    :draw(leader) => all_had_minimum and is_in_trial(versions, leader)
+    :winner(winner) => all_had_minimum
+      and every index: Int { is_in_trial(versions, index) == (index == winner) }
+  }
+}
+
+pub fn verdict(versions: [Version], settings: Settings, is_out_of_time: Bool) -> Verdict {
+  claim is_sound(result, versions, settings)
+
+  // A draw takes new readers away from all but one version, so it waits for the minimum as well.
+  if versions.any(version => not version.is_dropped and not is_contender(version, settings)) {
+    return :running
+  }
+
+  leader = find_leader(versions)
+  if not has_rival(versions, leader) { return :winner(leader) }
+  if is_out_of_time or are_all_close(versions, settings) { :draw(leader) } else { :running }
+}
+
+// Returns the version with the greatest weight. In a tie, that's the one that editors listed first.
+fn find_leader(versions: [Version]) -> Int {
+  claim is_in_trial(versions, result)
+
+  var leader =
+    versions.find_where(version => not version.is_dropped) else panic("one is always left")
+  for index, version in versions {
+    if not version.is_dropped and version.weight > versions[leader].weight { leader = index }
+  }
+
+  leader
+}
+
+fn has_rival(versions: [Version], index: Int) -> Bool {
+  any other, rival in versions { other != index and not rival.is_dropped }
+}
+
+fn are_all_close(versions: [Version], settings: Settings) -> Bool {
+  risk = risk_per_rival(versions, settings)
+  for index, version in versions {
+    for rival in versions[..index] {
+      if version.is_dropped or rival.is_dropped { continue }
+      if not compare(version.tally, rival.tally).shows_close(risk, settings.draw_margin) {
+        return false
+      }
+    }
+  }
+
+  true
 }

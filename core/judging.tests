@@ -12,7 +12,8 @@ test "a hopeless version is dropped at its minimum of views, and not before" {
   var versions = [version([(1, views, 0)]), version([(1, 5000, 2500)])]
   is_due = views == 1000
   expect drop_losers(edit versions, defaults).has(0) == is_due
-  expect verdict(versions) == if is_due { :winner(1) } else { :running }
+  expect verdict(versions, defaults, is_out_of_time: false)
+    == if is_due { :winner(1) } else { :running }
 }
 
 test "a rival needs its own minimum of views to beat a version" {
@@ -35,11 +36,27 @@ test "versions that beat each other in a circle aren't all dropped" {
   ]
 
   expect drop_losers(edit versions, defaults) == [0, 2]
-  expect verdict(versions) == :winner(1)
+  expect verdict(versions, defaults, is_out_of_time: false) == :winner(1)
 }
 
 test "with no evidence, new readers are shared evenly" {
   var versions = [version([]), version([(1, 1000, 900)]), version([(2, 1000, 0)])]
   shift_traffic(edit versions)
   expect versions.map(version => version.weight) == [600, 600, 600]
+}
+
+test "it's a draw when all that are left are close, and a tie goes to the first" {
+  close = version([(1, 20_000, 6000)])
+  dropped = Version { ..version([(1, 1000, 0)]), is_dropped: true }
+  unclear = version([(1, 1000, 300)])
+  expect verdict([dropped, close, close], defaults, is_out_of_time: false) == :draw(1)
+  expect verdict([unclear, close, close], defaults, is_out_of_time: false) == :running
+}
+
+test "out of time, it's a draw in favor of the leader, but only once each has had its minimum" {
+  views = each(999, 1000)
+  var versions = [version([(1, views, 40)]), version([(1, 1000, 50)])]
+  shift_traffic(edit versions)
+  expect verdict(versions, defaults, is_out_of_time: true)
+    == if views == 1000 { :draw(1) } else { :running }
 }
