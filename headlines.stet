@@ -8,7 +8,14 @@ import ./core/settings { Settings }
 import ./core/tally { Counts }
 import ./core/views { Assignment, OpenViews, Receipt, Report }
 
-pub type Problem = too_few_headlines | blank_headline | no_reader | unknown_version | unknown_view
+pub type Problem =
+  | too_few_headlines
+  | blank_headline
+  | no_reader
+  | unknown_version
+  | unknown_view
+  | version_dropped
+  | trial_over
 
 // The headline to show a reader.
 pub data Choice { headline: Text, assignment: Assignment }
@@ -122,6 +129,32 @@ export fn Trial.record_view(edit self, assignment: Assignment, position: Int, no
 export fn Trial.report(edit self, view: Int, report: Report, now: Moment) -> Receipt fails Problem {
   @advance(now)
   @views.report(view, report) else fail :unknown_view
+}
+
+// Changes a version's headline, and starts its counts and the time limit again. Its readers get the
+// new wording: moving them would leave it with a fresher audience than its rivals have.
+export fn Trial.reword(edit self, version: Int, headline: Str, now: Moment) fails Problem {
+  claim fails
+    == old (not is_in_trial(@versions, version) or is_blank(headline) or @verdict is not :running)
+  claim if fails or headline == old @versions[version].headline {
+    identical(self, old self)
+  } else {
+    @versions[version].headline == headline
+      and @versions[version].revision == old @versions[version].revision + 1
+      and @versions[version].tally.total.views == 0
+  }
+
+  if not 0 <= version < @versions.size { fail :unknown_version }
+  if @versions[version].is_dropped { fail :version_dropped }
+  if @verdict is not :running { fail :trial_over }
+  if is_blank(headline) { fail :blank_headline }
+
+  // An editor who saves twice shouldn't lose the counts.
+  if headline == @versions[version].headline { return }
+
+  @advance(now)
+  @versions[version] = Version { headline, revision: @versions[version].revision + 1 }
+  @deadline = @views.clock + @settings.time_limit
 }
 
 // Drops any losers, shifts traffic and looks for a verdict. Call it every few seconds. Calling it

@@ -122,3 +122,64 @@ test "a trial that nobody saw has no verdict, however long it runs" {
   var trial = new_trial()
   expect trial.review(start + 1_000_000h) == Review { dropped: [], verdict: :running }
 }
+
+test "a rewording starts that version's counts again, and its readers get the new words" {
+  var trial = new_trial()
+  given = trial.show_to_crowd("early", [20, 20, 20], start)
+  _ = trial.review(start + 2m)
+  before = trial.standings()
+  trial.reword(1, "Better", start + 2m)
+  expect trial.standings().map(standing => standing.counts)
+    == [before[0].counts, Counts {}, before[2].counts]
+
+  for reader, version in given {
+    expect trial.assign("early {reader}").headline == ["Alpha", "Better", "Charlie"][version]
+  }
+}
+
+test "views and reports of an earlier wording don't count for the new one" {
+  var trial = new_trial()
+  stale = trial.assign("ann").assignment
+  before = trial.record_view(stale, 1, start)
+  trial.reword(stale.version, "Better", start)
+  after = trial.record_view(stale, 1, start)
+  for view in [before, after] { _ = trial.report(view, :stayed, start) }
+  _ = trial.record_view(trial.assign("ann").assignment, 1, start)
+  _ = trial.review(start + 2m)
+  expect trial.standings()[stale.version].counts == Counts { views: 1 }
+}
+
+test "a loser that's reworded in time needs a new minimum of views" {
+  var trial = new_trial()
+  _ = trial.show_to_crowd("early", [1, 50, 1], start)
+  trial.reword(0, "Better", start + 2m)
+  expect trial.review(start + 2h) == Review { dropped: [2], verdict: :running }
+}
+
+test "a rewording starts the time limit again" {
+  var trial = new_trial()
+  trial.reword(0, "Better", start + 50m)
+  _ = trial.show_to_crowd("late", [20, 20, 20], start + 50m)
+  expect trial.review(start + 109m).verdict == :running
+  expect trial.review(start + 110m).verdict is :draw(_)
+}
+
+test "saving the same words again keeps the counts" {
+  var trial = new_trial()
+  _ = trial.show_to_crowd("early", [20, 20, 20], start)
+  _ = trial.review(start + 2m)
+  before = trial.standings()
+  trial.reword(0, "Alpha", start + 2m)
+  expect trial.standings() == before
+}
+
+test "only a version of a running trial can be reworded" {
+  var trial = new_trial()
+  _ = trial.show_to_crowd("early", [20, 20, 1], start)
+  _ = trial.review(start + 2m)
+  expect trial.reword(each(-1, 3), "Better", start) fails :unknown_version
+  expect trial.reword(2, "Better", start) fails :version_dropped
+  expect trial.reword(0, " ", start) fails :blank_headline
+  _ = trial.review(start + 1h)
+  expect trial.reword(0, "Better", start) fails :trial_over
+}
