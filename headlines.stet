@@ -35,7 +35,7 @@ pub data Review { dropped: List<Int>, verdict: Verdict }
 
 pub type Trial {
   settings: Settings,
-  versions: List<Version>,
+  pub readonly versions: List<Version>,
   views: OpenViews,
   // The version that each reader was last given, by a hash of the reader's id, so that ids aren't
   // kept and a long one costs nothing. Two readers with the same hash just share a version.
@@ -55,6 +55,33 @@ pub type Trial {
   claim judging.is_sound(@verdict, @versions, @settings)
   // A verdict is never taken back.
   claim every method { old @verdict == :running or @verdict == old @verdict }
+  // A returning reader keeps their version for as long as it stays in the trial.
+  claim every method {
+    @hash_key == old @hash_key and every key: u64 {
+      if (old self).kept_version(key) is some(version) and is_in_trial(@versions, version) {
+        @kept_version(key) == version
+      }
+    }
+  }
+  // A dropped version never comes back, and only an editor changes a headline.
+  claim every method {
+    @versions.size == old @versions.size and every index, was in old @versions {
+      if was.is_dropped { @versions[index].is_dropped }
+    }
+  }
+  claim every method except [reword] {
+    every index, was in old @versions {
+      @versions[index].headline == was.headline and @versions[index].revision == was.revision
+    }
+  }
+
+// The version that a reader is bound to get, or none if one has yet to be picked for them.
+pub spec fn Trial.kept_version(self, key: u64) -> Int? {
+  if @readers.get(key) is some(version) and is_in_trial(@versions, version) { return version }
+  if @verdict is :winner(version) | :draw(version) { version } else { none }
+}
+
+pub fn Trial.key_of(self, reader: [u8]) -> u64 { siphash.siphash(@hash_key, reader) }
 
 export fn default_settings() -> Settings { Settings {} }
 
@@ -91,10 +118,12 @@ export fn Trial.assign(edit self, reader: [u8]) -> Choice fails Problem {
     result.headline == @versions[result.assignment.version].headline
   }
 
+  claim if succeeds { @kept_version(@key_of(reader)) == result.assignment.version }
+
   // Every reader who had no id would be taken for the same one, and go to one version.
   if reader.is_empty() { fail :no_reader }
 
-  key = siphash.siphash(@hash_key, reader)
+  key = @key_of(reader)
   last_given = @readers.get(key)
   is_returning = last_given is not none
   if last_given is some(version) and is_in_trial(@versions, version) {
@@ -136,6 +165,11 @@ export fn Trial.report(edit self, view: Int, report: Report, now: Moment) -> Rec
 export fn Trial.reword(edit self, version: Int, headline: Str, now: Moment) fails Problem {
   claim fails
     == old (not is_in_trial(@versions, version) or is_blank(headline) or @verdict is not :running)
+  claim every other, was in old @versions {
+    other == version
+      or (@versions[other].headline == was.headline and @versions[other].revision == was.revision)
+  }
+
   claim if fails or headline == old @versions[version].headline {
     identical(self, old self)
   } else {

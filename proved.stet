@@ -1,0 +1,47 @@
+// This file is only here for its proofs, which are about whole runs of calls.
+import ./core/lineup { is_in_trial }
+import ./core/views { Assignment, Report }
+import ./headlines { Trial }
+
+pub type Call =
+  | assign(List<u8>)
+  | record_view(Assignment, Int, Moment)
+  | report(Int, Report, Moment)
+  | reword(Int, Text, Moment)
+  | review(Moment)
+
+// Whatever happens between a reader's two visits, they get the same headline, unless its version
+// was dropped or reworded.
+pub fn sees_same_headline(edit trial: Trial, reader: [u8], between: [Call]) -> Bool {
+  require not reader.is_empty()
+
+  claim succeeds and result
+
+  first = trial.assign(reader)
+  Assignment { version, revision, .. } = first.assignment
+  spec key = trial.key_of(reader)
+  for call in between {
+    invariant trial.key_of(reader) == key and 0 <= version < trial.versions.size
+    invariant if is_in_trial(trial.versions, version) { trial.kept_version(key) == version }
+    invariant trial.versions[version].revision >= revision
+    invariant if trial.versions[version].revision == revision {
+      trial.versions[version].headline == first.headline
+    }
+
+    make(edit trial, call) catch _ {}  // A call that's refused mustn't break the rule either.
+  }
+
+  second = trial.assign(reader)
+  has_left = trial.versions[version].is_dropped or trial.versions[version].revision != revision
+  has_left or second.headline == first.headline
+}
+
+fn make(edit trial: Trial, call: Call) {
+  match call {
+    :assign(reader) => _ = trial.assign(reader)
+    :record_view(assignment, position, now) => _ = trial.record_view(assignment, position, now)
+    :report(view, report, now) => _ = trial.report(view, report, now)
+    :reword(version, headline, now) => trial.reword(version, headline, now)
+    :review(now) => _ = trial.review(now)
+  }
+}
