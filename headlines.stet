@@ -2,11 +2,12 @@
 import random
 import siphash
 import unicode
+import ./core/evidence { share_a_position }
 import ./core/judging { Verdict }
 import ./core/lineup { Version, is_in_trial }
 import ./core/settings { Settings }
 import ./core/tally { Counts }
-import ./core/views { Assignment, OpenViews, Receipt, Report }
+import ./core/views { Assignment, OpenViews, Receipt, Report, View }
 
 pub type Problem =
   | too_few_headlines
@@ -52,7 +53,12 @@ pub type Trial {
   claim every version in @versions {
     if version.is_dropped { version.tally.total.views >= @settings.min_views }
   }
+  // Each view earns at most one success.
+  claim every version in @versions { version.tally.total.successes <= version.tally.total.views }
+  // Views and successes only come from the page service.
+  claim every method except [record_view, report] { @views.history() == (old self).views.history() }
   claim judging.is_sound(@verdict, @versions, @settings)
+  claim every method { identical(@settings, old @settings) }
   // A verdict is never taken back.
   claim every method { old @verdict == :running or @verdict == old @verdict }
   // A returning reader keeps their version for as long as it stays in the trial.
@@ -89,6 +95,14 @@ export fn default_settings() -> Settings { Settings {} }
 // same calls give the same trial.
 export fn Trial.new(headlines: [Text], settings: Settings, seed: u64, now: Moment) -> Trial
     fails Problem {
+  claim fails == (headlines.size < 2 or headlines.any(is_blank))
+  claim if succeeds {
+    result.versions.map(version => version.headline) == headlines
+      and identical(result.settings, settings)
+      and result.views.clock == now
+      and result.views.history().size == 0
+  }
+
   if headlines.size < 2 { fail :too_few_headlines }
   if headlines.any(is_blank) { fail :blank_headline }
 
@@ -118,6 +132,7 @@ export fn Trial.assign(edit self, reader: [u8]) -> Choice fails Problem {
     result.headline == @versions[result.assignment.version].headline
   }
 
+  claim @views.clock == old @views.clock
   claim if succeeds { @kept_version(@key_of(reader)) == result.assignment.version }
 
   // Every reader who had no id would be taken for the same one, and go to one version.
@@ -148,6 +163,14 @@ fn Trial.choice(self, version: Int, is_returning: Bool) -> Choice {
 export fn Trial.record_view(edit self, assignment: Assignment, position: Int, now: Moment) -> Int
     fails Problem {
   claim fails == not lineup.is_known(old @versions, assignment)
+  claim @views.clock == if succeeds { max(old @views.clock, now) } else { old @views.clock }
+  claim @views.history()
+    == if succeeds {
+      (old self).views.history()
+        + [View { id: result, assignment, position, shown_at: @views.clock }]
+    } else {
+      (old self).views.history()
+    }
 
   if not lineup.is_known(@versions, assignment) { fail :unknown_version }
   @advance(now)
@@ -156,6 +179,19 @@ export fn Trial.record_view(edit self, assignment: Assignment, position: Int, no
 
 // Records what a view's reader did. Reports may come in any order, and more than once.
 export fn Trial.report(edit self, view: Int, report: Report, now: Moment) -> Receipt fails Problem {
+  claim @views.clock == max(old @views.clock, now)
+
+  // No other view changes, and only a report that its reader stayed makes this one a success.
+  claim @views.history().size == (old self).views.history().size
+  claim every i, was in (old self).views.history() {
+    @views.history()[i]
+      == if was.id == view and succeeds and result != :too_late {
+        View { ..was, clicked: true, stayed: was.stayed or report == :stayed }
+      } else {
+        was
+      }
+  }
+
   @advance(now)
   @views.report(view, report) else fail :unknown_view
 }
@@ -165,6 +201,7 @@ export fn Trial.report(edit self, view: Int, report: Report, now: Moment) -> Rec
 export fn Trial.reword(edit self, version: Int, headline: Str, now: Moment) fails Problem {
   claim fails
     == old (not is_in_trial(@versions, version) or is_blank(headline) or @verdict is not :running)
+  claim @views.clock <= max(old @views.clock, now)
   claim every other, was in old @versions {
     other == version
       or (@versions[other].headline == was.headline and @versions[other].revision == was.revision)
@@ -195,6 +232,20 @@ export fn Trial.reword(edit self, version: Int, headline: Str, now: Moment) fail
 // more often doesn't make a wrong verdict likelier than the settings allow.
 export fn Trial.review(edit self, now: Moment) -> Review {
   claim result.verdict == @verdict
+  claim @views.clock == max(old @views.clock, now)
+
+  // Each drop is announced, once.
+  claim every index: Int {
+    result.dropped.has(index)
+      == (is_in_trial(old @versions, index) and not is_in_trial(@versions, index))
+  }
+
+  // A version never loses to one that it didn't meet in the same position.
+  claim every index in result.dropped {
+    any other, rival in @versions {
+      other != index and share_a_position(@versions[index].tally, rival.tally)
+    }
+  }
 
   @advance(now)
   if @verdict is not :running { return Review { dropped: [], verdict: @verdict } }
@@ -212,6 +263,9 @@ fn Trial.advance(edit self, now: Moment) {
 
 // Returns how each version was doing at the latest time that a call gave.
 export fn Trial.standings(self) -> List<Standing> {
+  claim result.size == @versions.size
+  claim every index, version in @versions { result[index].counts == version.tally.total }
+
   List.filled_by(@versions.size, index => {
     version = @versions[index]
     Standing {

@@ -1,6 +1,6 @@
 // Weighs one version against another, by the Cochran-Mantel-Haenszel test: each group of views is
 // a small trial of its own, and only those trials' results are added up.
-import ./tally { Counts, Tally }
+import ./tally { Counts, Group, Tally }
 
 // `surplus` is how many more successes the first version had than it would expect if the two were
 // equally good, and `variance` is that number's variance. Their ratio estimates the logarithm of
@@ -19,6 +19,13 @@ pub spec fn share_a_position(first: Tally, second: Tally) -> Bool {
 
 pub fn compare(first: Tally, second: Tally) -> Evidence {
   claim share_a_position(first, second) or identical(result, Evidence {})
+
+  // Counts are only ever set against those of the same group.
+  claim before Evidence.add(_, ours, theirs) {
+    any group: Group {
+      ours == first.counts_in(group) and theirs == second.counts_in(group)
+    }
+  }
 
   var evidence = Evidence {}
   for group, _ in first.groups {

@@ -78,10 +78,12 @@ pub fn count_closed_views(edit versions: [Version], edit views: OpenViews) {
 
   claim is_counted(versions, views)
   claim only_counts_grew(old versions, versions)
+  claim views.has_none_due() and views.history() == (old views).history()
 
   while views.close_next() is some(view) {
     invariant is_counted(versions, views)
     invariant only_counts_grew(old versions, versions)
+    invariant views.history() == (old views).history()
 
     edit version = versions[view.assignment.version]
     if version.revision == view.assignment.revision { version.tally.add(view) }

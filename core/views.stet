@@ -45,6 +45,13 @@ pub type OpenViews {
   // No view closes before it has had time to report back.
   claim every view in @closed { @clock - view.shown_at >= @window }
 
+// Every view so far, oldest first.
+pub spec fn OpenViews.history(self) -> [View] { @closed + @open.items() }
+
+pub spec fn OpenViews.has_none_due(self) -> Bool {
+  @open.is_empty() or @clock - @open.items()[0].shown_at < @window
+}
+
 pub fn OpenViews.new(window: Duration, first_id: Int, now: Moment) -> OpenViews {
   OpenViews { window, clock: now, first_id, next_id: first_id }
 }
@@ -97,8 +104,8 @@ pub fn OpenViews.report(edit self, id: Int, report: Report) -> Receipt? {
 // Closes and returns the oldest view, if its window has passed.
 pub fn OpenViews.close_next(edit self) -> View? {
   claim @closed == if result is some(view) { old @closed + [view] } else { old @closed }
-  claim @closed + @open.items() == old (@closed + @open.items())
-  claim (result is none) == old (@open.is_empty() or @clock - @open.items()[0].shown_at < @window)
+  claim @history() == (old self).history()
+  claim (result is none) == (old self).has_none_due()
 
   oldest = try @open.first()
   if @clock - oldest.shown_at < @window { return none }
