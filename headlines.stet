@@ -9,6 +9,9 @@ import ./core/settings { Settings }
 import ./core/tally { Counts }
 import ./core/views { Assignment, OpenViews, Receipt, Report, View }
 
+// A panic would cost the page service its trial.
+must only panic explicitly
+
 pub type Problem =
   | too_few_headlines
   | blank_headline
@@ -154,6 +157,8 @@ export fn Trial.assign(edit self, reader: [u8]) -> Choice fails Problem {
 }
 
 fn Trial.choice(self, version: Int, is_returning: Bool) -> Choice {
+  require 0 <= version < @versions.size
+
   Version { headline, revision, .. } = @versions[version]
   Choice { headline, assignment: Assignment { version, revision, is_returning } }
 }
@@ -224,7 +229,8 @@ export fn Trial.reword(edit self, version: Int, headline: Str, now: Moment) fail
   if headline == @versions[version].headline { return }
 
   @advance(now)
-  @versions[version] = Version { headline, revision: @versions[version].revision + 1 }
+  revision = Size.of(@versions[version].revision + 1) else panic("nobody rewords 2^56 times")
+  @versions[version] = Version { headline, revision }
   @deadline = @views.clock + @settings.time_limit
 }
 
@@ -278,6 +284,8 @@ export fn Trial.standings(self) -> List<Standing> {
 }
 
 fn Trial.share_of(self, index: Int) -> F64 {
+  require 0 <= index < @versions.size
+
   if @verdict is :winner(chosen) | :draw(chosen) {
     return if index == chosen { 1.0 } else { 0.0 }
   }

@@ -17,6 +17,8 @@ fn risk_per_rival(versions: [Version], settings: Settings) -> F64 {
 }
 
 fn is_beaten(versions: [Version], index: Int, settings: Settings) -> Bool {
+  require 0 <= index < versions.size
+
   claim if result {
     any other, rival in versions {
       other != index
@@ -91,6 +93,8 @@ pub fn shift_traffic(edit versions: [Version]) {
 }
 
 fn earned_weight(versions: [Version], index: Int) -> Weight {
+  require 0 <= index < versions.size
+
   var chance = 1.0
   for other, rival in versions {
     if other == index or rival.is_dropped { continue }

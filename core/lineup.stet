@@ -30,7 +30,7 @@ pub fn total_weight(versions: [Version]) -> Int {
 
 // Picks one of the versions that are still in the trial at random, by weight.
 pub fn pick(versions: [Version], edit rng: random.Rng) -> Int {
-  require versions.any(version => not version.is_dropped)
+  proved require versions.any(version => not version.is_dropped)
 
   claim is_in_trial(versions, result)
 

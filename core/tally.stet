@@ -48,6 +48,6 @@ pub fn Tally.add(edit self, view: View) {
 
 fn Counts.add(edit self, view: View) {
   @views += 1
-  @clicks += Int(view.clicked)
-  @successes += Int(view.stayed)
+  if view.clicked { @clicks += 1 }
+  if view.stayed { @successes += 1 }
 }

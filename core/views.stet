@@ -32,8 +32,8 @@ pub type OpenViews {
   pub readonly window: Duration,
   // The latest time that any call has given.
   pub readonly clock: Moment,
-  pub readonly first_id: Int,
-  pub readonly next_id: Int,
+  pub readonly first_id: Size,
+  pub readonly next_id: Size,
   pub readonly open: Deque<View> = Deque(),
   // Every view that has closed, as it was when it did.
   pub readonly closed: ProofOnly<List<View>> = proof_only([]),
@@ -52,7 +52,7 @@ pub spec fn OpenViews.has_none_due(self) -> Bool {
   @open.is_empty() or @clock - @open.items()[0].shown_at < @window
 }
 
-pub fn OpenViews.new(window: Duration, first_id: Int, now: Moment) -> OpenViews {
+pub fn OpenViews.new(window: Duration, first_id: Size, now: Moment) -> OpenViews {
   OpenViews { window, clock: now, first_id, next_id: first_id }
 }
 
