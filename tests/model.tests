@@ -1,0 +1,172 @@
+// Runs generated calls against a trial, and against a plain log of everything that happened. The
+// log doesn't judge who's better, so it takes the trial's drops and checks that they were allowed.
+import /core/judging { Verdict }
+import /core/settings { Settings }
+import /core/tally { Counts }
+import /core/views { Assignment, Receipt, Report }
+import /headlines { Trial }
+
+const min_views = 40
+const window = 10s
+
+type Few = Int where 0 <= it <= 2
+
+type Step =
+  | visit(Few, Few)  // A reader and a position.
+  | crowd(Few, Few)  // A position, and the only version whose readers stay.
+  | report(u8, Report)
+  | reword(Few)
+  | wait(Few)
+  | step_back
+  | review
+
+data LoggedView { id: Int, headline: Text, position: Int, shown_at: Moment, reports: List<Report> }
+
+type Model {
+  now: Moment = Moment.epoch(),
+  latest: Moment = Moment.epoch(),  // The latest time that the trial was told.
+  // No wording is used twice, so each names one version and revision.
+  headlines: List<Text> = ["a", "b", "c"],
+  dropped: Set<Int> = Set(),
+  readers: Map<Text, Int> = Map(),
+  views: List<LoggedView> = [],
+  verdict: Verdict = :running,
+}
+
+fn Model.tell_time(edit self) -> Moment {
+  @latest = max(@latest, @now)
+  @now
+}
+
+fn Model.closed_views(self, version: Int) -> List<LoggedView> {
+  @views.filter(view => view.headline == @headlines[version] and view.shown_at + window <= @latest)
+}
+
+fn Model.counts(self, version: Int) -> Counts {
+  closed = @closed_views(version)
+  Counts {
+    views: closed.size,
+    clicks: closed.count(view => not view.reports.is_empty()),
+    successes: closed.count(view => view.reports.has(:stayed)),
+  }
+}
+
+// Returns the reader's version.
+fn Model.visit(edit self, edit trial: Trial, reader: Str, position: Int) -> Int {
+  choice = trial.assign(reader)
+  version = choice.assignment.version
+  expect choice.headline == @headlines[version] and not @dropped.has(version)
+  if @readers.get(reader) is some(last) { expect version == last or @dropped.has(last) }
+  if @verdict is :running {
+    expect choice.assignment.is_returning == @readers.has(reader)
+  }
+
+  @readers[reader] = version
+
+  id = trial.record_view(choice.assignment, position, @tell_time())
+  expect @views.all(view => view.id != id)
+  @views.push(LoggedView {
+    id,
+    headline: choice.headline,
+    position,
+    shown_at: @latest,
+    reports: [],
+  })
+
+  version
+}
+
+fn Model.report(edit self, edit trial: Trial, index: Int, report: Report) {
+  receipt = trial.report(@views[index].id, report, @tell_time())
+  edit view = @views[index]
+  if view.shown_at + window <= @latest {
+    expect receipt == :too_late
+    return
+  }
+
+  is_news = view.reports.is_empty() or (report == :stayed and not view.reports.has(:stayed))
+  expect receipt == if is_news { :recorded } else { :repeated }
+  view.reports.push(report)
+}
+
+fn Model.reword(edit self, edit trial: Trial, version: Int) {
+  headline = @headlines[version] + "!"
+  if @dropped.has(version) {
+    expect trial.reword(version, headline, @now) fails :version_dropped
+  } else if @verdict is not :running {
+    expect trial.reword(version, headline, @now) fails :trial_over
+  } else {
+    trial.reword(version, headline, @tell_time())
+    @headlines[version] = headline
+  }
+}
+
+fn Model.review(edit self, edit trial: Trial) {
+  review = trial.review(@tell_time())
+  for loser in review.dropped {
+    expect not @dropped.has(loser) and @counts(loser).views >= min_views
+    positions = Set.of(@closed_views(loser).map(view => view.position))
+    expect [0, 1, 2].any(rival => {
+      rival != loser
+        and @closed_views(rival)
+          .any(view => positions.has(view.position) and view.reports.has(:stayed))
+    })
+
+    @dropped.add(loser)
+  }
+
+  expect (review.verdict is :winner(_)) == (@dropped.size == 2)
+  if review.verdict is :winner(version) | :draw(version) { expect not @dropped.has(version) }
+  if @verdict is not :running {
+    expect review.verdict == @verdict and review.dropped.is_empty()
+  }
+
+  @verdict = review.verdict
+}
+
+// Returns the verdict that the steps led to.
+fn run(steps: [Step], seed: u64) -> Verdict {
+  settings = Settings { min_views, report_window: window, risk: 0.5, time_limit: 30s }
+  var model = Model {}, trial = Trial.new(model.headlines, settings, seed, model.now)
+  for step in steps {
+    match step {
+      :visit(reader, position) => _ = model.visit(edit trial, "regular {reader}", position)
+      :crowd(position, best) => for _ in 0..100 {
+        version = model.visit(edit trial, "passer-by {model.views.size}", position)
+        model.report(
+          edit trial,
+          model.views.size - 1,
+          if version == best { :stayed } else { :left },
+        )
+      }
+      :report(back, report) => if back < model.views.size {
+        model.report(edit trial, model.views.size - 1 - back, report)
+      }
+      :reword(version) => model.reword(edit trial, version)
+      :wait(length) => model.now += [1us, window - 1us, window][length]
+      :step_back => model.now -= 3s
+      :review => model.review(edit trial)
+    }
+
+    for version, standing in trial.standings() {
+      expect standing.counts == model.counts(version)
+      expect standing.is_dropped == model.dropped.has(version)
+    }
+
+    expect (trial.standings().sum(standing => standing.share) - 1.0).abs() < 1e-9
+  }
+
+  model.verdict
+}
+
+test "a trial agrees with a plain log" (steps: List<Step>, seed: u64) {
+  set_time_limit(120s)
+  _ = run(steps, seed)
+}
+
+test "the log's checks are reached by a winner and by a draw" {
+  expect run([:crowd(0, 1), :crowd(0, 1), :wait(2), :review, :visit(0, 0), :reword(1)], 1)
+    == :winner(1)
+  expect run([:crowd(0, 0), :crowd(0, 1), :crowd(0, 2), :wait(2), :wait(2), :wait(2), :review], 1)
+    is :draw(_)
+}
