@@ -15,6 +15,11 @@ must only panic explicitly
 pub type Problem =
   | too_few_headlines
   | blank_headline
+  | bad_min_views
+  | bad_report_window
+  | bad_risk
+  | bad_draw_margin
+  | bad_time_limit
   | no_reader
   | unknown_version
   | unknown_view
@@ -51,6 +56,7 @@ pub type Trial {
 }
   claim @versions.any(version => not version.is_dropped)
   claim lineup.is_counted(@versions, @views)
+  claim find_problem(@settings) is none
   claim @views.window == @settings.report_window
   // No version is dropped before its minimum number of views have had time to report back.
   claim every version in @versions {
@@ -98,7 +104,8 @@ export fn default_settings() -> Settings { Settings {} }
 // same calls give the same trial.
 export fn Trial.new(headlines: [Text], settings: Settings, seed: u64, now: Moment) -> Trial
     fails Problem {
-  claim fails == (headlines.size < 2 or headlines.any(is_blank))
+  claim fails
+    == (headlines.size < 2 or headlines.any(is_blank) or find_problem(settings) is not none)
   claim if succeeds {
     result.versions.map(version => version.headline) == headlines
       and identical(result.settings, settings)
@@ -108,6 +115,7 @@ export fn Trial.new(headlines: [Text], settings: Settings, seed: u64, now: Momen
 
   if headlines.size < 2 { fail :too_few_headlines }
   if headlines.any(is_blank) { fail :blank_headline }
+  if find_problem(settings) is some(problem) { fail problem }
 
   var rng = random.new(seed), hash_key = [u8(0); 16]
   hash_key.copy_from(rng.bytes(16))
@@ -123,6 +131,15 @@ export fn Trial.new(headlines: [Text], settings: Settings, seed: u64, now: Momen
     rng,
     deadline: now + settings.time_limit,
   }
+}
+
+fn find_problem(settings: Settings) -> Problem? {
+  if settings.min_views < 1 { return :bad_min_views }
+  if settings.report_window <= 0s { return :bad_report_window }
+  if not 0.0 < settings.risk < 1.0 { return :bad_risk }
+  if not 0.0 <= settings.draw_margin < F64.infinity() { return :bad_draw_margin }
+  if settings.time_limit <= 0s { return :bad_time_limit }
+  none
 }
 
 fn is_blank(headline: Str) -> Bool { unicode.trim(headline).is_empty() }

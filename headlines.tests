@@ -15,6 +15,24 @@ test "a trial needs two headlines, and none may be blank" {
   ) fails :blank_headline
 }
 
+test "a setting that's out of range is refused by name" {
+  nan = 0.0 / 0.0
+  (settings, problem) = each(
+    (Settings { min_views: 0 }, Problem.bad_min_views),
+    (Settings { report_window: 0s }, Problem.bad_report_window),
+    (Settings { risk: 0.0 }, Problem.bad_risk),
+    (Settings { risk: 1.0 }, Problem.bad_risk),
+    (Settings { risk: nan }, Problem.bad_risk),
+    (Settings { draw_margin: -0.1 }, Problem.bad_draw_margin),
+    (Settings { draw_margin: nan }, Problem.bad_draw_margin),
+    (Settings { draw_margin: F64.infinity() }, Problem.bad_draw_margin),
+    (Settings { time_limit: 0s }, Problem.bad_time_limit),
+  )
+
+  expect find_problem(settings) == problem
+  expect Trial.new(["Alpha", "Bravo"], settings, 1, start) fails _
+}
+
 test "a reader needs an id" {
   var trial = new_trial()
   expect trial.assign("") fails :no_reader

@@ -10,9 +10,3 @@ pub data Settings {
   // It's also a draw after this long, as soon as every version has had its minimum of views.
   time_limit: Duration = 1h,
 }
-  where min_views >= 1, "the minimum number of views must be at least 1",
-    report_window > 0s, "the report window must be positive",
-    0.0 < risk < 1.0, "the risk must be between 0 and 1",
-    draw_margin >= 0.0 and draw_margin.is_finite(),
-    "the draw margin must be finite and not negative",
-    time_limit > 0s, "the time limit must be positive"
