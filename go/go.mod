@@ -1,0 +1,3 @@
+module headlines
+
+go 1.24

@@ -1,0 +1,3 @@
+// Has cgo compile the C files that come with the built library.
+#include "lib/headlines_rt.c"
+#include "lib/headlines_try.c"

@@ -1,0 +1,141 @@
+package headlines
+
+import (
+	"fmt"
+	"math"
+	"reflect"
+	"sync/atomic"
+	"testing"
+	"time"
+)
+
+var wordings = []string{"Alpha", "Brävo", "Charlie"}
+
+type fakeClock struct{ elapsed atomic.Int64 }
+
+func (c *fakeClock) now() time.Time       { return time.Unix(1_800_000_000, c.elapsed.Load()) }
+func (c *fakeClock) wait(d time.Duration) { c.elapsed.Add(int64(d)) }
+
+func newTrial(t testing.TB) (*Trial, *fakeClock) {
+	clock, settings := &fakeClock{}, DefaultSettings()
+	settings.Clock, settings.Seed = clock.now, 1
+	trial := must(New(wordings, settings))
+	t.Cleanup(trial.Close)
+	return trial, clock
+}
+
+func must[T any](value T, err error) T {
+	if err != nil {
+		panic(err)
+	}
+	return value
+}
+
+func expect[T any](t *testing.T, got, want T) {
+	t.Helper()
+	if !reflect.DeepEqual(got, want) {
+		t.Errorf("got %+v, want %+v", got, want)
+	}
+}
+
+func errorOf[T any](_ T, err error) error { return err }
+
+// showToCrowd shows the story to 3,600 readers, who all click, and stay for the given versions.
+func showToCrowd(trial *Trial, stay ...bool) {
+	for reader := range 3600 {
+		assignment := must(trial.Assign(fmt.Sprint(reader)))
+		must(trial.ReportReading(must(trial.RecordView(assignment, 1)), stay[assignment.Version]))
+	}
+}
+
+func TestDefaults(t *testing.T) {
+	want := Settings{MinViews: 1000, ReportWindow: 2 * time.Minute, Risk: 0.05, DrawMargin: 0.1, TimeLimit: time.Hour}
+	expect(t, DefaultSettings(), want)
+}
+
+func TestWinner(t *testing.T) {
+	trial, clock := newTrial(t)
+	showToCrowd(trial, false, true, false)
+	clock.wait(2*time.Minute - time.Microsecond)
+	expect(t, must(trial.Review()), Review{Verdict: Running, Chosen: -1})
+	clock.wait(time.Microsecond)
+	expect(t, must(trial.Review()), Review{Dropped: []int{0, 2}, Verdict: Winner, Chosen: 1})
+	expect(t, must(trial.Assign("7")), Assignment{Headline: "Brävo", Version: 1, IsReturning: true})
+	expect(t, trial.Reword(0, "Delta"), ErrVersionDropped)
+	expect(t, trial.Reword(1, "Delta"), ErrTrialOver)
+}
+
+func TestDraw(t *testing.T) {
+	trial, clock := newTrial(t)
+	showToCrowd(trial, false, true, true)
+	clock.wait(time.Hour)
+	expect(t, must(trial.Review()), Review{Dropped: []int{0}, Verdict: Draw, Chosen: 1})
+	standings := must(trial.Standings())
+	expect(t, []bool{standings[0].IsDropped, standings[2].IsDropped}, []bool{true, false})
+}
+
+func TestVersionsInDifferentPositionsAreNotCompared(t *testing.T) {
+	trial, clock := newTrial(t)
+	for reader := range 3600 {
+		assignment := must(trial.Assign(fmt.Sprint(reader)))
+		view := must(trial.RecordView(assignment, assignment.Version))
+		must(trial.ReportReading(view, assignment.Version == 0))
+	}
+	clock.wait(2 * time.Minute)
+	expect(t, must(trial.Review()), Review{Verdict: Running, Chosen: -1})
+}
+
+func TestReportsAndRewording(t *testing.T) {
+	trial, clock := newTrial(t)
+	stale := must(trial.Assign("ann"))
+	expect(t, trial.Reword(stale.Version, "Delta"), nil)
+	fresh := must(trial.Assign("ann"))
+	expect(t, fresh, Assignment{Headline: "Delta", Version: stale.Version, Revision: 1, IsReturning: true})
+
+	view := func(assignment Assignment) ViewID { return must(trial.RecordView(assignment, 1)) }
+	stayed, left, late := view(fresh), view(fresh), view(fresh)
+	expect(t, must(trial.ReportReading(view(stale), true)), Recorded)
+	expect(t, must(trial.ReportClick(stayed)), Recorded)
+	expect(t, must(trial.ReportReading(stayed, true)), Recorded)
+	expect(t, must(trial.ReportReading(stayed, true)), Repeated)
+	expect(t, must(trial.ReportReading(left, false)), Recorded)
+	expect(t, must(trial.ReportClick(left)), Repeated)
+	clock.wait(2 * time.Minute)
+	expect(t, must(trial.ReportReading(late, true)), TooLate)
+
+	want := Standing{Headline: "Delta", Share: 1.0 / 3, Views: 3, Clicks: 2, Successes: 1}
+	expect(t, must(trial.Standings())[fresh.Version], want)
+}
+
+func TestBadInputLeavesTheTrialWorking(t *testing.T) {
+	trial, _ := newTrial(t)
+	first := must(trial.Assign("\xff\x00 any bytes"))
+	expect(t, errorOf(trial.Assign("")), ErrNoReader)
+	expect(t, errorOf(trial.RecordView(Assignment{Version: math.MinInt}, 1)), ErrUnknownVersion)
+	expect(t, errorOf(trial.ReportClick(0)), ErrUnknownView)
+	expect(t, trial.Reword(3, "Delta"), ErrUnknownVersion)
+	expect(t, trial.Reword(0, ""), ErrBlankHeadline)
+	expect(t, trial.Reword(0, "\xff"), ErrNotUTF8)
+	expect(t, must(trial.Assign("\xff\x00 any bytes")).Headline, first.Headline)
+
+	trial.Close()
+	expect(t, errorOf(trial.Assign("ann")), ErrClosed)
+}
+
+func TestNewRefusesBadInput(t *testing.T) {
+	expect(t, errorOf(New(nil, DefaultSettings())), ErrTooFewHeadlines)
+	expect(t, errorOf(New([]string{"Alpha", ""}, DefaultSettings())), ErrBlankHeadline)
+	expect(t, errorOf(New([]string{"Alpha", "\xff"}, DefaultSettings())), ErrNotUTF8)
+
+	for want, spoil := range map[error]func(*Settings){
+		ErrBadMinViews:     func(s *Settings) { s.MinViews = 0 },
+		ErrBadReportWindow: func(s *Settings) { s.ReportWindow = 0 },
+		ErrBadRisk:         func(s *Settings) { s.Risk = math.NaN() },
+		ErrBadDrawMargin:   func(s *Settings) { s.DrawMargin = math.Inf(1) },
+		ErrBadTimeLimit:    func(s *Settings) { s.TimeLimit = -time.Second },
+	} {
+		settings := DefaultSettings()
+		spoil(&settings)
+		expect(t, errorOf(New(wordings, settings)), want)
+	}
+}
