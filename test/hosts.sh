@@ -5,4 +5,5 @@ set -e
 stet build --lib c headlines.stet -o go/lib
 cd go
 go vet ./...
-go test -race -count=1 ./...
+go test -count=1 -run NationalTraffic .
+go test -count=1 -skip NationalTraffic -race ./...

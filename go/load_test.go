@@ -1,0 +1,105 @@
+package headlines
+
+import (
+	"fmt"
+	"strconv"
+	"sync"
+	"sync/atomic"
+	"testing"
+	"time"
+)
+
+func inParallel(goroutines int, work func(index int)) {
+	var group sync.WaitGroup
+	for index := range goroutines {
+		group.Add(1)
+		go func() {
+			defer group.Done()
+			work(index)
+		}()
+	}
+	group.Wait()
+}
+
+func totals(trial *Trial) (views, successes int64) {
+	for _, standing := range must(trial.Standings()) {
+		views += standing.Views
+		successes += standing.Successes
+	}
+	return views, successes
+}
+
+func TestGoroutinesRaceForTheSameReadersAndViews(t *testing.T) {
+	const goroutines, readers = 8, 2000
+	trial, clock := newTrial(t)
+
+	var given [goroutines][readers]string
+	var views [goroutines][readers]ViewID
+	inParallel(goroutines, func(index int) {
+		for reader := range readers {
+			assignment := must(trial.Assign(strconv.Itoa(reader)))
+			given[index][reader] = assignment.Headline
+			views[index][reader] = must(trial.RecordView(assignment, 1))
+			must(trial.Review())
+		}
+	})
+	for index := range given {
+		expect(t, given[index], given[0])
+	}
+
+	var recorded atomic.Int64
+	inParallel(goroutines, func(int) {
+		for _, view := range views[0] {
+			if must(trial.ReportReading(view, true)) == Recorded {
+				recorded.Add(1)
+			}
+		}
+	})
+	clock.wait(2 * time.Minute)
+	must(trial.Review())
+	counted, successes := totals(trial)
+	expect(t, []int64{counted, successes, recorded.Load()}, []int64{goroutines * readers, readers, readers})
+}
+
+func TestClosingWhileOthersCall(t *testing.T) {
+	trial, _ := newTrial(t)
+	inParallel(8, func(index int) {
+		for reader := 0; ; reader++ {
+			if index == 0 && reader == 1000 {
+				trial.Close()
+			}
+			if _, err := trial.Assign(strconv.Itoa(reader)); err != nil {
+				expect(t, err, ErrClosed)
+				return
+			}
+		}
+	})
+}
+
+// A whole hour of 1,000 new readers a second, for eight headlines in five positions. No reader
+// stays, so the trial runs to its time limit.
+func TestAnHourOfNationalTraffic(t *testing.T) {
+	const perSecond, seconds = 1000, 3600
+	clock, settings := &fakeClock{}, DefaultSettings()
+	settings.Clock = clock.now
+	var headlines []string
+	for version := range 8 {
+		headlines = append(headlines, fmt.Sprint("Headline ", version))
+	}
+	trial := must(New(headlines, settings))
+	defer trial.Close()
+
+	first := must(trial.Assign("0"))
+	for second := range seconds {
+		for i := range perSecond {
+			must(trial.RecordView(must(trial.Assign(strconv.Itoa(second*perSecond+i))), i%5))
+		}
+		expect(t, must(trial.Review()).Verdict, Running)
+		clock.wait(time.Second)
+	}
+	clock.wait(2 * time.Minute)
+	expect(t, must(trial.Review()).Verdict, Draw)
+	views, _ := totals(trial)
+	expect(t, views, perSecond*seconds)
+	expect(t, must(trial.Assign("0")).Headline, first.Headline)
+}
