@@ -150,6 +150,7 @@ export fn Trial.assign(edit self, reader: [u8]) -> Choice fails Problem {
   claim if succeeds { is_in_trial(@versions, result.assignment.version) }
   claim if succeeds {
     result.headline == @versions[result.assignment.version].headline
+      and result.assignment.revision == @versions[result.assignment.version].revision
   }
 
   claim @views.clock == old @views.clock
