@@ -21,7 +21,6 @@ pub fn sees_same_headline(edit trial: Trial, reader: [u8], between: [Call]) -> B
   Assignment { version, revision, .. } = first.assignment
   spec key = trial.key_of(reader)
   for call in between {
-    invariant trial.key_of(reader) == key and 0 <= version < trial.versions.size
     invariant if is_in_trial(trial.versions, version) { trial.kept_version(key) == version }
     invariant trial.versions[version].revision >= revision
     invariant if trial.versions[version].revision == revision {

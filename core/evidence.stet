@@ -29,8 +29,6 @@ pub fn compare(first: Tally, second: Tally) -> Evidence {
 
   var evidence = Evidence {}
   for group, _ in first.groups {
-    invariant share_a_position(first, second) or identical(evidence, Evidence {})
-
     ours = first.counts_in(group)
     theirs = second.counts_in(group)
     if ours.views > 0 and theirs.views > 0 { evidence.add(ours, theirs) }

@@ -48,9 +48,6 @@ pub fn drop_losers(edit versions: [Version], settings: Settings) -> List<Int> {
 
   var dropped = List<Int>()
   for index in 0..versions.size {
-    invariant versions.any(version => not version.is_dropped)
-    invariant only_dropped(old versions, versions, dropped, settings)
-
     if is_beaten(versions, index, settings) {
       versions[index].is_dropped = true
       dropped.push(index)

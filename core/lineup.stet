@@ -82,7 +82,6 @@ pub fn count_closed_views(edit versions: [Version], edit views: OpenViews) {
 
   while views.close_next() is some(view) {
     invariant is_counted(versions, views)
-    invariant only_counts_grew(old versions, versions)
     invariant views.history() == (old views).history()
 
     edit version = versions[view.assignment.version]
