@@ -16,3 +16,20 @@
 4. Versions are only compared within the same page position.
 5. A reworded headline gets no credit or blame for its earlier wording.
 6. Every reader gets a headline that's still in the trial, and a verdict is never taken back.
+
+## Other rules
+- A report that a reader left or stayed also counts as their click. If reports on one view
+  disagree, staying wins.
+- Each `RecordView` is a new view, so the page service must not repeat one.
+- A version can only be beaten by a rival that has had its own minimum of views.
+- While a trial runs, each version in it gets at least a fifth as many new readers as any other.
+- A dropped version's readers are shared among the rest, and then keep their new headline.
+- A reworded version keeps its readers, who see the new words, and the time limit starts again.
+  Versions that it had already beaten stay dropped. Saving the same words changes nothing.
+- A dropped version can't be reworded, and nor can any once there's a verdict.
+- A draw between versions that are level goes to the one that editors listed first.
+- A trial with too few views never ends by itself, even after its time limit.
+- Views are still counted after the verdict, but new readers are no longer remembered.
+- A trial needs two or more headlines. None may be blank, but two may be the same.
+- A reader's id can't be empty.
+- A time that's earlier than one already given counts as that later one.

@@ -1,3 +1,85 @@
 # Headline Trial Runner
 
-A library, called from Go, that chooses which headline each reader sees and when to drop a loser.
+A library, called from Go, that chooses which of a story's headlines each reader sees. It shifts
+new readers toward the versions that lead to real reading, drops the losers, and announces a winner
+or a draw. A *success* is a view whose reader clicked and stayed, so clickbait doesn't win.
+
+## Running it
+You need Stet, Go 1.24 or later, and a C compiler for cgo.
+
+```sh
+stet release headlines.stet --lib c -o go/lib
+cd go
+go run ./demo    # a simulated front page: a rewording, a move, two drops and a winner
+go test ./...
+```
+
+To use it from your own module, add `require headlines v0.0.0` and `replace headlines => PATH/go`
+to its go.mod. Keep one `Trial` for each story. Any goroutine may call it.
+
+```go
+trial, err := headlines.New([]string{"Lead in school water", "Is your tap safe?"}, headlines.DefaultSettings())
+if err != nil {
+	log.Fatal(err)
+}
+defer trial.Close()
+
+// As you serve the page (each call also returns an error to check):
+assignment, err := trial.Assign(readerID)           // Show assignment.Headline.
+view, err := trial.RecordView(assignment, position) // Once, when the reader sees it.
+
+// As reports arrive, in any order and any number of times:
+receipt, err := trial.ReportClick(view)
+receipt, err = trial.ReportReading(view, stayed)
+
+// Every few seconds. Traffic only shifts, and versions are only dropped, in this call.
+review, err := trial.Review() // review.Dropped, review.Verdict and review.Chosen
+
+// For editors:
+err = trial.Reword(1, "Is your child's tap safe?")
+standings, err := trial.Standings()
+```
+
+View ids are consecutive, so sign one before you hand it to a browser.
+
+| Setting | Default | Meaning |
+|-|-|-|
+| `MinViews` | 1,000 | Views that must have had time to report back before a version is judged |
+| `ReportWindow` | 2 minutes | How long a view's reports may take. Later ones get `TooLate`, and don't count |
+| `Risk` | 0.05 | Roughly how often equally good headlines may be given a winner |
+| `DrawMargin` | 0.1 | It's a draw once the versions' odds of success are shown to be within 10% |
+| `TimeLimit` | 1 hour | It's also a draw after this long, once every version has had its minimum |
+
+## How it decides
+A view is only counted when its report window closes, together with its success if it had one.
+Versions are compared within groups of views that had the same position, the same minute and the
+same kind of reader (new or returning), by the Cochran-Mantel-Haenszel test. The bar for dropping a
+version allows for looking again and again.
+
+On the simulated page in tests/newsroom.tests, at 100 views a second, a headline with twice its
+rivals' successes typically won in 3 minutes, and one with 25% more in 8. Equal headlines were given
+a winner in under 2% of 1,000 trials.
+
+Assigning a reader and recording their view took about 1.5 µs from Go. A trial remembers every
+reader until it's closed: 3.6 million took 135 MB. Its calls wait whenever that table doubles,
+which took 0.6 s near 17 million readers.
+
+## What's proved
+- A returning reader gets the same headline, whatever calls come between, unless its version was
+  dropped or reworded.
+- No version is dropped, and there's no verdict, until its minimum number of views have each had
+  their whole report window, by the times that the caller gave.
+- Each view is counted at most once, and is one success only if its reader was reported to stay.
+- Counts are only set against those from the same position, and a version is never dropped unless
+  it has met another in some position.
+- A version's counts are of its present wording's views alone.
+- Every reader gets a version that's still in the trial. A dropped version never comes back, each
+  drop is announced once, and a verdict never changes.
+
+## What's only tested
+- That the right version wins, that traffic shifts toward it, and that a draw is called when it
+  should be. The statistic is checked against a published one, and whole trials are simulated.
+- The Go package, including its lock and its clock.
+
+Three of the library's own assumptions are checked as it runs, as are overflows of its counters. If
+one failed, or memory ran out, Go would get `ErrStopped` and that trial would be lost.
