@@ -68,6 +68,23 @@ test "a view and its success are counted together, once its window has passed" {
     == Counts { views: 3, clicks: 2, successes: 1 }
 }
 
+test "a returning reader's views count in the standings" {
+  var trial = new_trial()
+  first = trial.assign("ann")
+  var view = trial.record_view(first.assignment, 1, start)
+  for visit in 1..=2 {
+    again = trial.assign("ann")
+    expect again.headline == first.headline
+    view = trial.record_view(again.assignment, 1, start + visit * 10s)
+  }
+
+  expect trial.report(view, :stayed, start + 50s) == :recorded
+  expect trial.report(view, :stayed, start + 51s) == :repeated
+  _ = trial.review(start + 20s + 2m)
+  expect trial.standings()[first.assignment.version].counts
+    == Counts { views: 3, clicks: 1, successes: 1 }
+}
+
 test "a view of a wording that the trial never had is refused" {
   var trial = new_trial()
   (version, revision) = each((-1, 0), (3, 0), (0, 1), (0, -1))
@@ -136,6 +153,24 @@ test "after a draw, returning readers keep their headline and new ones get the l
   expect trial.readers.size == given.size
 }
 
+test "one reader's reloading doesn't sink their headline" {
+  var trial = new_trial()
+  for _ in 0..2 { _ = trial.show_to_crowd("early", [20, 20, 20], start) }
+  for _ in 0..1000 {
+    _ = trial.record_view(trial.assign("ann").assignment, 1, start)
+  }
+
+  expect trial.review(start + 2m) == Review { dropped: [], verdict: :running }
+}
+
+test "a returning reader's views count toward their version's minimum" {
+  var trial = Trial.new(["Alpha", "Bravo"], Settings { min_views: 2000 }, 1, start)
+  _ = trial.show_to_crowd("early", [1, 50], start)
+  expect trial.review(start + 2m).verdict == :running
+  _ = trial.show_to_crowd("early", [0, 0], start + 2m)
+  expect trial.review(start + 4m).verdict == :winner(1)
+}
+
 test "a trial that nobody saw has no verdict, however long it runs" {
   var trial = new_trial()
   expect trial.review(start + 1_000_000h) == Review { dropped: [], verdict: :running }
@@ -165,6 +200,15 @@ test "views and reports of an earlier wording don't count for the new one" {
   _ = trial.record_view(trial.assign("ann").assignment, 1, start)
   _ = trial.review(start + 2m)
   expect trial.standings()[stale.version].counts == Counts { views: 1 }
+}
+
+test "a rewording gains nothing from being new to readers who had seen the story" {
+  var trial = new_trial()
+  _ = trial.show_to_crowd("early", [20, 20, 20], start)
+  trial.reword(1, "Other words", start + 2m)
+  _ = trial.show_to_crowd("early", [10, 20, 10], start + 2m)
+  _ = trial.show_to_crowd("late", [20, 20, 20], start + 2m)
+  expect trial.review(start + 4m) == Review { dropped: [], verdict: :running }
 }
 
 test "a loser that's reworded in time needs a new minimum of views" {

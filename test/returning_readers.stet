@@ -1,0 +1,150 @@
+// Runs 200 whole trials of each case, on a front page whose readers keep coming back. It's a script
+// so that it's built optimized, since it plays some 400 million views.
+import cores
+import random
+import /core/judging { Verdict }
+import /core/settings { Settings }
+import /headlines { Trial }
+
+const trials = 200
+const new_readers_per_second = 25
+const chance_of_return = 0.75
+const longest_absence = 360  // This and the next two are in seconds.
+const report_delay = 30
+const reworded_at = 600
+
+data Page {
+  // Each headline's chance of being read by someone who sees its words for the first time.
+  chances: List<F64>,
+  // What's left of that chance each time that the same reader sees the same words again.
+  fading: F64 = 0.5,
+  // The chance of the words that an editor gives the second headline.
+  rewording: F64? = none,
+  // How often one more reader, who never clicks, loads the page.
+  reloads_per_second: Int = 0,
+}
+
+// `words` is the version and revision that they last saw, and `chance` is for their next sight.
+data Reader { id: u64, words: (Int, Int)? = none, chance: F64 = 0.0, has_read: Bool = false }
+
+data Outcome { verdict: Verdict, seconds: Int }
+
+fn run_trial(page: Page, seed: u64) -> Outcome {
+  start = Moment.epoch()
+  headlines = List.filled_by(page.chances.size, version => "Headline {version}")
+  var trial = Trial.new(headlines, Settings {}, seed, start)
+  var rng = random.stream(seed, 1), chances = copy page.chances, next_id = u64(0), second = 0
+  var visitors = Map<Int, List<Reader>>(), stays = Map<Int, List<Int>>()  // By when they're due.
+
+  loop {
+    now = start + second * 1s
+    for view in stays.swap_remove(second) else [] { _ = trial.report(view, :stayed, now) }
+    if second == reworded_at and page.rewording is some(chance) {
+      trial.reword(1, "Reworded", now)
+      chances[1] = chance
+    }
+
+    for _ in 0..page.reloads_per_second {
+      _ = trial.record_view(trial.assign("reloader").assignment, 1, now)
+    }
+
+    var readers = visitors.swap_remove(second) else []
+    for _ in 0..new_readers_per_second {
+      readers.push(Reader { id: next_id })
+      next_id += 1
+    }
+
+    for edit reader in readers {
+      assignment = trial.assign(reader.id.le_bytes()).assignment
+      view = trial.record_view(assignment, 1, now)
+      words = (assignment.version, assignment.revision)
+      reader.chance = if reader.words == words {
+        reader.chance * page.fading
+      } else {
+        chances[words.0]
+      }
+
+      reader.words = words
+      if not reader.has_read and rng.chance(reader.chance) {
+        reader.has_read = true
+        stays.get_or_insert(second + report_delay, []).push(view)
+      }
+
+      if rng.chance(chance_of_return) {
+        visitors.get_or_insert(second + rng.between(1, longest_absence), []).push(reader)
+      }
+    }
+
+    if second % 5 == 0 {
+      verdict = trial.review(now).verdict
+      if verdict is not :running { return Outcome { verdict, seconds: second } }
+    }
+
+    second += 1
+  }
+}
+
+fn run_trials(page: Page) -> List<Outcome> {
+  cores.map(List.filled_by(trials, seed => u64(seed)), seed => run_trial(page, seed))
+}
+
+fn winners(outcomes: [Outcome]) -> Int { outcomes.count(outcome => outcome.verdict is :winner(_)) }
+
+fn wins(outcomes: [Outcome], version: Int) -> Int {
+  outcomes.count(outcome => outcome.verdict == :winner(version))
+}
+
+// A trial that ended before the rewording was won by the earlier words.
+fn wins_of_rewording(outcomes: [Outcome]) -> Int {
+  wins(outcomes.filter(outcome => outcome.seconds >= reworded_at), 1)
+}
+
+fn median_seconds(outcomes: [Outcome]) -> Int {
+  outcomes.map(outcome => outcome.seconds).sorted()[outcomes.size / 2]
+}
+
+type Checks { failures: Int = 0 }
+
+fn Checks.at_most(edit self, limit: Int, figure: Int, name: Str) {
+  @add(figure <= limit, "{name}: {figure} (at most {limit})")
+}
+
+fn Checks.at_least(edit self, limit: Int, figure: Int, name: Str) {
+  @add(figure >= limit, "{name}: {figure} (at least {limit})")
+}
+
+fn Checks.add(edit self, holds: Bool, line: Str) {
+  Console.print("{if holds { "ok    " } else { "FAILED" }} {line}")
+  if not holds { @failures += 1 }
+}
+
+fn main() -> u8 {
+  var checks = Checks {}
+  equal = Page { chances: [0.04, 0.04] }
+
+  worse_words = run_trials(Page { ..equal, rewording: 0.036 })
+  checks.at_most(5, wins_of_rewording(worse_words), "a worse rewording, its wins")
+  equal_words = run_trials(Page { ..equal, rewording: 0.04 })
+  checks.at_most(16, winners(equal_words), "an equal rewording, winners")
+
+  checks.at_most(16, winners(run_trials(equal)), "equal headlines, winners")
+  slow_fading = run_trials(Page { ..equal, fading: 0.8 })
+  checks.at_most(16, winners(slow_fading), "equal headlines that fade slowly, winners")
+
+  poor_third = run_trials(Page { chances: [0.04, 0.04, 0.02] })
+  checks.at_most(16, winners(poor_third), "a poor third headline, winners")
+  checks.at_most(0, wins(poor_third, 2), "a poor third headline, its wins")
+
+  reloader = run_trials(Page { ..equal, reloads_per_second: 10 })
+  checks.at_most(16, winners(reloader), "a reader who keeps reloading, winners")
+
+  better = run_trials(Page { chances: [0.04, 0.06] })
+  checks.at_least(195, wins(better, 1), "a better headline, its wins")
+  checks.at_most(6 * 60, median_seconds(better), "a better headline, median seconds")
+
+  better_words = run_trials(Page { ..equal, rewording: 0.06 })
+  checks.at_least(185, wins_of_rewording(better_words), "a better rewording, its wins")
+  checks.at_most(18 * 60, median_seconds(better_words), "a better rewording, median seconds")
+
+  if checks.failures == 0 { 0 } else { 1 }
+}
