@@ -78,6 +78,13 @@ pub type Trial {
       }
     }
   }
+  // No reader is forgotten, and only `assign` meets one.
+  claim every method {
+    every key: u64 {
+      if (old self).has_met(key) { @has_met(key) }
+    }
+  }
+  claim every method except [assign] { identical(@readers, old @readers) }
   // A dropped version never comes back, and only an editor changes a headline.
   claim every method {
     @versions.size == old @versions.size and every index, was in old @versions {
@@ -96,6 +103,10 @@ pub spec fn Trial.kept_version(self, key: u64) -> Int? {
   if @verdict is :winner(version) | :draw(version) { version } else { none }
 }
 
+pub spec fn Trial.has_met(self, key: u64) -> Bool { @readers.has(key) }
+
+pub spec fn Trial.is_over(self) -> Bool { @verdict is not :running }
+
 pub fn Trial.key_of(self, reader: [u8]) -> u64 { siphash.siphash(@hash_key, reader) }
 
 export fn default_settings() -> Settings { Settings {} }
@@ -111,6 +122,7 @@ export fn Trial.new(headlines: [Text], settings: Settings, seed: u64, now: Momen
       and identical(result.settings, settings)
       and result.views.clock == now
       and result.views.history().size == 0
+      and result.readers.is_empty()
   }
 
   if headlines.size < 2 { fail :too_few_headlines }
@@ -155,6 +167,16 @@ export fn Trial.assign(edit self, reader: [u8]) -> Choice fails Problem {
 
   claim @views.clock == old @views.clock
   claim if succeeds { @kept_version(@key_of(reader)) == result.assignment.version }
+
+  // While the trial runs, a reader is new on their first visit and on no other.
+  claim if succeeds {
+    result.assignment.is_returning == (old self).has_met(@key_of(reader))
+  }
+
+  claim if succeeds and @verdict is :running { @has_met(@key_of(reader)) }
+  claim every key: u64 {
+    key == @key_of(reader) or @has_met(key) == (old self).has_met(key)
+  }
 
   // Every reader who had no id would be taken for the same one, and go to one version.
   if reader.is_empty() { fail :no_reader }
@@ -264,7 +286,7 @@ export fn Trial.review(edit self, now: Moment) -> Review {
       == (is_in_trial(old @versions, index) and not is_in_trial(@versions, index))
   }
 
-  // A version never loses to one that it didn't meet in the same position.
+  // A version never loses to one that it didn't meet among new readers in the same position.
   claim every index in result.dropped {
     any other, rival in @versions {
       other != index and share_a_position(@versions[index].tally, rival.tally)

@@ -35,6 +35,25 @@ pub fn sees_same_headline(edit trial: Trial, reader: [u8], between: [Call]) -> B
   has_left or second.headline == first.headline
 }
 
+// Whatever happens between a reader's two visits, even a drop or a rewording, a running trial
+// doesn't take them for a new reader again.
+pub fn is_new_only_once(edit trial: Trial, reader: [u8], between: [Call]) -> ProofOnly<Bool> {
+  require not reader.is_empty()
+
+  claim succeeds and result
+
+  _ = trial.assign(reader)
+  spec key = trial.key_of(reader)
+  for call in between {
+    invariant trial.is_over() or trial.has_met(key)
+
+    make(edit trial, call) catch _ {}
+  }
+
+  second = trial.assign(reader)
+  proof_only(trial.is_over() or second.assignment.is_returning)
+}
+
 fn make(edit trial: Trial, call: Call) {
   match call {
     :assign(reader) => _ = trial.assign(reader)

@@ -11,9 +11,14 @@ pub data Evidence { surplus: F64 = 0.0, variance: F64 = 0.0 }
 // It tunes how soon a difference of that size is found, and not how often we're wrong.
 const prior_variance = 16.0
 
+// Whether both were shown to new readers in the same position.
 pub spec fn share_a_position(first: Tally, second: Tally) -> Bool {
   any ours in first.counted {
-    any theirs in second.counted { ours.position == theirs.position }
+    any theirs in second.counted {
+      ours.position == theirs.position
+        and not ours.assignment.is_returning
+        and not theirs.assignment.is_returning
+    }
   }
 }
 

@@ -16,7 +16,7 @@ pub type Tally {
   // Each view is counted once, and is one success if its reader stayed.
   claim @total.views == @counted.size
   claim @total.successes == @counted.count(view => view.stayed)
-  // A group has the views of its own position, and no others.
+  // A group has the first views of its own position and minute, and no others.
   claim every group: Group {
     @counts_in(group).views == @counted.count(view => is_in(view, group))
       and @counts_in(group).successes == @counted.count(view => is_in(view, group) and view.stayed)
@@ -25,7 +25,7 @@ pub type Tally {
 spec fn is_in(view: View, group: Group) -> Bool {
   view.position == group.position
     and view.shown_at.round_down(1m) == group.minute
-    and view.assignment.is_returning == group.is_returning
+    and not view.assignment.is_returning
 }
 
 pub fn Tally.new() -> Tally { Tally {} }

@@ -1,0 +1,79 @@
+// Runs a trial beside a twin that only hears of each reader's first visit. Whoever comes back, and
+// whatever they do, the two have to make the same decisions.
+import /core/judging { Verdict }
+import /core/settings { Settings }
+import /headlines { Trial }
+
+const window = 10s
+
+type Few = Int where 0 <= it <= 2
+
+// Who stays: nobody, or the readers of one version.
+type Taste = Few?
+
+type Step =
+  | newcomers(Few, Taste)  // A crowd of new readers, in a position.
+  | everyone_returns(Few, Taste)
+  | reloads(u8, Few, Taste)  // One earlier reader, many times over.
+  | reword(Few)
+  | review
+
+type Twins { trial: Trial, twin: Trial, now: Moment, readers: Int = 0 }
+
+fn Twins.visit(edit self, reader: Int, position: Int, taste: Taste) {
+  assignment = @trial.assign("{reader}").assignment
+  stays = taste == assignment.version
+  view = @trial.record_view(assignment, position, @now)
+  if stays { _ = @trial.report(view, :stayed, @now) }
+  if reader < @readers { return }
+
+  @readers += 1
+  twin_view = @twin.record_view(assignment, position, @now)
+  if stays { _ = @twin.report(twin_view, :stayed, @now) }
+}
+
+// Returns the verdict that the steps led to.
+fn run(steps: [Step], seed: u64) -> Verdict {
+  // Returning views do count toward the minimum, so neither it nor the time limit plays a part.
+  settings = Settings { min_views: 1, report_window: window, risk: 0.5, time_limit: 1_000_000h }
+  start = Moment.epoch()
+  trial = Trial.new(["a", "b", "c"], settings, seed, start)
+  var twins = Twins { trial, twin: trial, now: start }, verdict = Verdict.running
+  for index, step in steps {
+    match step {
+      :newcomers(position, taste) => for _ in 0..60 { twins.visit(twins.readers, position, taste) }
+      :everyone_returns(position, taste) => for reader in 0..twins.readers {
+        twins.visit(reader, position, taste)
+      }
+      :reloads(reader, position, taste) => if twins.readers > 0 {
+        for _ in 0..60 { twins.visit(Int(reader) % twins.readers, position, taste) }
+      }
+      :reword(version) => if not twins.trial.versions[version].is_dropped {
+        twins.trial.reword(version, "wording {index}", twins.now)
+        twins.twin.reword(version, "wording {index}", twins.now)
+      }
+      :review => {
+        twins.now += window
+        review = twins.trial.review(twins.now)
+        expect review == twins.twin.review(twins.now)
+        expect shares(twins.trial) == shares(twins.twin)
+        verdict = review.verdict
+        if verdict is not :running { break }
+      }
+    }
+  }
+
+  verdict
+}
+
+fn shares(trial: Trial) -> List<F64> { trial.standings().map(standing => standing.share) }
+
+test "returning readers change no drop, share or verdict" (steps: List<Step>, seed: u64) {
+  set_time_limit(120s)
+  _ = run(steps + [:review], seed)
+}
+
+test "new readers choose the winner, though returning ones prefer another" {
+  expect run([:newcomers(0, 1), :newcomers(0, 1), :everyone_returns(0, 2), :review], 1)
+    == :winner(1)
+}
