@@ -1,12 +1,12 @@
-// Counts one wording's closed views, in groups that can fairly be compared with another's.
+// Counts one wording's closed views, and groups those that can fairly be compared with another's.
 import ./views { View }
 
 pub data Counts { views: Size = 0, clicks: Size = 0, successes: Size = 0 }
 
-// Views that had the same chance of success, apart from their headline. A story draws more readers
-// at the top of the page, while it's fresh, and among those who haven't seen it before. Shifting
-// traffic gives each version its own mix of all three, so plain totals would mislead.
-pub data Group { position: Int, minute: Moment, is_returning: Bool }
+// First views that had the same chance of success, apart from their headline. A story draws more
+// readers at the top of the page and while it's fresh. Shifting traffic gives each version its own
+// mix of both, so plain totals would mislead.
+pub data Group { position: Int, minute: Moment }
 
 pub type Tally {
   pub readonly total: Counts = Counts {},
@@ -35,15 +35,15 @@ pub fn Tally.counts_in(self, group: Group) -> Counts { @groups.get(group) else C
 pub fn Tally.add(edit self, view: View) {
   claim @counted == old @counted + [view]
 
-  group = Group {
-    position: view.position,
-    minute: view.shown_at.round_down(1m),
-    is_returning: view.assignment.is_returning,
-  }
-
   @total.add(view)
-  @groups.get_or_insert(group, Counts {}).add(view)
   @counted = proof_only(@counted + [view])
+
+  // What a returning reader does depends on which words they've passed over and how often, and one
+  // reader can return without limit. So no group of their views is a fair test of a headline.
+  if view.assignment.is_returning { return }
+
+  group = Group { position: view.position, minute: view.shown_at.round_down(1m) }
+  @groups.get_or_insert(group, Counts {}).add(view)
 }
 
 fn Counts.add(edit self, view: View) {

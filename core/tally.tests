@@ -7,7 +7,7 @@ fn view(position: Int, elapsed: Duration, is_returning: Bool = false) -> View {
   View { id: 0, assignment, position, shown_at: start + elapsed }
 }
 
-test "views are grouped by position, minute and whether the reader had been before" {
+test "first views are grouped by position and minute, and a returning one is only in the total" {
   var tally = Tally()
   tally.add(View { ..view(1, 0s), clicked: true, stayed: true })
   tally.add(View { ..view(1, 59s), clicked: true })
@@ -15,8 +15,8 @@ test "views are grouped by position, minute and whether the reader had been befo
   tally.add(view(2, 0s))
   tally.add(view(1, 0s, is_returning: true))
 
-  first = Group { position: 1, minute: start, is_returning: false }
+  first = Group { position: 1, minute: start }
   expect tally.counts_in(first) == Counts { views: 2, clicks: 2, successes: 1 }
-  expect tally.groups.size == 4
+  expect tally.groups.size == 3
   expect tally.total == Counts { views: 5, clicks: 2, successes: 1 }
 }

@@ -13,7 +13,8 @@ pub data Assignment {
   version: Int,
   // How many times that headline had been reworded.
   revision: Int,
-  // Whether the reader had been given one of this story's headlines before.
+  // Whether the reader had been given one of this story's headlines before. If so, their view is
+  // counted, but plays no part in comparing versions.
   is_returning: Bool,
 }
 

@@ -55,7 +55,8 @@ type Assignment struct {
 	Version int
 	// How many times that headline had been reworded.
 	Revision int64
-	// Whether the reader had been given one of this story's headlines before.
+	// Whether the reader had been given one of this story's headlines before. If so, their view is
+	// counted, but plays no part in comparing versions.
 	IsReturning bool
 }
 

@@ -6,11 +6,11 @@ func Example() {
 	//  1:00  Reworded: Water watchdog warns of lead in schools
 	//  2:29  Dropped: You won't believe what's in your tap water
 	//  2:30  The story moves down the page
-	//  4:07  Dropped: Water watchdog warns of lead in schools
-	//  4:07  We have a winner: Lead found in one in ten schools' water
+	//  4:20  Dropped: Water watchdog warns of lead in schools
+	//  4:20  We have a winner: Lead found in one in ten schools' water
 	//
 	//  views  clicks  stayed
-	//   4252     665      99  You won't believe what's in your tap water
-	//   2330     150     101  Water watchdog warns of lead in schools
-	//   4250     411     287  Lead found in one in ten schools' water
+	//   4494     700     105  You won't believe what's in your tap water
+	//   2854     186     121  Water watchdog warns of lead in schools
+	//   4784     459     322  Lead found in one in ten schools' water
 }
