@@ -8,20 +8,25 @@ import /headlines { Trial }
 
 const trials = 200
 const new_readers_per_second = 25
-const chance_of_return = 0.75
 const longest_absence = 360  // This and the next two are in seconds.
 const report_delay = 30
 const reworded_at = 600
+
+data Rewording { second: Int, version: Int, chance: F64 }
 
 data Page {
   // Each headline's chance of being read by someone who sees its words for the first time.
   chances: List<F64>,
   // What's left of that chance each time that the same reader sees the same words again.
   fading: F64 = 0.5,
-  // The chance of the words that an editor gives the second headline.
-  rewording: F64? = none,
+  chance_of_return: F64 = 0.75,
+  rewordings: List<Rewording> = [],
   // How often one more reader, who never clicks, loads the page.
   reloads_per_second: Int = 0,
+}
+
+fn Page.reworded_into(self, chance: F64) -> Page {
+  Page { ..self, rewordings: [Rewording { second: reworded_at, version: 1, chance }] }
 }
 
 // `words` is the version and revision that they last saw, and `chance` is for their next sight.
@@ -39,9 +44,9 @@ fn run_trial(page: Page, seed: u64) -> Outcome {
   loop {
     now = start + second * 1s
     for view in stays.swap_remove(second) else [] { _ = trial.report(view, :stayed, now) }
-    if second == reworded_at and page.rewording is some(chance) {
-      trial.reword(1, "Reworded", now)
-      chances[1] = chance
+    if page.rewordings.first_where(rewording => rewording.second == second) is some(rewording) {
+      trial.reword(rewording.version, "Reworded at {second}", now)
+      chances[rewording.version] = rewording.chance
     }
 
     for _ in 0..page.reloads_per_second {
@@ -70,7 +75,7 @@ fn run_trial(page: Page, seed: u64) -> Outcome {
         stays.get_or_insert(second + report_delay, []).push(view)
       }
 
-      if rng.chance(chance_of_return) {
+      if rng.chance(page.chance_of_return) {
         visitors.get_or_insert(second + rng.between(1, longest_absence), []).push(reader)
       }
     }
@@ -122,9 +127,9 @@ fn main() -> u8 {
   var checks = Checks {}
   equal = Page { chances: [0.04, 0.04] }
 
-  worse_words = run_trials(Page { ..equal, rewording: 0.036 })
+  worse_words = run_trials(equal.reworded_into(0.036))
   checks.at_most(5, wins_of_rewording(worse_words), "a worse rewording, its wins")
-  equal_words = run_trials(Page { ..equal, rewording: 0.04 })
+  equal_words = run_trials(equal.reworded_into(0.04))
   checks.at_most(16, winners(equal_words), "an equal rewording, winners")
 
   checks.at_most(16, winners(run_trials(equal)), "equal headlines, winners")
@@ -142,9 +147,14 @@ fn main() -> u8 {
   checks.at_least(195, wins(better, 1), "a better headline, its wins")
   checks.at_most(6 * 60, median_seconds(better), "a better headline, median seconds")
 
-  better_words = run_trials(Page { ..equal, rewording: 0.06 })
+  better_words = run_trials(equal.reworded_into(0.06))
   checks.at_least(185, wins_of_rewording(better_words), "a better rewording, its wins")
   checks.at_most(18 * 60, median_seconds(better_words), "a better rewording, median seconds")
+
+  rewordings =
+    List.filled_by(12, i => Rewording { second: 600 * (i + 1), version: 1, chance: 0.04 })
+  restless_editor = run_trials(Page { ..equal, chance_of_return: 0.0, rewordings })
+  checks.at_most(16, winners(restless_editor), "twelve equal rewordings, winners")
 
   if checks.failures == 0 { 0 } else { 1 }
 }
