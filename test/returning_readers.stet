@@ -89,8 +89,26 @@ fn run_trial(page: Page, seed: u64) -> Outcome {
   }
 }
 
-fn run_trials(page: Page) -> List<Outcome> {
-  cores.map(List.filled_by(trials, seed => u64(seed)), seed => run_trial(page, seed))
+fn seeds() -> List<u64> { List.filled_by(trials, seed => u64(seed)) }
+
+fn run_trials(page: Page) -> List<Outcome> { cores.map(seeds(), seed => run_trial(page, seed)) }
+
+// Draws a page whose headlines and rewordings are all equally good, so any winner is a wrong one.
+fn draw_level_page(seed: u64) -> Page {
+  var rng = random.stream(seed, 2), rewordings = List<Rewording>(), second = 0
+  chance = 0.02 + 0.06 * rng.float()
+  for _ in 0..rng.between(0, 30) {
+    second += rng.between(1, 1200)
+    rewordings.push(Rewording { second, version: rng.below(2), chance })
+  }
+
+  Page {
+    chances: [chance, chance],
+    fading: rng.float(),
+    chance_of_return: 0.5 * rng.float(),
+    rewordings,
+    reloads_per_second: rng.below(3),
+  }
 }
 
 fn winners(outcomes: [Outcome]) -> Int { outcomes.count(outcome => outcome.verdict is :winner(_)) }
@@ -155,6 +173,9 @@ fn main() -> u8 {
     List.filled_by(12, i => Rewording { second: 600 * (i + 1), version: 1, chance: 0.04 })
   restless_editor = run_trials(Page { ..equal, chance_of_return: 0.0, rewordings })
   checks.at_most(16, winners(restless_editor), "twelve equal rewordings, winners")
+
+  level = cores.map(seeds(), seed => run_trial(draw_level_page(seed), seed))
+  checks.at_most(16, winners(level), "drawn pages of equal headlines, winners")
 
   if checks.failures == 0 { 0 } else { 1 }
 }
