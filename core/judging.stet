@@ -16,6 +16,14 @@ fn risk_per_rival(versions: [Version], settings: Settings) -> F64 {
   settings.risk / F64(versions.size - 1)
 }
 
+// Each rewording of either version gives luck another try, so each try gets less of the risk: a
+// quarter, then a ninth, and so on. The first can have it all, since a trial that ends in a draw
+// has only used about half.
+fn share_of_risk(version: Version, rival: Version) -> F64 {
+  tries = F64(version.revision + rival.revision + 1)
+  1.0 / (tries * tries)
+}
+
 fn is_beaten(versions: [Version], index: Int, settings: Settings) -> Bool {
   require 0 <= index < versions.size
 
@@ -29,9 +37,9 @@ fn is_beaten(versions: [Version], index: Int, settings: Settings) -> Bool {
 
   if not is_contender(versions[index], settings) { return false }
 
-  risk = risk_per_rival(versions, settings)
   for other, rival in versions {
     if other == index or not is_contender(rival, settings) { continue }
+    risk = risk_per_rival(versions, settings) * share_of_risk(versions[index], rival)
     if compare(versions[index].tally, rival.tally).shows_worse(risk) { return true }
   }
 

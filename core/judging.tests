@@ -21,6 +21,17 @@ test "a rival needs its own minimum of views to beat a version" {
   expect drop_losers(edit versions, defaults).is_empty()
 }
 
+test "a lead has to be clearer once either version has been reworded" {
+  (ours, theirs, successes, is_dropped) =
+    each((0, 0, 127, true), (1, 0, 127, false), (0, 1, 127, false), (0, 1, 135, true))
+  var versions = [
+    Version { ..version([(1, 2000, 80)]), revision: ours },
+    Version { ..version([(1, 2000, successes)]), revision: theirs },
+  ]
+
+  expect drop_losers(edit versions, defaults).has(0) == is_dropped
+}
+
 test "a small lead drops nobody, but draws more new readers" {
   var versions = [version([(1, 2000, 80)]), version([(1, 2000, 100)])]
   expect drop_losers(edit versions, defaults).is_empty()
