@@ -15,7 +15,8 @@ go test ./...
 ```
 
 To use it from your own module, add `require headlines v0.0.0` and `replace headlines => PATH/go`
-to its go.mod. Keep one `Trial` for each story. Any goroutine may call it.
+to its go.mod. Keep one `Trial` for each story. Any goroutine may call it. A trial lives in one
+process's memory.
 
 ```go
 trial, err := headlines.New([]string{"Lead in school water", "Is your tap safe?"}, headlines.DefaultSettings())
@@ -24,7 +25,7 @@ if err != nil {
 }
 defer trial.Close()
 
-// As you serve the page (each call also returns an error to check):
+// On every visit, even a reload (each call also returns an error to check):
 assignment, err := trial.Assign(readerID)           // Show assignment.Headline.
 view, err := trial.RecordView(assignment, position) // Once, when the reader sees it.
 
@@ -52,13 +53,40 @@ View ids are consecutive, so sign one before you hand it to a browser.
 
 ## How it decides
 A view is only counted when its report window closes, together with its success if it had one.
-Versions are compared within groups of views that had the same position, the same minute and the
-same kind of reader (new or returning), by the Cochran-Mantel-Haenszel test. The bar for dropping a
-version allows for looking again and again.
 
-On the simulated page in tests/newsroom.tests, at 100 views a second, a headline with twice its
-rivals' successes typically won in 3 minutes, and one with 25% more in 8. Equal headlines were given
-a winner in under 2% of 1,000 trials.
+**Only a reader's first view weighs in choosing between versions.** Later views count in the
+standings and toward a version's minimum, but have no weight in a comparison, even after a rewording
+or a drop gives the reader new words. So the winner is the best headline for someone who hasn't seen
+the story, and the standings' totals may rank the versions differently.
+
+First views are compared within groups that had the same position and the same minute, by the
+Cochran-Mantel-Haenszel test. The bar for dropping a version allows for looking again and again.
+Each rewording gives luck another try, so the bar rises: two versions with n rewordings between them
+are judged at 1/(n+1)² of the risk.
+
+That leaves two limits:
+- One reader's reloading can't sway a comparison, but **a crowd of made-up readers can,** since each
+  new id is a new reader. The page service has to keep those out.
+- A trial learns only while new readers arrive. Without them, it ends in a draw at its time limit.
+
+## How well it does
+test/returning_readers.stet plays a page with 25 new readers a second, who come back after three
+views in four. A "4%" headline is read by 4% of those who first see its words, and that chance
+halves at each further sight. Each row is 200 trials with the default settings.
+
+| Headlines | Result |
+|-|-|
+| 4% and 6% | The better won all 200, typically in 4.8 minutes |
+| 4% and 4% | 4 had a winner, or 6 if the chance falls by only a fifth |
+| 4%, 4% and 2% | 1 had a winner, and it wasn't the third |
+| 4% and 4%, with a reader who reloads ten times a second | 5 had a winner |
+| 4% and 4%, one reworded at 10 minutes into 3.6% | The new wording won 1 |
+| The same, into 4% | 4 had a winner |
+| The same, into 6% | The new wording won 199, typically 6 minutes later |
+
+On the page in tests/newsroom.tests, where the story fades and moves, at 100 views a second, a
+headline with twice its rivals' successes typically won in 3 minutes, and one with 25% more in 8.
+Equal headlines were given a winner in 23 of 1,000 hour-long trials.
 
 Assigning a reader and recording their view took about 1.5 µs from Go. A trial remembers every
 reader until it's closed: 3.6 million took 135 MB. Its calls wait whenever that table doubles,
@@ -70,8 +98,9 @@ which took 0.6 s near 17 million readers.
 - No version is dropped, and there's no verdict, until its minimum number of views have each had
   their whole report window, by the times that the caller gave.
 - Each view is counted at most once, and is one success only if its reader was reported to stay.
-- Counts are only set against those from the same position, and a version is never dropped unless
-  it has met another in some position.
+- While a trial runs, a reader is assigned as new on their first visit and on no other.
+- The counts that are set against each other are of new readers' views alone, from the same position
+  and minute. A version is never dropped unless it and another have had such views in one position.
 - A version's counts are of its present wording's views alone.
 - Every reader gets a version that's still in the trial. A dropped version never comes back, each
   drop is announced once, and a verdict never changes.
@@ -79,6 +108,9 @@ which took 0.6 s near 17 million readers.
 ## What's only tested
 - That the right version wins, that traffic shifts toward it, and that a draw is called when it
   should be. The statistic is checked against a published one, and whole trials are simulated.
+- That equal headlines get a winner no more often than the risk allows, with or without rewordings.
+- That returning readers change no drop, share or verdict, except by helping a version to its
+  minimum.
 - The Go package, including its lock and its clock.
 
 Three of the library's own assumptions are checked as it runs, as are overflows of its counters. If

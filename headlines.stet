@@ -204,6 +204,7 @@ fn Trial.choice(self, version: Int, is_returning: Bool) -> Choice {
 }
 
 // Records that a reader saw their headline, and returns the id to report on that view by.
+// Each visit needs its own assignment, which is how a first view is told from a later one.
 // `position` is any number that names the story's place on the page.
 export fn Trial.record_view(edit self, assignment: Assignment, position: Int, now: Moment) -> Int
     fails Problem {

@@ -142,6 +142,7 @@ func (t *Trial) Assign(reader string) (assignment Assignment, err error) {
 }
 
 // RecordView records that a reader saw their headline, and returns the id to report on it by.
+// Each visit needs its own Assign, which is how the trial knows a first view from a later one.
 // The position is any number that names the story's place on the page.
 func (t *Trial) RecordView(assignment Assignment, position int) (view ViewID, err error) {
 	given := C.headlines_Assignment{

@@ -1,5 +1,5 @@
 // Runs 200 whole trials of each case, on a front page whose readers keep coming back. It's a script
-// so that it's built optimized, since it plays some 400 million views.
+// so that it's built optimized, since it plays hundreds of millions of views.
 import cores
 import random
 import /core/judging { Verdict }
