@@ -61,8 +61,8 @@ the story, and the standings' totals may rank the versions differently.
 
 First views are compared within groups that had the same position and the same minute, by the
 Cochran-Mantel-Haenszel test. The bar for dropping a version allows for looking again and again.
-Each rewording gives luck another try, so the bar rises: two versions with n rewordings between them
-are judged at 1/(n+1)² of the risk.
+Each rewording gives luck another try, so the tries share the risk: two versions are judged at three
+quarters of it at first, and at 1/(4n(n+1)) of it once they've had n rewordings between them.
 
 That leaves two limits:
 - One reader's reloading can't sway a comparison, but **a crowd of made-up readers can,** since each
@@ -76,17 +76,17 @@ halves at each further sight. Each row is 200 trials with the default settings.
 
 | Headlines | Result |
 |-|-|
-| 4% and 6% | The better won all 200, typically in 4.8 minutes |
-| 4% and 4% | 4 had a winner, or 6 if the chance falls by only a fifth |
+| 4% and 6% | The better won all 200, typically in 5.3 minutes |
+| 4% and 4% | 3 had a winner, or 5 if the chance falls by only a fifth |
 | 4%, 4% and 2% | 1 had a winner, and it wasn't the third |
-| 4% and 4%, with a reader who reloads ten times a second | 5 had a winner |
+| 4% and 4%, with a reader who reloads ten times a second | 4 had a winner |
 | 4% and 4%, one reworded at 10 minutes into 3.6% | The new wording won 1 |
-| The same, into 4% | 4 had a winner |
-| The same, into 6% | The new wording won 199, typically 6 minutes later |
+| The same, into 4% | 3 had a winner |
+| The same, into 6% | The new wording won 199, typically 7 minutes later |
 
 On the page in tests/newsroom.tests, where the story fades and moves, at 100 views a second, a
-headline with twice its rivals' successes typically won in 3 minutes, and one with 25% more in 8.
-Equal headlines were given a winner in 23 of 1,000 hour-long trials.
+headline with twice its rivals' successes typically won in 3 minutes, and one with 25% more in 9.
+Equal headlines were given a winner in 17 of 1,000 hour-long trials.
 
 Assigning a reader and recording their view took about 1.5 µs from Go. A trial remembers every
 reader until it's closed: 3.6 million took 135 MB. Its calls wait whenever that table doubles,

@@ -1,4 +1,5 @@
 // This file is only here for its proofs, which are about whole runs of calls.
+import ./core/judging { share_of_risk }
 import ./core/lineup { is_in_trial }
 import ./core/views { Assignment, Report }
 import ./headlines { Trial }
@@ -52,6 +53,23 @@ pub fn is_new_only_once(edit trial: Trial, reader: [u8], between: [Call]) -> Pro
 
   second = trial.assign(reader)
   proof_only(trial.is_over() or second.assignment.is_returning)
+}
+
+// All of a pair's wordings together are given no more than the whole risk. The limit is only there
+// because floats round.
+pub fn risk_shared_out(rewordings: Int) -> F64 {
+  require 0 <= rewordings <= 1_000_000
+
+  claim result <= 1.0
+
+  var total = share_of_risk(0)
+  for next in 1..rewordings + 1 {
+    invariant (total - (1.0 - 0.25 / F64(next))).abs() <= F64(next) * 4e-15
+
+    total += share_of_risk(next)
+  }
+
+  total
 }
 
 fn make(edit trial: Trial, call: Call) {

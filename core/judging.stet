@@ -16,12 +16,11 @@ fn risk_per_rival(versions: [Version], settings: Settings) -> F64 {
   settings.risk / F64(versions.size - 1)
 }
 
-// Each rewording of either version gives luck another try, so each try gets less of the risk: a
-// quarter, then a ninth, and so on. The first can have it all, since a trial that ends in a draw
-// has only used about half.
-fn share_of_risk(version: Version, rival: Version) -> F64 {
-  tries = F64(version.revision + rival.revision + 1)
-  1.0 / (tries * tries)
+// Each rewording of either version gives luck another try, and the tries have to share the risk.
+// The first gets most of it, since many trials have no other. The rest get an eighth, a 24th, a
+// 48th and so on, which add up to the last quarter.
+pub fn share_of_risk(rewordings: Int) -> F64 {
+  if rewordings == 0 { 0.75 } else { 0.25 / (F64(rewordings) * (F64(rewordings) + 1.0)) }
 }
 
 fn is_beaten(versions: [Version], index: Int, settings: Settings) -> Bool {
@@ -39,7 +38,8 @@ fn is_beaten(versions: [Version], index: Int, settings: Settings) -> Bool {
 
   for other, rival in versions {
     if other == index or not is_contender(rival, settings) { continue }
-    risk = risk_per_rival(versions, settings) * share_of_risk(versions[index], rival)
+    rewordings = versions[index].revision + rival.revision
+    risk = risk_per_rival(versions, settings) * share_of_risk(rewordings)
     if compare(versions[index].tally, rival.tally).shows_worse(risk) { return true }
   }
 

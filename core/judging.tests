@@ -21,15 +21,18 @@ test "a rival needs its own minimum of views to beat a version" {
   expect drop_losers(edit versions, defaults).is_empty()
 }
 
-test "a lead has to be clearer once either version has been reworded" {
-  (ours, theirs, successes, is_dropped) =
-    each((0, 0, 127, true), (1, 0, 127, false), (0, 1, 127, false), (0, 1, 135, true))
-  var versions = [
+// The least that beats 80 successes in 2,000 views was worked out apart from this code.
+test "a lead has to be clearer once either version has been reworded, or with more rivals" {
+  (ours, theirs, bystanders, least) =
+    each((0, 0, 0, 126), (1, 0, 0, 136), (0, 1, 0, 136), (1, 1, 0, 142), (0, 0, 1, 130))
+  successes = each(least - 1, least)
+  var versions: List<Version> = [
     Version { ..version([(1, 2000, 80)]), revision: ours },
     Version { ..version([(1, 2000, successes)]), revision: theirs },
   ]
 
-  expect drop_losers(edit versions, defaults).has(0) == is_dropped
+  versions.grow_by(bystanders, version([]))
+  expect drop_losers(edit versions, defaults).has(0) == (successes == least)
 }
 
 test "a small lead drops nobody, but draws more new readers" {

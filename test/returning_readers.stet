@@ -5,6 +5,7 @@ import random
 import /core/judging { Verdict }
 import /core/settings { Settings }
 import /headlines { Trial }
+import ./checks { Checks }
 
 const trials = 200
 const new_readers_per_second = 25
@@ -126,23 +127,8 @@ fn median_seconds(outcomes: [Outcome]) -> Int {
   outcomes.map(outcome => outcome.seconds).sorted()[outcomes.size / 2]
 }
 
-type Checks { failures: Int = 0 }
-
-fn Checks.at_most(edit self, limit: Int, figure: Int, name: Str) {
-  @add(figure <= limit, "{name}: {figure} (at most {limit})")
-}
-
-fn Checks.at_least(edit self, limit: Int, figure: Int, name: Str) {
-  @add(figure >= limit, "{name}: {figure} (at least {limit})")
-}
-
-fn Checks.add(edit self, holds: Bool, line: Str) {
-  Console.print("{if holds { "ok    " } else { "FAILED" }} {line}")
-  if not holds { @failures += 1 }
-}
-
 fn main() -> u8 {
-  var checks = Checks {}
+  var checks = Checks()
   equal = Page { chances: [0.04, 0.04] }
 
   worse_words = run_trials(equal.reworded_into(0.036))
@@ -177,5 +163,5 @@ fn main() -> u8 {
   level = cores.map(seeds(), seed => run_trial(draw_level_page(seed), seed))
   checks.at_most(16, winners(level), "drawn pages of equal headlines, winners")
 
-  if checks.failures == 0 { 0 } else { 1 }
+  checks.exit_code()
 }
