@@ -1,9 +1,6 @@
 # Notes
 
 ## Open questions about the spec
-- **Does the page service ever record several views of one assignment?** We assume not: each visit
-  is one `Assign` and at most one `RecordView`. An assignment doesn't name its reader, so each view
-  of a new reader's assignment would be taken for a first view.
 - **Does the risk cover a whole trial, however often it's reworded?** We take it that it does, so a
   later wording needs a clearer lead to win or lose.
 
@@ -23,7 +20,9 @@
 ## Other rules
 - A report that a reader left or stayed also counts as their click. If reports on one view
   disagree, staying wins.
-- Each `RecordView` is a new view, so the page service must not repeat one.
+- Each `RecordView` is a new view. If several are recorded with one assignment, all but the first
+  count as a returning reader's.
+- While a trial runs, a new reader's view is refused if their assignment has lost its number.
 - A version can only be beaten by a rival that has had its own minimum of views.
 - While a trial runs, each version in it gets at least a fifth as many new readers as any other.
 - A dropped version's readers are shared among the rest, and then keep their new headline.

@@ -41,7 +41,8 @@ err = trial.Reword(1, "Is your child's tap safe?")
 standings, err := trial.Standings()
 ```
 
-View ids are consecutive, so sign one before you hand it to a browser.
+Pass an assignment to `RecordView` with all its fields unchanged. View ids are consecutive, and so
+are new readers' numbers in assignments, so sign either before you hand it to a browser.
 
 | Setting | Default | Meaning |
 |-|-|-|
@@ -80,6 +81,7 @@ halves at each further sight. Each row is 200 trials with the default settings.
 | 4% and 4% | 3 had a winner, or 5 if the chance falls by only a fifth |
 | 4%, 4% and 2% | 1 had a winner, and it wasn't the third |
 | 4% and 4%, with a reader who reloads ten times a second | 4 had a winner |
+| 4% and 4%, with each reader's first assignment used for all their views | 3 had a winner |
 | 4% and 4%, one reworded at 10 minutes into 3.6% | The new wording won 1 |
 | The same, into 4% | 3 had a winner |
 | The same, into 6% | The new wording won 199, typically 7 minutes later |

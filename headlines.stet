@@ -25,6 +25,7 @@ pub type Problem =
   | unknown_view
   | version_dropped
   | trial_over
+  | unknown_newcomer
 
 // The headline to show a reader.
 pub data Choice { headline: Text, assignment: Assignment }
@@ -49,6 +50,8 @@ pub type Trial {
   // The version that each reader was last given, by a hash of the reader's id, so that ids aren't
   // kept and a long one costs nothing. Two readers with the same hash just share a version.
   readers: Map<u64, Int> = Map(),
+  // Whether each newcomer has had their first view, in the order of their numbers.
+  has_viewed: List<Bool> = [],
   hash_key: [u8; 16],
   rng: random.Rng,
   deadline: Moment,
@@ -193,34 +196,55 @@ export fn Trial.assign(edit self, reader: [u8]) -> Choice fails Problem {
 
   version = lineup.pick(@versions, edit @rng)
   @readers[key] = version
-  @choice(version, is_returning)
+  if is_returning { return @choice(version, is_returning) }
+
+  @has_viewed.push(false)
+  @choice(version, is_returning, newcomer: @has_viewed.size)
 }
 
-fn Trial.choice(self, version: Int, is_returning: Bool) -> Choice {
+fn Trial.choice(self, version: Int, is_returning: Bool, newcomer: Int = 0) -> Choice {
   require 0 <= version < @versions.size
 
   Version { headline, revision, .. } = @versions[version]
-  Choice { headline, assignment: Assignment { version, revision, is_returning } }
+  Choice { headline, assignment: Assignment { version, revision, is_returning, newcomer } }
 }
 
 // Records that a reader saw their headline, and returns the id to report on that view by.
-// Each visit needs its own assignment, which is how a first view is told from a later one.
+// If an assignment is used for several views, all but the first count as a returning reader's.
 // `position` is any number that names the story's place on the page.
 export fn Trial.record_view(edit self, assignment: Assignment, position: Int, now: Moment) -> Int
     fails Problem {
-  claim fails == not lineup.is_known(old @versions, assignment)
+  spec is_new = not assignment.is_returning and not (old self).is_over()
+
+  claim fails
+    == (not lineup.is_known(old @versions, assignment)
+      or (is_new and not 1 <= assignment.newcomer <= old @has_viewed.size))
   claim @views.clock == if succeeds { max(old @views.clock, now) } else { old @views.clock }
   claim @views.history()
     == if succeeds {
-      (old self).views.history()
-        + [View { id: result, assignment, position, shown_at: @views.clock }]
+      (old self).views.history() + [
+        View {
+          id: result,
+          assignment,
+          is_first: is_new and not old @has_viewed[assignment.newcomer - 1],
+          position,
+          shown_at: @views.clock,
+        },
+      ]
     } else {
       (old self).views.history()
     }
 
   if not lineup.is_known(@versions, assignment) { fail :unknown_version }
+  var is_first = false
+  if not assignment.is_returning and @verdict is :running {
+    // To carry on would leave a page service that loses the number with trials that never learn.
+    if not 1 <= assignment.newcomer <= @has_viewed.size { fail :unknown_newcomer }
+    is_first = not replace(edit @has_viewed[assignment.newcomer - 1], true)
+  }
+
   @advance(now)
-  @views.add(assignment, position)
+  @views.add(assignment, is_first, position)
 }
 
 // Records what a view's reader did. Reports may come in any order, and more than once.

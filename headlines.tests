@@ -163,6 +163,25 @@ test "one reader's reloading doesn't sink their headline" {
   expect trial.review(start + 2m) == Review { dropped: [], verdict: :running }
 }
 
+test "views that are recorded with one assignment are counted, but only the first is compared" {
+  var trial = new_trial()
+  for _ in 0..2 { _ = trial.show_to_crowd("early", [20, 20, 20], start) }
+  kept = trial.assign("ann").assignment
+  for _ in 0..5000 { _ = trial.record_view(kept, 1, start) }
+
+  expect trial.review(start + 2m) == Review { dropped: [], verdict: :running }
+  expect trial.standings().sum(standing => standing.counts.views) == 2 * 3600 + 5000
+  group = tally.Group { position: 1, minute: start }
+  expect trial.versions.sum(version => version.tally.counts_in(group).views) == 3600 + 1
+}
+
+test "a new reader's view is refused if their assignment has lost its number" {
+  var trial = new_trial()
+  assignment = trial.assign("ann").assignment
+  changed = Assignment { ..assignment, newcomer: each(0, 2, Int.min_value(), Int.max_value()) }
+  expect trial.record_view(changed, 1, start) fails :unknown_newcomer
+}
+
 test "a returning reader's views count toward their version's minimum" {
   var trial = Trial.new(["Alpha", "Bravo"], Settings { min_views: 2000 }, 1, start)
   _ = trial.show_to_crowd("early", [1, 50], start)

@@ -15,9 +15,7 @@ const prior_variance = 16.0
 pub spec fn share_a_position(first: Tally, second: Tally) -> Bool {
   any ours in first.counted {
     any theirs in second.counted {
-      ours.position == theirs.position
-        and not ours.assignment.is_returning
-        and not theirs.assignment.is_returning
+      ours.position == theirs.position and ours.is_first and theirs.is_first
     }
   }
 }

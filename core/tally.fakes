@@ -10,6 +10,7 @@ pub fn tally_of(rows: [(Int, Int, Int)]) -> Tally {
       tally.add(View {
         id,
         assignment,
+        is_first: true,
         position,
         shown_at: Moment.epoch(),
         clicked: stayed,

@@ -23,9 +23,7 @@ pub type Tally {
   }
 
 spec fn is_in(view: View, group: Group) -> Bool {
-  view.position == group.position
-    and view.shown_at.round_down(1m) == group.minute
-    and not view.assignment.is_returning
+  view.position == group.position and view.shown_at.round_down(1m) == group.minute and view.is_first
 }
 
 pub fn Tally.new() -> Tally { Tally {} }
@@ -40,7 +38,7 @@ pub fn Tally.add(edit self, view: View) {
 
   // What a returning reader does depends on which words they've passed over and how often, and one
   // reader can return without limit. So no group of their views is a fair test of a headline.
-  if view.assignment.is_returning { return }
+  if not view.is_first { return }
 
   group = Group { position: view.position, minute: view.shown_at.round_down(1m) }
   @groups.get_or_insert(group, Counts {}).add(view)

@@ -4,7 +4,7 @@ const start = Moment.epoch()
 
 fn view(position: Int, elapsed: Duration, is_returning: Bool = false) -> View {
   assignment = Assignment { version: 0, revision: 0, is_returning }
-  View { id: 0, assignment, position, shown_at: start + elapsed }
+  View { id: 0, assignment, is_first: not is_returning, position, shown_at: start + elapsed }
 }
 
 test "first views are grouped by position and minute, and a returning one is only in the total" {

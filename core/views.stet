@@ -16,11 +16,16 @@ pub data Assignment {
   // Whether the reader had been given one of this story's headlines before. If so, their view is
   // counted, but plays no part in comparing versions.
   is_returning: Bool,
+  // A running trial numbers its new readers from 1, so that it can tell their first view from any
+  // more that are recorded with the same assignment. In other assignments it's 0.
+  newcomer: Int = 0,
 }
 
 pub data View {
   id: Int,
   assignment: Assignment,
+  // Whether it's a new reader's first view. No others are used to compare versions.
+  is_first: Bool,
   position: Int,
   shown_at: Moment,
   clicked: Bool = false,
@@ -62,12 +67,12 @@ pub fn OpenViews.new(window: Duration, first_id: Size, now: Moment) -> OpenViews
 pub fn OpenViews.advance(edit self, now: Moment) { @clock = max(@clock, now) }
 
 // Opens a view at the current time, and returns its id.
-pub fn OpenViews.add(edit self, assignment: Assignment, position: Int) -> Int {
+pub fn OpenViews.add(edit self, assignment: Assignment, is_first: Bool, position: Int) -> Int {
   claim @open.items()
-    == old @open.items() + [View { id: result, assignment, position, shown_at: @clock }]
+    == old @open.items() + [View { id: result, assignment, is_first, position, shown_at: @clock }]
 
   id = @next_id
-  @open.push_back(View { id, assignment, position, shown_at: @clock })
+  @open.push_back(View { id, assignment, is_first, position, shown_at: @clock })
   @next_id += 1
   id
 }

@@ -61,6 +61,21 @@ func TestGoroutinesRaceForTheSameReadersAndViews(t *testing.T) {
 	expect(t, []int64{counted, successes, recorded.Load()}, []int64{goroutines * readers, readers, readers})
 }
 
+// If these views all weighed, the one reader who stays would win the trial for their headline.
+func TestGoroutinesRecordViewsOfOneAssignment(t *testing.T) {
+	trial, clock := newTrial(t)
+	showToCrowd(trial, false, false, false)
+	kept := must(trial.Assign("ann"))
+	inParallel(8, func(int) {
+		for range 500 {
+			must(trial.ReportReading(must(trial.RecordView(kept, 1)), true))
+		}
+	})
+	clock.wait(2 * time.Minute)
+	expect(t, must(trial.Review()), Review{Verdict: Running, Chosen: -1})
+	expect(t, must(trial.Standings())[kept.Version].Successes, 8*500)
+}
+
 func TestClosingWhileOthersCall(t *testing.T) {
 	trial, _ := newTrial(t)
 	inParallel(8, func(index int) {

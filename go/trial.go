@@ -37,6 +37,7 @@ var problems = map[C.headlines_Problem]error{
 	C.headlines_Problem_unknown_view:      ErrUnknownView,
 	C.headlines_Problem_version_dropped:   ErrVersionDropped,
 	C.headlines_Problem_trial_over:        ErrTrialOver,
+	C.headlines_Problem_unknown_newcomer:  ErrUnknownNewcomer,
 }
 
 var receipts = [...]Receipt{
@@ -135,6 +136,7 @@ func (t *Trial) Assign(reader string) (assignment Assignment, err error) {
 			Version:     int(choice.assignment.version),
 			Revision:    int64(choice.assignment.revision),
 			IsReturning: bool(choice.assignment.is_returning),
+			Newcomer:    int64(choice.assignment.newcomer),
 		}
 		return stopped(C.headlines_try_drop_Choice(&s.heap, choice))
 	})
@@ -142,13 +144,14 @@ func (t *Trial) Assign(reader string) (assignment Assignment, err error) {
 }
 
 // RecordView records that a reader saw their headline, and returns the id to report on it by.
-// Each visit needs its own Assign, which is how the trial knows a first view from a later one.
+// If an assignment is used for several views, all but the first count as a returning reader's.
 // The position is any number that names the story's place on the page.
 func (t *Trial) RecordView(assignment Assignment, position int) (view ViewID, err error) {
 	given := C.headlines_Assignment{
 		version:      C.int64_t(assignment.Version),
 		revision:     C.int64_t(assignment.Revision),
 		is_returning: C.bool(assignment.IsReturning),
+		newcomer:     C.int64_t(assignment.Newcomer),
 	}
 	err = t.use(func(s *C.state) error {
 		var result C.headlines_IntOrProblem

@@ -112,6 +112,7 @@ func TestBadInputLeavesTheTrialWorking(t *testing.T) {
 	first := must(trial.Assign("\xff\x00 any bytes"))
 	expect(t, errorOf(trial.Assign("")), ErrNoReader)
 	expect(t, errorOf(trial.RecordView(Assignment{Version: math.MinInt}, 1)), ErrUnknownVersion)
+	expect(t, errorOf(trial.RecordView(Assignment{Version: first.Version}, 1)), ErrUnknownNewcomer)
 	expect(t, errorOf(trial.ReportClick(0)), ErrUnknownView)
 	expect(t, trial.Reword(3, "Delta"), ErrUnknownVersion)
 	expect(t, trial.Reword(0, ""), ErrBlankHeadline)

@@ -20,6 +20,7 @@ var (
 	ErrNoReader        = errors.New("headlines: the reader's id is empty")
 	ErrUnknownVersion  = errors.New("headlines: this trial has no such version")
 	ErrUnknownView     = errors.New("headlines: this trial has no such view")
+	ErrUnknownNewcomer = errors.New("headlines: a new reader's assignment has lost its Newcomer number")
 	ErrVersionDropped  = errors.New("headlines: that version has been dropped")
 	ErrTrialOver       = errors.New("headlines: the trial is over")
 	ErrClosed          = errors.New("headlines: the trial has been closed")
@@ -58,6 +59,9 @@ type Assignment struct {
 	// Whether the reader had been given one of this story's headlines before. If so, their view is
 	// counted, but plays no part in comparing versions.
 	IsReturning bool
+	// A running trial numbers its new readers from 1, so that it can tell their first view from any
+	// more that are recorded with the same assignment. In other assignments it's 0.
+	Newcomer int64
 }
 
 // ViewID names one view in one trial. It's never 0. Ids are consecutive, so sign one before you

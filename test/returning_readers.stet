@@ -4,6 +4,7 @@ import cores
 import random
 import /core/judging { Verdict }
 import /core/settings { Settings }
+import /core/views { Assignment }
 import /headlines { Trial }
 import ./checks { Checks }
 
@@ -24,6 +25,8 @@ data Page {
   rewordings: List<Rewording> = [],
   // How often one more reader, who never clicks, loads the page.
   reloads_per_second: Int = 0,
+  // Whether the page service keeps each reader's first assignment, and uses it for all their views.
+  keeps_assignments: Bool = false,
 }
 
 fn Page.reworded_into(self, chance: F64) -> Page {
@@ -31,7 +34,13 @@ fn Page.reworded_into(self, chance: F64) -> Page {
 }
 
 // `words` is the version and revision that they last saw, and `chance` is for their next sight.
-data Reader { id: u64, words: (Int, Int)? = none, chance: F64 = 0.0, has_read: Bool = false }
+data Reader {
+  id: u64,
+  words: (Int, Int)? = none,
+  chance: F64 = 0.0,
+  has_read: Bool = false,
+  kept: Assignment? = none,
+}
 
 data Outcome { verdict: Verdict, seconds: Int }
 
@@ -61,7 +70,8 @@ fn run_trial(page: Page, seed: u64) -> Outcome {
     }
 
     for edit reader in readers {
-      assignment = trial.assign(reader.id.le_bytes()).assignment
+      assignment = reader.kept else trial.assign(reader.id.le_bytes()).assignment
+      if page.keeps_assignments { reader.kept = assignment }
       view = trial.record_view(assignment, 1, now)
       words = (assignment.version, assignment.revision)
       reader.chance = if reader.words == words {
@@ -146,6 +156,9 @@ fn main() -> u8 {
 
   reloader = run_trials(Page { ..equal, reloads_per_second: 10 })
   checks.at_most(16, winners(reloader), "a reader who keeps reloading, winners")
+
+  kept = run_trials(Page { ..equal, keeps_assignments: true })
+  checks.at_most(16, winners(kept), "assignments that are kept and used again, winners")
 
   better = run_trials(Page { chances: [0.04, 0.06] })
   checks.at_least(195, wins(better, 1), "a better headline, its wins")

@@ -2,6 +2,7 @@
 // whatever they do, the two have to make the same decisions.
 import /core/judging { Verdict }
 import /core/settings { Settings }
+import /core/views { Assignment }
 import /headlines { Trial }
 
 const window = 10s
@@ -14,22 +15,27 @@ type Taste = Few?
 type Step =
   | newcomers(Few, Taste)  // A crowd of new readers, in a position.
   | everyone_returns(Few, Taste)
-  | reloads(u8, Few, Taste)  // One earlier reader, many times over.
+  | reloads(u8, Few, Taste)       // One earlier reader, many times over.
+  | kept_assignments(Few, Taste)  // Every reader again, recorded with their first assignment.
   | reword(Few)
   | review
 
-type Twins { trial: Trial, twin: Trial, now: Moment, readers: Int = 0 }
+type Twins { trial: Trial, twin: Trial, now: Moment, readers: List<Assignment> = [] }
+
+fn show(edit trial: Trial, assignment: Assignment, position: Int, taste: Taste, now: Moment) {
+  view = trial.record_view(assignment, position, now)
+  if taste == assignment.version { _ = trial.report(view, :stayed, now) }
+}
 
 fn Twins.visit(edit self, reader: Int, position: Int, taste: Taste) {
   assignment = @trial.assign("{reader}").assignment
-  stays = taste == assignment.version
-  view = @trial.record_view(assignment, position, @now)
-  if stays { _ = @trial.report(view, :stayed, @now) }
-  if reader < @readers { return }
+  show(edit @trial, assignment, position, taste, @now)
+  if reader < @readers.size { return }
 
-  @readers += 1
-  twin_view = @twin.record_view(assignment, position, @now)
-  if stays { _ = @twin.report(twin_view, :stayed, @now) }
+  // The twin has to meet the reader too, but it may pick another version, so that's ignored.
+  @readers.push(assignment)
+  _ = @twin.assign("{reader}")
+  show(edit @twin, assignment, position, taste, @now)
 }
 
 // Returns the verdict that the steps led to.
@@ -41,12 +47,19 @@ fn run(steps: [Step], seed: u64) -> Verdict {
   var twins = Twins { trial, twin: trial, now: start }, verdict = Verdict.running
   for index, step in steps {
     match step {
-      :newcomers(position, taste) => for _ in 0..60 { twins.visit(twins.readers, position, taste) }
-      :everyone_returns(position, taste) => for reader in 0..twins.readers {
+      :newcomers(position, taste) => for _ in 0..60 {
+        twins.visit(twins.readers.size, position, taste)
+      }
+      :everyone_returns(position, taste) => for reader in 0..twins.readers.size {
         twins.visit(reader, position, taste)
       }
-      :reloads(reader, position, taste) => if twins.readers > 0 {
-        for _ in 0..60 { twins.visit(Int(reader) % twins.readers, position, taste) }
+      :reloads(reader, position, taste) => if twins.readers.size > 0 {
+        for _ in 0..60 {
+          twins.visit(Int(reader) % twins.readers.size, position, taste)
+        }
+      }
+      :kept_assignments(position, taste) => for assignment in twins.readers {
+        show(edit twins.trial, assignment, position, taste, twins.now)
       }
       :reword(version) => if not twins.trial.versions[version].is_dropped {
         twins.trial.reword(version, "wording {index}", twins.now)
