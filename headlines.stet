@@ -88,6 +88,10 @@ pub type Trial {
     }
   }
   claim every method except [assign] { identical(@readers, old @readers) }
+  // No reader has two views that weigh in a comparison, however their assignments are used.
+  claim @has_viewed.size == @readers.size
+  claim has_one_first_view_each(@views.history(), @has_viewed)
+  claim every method except [assign, record_view] { @has_viewed == old @has_viewed }
   // A dropped version never comes back, and only an editor changes a headline.
   claim every method {
     @versions.size == old @versions.size and every index, was in old @versions {
@@ -104,6 +108,21 @@ pub type Trial {
 pub spec fn Trial.kept_version(self, key: u64) -> Int? {
   if @readers.get(key) is some(version) and is_in_trial(@versions, version) { return version }
   if @verdict is :winner(version) | :draw(version) { version } else { none }
+}
+
+// Each first view is of a newcomer who has been ticked off, and no two are of the same one.
+spec fn has_one_first_view_each(views: [View], has_viewed: [Bool]) -> Bool {
+  every i, view in views {
+    Assignment { is_returning, newcomer, .. } = view.assignment
+    if view.is_first {
+      not is_returning
+        and 1 <= newcomer <= has_viewed.size
+        and has_viewed[newcomer - 1]
+        and every j, other in views {
+          if other.is_first and other.assignment.newcomer == newcomer { j == i }
+        }
+    }
+  }
 }
 
 pub spec fn Trial.has_met(self, key: u64) -> Bool { @readers.has(key) }
@@ -181,6 +200,13 @@ export fn Trial.assign(edit self, reader: [u8]) -> Choice fails Problem {
     key == @key_of(reader) or @has_met(key) == (old self).has_met(key)
   }
 
+  // Only a running trial's new reader gets a number, and it's one that nobody has had.
+  claim if succeeds and not result.assignment.is_returning and @verdict is :running {
+    @has_viewed == old @has_viewed + [false] and result.assignment.newcomer == @has_viewed.size
+  } else {
+    @has_viewed == old @has_viewed and (fails or result.assignment.newcomer == 0)
+  }
+
   // Every reader who had no id would be taken for the same one, and go to one version.
   if reader.is_empty() { fail :no_reader }
 
@@ -233,6 +259,14 @@ export fn Trial.record_view(edit self, assignment: Assignment, position: Int, no
       ]
     } else {
       (old self).views.history()
+    }
+
+  claim if fails { identical(self, old self) }
+  claim @has_viewed
+    == if succeeds and is_new {
+      (old @has_viewed).with_item_at(assignment.newcomer - 1, true)
+    } else {
+      old @has_viewed
     }
 
   if not lineup.is_known(@versions, assignment) { fail :unknown_version }
