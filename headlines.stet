@@ -6,7 +6,7 @@ import ./core/evidence { share_a_position }
 import ./core/judging { Verdict }
 import ./core/lineup { Version, is_in_trial }
 import ./core/settings { Settings }
-import ./core/tally { Counts }
+import ./core/tally { Counts, is_count_of }
 import ./core/views { Assignment, OpenViews, Receipt, Report, View }
 
 // A panic would cost the page service its trial.
@@ -59,6 +59,8 @@ pub type Trial {
 }
   claim @versions.any(version => not version.is_dropped)
   claim lineup.is_counted(@versions, @views)
+  // A view is counted by the first call whose time is past its window.
+  claim @views.has_none_due()
   claim find_problem(@settings) is none
   claim @views.window == @settings.report_window
   // No version is dropped before its minimum number of views have had time to report back.
@@ -126,6 +128,10 @@ spec fn has_one_first_view_each(views: [View], has_viewed: [Bool]) -> Bool {
 }
 
 pub spec fn Trial.has_met(self, key: u64) -> Bool { @readers.has(key) }
+
+pub spec fn Trial.has_numbered(self, assignment: Assignment) -> Bool {
+  assignment.is_returning or @is_over() or 1 <= assignment.newcomer <= @has_viewed.size
+}
 
 pub spec fn Trial.is_over(self) -> Bool { @verdict is not :running }
 
@@ -243,8 +249,7 @@ export fn Trial.record_view(edit self, assignment: Assignment, position: Int, no
   spec is_new = not assignment.is_returning and not (old self).is_over()
 
   claim fails
-    == (not lineup.is_known(old @versions, assignment)
-      or (is_new and not 1 <= assignment.newcomer <= old @has_viewed.size))
+    == not (lineup.is_known(old @versions, assignment) and (old self).has_numbered(assignment))
   claim @views.clock == if succeeds { max(old @views.clock, now) } else { old @views.clock }
   claim @views.history()
     == if succeeds {
@@ -285,6 +290,22 @@ export fn Trial.record_view(edit self, assignment: Assignment, position: Int, no
 export fn Trial.report(edit self, view: Int, report: Report, now: Moment) -> Receipt fails Problem {
   claim @views.clock == max(old @views.clock, now)
 
+  // A report on any view that was recorded is taken, unless that view's window has passed.
+  claim fails == not (old self).views.history().any(was => was.id == view)
+  claim every was in (old self).views.history() {
+    if was.id == view {
+      succeeds
+        and result
+          == if @views.clock - was.shown_at >= @settings.report_window {
+            :too_late
+          } else if was.stayed or (was.clicked and report != :stayed) {
+            :repeated
+          } else {
+            :recorded
+          }
+    }
+  }
+
   // No other view changes, and only a report that its reader stayed makes this one a success.
   claim @views.history().size == (old self).views.history().size
   claim every i, was in (old self).views.history() {
@@ -296,6 +317,10 @@ export fn Trial.report(edit self, view: Int, report: Report, now: Moment) -> Rec
       }
   }
 
+  prove if @views.first_id <= view < @views.next_id {
+    @views.history()[view - @views.first_id].id == view
+  }
+
   @advance(now)
   @views.report(view, report) else fail :unknown_view
 }
@@ -305,7 +330,6 @@ export fn Trial.report(edit self, view: Int, report: Report, now: Moment) -> Rec
 export fn Trial.reword(edit self, version: Int, headline: Str, now: Moment) fails Problem {
   claim fails
     == old (not is_in_trial(@versions, version) or is_blank(headline) or @verdict is not :running)
-  claim @views.clock <= max(old @views.clock, now)
   claim every other, was in old @versions {
     other == version
       or (@versions[other].headline == was.headline and @versions[other].revision == was.revision)
@@ -317,6 +341,7 @@ export fn Trial.reword(edit self, version: Int, headline: Str, now: Moment) fail
     @versions[version].headline == headline
       and @versions[version].revision == old @versions[version].revision + 1
       and @versions[version].tally.total.views == 0
+      and @views.clock == max(old @views.clock, now)
   }
 
   if not 0 <= version < @versions.size { fail :unknown_version }
@@ -370,6 +395,15 @@ fn Trial.advance(edit self, now: Moment) {
 export fn Trial.standings(self) -> List<Standing> {
   claim result.size == @versions.size
   claim every index, version in @versions { result[index].counts == version.tally.total }
+
+  claim every standing in result {
+    standing.counts.successes <= standing.counts.clicks <= standing.counts.views
+  }
+
+  // The counts are of all of this wording's views whose windows have passed, and of no others.
+  claim every index, version in @versions {
+    is_count_of(result[index].counts, lineup.views_of(@views.due(), index, version.revision))
+  }
 
   List.filled_by(@versions.size, index => {
     version = @versions[index]

@@ -1,6 +1,6 @@
 // This file is only here for its proofs, which are about whole runs of calls.
 import ./core/judging { share_of_risk }
-import ./core/lineup { is_in_trial }
+import ./core/lineup { is_in_trial, is_known }
 import ./core/views { Assignment, Report }
 import ./headlines { Trial }
 
@@ -53,6 +53,29 @@ pub fn is_new_only_once(edit trial: Trial, reader: [u8], between: [Call]) -> Pro
 
   second = trial.assign(reader)
   proof_only(trial.is_over() or second.assignment.is_returning)
+}
+
+// However long after an assignment its view comes, it's taken, and so is a prompt report on it.
+pub fn takes_view(
+  edit trial: Trial,
+  reader: [u8],
+  between: [Call],
+  position: Int,
+  now: Moment,
+) -> Bool {
+  require not reader.is_empty()
+
+  claim succeeds and result
+
+  assignment = trial.assign(reader).assignment
+  for call in between {
+    invariant is_known(trial.versions, assignment) and trial.has_numbered(assignment)
+
+    make(edit trial, call) catch _ {}
+  }
+
+  view = trial.record_view(assignment, position, now)
+  trial.report(view, :stayed, now) == :recorded
 }
 
 // All of a pair's wordings together are given no more than the whole risk. The limit is only there

@@ -13,14 +13,19 @@ pub type Tally {
   pub readonly groups: Map<Group, Counts> = Map(),
   pub readonly counted: ProofOnly<List<View>> = proof_only([]),
 }
-  // Each view is counted once, and is one success if its reader stayed.
-  claim @total.views == @counted.size
-  claim @total.successes == @counted.count(view => view.stayed)
+  claim is_count_of(@total, @counted)
   // A group has the first views of its own position and minute, and no others.
   claim every group: Group {
     @counts_in(group).views == @counted.count(view => is_in(view, group))
       and @counts_in(group).successes == @counted.count(view => is_in(view, group) and view.stayed)
   }
+
+// Each view is counted once. It's one click if its reader clicked, and one success if they stayed.
+pub spec fn is_count_of(counts: Counts, views: [View]) -> Bool {
+  counts.views == views.size
+    and counts.clicks == views.count(view => view.clicked)
+    and counts.successes == views.count(view => view.stayed)
+}
 
 spec fn is_in(view: View, group: Group) -> Bool {
   view.position == group.position and view.shown_at.round_down(1m) == group.minute and view.is_first

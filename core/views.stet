@@ -44,10 +44,18 @@ pub type OpenViews {
   // Every view that has closed, as it was when it did.
   pub readonly closed: ProofOnly<List<View>> = proof_only([]),
 }
+  // A reader who stayed has clicked.
+  claim every view in @closed { view.clicked or not view.stayed }
+  claim every view in @open.items() { view.clicked or not view.stayed }
   // Every view is either open or closed, and none closes twice.
   claim @first_id + @closed.size + @open.size == @next_id
   claim every i, view in @closed { view.id == @first_id + i }
   claim every i, view in @open.items() { view.id == @first_id + @closed.size + i }
+  // The oldest open view is the first to be due.
+  claim every i, view in @open.items() {
+    view.shown_at <= @clock
+      and every later in @open.items()[i..] { view.shown_at <= later.shown_at }
+  }
   // No view closes before it has had time to report back.
   claim every view in @closed { @clock - view.shown_at >= @window }
 
@@ -55,7 +63,14 @@ pub type OpenViews {
 pub spec fn OpenViews.history(self) -> [View] { @closed + @open.items() }
 
 pub spec fn OpenViews.has_none_due(self) -> Bool {
-  @open.is_empty() or @clock - @open.items()[0].shown_at < @window
+  every view in @open.items() { @clock - view.shown_at < @window }
+}
+
+// The views that have had their whole window.
+pub spec fn OpenViews.due(self) -> [View] {
+  claim if @has_none_due() { result == @closed }
+
+  @history().filter(view => @clock - view.shown_at >= @window)
 }
 
 pub fn OpenViews.new(window: Duration, first_id: Size, now: Moment) -> OpenViews {
