@@ -2,7 +2,6 @@
 import random
 import siphash
 import unicode
-import ./core/evidence { share_a_position }
 import ./core/judging { Verdict }
 import ./core/lineup { Version, is_in_trial }
 import ./core/settings { Settings }
@@ -370,12 +369,18 @@ export fn Trial.review(edit self, now: Moment) -> Review {
       == (is_in_trial(old @versions, index) and not is_in_trial(@versions, index))
   }
 
-  // A version never loses to one that it didn't meet among new readers in the same position.
+  // A version only loses to a rival that was still in the trial, and that it's clearly behind.
   claim every index in result.dropped {
     any other, rival in @versions {
-      other != index and share_a_position(@versions[index].tally, rival.tally)
+      other != index
+        and is_in_trial(old @versions, other)
+        and judging.is_behind(@versions[index], rival, @settings)
+        and judging.is_shown_worse(@versions[index], rival, @versions.size - 1, @settings)
     }
   }
+
+  // No loser is left in the trial.
+  claim (old self).is_over() or judging.has_no_loser(@versions, @settings)
 
   @advance(now)
   if @verdict is not :running { return Review { dropped: [], verdict: @verdict } }

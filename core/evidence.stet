@@ -20,7 +20,28 @@ pub spec fn share_a_position(first: Tally, second: Tally) -> Bool {
   }
 }
 
+// Whether there's a position and minute in which the first had the lower rate of success.
+pub spec fn is_ever_behind(first: Tally, second: Tally) -> Bool {
+  any group: Group { lead(first.counts_in(group), second.counts_in(group)) < 0 }
+}
+
+// The difference between two rates of success, times both numbers of views.
+spec fn lead(ours: Counts, theirs: Counts) -> Int {
+  ours.successes * theirs.views - theirs.successes * ours.views
+}
+
+// How far the first is ahead, adding up each of these groups that both were shown in.
+pub spec fn lead_over(first: Tally, second: Tally, groups: [Group]) -> F64 {
+  group = groups.last() else return 0.0
+  earlier = lead_over(first, second, groups[..groups.size - 1])
+  (ours, theirs) = (first.counts_in(group), second.counts_in(group))
+  if ours.views == 0 or theirs.views == 0 { return earlier }
+  earlier + F64(lead(ours, theirs)) / F64(ours.views + theirs.views)
+}
+
 pub fn compare(first: Tally, second: Tally) -> Evidence {
+  claim identical(result.surplus, lead_over(first, second, first.groups.keys()))
+  claim result.surplus >= 0.0 or is_ever_behind(first, second)
   claim share_a_position(first, second) or identical(result, Evidence {})
 
   // Counts are only ever set against those of the same group.
@@ -32,6 +53,12 @@ pub fn compare(first: Tally, second: Tally) -> Evidence {
 
   var evidence = Evidence {}
   for group, _ in first.groups {
+    invariant identical(
+      evidence.surplus,
+      lead_over(first, second, first.groups.keys()[..first.groups.size - _rest.size()]),
+    )
+    invariant evidence.surplus >= 0.0 or is_ever_behind(first, second)
+
     ours = first.counts_in(group)
     theirs = second.counts_in(group)
     if ours.views > 0 and theirs.views > 0 { evidence.add(ours, theirs) }
@@ -41,10 +68,23 @@ pub fn compare(first: Tally, second: Tally) -> Evidence {
 }
 
 fn Evidence.add(edit self, ours: Counts, theirs: Counts) {
+  require ours.views > 0, theirs.views > 0
+
+  claim if old @surplus >= 0.0 and lead(ours, theirs) >= 0 { @surplus >= 0.0 }
+
   views = F64(ours.views + theirs.views)
   successes = F64(ours.successes + theirs.successes)
   share = F64(ours.views) / views
-  @surplus += F64(ours.successes) - share * successes
+
+  // This is `ours.successes - share * successes`, written so that rounding can't change its sign.
+  ahead_by = Int.of(i128(ours.successes) * theirs.views - i128(theirs.successes) * ours.views)
+    else panic("no minute has billions of new readers")
+  prove ahead_by == lead(ours, theirs)
+  prove views >= 1.0
+  prove views <= 1e18
+  prove if ahead_by >= 0 { 0.0 <= F64(ahead_by) <= 1e19 }
+  prove if ahead_by >= 0 { F64(ahead_by) / views >= 0.0 }
+  @surplus += F64(ahead_by) / views
   @variance += share * (1.0 - share) * successes * (views - successes) / (views - 1.0)
 }
 
@@ -58,7 +98,7 @@ fn Evidence.reach_of_luck(self, risk: F64) -> F64 {
 
 // Whether the first version has been shown to be worse than the second.
 pub fn Evidence.shows_worse(self, risk: F64) -> Bool {
-  claim if identical(self, Evidence {}) { not result }
+  claim if result { @surplus < 0.0 }
 
   @surplus < 0.0 and -@surplus > @reach_of_luck(risk)
 }

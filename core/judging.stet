@@ -1,5 +1,5 @@
 // Decides which versions to drop, how to share new readers, and when a trial is over.
-import ./evidence { compare, share_a_position }
+import ./evidence { compare, is_ever_behind, lead_over, share_a_position }
 import ./lineup { Version, Weight, is_in_trial, max_weight, min_weight }
 import ./settings { Settings }
 
@@ -23,14 +23,45 @@ pub fn share_of_risk(rewordings: Int) -> F64 {
   if rewordings == 0 { 0.75 } else { 0.25 / (F64(rewordings) * (F64(rewordings) + 1.0)) }
 }
 
+// Whether the evidence against a version has cleared the bar for this pair of wordings.
+pub spec fn is_shown_worse(
+  version: Version,
+  rival: Version,
+  rivals: Int,
+  settings: Settings,
+) -> Bool {
+  risk = settings.risk / F64(rivals) * share_of_risk(version.revision + rival.revision)
+  version.tally.total.views >= settings.min_views
+    and rival.tally.total.views >= settings.min_views
+    and compare(version.tally, rival.tally).shows_worse(risk)
+}
+
+// What must be true of any loser, wherever the bar is set: both it and its rival have had their
+// minimum, they've met, and it's behind, both in all and in at least one position and minute.
+pub spec fn is_behind(version: Version, rival: Version, settings: Settings) -> Bool {
+  version.tally.total.views >= settings.min_views
+    and rival.tally.total.views >= settings.min_views
+    and share_a_position(version.tally, rival.tally)
+    and lead_over(version.tally, rival.tally, version.tally.groups.keys()) < 0.0
+    and is_ever_behind(version.tally, rival.tally)
+}
+
 fn is_beaten(versions: [Version], index: Int, settings: Settings) -> Bool {
   require 0 <= index < versions.size
+
+  claim result
+    == (is_in_trial(versions, index) and any other, rival in versions {
+      other != index
+        and not rival.is_dropped
+        and is_shown_worse(versions[index], rival, versions.size - 1, settings)
+    })
 
   claim if result {
     any other, rival in versions {
       other != index
         and not rival.is_dropped
-        and share_a_position(versions[index].tally, rival.tally)
+        and is_behind(versions[index], rival, settings)
+        and is_shown_worse(versions[index], rival, versions.size - 1, settings)
     }
   }
 
@@ -53,9 +84,21 @@ pub fn drop_losers(edit versions: [Version], settings: Settings) -> List<Int> {
 
   claim versions.any(version => not version.is_dropped)
   claim only_dropped(old versions, versions, result, settings)
+  claim has_no_loser(versions, settings)
 
   var dropped = List<Int>()
   for index in 0..versions.size {
+    invariant only_dropped(old versions, versions, dropped, settings)
+    invariant every done in dropped { done < index }
+    invariant every done in 0..index {
+      every other, rival in versions {
+        other == done
+          or versions[done].is_dropped
+          or rival.is_dropped
+          or not is_shown_worse(versions[done], rival, versions.size - 1, settings)
+      }
+    }
+
     if is_beaten(versions, index, settings) {
       versions[index].is_dropped = true
       dropped.push(index)
@@ -65,8 +108,19 @@ pub fn drop_losers(edit versions: [Version], settings: Settings) -> List<Int> {
   dropped
 }
 
-// All that changed is that those versions were dropped, and each had had its minimum of views and
-// had met a rival in the same position.
+// No version that's still in the trial has been shown to be worse than another that is.
+pub spec fn has_no_loser(versions: [Version], settings: Settings) -> Bool {
+  every index, version in versions {
+    every other, rival in versions {
+      other == index
+        or version.is_dropped
+        or rival.is_dropped
+        or not is_shown_worse(version, rival, versions.size - 1, settings)
+    }
+  }
+}
+
+// All that changed is that those versions were dropped, and each had lost to a rival in the trial.
 pub spec fn only_dropped(
   before: [Version],
   after: [Version],
@@ -78,11 +132,12 @@ pub spec fn only_dropped(
       identical(after[index], Version { ..was, is_dropped: was.is_dropped or dropped.has(index) })
     })
     and every index in dropped {
-      is_in_trial(before, index)
-        and before[index].tally.total.views >= settings.min_views
-        and any other, rival in before {
-          other != index and share_a_position(before[index].tally, rival.tally)
-        }
+      is_in_trial(before, index) and any other, rival in before {
+        other != index
+          and not rival.is_dropped
+          and is_behind(before[index], rival, settings)
+          and is_shown_worse(before[index], rival, before.size - 1, settings)
+      }
     }
 }
 
