@@ -72,6 +72,15 @@ pub type Trial {
   claim every method except [record_view, report] { @views.history() == (old self).views.history() }
   claim judging.is_sound(@verdict, @versions, @settings)
   claim every method { identical(@settings, old @settings) }
+  // The last version left is the winner at once.
+  claim @verdict is not :running
+    or every index, _ in @versions { not judging.is_last_left(@versions, index) }
+  // Only a review drops a version or gives a verdict, and only a rewording moves the deadline.
+  claim every method except [review] {
+    @verdict == old @verdict
+      and every index, was in old @versions { @versions[index].is_dropped == was.is_dropped }
+  }
+  claim every method except [reword] { @deadline == old @deadline }
   // A verdict is never taken back.
   claim every method { old @verdict == :running or @verdict == old @verdict }
   // A returning reader keeps their version for as long as it stays in the trial.
@@ -150,6 +159,9 @@ export fn Trial.new(headlines: [Text], settings: Settings, seed: u64, now: Momen
       and result.views.clock == now
       and result.views.history().size == 0
       and result.readers.is_empty()
+      and result.versions.all(version => not version.is_dropped)
+      and result.verdict == :running
+      and result.deadline == now + settings.time_limit
   }
 
   if headlines.size < 2 { fail :too_few_headlines }
@@ -341,6 +353,7 @@ export fn Trial.reword(edit self, version: Int, headline: Str, now: Moment) fail
       and @versions[version].revision == old @versions[version].revision + 1
       and @versions[version].tally.total.views == 0
       and @views.clock == max(old @views.clock, now)
+      and @deadline == @views.clock + @settings.time_limit
   }
 
   if not 0 <= version < @versions.size { fail :unknown_version }
@@ -378,6 +391,13 @@ export fn Trial.review(edit self, now: Moment) -> Review {
         and judging.is_shown_worse(@versions[index], rival, @versions.size - 1, @settings)
     }
   }
+
+  // A trial ends just when all that are left have had their minimum, and either its time is up or
+  // they're level, as one alone always is.
+  claim (old self).is_over()
+    or @is_over()
+      == (judging.all_had_minimum(@versions, @settings)
+        and (@views.clock >= @deadline or judging.are_level(@versions, @settings)))
 
   // No loser is left in the trial.
   claim (old self).is_over() or judging.has_no_loser(@versions, @settings)

@@ -86,6 +86,9 @@ pub fn drop_losers(edit versions: [Version], settings: Settings) -> List<Int> {
   claim only_dropped(old versions, versions, result, settings)
   claim has_no_loser(versions, settings)
 
+  // Whoever beat the last loser is left, so a winner never has to wait for its minimum.
+  claim result.is_empty() or versions.any(version => is_contender(version, settings))
+
   var dropped = List<Int>()
   for index in 0..versions.size {
     invariant only_dropped(old versions, versions, dropped, settings)
@@ -165,22 +168,56 @@ fn earned_weight(versions: [Version], index: Int) -> Weight {
   weight.round().to_int(min_weight, max_weight) else panic("a chance is from 0 to 1")
 }
 
-// What a verdict says about the versions.
-pub spec fn is_sound(verdict: Verdict, versions: [Version], settings: Settings) -> Bool {
-  all_had_minimum = every version in versions {
+pub spec fn all_had_minimum(versions: [Version], settings: Settings) -> Bool {
+  every version in versions {
     version.is_dropped or version.tally.total.views >= settings.min_views
   }
+}
 
+// Whether two versions have been shown to be within the draw margin, or either is out of the trial.
+spec fn is_settled(versions: [Version], index: Int, other: Int, settings: Settings) -> Bool {
+  version = versions.get(index) else return true
+  rival = versions.get(other) else return true
+  risk = settings.risk / F64(versions.size - 1)
+  version.is_dropped
+    or rival.is_dropped
+    or compare(version.tally, rival.tally).shows_close(risk, settings.draw_margin)
+}
+
+pub spec fn are_level(versions: [Version], settings: Settings) -> Bool {
+  every index in 0..versions.size {
+    every other in 0..index { is_settled(versions, index, other, settings) }
+  }
+}
+
+// No version in the trial has a greater weight, and none that's listed earlier has as much.
+pub spec fn is_leader(versions: [Version], leader: Int) -> Bool {
+  is_in_trial(versions, leader) and every index, version in versions {
+    version.is_dropped
+      or version.weight < versions[leader].weight
+      or (version.weight == versions[leader].weight and index >= leader)
+  }
+}
+
+pub spec fn is_last_left(versions: [Version], last: Int) -> Bool {
+  every index: Int { is_in_trial(versions, index) == (index == last) }
+}
+
+// What a verdict says about the versions.
+pub spec fn is_sound(verdict: Verdict, versions: [Version], settings: Settings) -> Bool {
   match verdict {
     :running => true
-    :draw(leader) => all_had_minimum and is_in_trial(versions, leader)
-    :winner(winner) => all_had_minimum
-      and every index: Int { is_in_trial(versions, index) == (index == winner) }
+    :draw(leader) => all_had_minimum(versions, settings)
+      and is_leader(versions, leader)
+      and has_rival(versions, leader)
+    :winner(winner) => all_had_minimum(versions, settings) and is_last_left(versions, winner)
   }
 }
 
 pub fn verdict(versions: [Version], settings: Settings, is_out_of_time: Bool) -> Verdict {
   claim is_sound(result, versions, settings)
+  claim (result is not :running)
+    == (all_had_minimum(versions, settings) and (is_out_of_time or are_level(versions, settings)))
 
   // A draw takes new readers away from all but one version, so it waits for the minimum as well.
   if versions.any(version => not version.is_dropped and not is_contender(version, settings)) {
@@ -194,7 +231,7 @@ pub fn verdict(versions: [Version], settings: Settings, is_out_of_time: Bool) ->
 
 // Returns the version with the greatest weight. In a tie, that's the one that editors listed first.
 fn find_leader(versions: [Version]) -> Int {
-  claim is_in_trial(versions, result)
+  claim is_leader(versions, result)
 
   var leader =
     versions.find_where(version => not version.is_dropped) else panic("one is always left")
@@ -210,11 +247,20 @@ fn has_rival(versions: [Version], index: Int) -> Bool {
 }
 
 fn are_all_close(versions: [Version], settings: Settings) -> Bool {
+  claim result == are_level(versions, settings)
+
   risk = risk_per_rival(versions, settings)
   for index, version in versions {
-    for rival in versions[..index] {
+    invariant every done in 0..index {
+      every other in 0..done { is_settled(versions, done, other, settings) }
+    }
+
+    for other, rival in versions[..index] {
+      invariant every done in 0..other { is_settled(versions, index, done, settings) }
+
       if version.is_dropped or rival.is_dropped { continue }
       if not compare(version.tally, rival.tally).shows_close(risk, settings.draw_margin) {
+        prove not is_settled(versions, index, other, settings)
         return false
       }
     }
