@@ -113,6 +113,10 @@ pub type Trial {
       @versions[index].headline == was.headline and @versions[index].revision == was.revision
     }
   }
+  // Traffic only shifts in a review, or when a new wording starts afresh.
+  claim every method except [review, reword] {
+    every index, was in old @versions { @versions[index].weight == was.weight }
+  }
 
 // The version that a reader is bound to get, or none if one has yet to be picked for them.
 pub spec fn Trial.kept_version(self, key: u64) -> Int? {
@@ -215,6 +219,13 @@ export fn Trial.assign(edit self, reader: [u8]) -> Choice fails Problem {
   claim if succeeds and @verdict is :running { @has_met(@key_of(reader)) }
   claim every key: u64 {
     key == @key_of(reader) or @has_met(key) == (old self).has_met(key)
+  }
+
+  // A reader who has no version to keep gets the one whose ticket is drawn.
+  claim if succeeds and (old self).kept_version(@key_of(reader)) is none {
+    last random.Rng.below(_, tickets) returned ticket
+      and tickets == lineup.tickets_of(@versions)
+      and lineup.holds_ticket(@versions, result.assignment.version, ticket)
   }
 
   // Only a running trial's new reader gets a number, and it's one that nobody has had.
@@ -419,7 +430,12 @@ fn Trial.advance(edit self, now: Moment) {
 // Returns how each version was doing at the latest time that a call gave.
 export fn Trial.standings(self) -> List<Standing> {
   claim result.size == @versions.size
-  claim every index, version in @versions { result[index].counts == version.tally.total }
+  claim every index, version in @versions {
+    result[index].headline == version.headline
+      and result[index].is_dropped == version.is_dropped
+      and result[index].counts == version.tally.total
+      and identical(result[index].share, @chance_of(index))
+  }
 
   claim every standing in result {
     standing.counts.successes <= standing.counts.clicks <= standing.counts.views
@@ -439,6 +455,33 @@ export fn Trial.standings(self) -> List<Standing> {
       counts: version.tally.total,
     }
   })
+}
+
+// The chance that a new reader gets this version.
+pub spec fn Trial.chance_of(self, index: Int) -> F64 {
+  if @verdict is :winner(chosen) | :draw(chosen) {
+    return if index == chosen { 1.0 } else { 0.0 }
+  }
+
+  if not is_in_trial(@versions, index) { return 0.0 }
+  F64(@versions[index].weight) / F64(lineup.tickets_of(@versions))
+}
+
+// While a trial runs, each version in it has some chance of a new reader, and at least a fifth of
+// any other's, give or take rounding.
+pub proof fn keeps_a_fifth(trial: Trial, index: Int, other: Int) {
+  require not trial.is_over(), is_in_trial(trial.versions, index)
+
+  claim trial.chance_of(index) > 0.0
+  claim 5.0 * trial.chance_of(index) >= trial.chance_of(other) * (1.0 - 1e-12)
+
+  tickets = lineup.tickets_of(trial.versions)
+  prove 200 <= tickets <= 1000 * trial.versions.size
+  prove 200.0 <= F64(tickets) <= 1e20
+  prove 200.0 <= F64(trial.versions[index].weight) <= 1000.0
+  prove if is_in_trial(trial.versions, other) {
+    200.0 <= F64(trial.versions[other].weight) <= 1000.0
+  }
 }
 
 fn Trial.share_of(self, index: Int) -> F64 {

@@ -24,7 +24,19 @@ pub fn is_in_trial(versions: [Version], index: Int) -> Bool {
   0 <= index < versions.size and not versions[index].is_dropped
 }
 
+// New readers are shared by a raffle, in which each version has a run of tickets.
+pub spec fn tickets_of(versions: [Version]) -> Int {
+  versions.sum(version => if version.is_dropped { 0 } else { Int(version.weight) })
+}
+
+pub spec fn holds_ticket(versions: [Version], index: Int, ticket: Int) -> Bool {
+  is_in_trial(versions, index)
+    and 0 <= ticket - tickets_of(versions[..index]) < versions[index].weight
+}
+
 pub fn total_weight(versions: [Version]) -> Int {
+  claim result == tickets_of(versions)
+
   versions.sum(version => if version.is_dropped { 0 } else { Int(version.weight) })
 }
 
@@ -33,9 +45,15 @@ pub fn pick(versions: [Version], edit rng: random.Rng) -> Int {
   proved require versions.any(version => not version.is_dropped)
 
   claim is_in_trial(versions, result)
+  claim last random.Rng.below(_, tickets) returned number
+    and tickets == tickets_of(versions)
+    and holds_ticket(versions, result, number)
 
-  var ticket = rng.below(total_weight(versions))
+  drawn = rng.below(total_weight(versions))
+  var ticket = drawn
   for index, version in versions {
+    invariant ticket == drawn - tickets_of(versions[..index]) and ticket >= 0
+
     if version.is_dropped { continue }
     if ticket < version.weight { return index }
     ticket -= version.weight
