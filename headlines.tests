@@ -52,6 +52,24 @@ test "new readers are shared evenly, and each keeps their headline" {
   }
 }
 
+test "no two of many readers are taken for one, though their ids differ only at one end" {
+  var trial = new_trial()
+  same = "x".repeat(100)
+  for reader in 0..150_000 {
+    expect not trial.assign("{same}{reader}").assignment.is_returning
+    expect not trial.assign("{reader}{same}").assignment.is_returning
+  }
+}
+
+test "each seed gives a trial its own view ids" {
+  ids = List.filled_by(1000, seed => {
+    var trial = Trial.new(["Alpha", "Bravo"], Settings {}, u64(seed), start)
+    trial.record_view(trial.assign("ann").assignment, 1, start)
+  })
+
+  expect Set.of(ids).size == ids.size
+}
+
 test "a view and its success are counted together, once its window has passed" {
   var trial = new_trial()
   assignment = trial.assign("ann").assignment
@@ -195,6 +213,16 @@ test "a trial that nobody saw has no verdict, however long it runs" {
   expect trial.review(start + 1_000_000h) == Review { dropped: [], verdict: :running }
 }
 
+test "a time far in the future doesn't stop the trial, or close a view early" {
+  var trial = new_trial()
+  _ = trial.show_to_crowd("early", [20, 20, 20], start)
+  far = start + Duration.from_ms(Int.max_value())
+  trial.reword(0, "Better", far)
+  view = trial.record_view(trial.assign("ann").assignment, 1, start)
+  expect trial.report(view, :stayed, far) == :recorded
+  expect trial.review(far + 1h) == Review { dropped: [], verdict: :running }
+}
+
 test "a rewording starts that version's counts again, and its readers get the new words" {
   var trial = new_trial()
   given = trial.show_to_crowd("early", [20, 20, 20], start)
@@ -207,6 +235,18 @@ test "a rewording starts that version's counts again, and its readers get the ne
   for reader, version in given {
     expect trial.assign("early {reader}").headline == ["Alpha", "Better", "Charlie"][version]
   }
+}
+
+test "a new wording starts with the weight that a review would give it, whatever the old one had" {
+  var trial = new_trial()
+  _ = trial.show_to_crowd("early", [20, 23, 20], start)
+  _ = trial.review(start + 2m)
+  version = each(0, 1)
+  earned = trial.versions[version].weight
+  trial.reword(version, "Better", start + 2m)
+  fresh = trial.versions[version].weight
+  _ = trial.review(start + 2m)
+  expect fresh != earned and fresh == trial.versions[version].weight
 }
 
 test "views and reports of an earlier wording don't count for the new one" {

@@ -39,6 +39,12 @@ test "a tie shows nothing, even if every view or none succeeded" {
   expect compare(tally, tally).chance_of_better() == 0.5
 }
 
+test "the chance of being better is within 0.01 of the normal distribution's" {
+  // With the prior's, the variance is 100, so these are -1, 0.5 and 2 deviations.
+  (surplus, chance) = each((-10.0, 0.1587), (5.0, 0.6915), (20.0, 0.9772))
+  expect (Evidence { surplus, variance: 84.0 }.chance_of_better() - chance).abs() < 0.01
+}
+
 test "a few lucky views don't beat a version with many" {
   expect not compare(tally_of([(1, 5000, 50)]), tally_of([(1, 3, 3)])).shows_worse(0.05)
 }

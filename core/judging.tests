@@ -42,6 +42,19 @@ test "a small lead drops nobody, but draws more new readers" {
   expect versions[1].weight > 2 * versions[0].weight
 }
 
+test "a version's weight comes from its strongest rival that's still in the trial" {
+  (weak, middle, strong) =
+    (version([(1, 2000, 80)]), version([(1, 2000, 90)]), version([(1, 2000, 100)]))
+  var pair = [middle, strong]
+  shift_traffic(edit pair)
+
+  gone = Version { ..version([(1, 2000, 500)]), is_dropped: true }
+  (first, second) = each((weak, strong), (strong, weak))
+  var crowd = [middle, first, second, gone]
+  shift_traffic(edit crowd)
+  expect crowd[0].weight == pair[0].weight
+}
+
 test "versions that beat each other in a circle aren't all dropped" {
   var versions = [
     version([(1, 1000, 500), (3, 1000, 0)]),
@@ -65,6 +78,20 @@ test "it's a draw when all that are left are close, and a tie goes to the first"
   unclear = version([(1, 1000, 300)])
   expect verdict([dropped, close, close], defaults, is_out_of_time: false) == :draw(1)
   expect verdict([unclear, close, close], defaults, is_out_of_time: false) == :running
+}
+
+// The fewest views that show two versions near 30% to be close were worked out apart from this
+// code.
+test "a draw takes more views if one version is ahead, or with more versions" {
+  (lead, dropped, least) = each((0, 0, 10_930), (50, 0, 15_830), (0, 1, 12_520))
+  views = each(least - 10, least)
+  var versions: List<Version> = [
+    version([(1, views, views * 3 / 10 + lead)]),
+    version([(1, views, views * 3 / 10)]),
+  ]
+  versions.grow_by(dropped, Version { ..version([]), is_dropped: true })
+  expect verdict(versions, defaults, is_out_of_time: false)
+    == if views == least { :draw(0) } else { :running }
 }
 
 test "out of time, it's a draw in favor of the leader, but only once each has had its minimum" {
