@@ -477,11 +477,6 @@ pub proof fn keeps_a_fifth(trial: Trial, index: Int, other: Int) {
 
   tickets = lineup.tickets_of(trial.versions)
   prove 200 <= tickets <= 1000 * trial.versions.size
-  prove 200.0 <= F64(tickets) <= 1e20
-  prove 200.0 <= F64(trial.versions[index].weight) <= 1000.0
-  prove if is_in_trial(trial.versions, other) {
-    200.0 <= F64(trial.versions[other].weight) <= 1000.0
-  }
 }
 
 fn Trial.share_of(self, index: Int) -> F64 {

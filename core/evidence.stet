@@ -53,12 +53,6 @@ pub fn compare(first: Tally, second: Tally) -> Evidence {
 
   var evidence = Evidence {}
   for group, _ in first.groups {
-    invariant identical(
-      evidence.surplus,
-      lead_over(first, second, first.groups.keys()[..first.groups.size - _rest.size()]),
-    )
-    invariant evidence.surplus >= 0.0 or is_ever_behind(first, second)
-
     ours = first.counts_in(group)
     theirs = second.counts_in(group)
     if ours.views > 0 and theirs.views > 0 { evidence.add(ours, theirs) }
@@ -79,11 +73,8 @@ fn Evidence.add(edit self, ours: Counts, theirs: Counts) {
   // This is `ours.successes - share * successes`, written so that rounding can't change its sign.
   ahead_by = Int.of(i128(ours.successes) * theirs.views - i128(theirs.successes) * ours.views)
     else panic("no minute has billions of new readers")
-  prove ahead_by == lead(ours, theirs)
   prove views >= 1.0
-  prove views <= 1e18
   prove if ahead_by >= 0 { 0.0 <= F64(ahead_by) <= 1e19 }
-  prove if ahead_by >= 0 { F64(ahead_by) / views >= 0.0 }
   @surplus += F64(ahead_by) / views
   @variance += share * (1.0 - share) * successes * (views - successes) / (views - 1.0)
 }

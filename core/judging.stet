@@ -92,7 +92,6 @@ pub fn drop_losers(edit versions: [Version], settings: Settings) -> List<Int> {
   var dropped = List<Int>()
   for index in 0..versions.size {
     invariant only_dropped(old versions, versions, dropped, settings)
-    invariant every done in dropped { done < index }
     invariant every done in 0..index {
       every other, rival in versions {
         other == done

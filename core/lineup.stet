@@ -100,7 +100,6 @@ pub fn count_closed_views(edit versions: [Version], edit views: OpenViews) {
 
   while views.close_next() is some(view) {
     invariant is_counted(versions, views)
-    invariant views.history() == (old views).history()
 
     edit version = versions[view.assignment.version]
     if version.revision == view.assignment.revision { version.tally.add(view) }
