@@ -1,6 +1,9 @@
 # Notes
 
 ## Open questions about the spec
+- **Does the page service keep a whole `Assignment` between `Assign` and `RecordView`?** We assume
+  so. One that stores just some of its fields has to store `Newcomer` too, or new readers' views get
+  `ErrUnknownNewcomer`.
 - **Does the risk cover a whole trial, however often it's reworded?** We take it that it does, so a
   later wording needs a clearer lead to win or lose.
 

@@ -90,30 +90,64 @@ On the page in tests/newsroom.tests, where the story fades and moves, at 100 vie
 headline with twice its rivals' successes typically won in 3 minutes, and one with 25% more in 9.
 Equal headlines were given a winner in 17 of 1,000 hour-long trials.
 
+test/risk.stet and slow/risk.stet give luck every chance, at risks from 1% to 90%, with up to eight
+equal versions that are all reworded. The nearest that they come to the limit is a winner in 15% of
+trials at a risk of 20%, on a story with 800,000 new readers and seven rewordings.
+
 Assigning a reader and recording their view took about 1.5 µs from Go. A trial remembers every
-reader until it's closed: 3.6 million took 135 MB. Its calls wait whenever that table doubles,
+reader until it's closed: 3.6 million took 140 MB. Its calls wait whenever that table doubles,
 which took 0.6 s near 17 million readers.
 
 ## What's proved
+These are proved of the Stet library, by the times that its caller gives. A reader is known by a
+64-bit hash of their id, so two with the same hash would be taken for one.
+
+**Readers**
 - A returning reader gets the same headline, whatever calls come between, unless its version was
-  dropped or reworded.
-- No version is dropped, and there's no verdict, until its minimum number of views have each had
-  their whole report window, by the times that the caller gave.
-- Each view is counted at most once, and is one success only if its reader was reported to stay.
-- While a trial runs, a reader is assigned as new on their first visit and on no other.
-- The counts that are set against each other are of new readers' views alone, from the same position
-  and minute. A version is never dropped unless it and another have had such views in one position.
-- A version's counts are of its present wording's views alone.
-- Every reader gets a version that's still in the trial. A dropped version never comes back, each
-  drop is announced once, and a verdict never changes.
+  dropped or reworded. Every reader gets a version that's still in the trial.
+- While a trial runs, a reader is assigned as new on their first visit and on no other. At most one
+  view of that assignment is a first view, however many are recorded with it, and no view of a later
+  assignment is. This rests on the page service passing assignments back unchanged.
+- While a trial runs, a new reader's version is chosen by one random ticket, and the share in the
+  standings is that version's part of the tickets. Each version in the trial has at least a fifth of
+  any other's share. That the random numbers are even is only tested.
+
+**Views and reports**
+- A view of any assignment that the trial gave is taken, however late it comes.
+- A report is taken if it comes inside its view's window, and is too late otherwise.
+- The standings give each version's headline and whether it was dropped. Their counts are of all the
+  views of its present wording whose windows have passed, and of no others. Each view is counted
+  once, is one click if any report was taken, and is one success if one said that its reader stayed.
+
+**Drops and verdicts**
+- The counts that are set against each other are of first views alone, from the same position and
+  minute.
+- A version is only dropped for a rival that was in the trial when the review began, and only once
+  each has had its minimum number of views, with their whole report windows.
+- It has to be behind that rival when their positions and minutes are added up, and to have the
+  lower rate of success in at least one of them.
+- A review of a running trial drops a version only if the evidence against it has cleared the bar,
+  and leaves in no version that's that far behind another that's left. The shares of the risk that a
+  pair's wordings get add up to no more than the whole, for up to a million rewordings. How high the
+  bar is for a given share is only tested.
+- The last version left wins in that same review. Otherwise a review calls a draw just when all that
+  are left have had their minimum, and either the time limit has passed or they're shown to be
+  close. The draw goes to the one with the greatest weight in sharing new readers, or to the first
+  listed in a tie. What counts as close, and the weight that a version earns, are only tested.
+- A dropped version never comes back, each drop is announced once, and a verdict never changes.
 
 ## What's only tested
-- That the right version wins, that traffic shifts toward it, and that a draw is called when it
-  should be. The statistic is checked against a published one, and whole trials are simulated.
+- The statistics: the variance, the bars for a drop and a draw, and each version's weight. They're
+  checked against a published statistic and against figures that were worked out separately.
+- That a better headline wins within minutes, and that traffic shifts toward it. Whole trials are
+  simulated.
 - That equal headlines get a winner no more often than the risk allows, with or without rewordings.
+  The bar rests on a normal approximation, and on new readers acting independently.
 - That returning readers change no drop, share or verdict, except by helping a version to its
   minimum.
+- Which settings are refused and which headlines are blank, and that different ids hash differently.
 - The Go package, including its lock and its clock.
 
-Three of the library's own assumptions are checked as it runs, as are overflows of its counters. If
-one failed, or memory ran out, Go would get `ErrStopped` and that trial would be lost.
+Five of the library's own assumptions are checked as it runs, such as that no minute has billions of
+new readers, and so are overflows of its counters. If one failed, or memory ran out, Go would get
+`ErrStopped` and that trial would be lost.
