@@ -270,6 +270,14 @@ test "a rewording gains nothing from being new to readers who had seen the story
   expect trial.review(start + 4m) == Review { dropped: [], verdict: :running }
 }
 
+test "a rewording gains nothing from a rise in interest partway through a minute" {
+  var trial = new_trial()
+  _ = trial.show_to_crowd("early", [5, 5, 5], start)
+  trial.reword(1, "Other words", start + 30s)
+  _ = trial.show_to_crowd("late", [30, 30, 30], start + 30s)
+  expect trial.review(start + 3m) == Review { dropped: [], verdict: :running }
+}
+
 test "a loser that's reworded in time needs a new minimum of views" {
   var trial = new_trial()
   _ = trial.show_to_crowd("early", [1, 50, 1], start)
