@@ -4,6 +4,7 @@ import siphash
 import unicode
 import ./core/judging { Verdict }
 import ./core/lineup { Version, is_in_trial }
+import ./core/rounds { Rounds }
 import ./core/settings { Settings }
 import ./core/tally { Counts, is_count_of }
 import ./core/views { Assignment, OpenViews, Receipt, Report, View }
@@ -51,6 +52,7 @@ pub type Trial {
   readers: Map<u64, Int> = Map(),
   // Whether each newcomer has had their first view, in the order of their numbers.
   has_viewed: List<Bool> = [],
+  rounds: Rounds = Rounds(),
   hash_key: [u8; 16],
   rng: random.Rng,
   deadline: Moment,
@@ -116,6 +118,12 @@ pub type Trial {
   // Traffic only shifts in a review, or when a new wording starts afresh.
   claim every method except [review, reword] {
     every index, was in old @versions { @versions[index].weight == was.weight }
+  }
+  // Whatever changes a weight or a wording ends the round, just after the latest newcomer.
+  claim every end in @rounds.ends { end <= @has_viewed.size }
+  claim every method {
+    @rounds.ends == old @rounds.ends + [old @has_viewed.size]
+      or (@rounds.ends == old @rounds.ends and lineup.is_same_raffle(old @versions, @versions))
   }
 
 // The version that a reader is bound to get, or none if one has yet to be picked for them.
@@ -280,6 +288,7 @@ export fn Trial.record_view(edit self, assignment: Assignment, position: Int, no
           id: result,
           assignment,
           is_first: is_new and not old @has_viewed[assignment.newcomer - 1],
+          round: (old self).rounds.round_of(assignment.newcomer),
           position,
           shown_at: @views.clock,
         },
@@ -305,7 +314,7 @@ export fn Trial.record_view(edit self, assignment: Assignment, position: Int, no
   }
 
   @advance(now)
-  @views.add(assignment, is_first, position)
+  @views.add(assignment, is_first, @rounds.round_of(assignment.newcomer), position)
 }
 
 // Records what a view's reader did. Reports may come in any order, and more than once.
@@ -378,6 +387,7 @@ export fn Trial.reword(edit self, version: Int, headline: Str, now: Moment) fail
   @advance(now)
   revision = Size.of(@versions[version].revision + 1) else panic("nobody rewords 2^56 times")
   @versions[version] = Version { headline, revision }
+  @rounds.end_after(@has_viewed.size)
   @deadline = @views.clock + @settings.time_limit
 }
 
@@ -417,7 +427,7 @@ export fn Trial.review(edit self, now: Moment) -> Review {
   if @verdict is not :running { return Review { dropped: [], verdict: @verdict } }
 
   dropped = judging.drop_losers(edit @versions, @settings)
-  judging.shift_traffic(edit @versions)
+  if judging.shift_traffic(edit @versions) { @rounds.end_after(@has_viewed.size) }
   @verdict = judging.verdict(@versions, @settings, is_out_of_time: @views.clock >= @deadline)
   Review { dropped, verdict: @verdict }
 }

@@ -189,7 +189,7 @@ test "views that are recorded with one assignment are counted, but only the firs
 
   expect trial.review(start + 2m) == Review { dropped: [], verdict: :running }
   expect trial.standings().sum(standing => standing.counts.views) == 2 * 3600 + 5000
-  group = tally.Group { position: 1, minute: start }
+  group = tally.Group { position: 1, round: 0 }
   expect trial.versions.sum(version => version.tally.counts_in(group).views) == 3600 + 1
 }
 
@@ -247,6 +247,7 @@ test "a new wording starts with the weight that a review would give it, whatever
   fresh = trial.versions[version].weight
   _ = trial.review(start + 2m)
   expect fresh != earned and fresh == trial.versions[version].weight
+  expect fresh == trial.versions[version].earned_weight
 }
 
 test "views and reports of an earlier wording don't count for the new one" {

@@ -20,7 +20,7 @@ pub spec fn share_a_position(first: Tally, second: Tally) -> Bool {
   }
 }
 
-// Whether there's a position and minute in which the first had the lower rate of success.
+// Whether there's a position and round in which the first had the lower rate of success.
 pub spec fn is_ever_behind(first: Tally, second: Tally) -> Bool {
   any group: Group { lead(first.counts_in(group), second.counts_in(group)) < 0 }
 }
@@ -72,7 +72,7 @@ fn Evidence.add(edit self, ours: Counts, theirs: Counts) {
 
   // This is `ours.successes - share * successes`, written so that rounding can't change its sign.
   ahead_by = Int.of(i128(ours.successes) * theirs.views - i128(theirs.successes) * ours.views)
-    else panic("no minute has billions of new readers")
+    else panic("no round has billions of new readers")
   prove views >= 1.0
   prove if ahead_by >= 0 { 0.0 <= F64(ahead_by) <= 1e19 }
   @surplus += F64(ahead_by) / views

@@ -6,6 +6,10 @@ import ./settings { Settings }
 // A winner or a draw holds the version that new readers get from then on.
 pub type Verdict = running | winner(Int) | draw(Int)
 
+// Each shift of traffic ends a round, and readers are only compared within one. So traffic waits
+// until some version's chance of being the better one has moved by a tenth.
+const least_shift = (max_weight - min_weight) / 10
+
 // Whether a version is still in the trial, and has had enough views to be judged or to judge by.
 fn is_contender(version: Version, settings: Settings) -> Bool {
   not version.is_dropped and version.tally.total.views >= settings.min_views
@@ -37,7 +41,7 @@ pub spec fn is_shown_worse(
 }
 
 // What must be true of any loser, wherever the bar is set: both it and its rival have had their
-// minimum, they've met, and it's behind, both in all and in at least one position and minute.
+// minimum, they've met, and it's behind, both in all and in at least one position and round.
 pub spec fn is_behind(version: Version, rival: Version, settings: Settings) -> Bool {
   version.tally.total.views >= settings.min_views
     and rival.tally.total.views >= settings.min_views
@@ -143,18 +147,28 @@ pub spec fn only_dropped(
     }
 }
 
-// Weights each version by its chance of being better than its strongest rival.
-pub fn shift_traffic(edit versions: [Version]) {
+// Weights each version by its chance of being better than its strongest rival. Returns whether that
+// was enough of a change to shift traffic.
+pub fn shift_traffic(edit versions: [Version]) -> Bool {
   claim every index, was in old versions {
-    identical(versions[index], Version { ..was, weight: versions[index].weight })
+    earned_weight = versions[index].earned_weight
+    weight = if result { earned_weight } else { was.weight }
+    identical(versions[index], Version { ..was, weight, earned_weight })
   }
 
   for index in 0..versions.size {
-    if not versions[index].is_dropped { versions[index].weight = earned_weight(versions, index) }
+    if not versions[index].is_dropped { versions[index].earned_weight = weigh(versions, index) }
   }
+
+  is_due = versions.any(version => (version.earned_weight - version.weight).abs() >= least_shift)
+  if is_due {
+    for edit version in versions { version.weight = version.earned_weight }
+  }
+
+  is_due
 }
 
-fn earned_weight(versions: [Version], index: Int) -> Weight {
+fn weigh(versions: [Version], index: Int) -> Weight {
   require 0 <= index < versions.size
 
   var chance = 1.0
@@ -189,12 +203,12 @@ pub spec fn are_level(versions: [Version], settings: Settings) -> Bool {
   }
 }
 
-// No version in the trial has a greater weight, and none that's listed earlier has as much.
+// No version in the trial has earned a greater weight, and none that's listed earlier as much.
 pub spec fn is_leader(versions: [Version], leader: Int) -> Bool {
   is_in_trial(versions, leader) and every index, version in versions {
     version.is_dropped
-      or version.weight < versions[leader].weight
-      or (version.weight == versions[leader].weight and index >= leader)
+      or version.earned_weight < versions[leader].earned_weight
+      or (version.earned_weight == versions[leader].earned_weight and index >= leader)
   }
 }
 
@@ -228,14 +242,16 @@ pub fn verdict(versions: [Version], settings: Settings, is_out_of_time: Bool) ->
   if is_out_of_time or are_all_close(versions, settings) { :draw(leader) } else { :running }
 }
 
-// Returns the version with the greatest weight. In a tie, that's the one that editors listed first.
+// Returns the version that has earned the greatest weight, or in a tie the first listed.
 fn find_leader(versions: [Version]) -> Int {
   claim is_leader(versions, result)
 
   var leader =
     versions.find_where(version => not version.is_dropped) else panic("one is always left")
   for index, version in versions {
-    if not version.is_dropped and version.weight > versions[leader].weight { leader = index }
+    if not version.is_dropped and version.earned_weight > versions[leader].earned_weight {
+      leader = index
+    }
   }
 
   leader

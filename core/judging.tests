@@ -38,20 +38,28 @@ test "a lead has to be clearer once either version has been reworded, or with mo
 test "a small lead drops nobody, but draws more new readers" {
   var versions = [version([(1, 2000, 80)]), version([(1, 2000, 100)])]
   expect drop_losers(edit versions, defaults).is_empty()
-  shift_traffic(edit versions)
+  expect shift_traffic(edit versions)
   expect versions[1].weight > 2 * versions[0].weight
+}
+
+test "a slight lead doesn't shift traffic, but does decide a draw" {
+  (successes, weights) = each((83, [600, 600]), (84, [510, 690]))
+  var versions = [version([(1, 2000, 80)]), version([(1, 2000, successes)])]
+  expect shift_traffic(edit versions) == (successes == 84)
+  expect versions.map(version => Int(version.weight)) == weights
+  expect verdict(versions, defaults, is_out_of_time: true) == :draw(1)
 }
 
 test "a version's weight comes from its strongest rival that's still in the trial" {
   (weak, middle, strong) =
     (version([(1, 2000, 80)]), version([(1, 2000, 90)]), version([(1, 2000, 100)]))
   var pair = [middle, strong]
-  shift_traffic(edit pair)
+  expect shift_traffic(edit pair)
 
   gone = Version { ..version([(1, 2000, 500)]), is_dropped: true }
   (first, second) = each((weak, strong), (strong, weak))
   var crowd = [middle, first, second, gone]
-  shift_traffic(edit crowd)
+  expect shift_traffic(edit crowd)
   expect crowd[0].weight == pair[0].weight
 }
 
@@ -68,7 +76,7 @@ test "versions that beat each other in a circle aren't all dropped" {
 
 test "with no evidence, new readers are shared evenly" {
   var versions = [version([]), version([(1, 1000, 900)]), version([(2, 1000, 0)])]
-  shift_traffic(edit versions)
+  expect not shift_traffic(edit versions)
   expect versions.map(version => version.weight) == [600, 600, 600]
 }
 
@@ -97,7 +105,7 @@ test "a draw takes more views if one version is ahead, or with more versions" {
 test "out of time, it's a draw in favor of the leader, but only once each has had its minimum" {
   views = each(999, 1000)
   var versions = [version([(1, views, 40)]), version([(1, 1000, 50)])]
-  shift_traffic(edit versions)
+  expect shift_traffic(edit versions)
   expect verdict(versions, defaults, is_out_of_time: true)
     == if views == 1000 { :draw(1) } else { :running }
 }

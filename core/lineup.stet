@@ -11,12 +11,16 @@ pub const min_weight = max_weight / 5
 
 pub type Weight = Int where min_weight <= it <= max_weight
 
+const even_weight = (min_weight + max_weight) / 2
+
 pub data Version {
   headline: Text,
   revision: Size = 0,
   is_dropped: Bool = false,
   // Its share of new readers, relative to the other versions that are still in the trial.
-  weight: Weight = (min_weight + max_weight) / 2,
+  weight: Weight = even_weight,
+  // The weight that it deserved at the latest review, and gets when traffic next shifts.
+  earned_weight: Weight = even_weight,
   tally: Tally = Tally(),
 }
 
@@ -32,6 +36,13 @@ pub spec fn tickets_of(versions: [Version]) -> Int {
 pub spec fn holds_ticket(versions: [Version], index: Int, ticket: Int) -> Bool {
   is_in_trial(versions, index)
     and 0 <= ticket - tickets_of(versions[..index]) < versions[index].weight
+}
+
+// Each version has the same wording and the same number of tickets, unless it's been dropped.
+pub spec fn is_same_raffle(before: [Version], after: [Version]) -> Bool {
+  after.size == before.size and every index, was in before {
+    after[index].revision == was.revision and after[index].weight == was.weight
+  }
 }
 
 pub fn total_weight(versions: [Version]) -> Int {

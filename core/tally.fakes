@@ -11,6 +11,7 @@ pub fn tally_of(rows: [(Int, Int, Int)]) -> Tally {
         id,
         assignment,
         is_first: true,
+        round: 0,
         position,
         shown_at: Moment.epoch(),
         clicked: stayed,

@@ -4,9 +4,9 @@ import ./views { View }
 pub data Counts { views: Size = 0, clicks: Size = 0, successes: Size = 0 }
 
 // First views that had the same chance of success, apart from their headline. A story draws more
-// readers at the top of the page and while it's fresh. Shifting traffic gives each version its own
-// mix of both, so plain totals would mislead.
-pub data Group { position: Int, minute: Moment }
+// readers at the top of the page, and its audience changes from one round to the next. Shifting
+// traffic gives each version its own mix of both, so plain totals would mislead.
+pub data Group { position: Int, round: Int }
 
 pub type Tally {
   pub readonly total: Counts = Counts {},
@@ -14,7 +14,7 @@ pub type Tally {
   pub readonly counted: ProofOnly<List<View>> = proof_only([]),
 }
   claim is_count_of(@total, @counted)
-  // A group has the first views of its own position and minute, and no others.
+  // A group has the first views of its own position and round, and no others.
   claim every group: Group {
     @counts_in(group).views == @counted.count(view => is_in(view, group))
       and @counts_in(group).successes == @counted.count(view => is_in(view, group) and view.stayed)
@@ -28,7 +28,7 @@ pub spec fn is_count_of(counts: Counts, views: [View]) -> Bool {
 }
 
 spec fn is_in(view: View, group: Group) -> Bool {
-  view.position == group.position and view.shown_at.round_down(1m) == group.minute and view.is_first
+  view.position == group.position and view.round == group.round and view.is_first
 }
 
 pub fn Tally.new() -> Tally { Tally {} }
@@ -45,7 +45,7 @@ pub fn Tally.add(edit self, view: View) {
   // reader can return without limit. So no group of their views is a fair test of a headline.
   if not view.is_first { return }
 
-  group = Group { position: view.position, minute: view.shown_at.round_down(1m) }
+  group = Group { position: view.position, round: view.round }
   @groups.get_or_insert(group, Counts {}).add(view)
 }
 

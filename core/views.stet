@@ -26,6 +26,8 @@ pub data View {
   assignment: Assignment,
   // Whether it's a new reader's first view. No others are used to compare versions.
   is_first: Bool,
+  // For a first view, the round in which its reader was assigned.
+  round: Int,
   position: Int,
   shown_at: Moment,
   clicked: Bool = false,
@@ -82,12 +84,19 @@ pub fn OpenViews.new(window: Duration, first_id: Size, now: Moment) -> OpenViews
 pub fn OpenViews.advance(edit self, now: Moment) { @clock = max(@clock, now) }
 
 // Opens a view at the current time, and returns its id.
-pub fn OpenViews.add(edit self, assignment: Assignment, is_first: Bool, position: Int) -> Int {
+pub fn OpenViews.add(
+  edit self,
+  assignment: Assignment,
+  is_first: Bool,
+  round: Int,
+  position: Int,
+) -> Int {
   claim @open.items()
-    == old @open.items() + [View { id: result, assignment, is_first, position, shown_at: @clock }]
+    == old @open.items()
+      + [View { id: result, assignment, is_first, round, position, shown_at: @clock }]
 
   id = @next_id
-  @open.push_back(View { id, assignment, is_first, position, shown_at: @clock })
+  @open.push_back(View { id, assignment, is_first, round, position, shown_at: @clock })
   @next_id += 1
   id
 }

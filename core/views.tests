@@ -8,7 +8,7 @@ fn OpenViews.close_at(edit self, elapsed: Duration) -> View? {
 
 test "a view stays open for its whole window, and then closes once" {
   var views = OpenViews(1m, 7, start)
-  id = views.add(assignment, true, 3)
+  id = views.add(assignment, true, 0, 3)
   expect views.close_at(1m - 1us) is none
   expect views.report(id, :stayed) == :recorded
 
@@ -16,6 +16,7 @@ test "a view stays open for its whole window, and then closes once" {
     id,
     assignment,
     is_first: true,
+    round: 0,
     position: 3,
     shown_at: start,
     clicked: true,
@@ -29,7 +30,7 @@ test "a view stays open for its whole window, and then closes once" {
 
 test "reports may come in any order, and any number of times" (reports: List<Report>) {
   var views = OpenViews(1m, 7, start)
-  id = views.add(assignment, true, 0)
+  id = views.add(assignment, true, 0, 0)
   for i, report in reports {
     is_news = i == 0 or (report == :stayed and not reports[..i].has(:stayed))
     expect views.report(id, report) == if is_news { :recorded } else { :repeated }
@@ -42,10 +43,10 @@ test "reports may come in any order, and any number of times" (reports: List<Rep
 
 test "a report finds its view after earlier ones have closed" {
   var views = OpenViews(1m, 7, start)
-  _ = views.add(assignment, true, 0)
+  _ = views.add(assignment, true, 0, 0)
   views.advance(start + 30s)
-  second = views.add(assignment, true, 0)
-  _ = views.add(assignment, true, 0)
+  second = views.add(assignment, true, 0, 0)
+  _ = views.add(assignment, true, 0, 0)
   expect views.close_at(1m)?.id == 7
   expect views.report(second, :stayed) == :recorded
   expect views.close_at(90s)?.stayed == true
@@ -54,14 +55,14 @@ test "a report finds its view after earlier ones have closed" {
 
 test "an id that was never given is unknown" {
   var views = OpenViews(1m, 7, start)
-  _ = views.add(assignment, true, 0)
+  _ = views.add(assignment, true, 0, 0)
   expect views.report(each(Int.min_value(), 0, 6, 8, Int.max_value()), :stayed) is none
 }
 
 test "a clock that steps back doesn't shorten a window" {
   var views = OpenViews(1m, 7, start + 10m)
   views.advance(start)
-  _ = views.add(assignment, true, 0)
+  _ = views.add(assignment, true, 0, 0)
   expect views.close_at(10m + 59s) is none
   expect views.close_at(11m) is not none
 }
