@@ -52,7 +52,7 @@ pub type Trial {
   readers: Map<u64, Int> = Map(),
   // Whether each newcomer has had their first view, in the order of their numbers.
   has_viewed: List<Bool> = [],
-  rounds: Rounds = Rounds(),
+  pub readonly rounds: Rounds = Rounds(),
   hash_key: [u8; 16],
   rng: random.Rng,
   deadline: Moment,
@@ -125,6 +125,12 @@ pub type Trial {
     @rounds.ends == old @rounds.ends + [old @has_viewed.size]
       or (@rounds.ends == old @rounds.ends and lineup.is_same_raffle(old @versions, @versions))
   }
+  // A reader stays in the round that they were assigned in, however late their view is.
+  claim every method {
+    every newcomer in 1..=old @has_viewed.size {
+      @rounds.round_of(newcomer) == (old self).rounds.round_of(newcomer)
+    }
+  }
 
 // The version that a reader is bound to get, or none if one has yet to be picked for them.
 pub spec fn Trial.kept_version(self, key: u64) -> Int? {
@@ -152,6 +158,8 @@ pub spec fn Trial.has_met(self, key: u64) -> Bool { @readers.has(key) }
 pub spec fn Trial.has_numbered(self, assignment: Assignment) -> Bool {
   assignment.is_returning or @is_over() or 1 <= assignment.newcomer <= @has_viewed.size
 }
+
+pub spec fn Trial.newcomers(self) -> Int { @has_viewed.size }
 
 pub spec fn Trial.is_over(self) -> Bool { @verdict is not :running }
 

@@ -143,6 +143,19 @@ test "losers are dropped once their views have had time to report back" {
   expect trial.assign("{each("early", "new")} {each(0..3)}").headline == "Bravo"
 }
 
+test "a review after every view doesn't stop a trial from learning" {
+  var trial = Trial.new(["Alpha", "Bravo"], Settings {}, 1, start), now = start
+  for reader in 0..8000 {
+    assignment = trial.assign("{reader}").assignment
+    view = trial.record_view(assignment, 1, now)
+    if reader % 10 <= assignment.version { _ = trial.report(view, :stayed, now) }
+    now += 100ms
+    _ = trial.review(now)
+  }
+
+  expect trial.review(now).verdict == :winner(1)
+}
+
 test "only a dropped version's readers move, and then they stay put" {
   var trial = new_trial()
   given = trial.show_to_crowd("early", [20, 23, 1], start)

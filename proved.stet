@@ -1,6 +1,6 @@
 // This file is only here for its proofs, which are about whole runs of calls.
 import ./core/judging { share_of_risk }
-import ./core/lineup { is_in_trial, is_known }
+import ./core/lineup { is_in_trial, is_known, is_same_raffle }
 import ./core/views { Assignment, Report }
 import ./headlines { Trial }
 
@@ -53,6 +53,36 @@ pub fn is_new_only_once(edit trial: Trial, reader: [u8], between: [Call]) -> Pro
 
   second = trial.assign(reader)
   proof_only(trial.is_over() or second.assignment.is_returning)
+}
+
+// Whatever happens between two new readers' visits, the second is in a later round, unless both
+// were shared out by the same weights, among the same wordings.
+pub fn had_same_odds(
+  edit trial: Trial,
+  reader: [u8],
+  between: [Call],
+  other: [u8],
+) -> ProofOnly<Bool> {
+  require not reader.is_empty(), not other.is_empty()
+
+  claim succeeds and result
+
+  first = trial.assign(reader).assignment.newcomer
+  spec raffle = trial.versions
+  for call in between {
+    invariant first <= trial.newcomers()
+    invariant is_same_raffle(raffle, trial.versions)
+      or (trial.rounds.ends.last() is some(end) and first <= end)
+
+    make(edit trial, call) catch _ {}
+  }
+
+  second = trial.assign(other).assignment.newcomer
+  proof_only(
+    second == 0
+      or trial.rounds.round_of(first) < trial.rounds.round_of(second)
+      or is_same_raffle(raffle, trial.versions)
+  )
 }
 
 // However long after an assignment its view comes, it's taken, and so is a prompt report on it.
