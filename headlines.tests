@@ -15,6 +15,14 @@ test "a trial needs two headlines, and none may be blank" {
   ) fails :blank_headline
 }
 
+test "a headline of zero-width characters is blank" {
+  invisible = each("\u{200b}", "\u{feff}", " \u{2060}\u{a0}")
+  expect Trial.new(["Alpha", invisible], Settings {}, 1, start) fails :blank_headline
+  var trial = new_trial()
+  expect trial.reword(0, invisible, start) fails :blank_headline
+  trial.reword(0, "{invisible}Better", start)
+}
+
 test "a setting that's out of range is refused by name" {
   nan = 0.0 / 0.0
   (settings, problem) = each(
