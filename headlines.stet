@@ -1,7 +1,6 @@
 // Runs a trial between the headlines that editors wrote for one story.
 import random
 import siphash
-import unicode
 import ./core/judging { Verdict }
 import ./core/lineup { Version, is_in_trial }
 import ./core/rounds { Rounds }
@@ -172,7 +171,9 @@ export fn default_settings() -> Settings { Settings {} }
 export fn Trial.new(headlines: [Text], settings: Settings, seed: u64, now: Moment) -> Trial
     fails Problem {
   claim fails
-    == (headlines.size < 2 or headlines.any(is_blank) or find_problem(settings) is not none)
+    == (headlines.size < 2
+      or headlines.any(headline => headline.is_blank())
+      or find_problem(settings) is not none)
   claim if succeeds {
     result.versions.map(version => version.headline) == headlines
       and identical(result.settings, settings)
@@ -185,7 +186,7 @@ export fn Trial.new(headlines: [Text], settings: Settings, seed: u64, now: Momen
   }
 
   if headlines.size < 2 { fail :too_few_headlines }
-  if headlines.any(is_blank) { fail :blank_headline }
+  if headlines.any(headline => headline.is_blank()) { fail :blank_headline }
   if find_problem(settings) is some(problem) { fail problem }
 
   var rng = random.new(seed), hash_key = [u8(0); 16]
@@ -212,8 +213,6 @@ fn find_problem(settings: Settings) -> Problem? {
   if settings.time_limit <= 0s { return :bad_time_limit }
   none
 }
-
-fn is_blank(headline: Str) -> Bool { unicode.trim(headline).is_empty() }
 
 // Chooses the headline for a reader, who is known by any id that's the same on each visit.
 export fn Trial.assign(edit self, reader: [u8]) -> Choice fails Problem {
@@ -368,7 +367,7 @@ export fn Trial.report(edit self, view: Int, report: Report, now: Moment) -> Rec
 // new wording: moving them would leave it with a fresher audience than its rivals have.
 export fn Trial.reword(edit self, version: Int, headline: Str, now: Moment) fails Problem {
   claim fails
-    == old (not is_in_trial(@versions, version) or is_blank(headline) or @verdict is not :running)
+    == old (not is_in_trial(@versions, version) or headline.is_blank() or @verdict is not :running)
   claim every other, was in old @versions {
     other == version
       or (@versions[other].headline == was.headline and @versions[other].revision == was.revision)
@@ -387,7 +386,7 @@ export fn Trial.reword(edit self, version: Int, headline: Str, now: Moment) fail
   if not 0 <= version < @versions.size { fail :unknown_version }
   if @versions[version].is_dropped { fail :version_dropped }
   if @verdict is not :running { fail :trial_over }
-  if is_blank(headline) { fail :blank_headline }
+  if headline.is_blank() { fail :blank_headline }
 
   // An editor who saves twice shouldn't lose the counts.
   if headline == @versions[version].headline { return }
