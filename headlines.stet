@@ -180,7 +180,7 @@ export fn Trial.new(headlines: [Text], settings: Settings, seed: u64, now: Momen
       and result.views.clock == now
       and result.views.history().size == 0
       and result.readers.is_empty()
-      and result.versions.all(version => not version.is_dropped)
+      and result.versions.all(version => not version.is_dropped and lineup.is_fresh(version))
       and result.verdict == :running
       and result.deadline == now + settings.time_limit
   }
@@ -378,7 +378,7 @@ export fn Trial.reword(edit self, version: Int, headline: Str, now: Moment) fail
   } else {
     @versions[version].headline == headline
       and @versions[version].revision == old @versions[version].revision + 1
-      and @versions[version].tally.total.views == 0
+      and lineup.is_fresh(@versions[version])
       and @views.clock == max(old @views.clock, now)
       and @deadline == @views.clock + @settings.time_limit
   }
@@ -405,6 +405,7 @@ export fn Trial.review(edit self, now: Moment) -> Review {
   claim @views.clock == max(old @views.clock, now)
 
   // Each drop is announced, once.
+  claim every i, index in result.dropped { not result.dropped[..i].has(index) }
   claim every index: Int {
     result.dropped.has(index)
       == (is_in_trial(old @versions, index) and not is_in_trial(@versions, index))

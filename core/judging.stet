@@ -88,6 +88,7 @@ pub fn drop_losers(edit versions: [Version], settings: Settings) -> List<Int> {
 
   claim versions.any(version => not version.is_dropped)
   claim only_dropped(old versions, versions, result, settings)
+  claim every i, index in result { not result[..i].has(index) }
   claim has_no_loser(versions, settings)
 
   // Whoever beat the last loser is left, so a winner never has to wait for its minimum.
@@ -96,6 +97,7 @@ pub fn drop_losers(edit versions: [Version], settings: Settings) -> List<Int> {
   var dropped = List<Int>()
   for index in 0..versions.size {
     invariant only_dropped(old versions, versions, dropped, settings)
+    invariant every i, loser in dropped { loser < index and not dropped[..i].has(loser) }
     invariant every done in 0..index {
       every other, rival in versions {
         other == done

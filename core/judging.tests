@@ -50,6 +50,12 @@ test "a slight lead doesn't shift traffic, but does decide a draw" {
   expect verdict(versions, defaults, is_out_of_time: true) == :draw(1)
 }
 
+test "traffic shifts away from a straggler, though the leaders are level" {
+  var versions = [version([(1, 2000, 100)]), version([(1, 2000, 100)]), version([(1, 2000, 80)])]
+  expect shift_traffic(edit versions)
+  expect versions[0].weight == versions[1].weight and versions[1].weight > 2 * versions[2].weight
+}
+
 test "a version's weight comes from its strongest rival that's still in the trial" {
   (weak, middle, strong) =
     (version([(1, 2000, 80)]), version([(1, 2000, 90)]), version([(1, 2000, 100)]))

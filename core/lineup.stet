@@ -24,6 +24,13 @@ pub data Version {
   tally: Tally = Tally(),
 }
 
+// Whether a version has no credit or blame yet.
+pub spec fn is_fresh(version: Version) -> Bool {
+  version.tally.total.views == 0
+    and version.weight == even_weight
+    and version.earned_weight == even_weight
+}
+
 pub fn is_in_trial(versions: [Version], index: Int) -> Bool {
   0 <= index < versions.size and not versions[index].is_dropped
 }
