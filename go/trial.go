@@ -281,7 +281,11 @@ func failure[Union any](status C.headlines_TryStatus, failed bool, union *Union)
 	if status != C.headlines_RETURNED || !failed {
 		return stopped(status)
 	}
-	return problems[*member[C.headlines_Problem](union)]
+	problem := *member[C.headlines_Problem](union)
+	if err, ok := problems[problem]; ok {
+		return err
+	}
+	return fmt.Errorf("headlines: the library's problem %d has no Go error", problem)
 }
 
 // member reads a C union, which cgo only gives as bytes.
