@@ -1,6 +1,22 @@
 # Notes
 
 ## Open questions about the spec
+- **Does the page service report a stay as soon as the reader has stayed long enough, or only when
+  they leave?** We assume the first, and don't count a report that misses its window. Otherwise long
+  reads count as failures: with half its stays that late, a 6% headline loses every trial to a 4%
+  one. A longer window mends that, and delays each verdict by as much.
+- **How often is a reader assigned again before they've seen the story,** as after a prefetch, or a
+  visit without scrolling? We assume seldom, and count them as returning from their second
+  assignment on. If half are, a win takes nearly twice as long. If all are, every trial is a draw
+  for the first headline. The alternative is to keep a reader new until their first view.
+- **May two versions have the same words?** We allow it, so that a headline can be tried against
+  itself, and treat them as two headlines. So if one is dropped, its readers may get other words
+  while their own are still in the trial. The alternative is to refuse a duplicate.
+- **Can an assignment reach the wrong trial,** such as another story's, or one begun again after a
+  restart? We assume not. If its numbers fit, it's taken as a view of that trial's headline. To
+  refuse it, an assignment would need one more field, which the page service would have to keep.
+- **Should a trial with too few views end at its time limit?** It doesn't, since a draw would take
+  new readers from a version before its minimum. So a quiet story may never get a verdict.
 - **Does the page service keep a whole `Assignment` between `Assign` and `RecordView`?** We assume
   so. One that stores just some of its fields has to store `Newcomer` too, or new readers' views get
   `ErrUnknownNewcomer`.
@@ -29,16 +45,14 @@
 - A version can only be beaten by a rival that has had its own minimum of views.
 - While a trial runs, each version in it gets at least a fifth as many new readers as any other.
 - A dropped version's readers are shared among the rest, and then keep their new headline.
-- A rewording restarts only that version's counts. The new wording is only compared with views that
-  the others had in the same minutes.
+- A rewording restarts only that version's counts. The new wording is only compared with readers
+  whom the others were given after it.
 - A reworded version keeps its readers, who see the new words, and the time limit starts again.
   Versions that it had already beaten stay dropped. Saving the same words changes nothing.
 - A dropped version can't be reworded, and nor can any once there's a verdict.
 - After a draw, returning readers keep their headline, and new ones get the leader.
 - A draw between versions that are level goes to the one that editors listed first.
-- A trial with too few views never ends by itself, even after its time limit.
 - Views are still counted after the verdict, but new readers are no longer remembered.
-- A trial needs two or more headlines. None may be blank, but two may be the same.
+- A trial needs two or more headlines. None may be just whitespace or zero-width characters.
 - A reader's id can't be empty.
-- A reader is returning from their second assignment on, even if they never saw the first.
 - A time that's earlier than one already given counts as that later one.

@@ -41,8 +41,13 @@ err = trial.Reword(1, "Is your child's tap safe?")
 standings, err := trial.Standings()
 ```
 
-Pass an assignment to `RecordView` with all its fields unchanged. View ids are consecutive, and so
-are new readers' numbers in assignments, so sign either before you hand it to a browser.
+- Pass an assignment back to the trial that gave it, with all its fields unchanged. View ids are
+  consecutive, and so are new readers' numbers in assignments, so sign either before you hand it to
+  a browser.
+- Report a stay as soon as the reader has stayed long enough. If you wait until they leave, the
+  longest reads miss the report window, and count against their headline.
+- Call `Assign` once for each visit. A reader is returning from their second assignment on, even if
+  they never saw the first.
 
 | Setting | Default | Meaning |
 |-|-|-|
@@ -55,12 +60,18 @@ are new readers' numbers in assignments, so sign either before you hand it to a 
 ## How it decides
 A view is only counted when its report window closes, together with its success if it had one.
 
-**Only a reader's first view weighs in choosing between versions.** Later views count in the
-standings and toward a version's minimum, but have no weight in a comparison, even after a rewording
-or a drop gives the reader new words. So the winner is the best headline for someone who hasn't seen
-the story, and the standings' totals may rank the versions differently.
+**Only a reader's first view weighs in choosing between versions,** which means the first that's
+recorded with their first assignment. Other views count in the standings and toward a version's
+minimum, but have no weight in a comparison, even after a rewording or a drop gives the reader new
+words. So the winner is the best headline for someone who hasn't seen the story, and the standings'
+totals may rank the versions differently.
 
-First views are compared within groups that had the same position and the same minute, by the
+Traffic shifts in steps, whenever a version's chance of being better has moved by a tenth. Each
+shift or rewording ends a *round*, and a reader belongs to the round that they were assigned in,
+however late they see the story. So it's only luck that tells one version's readers in a round from
+another's, even if the audience changes.
+
+First views are compared within groups that had the same position and the same round, by the
 Cochran-Mantel-Haenszel test. The bar for dropping a version allows for looking again and again.
 Each rewording gives luck another try, so the tries share the risk: two versions are judged at three
 quarters of it at first, and at 1/(4n(n+1)) of it once they've had n rewordings between them.
@@ -79,16 +90,20 @@ halves at each further sight. Each row is 200 trials with the default settings.
 |-|-|
 | 4% and 6% | The better won all 200, typically in 5.3 minutes |
 | 4% and 4% | 3 had a winner, or 5 if the chance falls by only a fifth |
-| 4%, 4% and 2% | 1 had a winner, and it wasn't the third |
+| 4%, 4% and 2% | 2 had a winner, and it wasn't the third |
 | 4% and 4%, with a reader who reloads ten times a second | 4 had a winner |
 | 4% and 4%, with each reader's first assignment used for all their views | 3 had a winner |
-| 4% and 4%, one reworded at 10 minutes into 3.6% | The new wording won 1 |
-| The same, into 4% | 3 had a winner |
-| The same, into 6% | The new wording won 199, typically 7 minutes later |
+| 4% and 4%, one reworded at 10 minutes into 3.6% | The new wording won none |
+| The same, into 4% | 1 had a winner |
+| The same, into 6% | The new wording won all 200, typically 7 minutes later |
 
 On the page in tests/newsroom.tests, where the story fades and moves, at 100 views a second, a
 headline with twice its rivals' successes typically won in 3 minutes, and one with 25% more in 9.
-Equal headlines were given a winner in 17 of 1,000 hour-long trials.
+Equal headlines were given a winner in 22 of 1,000 hour-long trials.
+
+In test/changing_audience.stet, with up to 500 new readers a second, some see the story minutes late
+and are less keen, or interest suddenly triples. Equal headlines got a winner in at most 5 of 200
+trials, with or without a rewording.
 
 test/risk.stet and slow/risk.stet give luck every chance, at risks from 1% to 90%, with up to eight
 equal versions that are all reworded. The nearest that they come to the limit is a winner in 15% of
@@ -121,10 +136,12 @@ These are proved of the Stet library, by the times that its caller gives. A read
 
 **Drops and verdicts**
 - The counts that are set against each other are of first views alone, from the same position and
-  minute.
+  round. A reader's round never changes, and two new readers are only in the same one if they were
+  shared out by the same weights, among the same wordings.
+- Every wording starts with no views, and with the same weight as every other did.
 - A version is only dropped for a rival that was in the trial when the review began, and only once
   each has had its minimum number of views, with their whole report windows.
-- It has to be behind that rival when their positions and minutes are added up, and to have the
+- It has to be behind that rival when their positions and rounds are added up, and to have the
   lower rate of success in at least one of them.
 - A review of a running trial drops a version only if the evidence against it has cleared the bar,
   and leaves in no version that's that far behind another that's left. The shares of the risk that a
@@ -132,8 +149,8 @@ These are proved of the Stet library, by the times that its caller gives. A read
   bar is for a given share is only tested.
 - The last version left wins in that same review. Otherwise a review calls a draw just when all that
   are left have had their minimum, and either the time limit has passed or they're shown to be
-  close. The draw goes to the one with the greatest weight in sharing new readers, or to the first
-  listed in a tie. What counts as close, and the weight that a version earns, are only tested.
+  close. The draw goes to the one that has earned the greatest weight, or to the first listed in a
+  tie. What counts as close, and the weight that a version earns, are only tested.
 - A dropped version never comes back, each drop is announced once, and a verdict never changes.
 
 ## What's only tested
@@ -145,9 +162,9 @@ These are proved of the Stet library, by the times that its caller gives. A read
   The bar rests on a normal approximation, and on new readers acting independently.
 - That returning readers change no drop, share or verdict, except by helping a version to its
   minimum.
-- Which settings are refused and which headlines are blank, and that different ids hash differently.
+- Which settings are refused, and that different ids hash differently.
 - The Go package, including its lock and its clock.
 
-Five of the library's own assumptions are checked as it runs, such as that no minute has billions of
+Five of the library's own assumptions are checked as it runs, such as that no round has billions of
 new readers, and so are overflows of its counters. If one failed, or memory ran out, Go would get
 `ErrStopped` and that trial would be lost.
