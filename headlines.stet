@@ -158,8 +158,6 @@ pub spec fn Trial.has_numbered(self, assignment: Assignment) -> Bool {
   assignment.is_returning or @is_over() or 1 <= assignment.newcomer <= @has_viewed.size
 }
 
-pub spec fn Trial.newcomers(self) -> Int { @has_viewed.size }
-
 pub spec fn Trial.is_over(self) -> Bool { @verdict is not :running }
 
 pub fn Trial.key_of(self, reader: [u8]) -> u64 { siphash.siphash(@hash_key, reader) }

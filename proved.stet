@@ -70,7 +70,6 @@ pub fn had_same_odds(
   first = trial.assign(reader).assignment.newcomer
   spec raffle = trial.versions
   for call in between {
-    invariant first <= trial.newcomers()
     invariant is_same_raffle(raffle, trial.versions)
       or (trial.rounds.ends.last() is some(end) and first <= end)
 

@@ -97,7 +97,6 @@ pub fn drop_losers(edit versions: [Version], settings: Settings) -> List<Int> {
   var dropped = List<Int>()
   for index in 0..versions.size {
     invariant only_dropped(old versions, versions, dropped, settings)
-    invariant every i, loser in dropped { loser < index and not dropped[..i].has(loser) }
     invariant every done in 0..index {
       every other, rival in versions {
         other == done

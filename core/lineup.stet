@@ -45,7 +45,7 @@ pub spec fn holds_ticket(versions: [Version], index: Int, ticket: Int) -> Bool {
     and 0 <= ticket - tickets_of(versions[..index]) < versions[index].weight
 }
 
-// Each version has the same wording and the same number of tickets, unless it's been dropped.
+// Each version has the same wording and weight. A drop doesn't change the odds among the rest.
 pub spec fn is_same_raffle(before: [Version], after: [Version]) -> Bool {
   after.size == before.size and every index, was in before {
     after[index].revision == was.revision and after[index].weight == was.weight
