@@ -111,6 +111,43 @@ test "a returning reader's views count in the standings" {
     == Counts { views: 3, clicks: 1, successes: 1 }
 }
 
+test "a reader stays new until a view of theirs is recorded, and only that view weighs" {
+  var trial = new_trial()
+  (ann, bob, again) = (trial.assign("ann"), trial.assign("bob"), trial.assign("ann"))
+  expect again == ann and not ann.assignment.is_returning
+  expect (ann.assignment.newcomer, bob.assignment.newcomer) == (1, 2)
+
+  _ = trial.record_view(ann.assignment, 1, start)
+  _ = trial.record_view(again.assignment, 2, start)
+  third = trial.assign("ann")
+  expect third.assignment.is_returning and third.headline == ann.headline
+
+  _ = trial.review(start + 2m)
+  version = ann.assignment.version
+  expect trial.standings()[version].counts.views == 2
+  expect trial.versions[version].tally.groups
+    == Map.of_pairs([(tally.Group { position: 1, round: 0 }, Counts { views: 1 })])
+}
+
+test "a rewording makes returning readers of its own version's unseen ones, and of no others" {
+  var trial = Trial.new(["Alpha", "Bravo", "Charlie"], Settings {}, 4, start)
+  (ann, bob) = (trial.assign("ann").assignment, trial.assign("bob").assignment)
+  expect ann.version != bob.version
+  trial.reword(ann.version, "Better", start)
+
+  for _ in 0..2 {
+    again = trial.assign("ann")
+    expect again.headline == "Better"
+    expect again.assignment == Assignment { ..ann, revision: 1, is_returning: true, newcomer: 0 }
+    expect trial.assign("bob").assignment == bob and not bob.is_returning
+  }
+
+  // Bob's view weighs in the round that the rewording ended.
+  _ = trial.record_view(trial.assign("bob").assignment, 1, start)
+  _ = trial.review(start + 2m)
+  expect trial.versions[bob.version].tally.groups.keys() == [tally.Group { position: 1, round: 0 }]
+}
+
 test "a view of a wording that the trial never had is refused" {
   var trial = new_trial()
   (version, revision) = each((-1, 0), (3, 0), (0, 1), (0, -1))
@@ -174,6 +211,26 @@ test "only a dropped version's readers move, and then they stay put" {
     now_given = trial.assign("early {reader}").assignment.version
     expect if version == 2 { now_given != 2 } else { now_given == version }
     expect trial.assign("early {reader}").assignment.version == now_given
+  }
+}
+
+test "an unseen reader is a returning one once their version is dropped, or there's a verdict" {
+  var trial = new_trial()
+  unseen = List.filled_by(30, reader => trial.assign("unseen {reader}").assignment)
+  expect unseen.any(first => first.version == 2)
+  _ = trial.show_to_crowd("early", [20, 20, 1], start)
+  expect trial.review(start + 2m) == Review { dropped: [2], verdict: :running }
+  for _ in 0..2 {
+    for reader, first in unseen {
+      again = trial.assign("unseen {reader}").assignment
+      expect if first.version == 2 { again.is_returning } else { again == first }
+    }
+  }
+
+  expect trial.review(start + 1h).verdict is :draw(_)
+  for reader, _ in unseen {
+    again = trial.assign("unseen {reader}").assignment
+    expect again.is_returning and again.newcomer == 0
   }
 }
 

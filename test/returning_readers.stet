@@ -27,6 +27,10 @@ data Page {
   reloads_per_second: Int = 0,
   // Whether the page service keeps each reader's first assignment, and uses it for all their views.
   keeps_assignments: Bool = false,
+  // Whether each reader is assigned once more, with no view, just before their first visit.
+  is_prefetched: Bool = false,
+  // The share of visits that are assigned, but never scroll to the story.
+  unseen_share: F64 = 0.0,
 }
 
 fn Page.reworded_into(self, chance: F64) -> Page {
@@ -65,6 +69,7 @@ fn run_trial(page: Page, seed: u64) -> Outcome {
 
     var readers = visitors.swap_remove(second) else []
     for _ in 0..new_readers_per_second {
+      if page.is_prefetched { _ = trial.assign(next_id.le_bytes()) }
       readers.push(Reader { id: next_id })
       next_id += 1
     }
@@ -72,18 +77,21 @@ fn run_trial(page: Page, seed: u64) -> Outcome {
     for edit reader in readers {
       assignment = reader.kept else trial.assign(reader.id.le_bytes()).assignment
       if page.keeps_assignments { reader.kept = assignment }
-      view = trial.record_view(assignment, 1, now)
-      words = (assignment.version, assignment.revision)
-      reader.chance = if reader.words == words {
-        reader.chance * page.fading
-      } else {
-        chances[words.0]
-      }
+      is_unseen = page.unseen_share > 0.0 and rng.chance(page.unseen_share)
+      if not is_unseen {
+        view = trial.record_view(assignment, 1, now)
+        words = (assignment.version, assignment.revision)
+        reader.chance = if reader.words == words {
+          reader.chance * page.fading
+        } else {
+          chances[words.0]
+        }
 
-      reader.words = words
-      if not reader.has_read and rng.chance(reader.chance) {
-        reader.has_read = true
-        stays.get_or_insert(second + report_delay, []).push(view)
+        reader.words = words
+        if not reader.has_read and rng.chance(reader.chance) {
+          reader.has_read = true
+          stays.get_or_insert(second + report_delay, []).push(view)
+        }
       }
 
       if rng.chance(page.chance_of_return) {
@@ -167,6 +175,20 @@ fn main() -> u8 {
   better_words = run_trials(equal.reworded_into(0.06))
   checks.at_least(185, wins_of_rewording(better_words), "a better rewording, its wins")
   checks.at_most(18 * 60, median_seconds(better_words), "a better rewording, median seconds")
+
+  prefetched = Page { ..equal, is_prefetched: true }
+  checks.at_most(16, winners(run_trials(prefetched)), "prefetches, equal headlines, winners")
+  better_prefetched = run_trials(Page { ..prefetched, chances: [0.04, 0.06] })
+  checks.at_least(195, wins(better_prefetched, 1), "prefetches, a better headline, its wins")
+  checks.at_most(6 * 60, median_seconds(better_prefetched), "prefetches, median seconds")
+
+  unseen = Page { ..equal, unseen_share: 0.6 }
+  checks.at_most(16, winners(run_trials(unseen)), "unseen visits, equal headlines, winners")
+  worse_unseen = run_trials(unseen.reworded_into(0.036))
+  checks.at_most(5, wins_of_rewording(worse_unseen), "unseen visits, a worse rewording, its wins")
+  better_unseen = run_trials(Page { ..unseen, chances: [0.04, 0.06] })
+  checks.at_least(195, wins(better_unseen, 1), "unseen visits, a better headline, its wins")
+  checks.at_most(570, median_seconds(better_unseen), "unseen visits, median seconds")
 
   rewordings =
     List.filled_by(12, i => Rewording { second: 600 * (i + 1), version: 1, chance: 0.04 })
