@@ -32,8 +32,8 @@ pub fn sees_same_headline(edit trial: Trial, reader: [u8], between: [Call]) -> B
   }
 
   second = trial.assign(reader)
-  has_left = trial.versions[version].is_dropped or trial.versions[version].revision != revision
-  has_left or second.headline == first.headline
+  is_gone = trial.versions[version].is_dropped or trial.versions[version].revision != revision
+  is_gone or second.headline == first.headline
 }
 
 // Whatever happens between a reader's two visits, even a drop or a rewording, a running trial
@@ -53,6 +53,38 @@ pub fn is_new_only_once(edit trial: Trial, reader: [u8], between: [Call]) -> Pro
 
   second = trial.assign(reader)
   proof_only(trial.is_over() or second.assignment.is_returning)
+}
+
+// Whatever happens after a new reader's visit, they get the same assignment again, until a view of
+// theirs is recorded, their wording leaves the trial or the trial ends.
+pub fn stays_new_until_seen(edit trial: Trial, reader: [u8], between: [Call]) -> ProofOnly<Bool> {
+  require not reader.is_empty()
+
+  claim succeeds and result
+
+  first = trial.assign(reader).assignment
+  for call in between { make(edit trial, call) catch _ {} }
+
+  second = trial.assign(reader).assignment
+  proof_only(
+    second == first
+      or first.is_returning
+      or is_viewed_in(between, first)
+      or has_left(trial, first)
+      or trial.is_over()
+  )
+}
+
+spec fn is_viewed_in(calls: [Call], given: Assignment) -> Bool {
+  any call in calls {
+    call is :record_view(assignment, _, _) and assignment.newcomer == given.newcomer
+  }
+}
+
+// Whether the wording has been dropped or reworded.
+spec fn has_left(trial: Trial, given: Assignment) -> Bool {
+  not is_in_trial(trial.versions, given.version)
+    or trial.versions[given.version].revision != given.revision
 }
 
 // Whatever happens between two new readers' visits, the second is in a later round, unless both

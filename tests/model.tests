@@ -4,7 +4,7 @@ import /core/judging { Verdict }
 import /core/settings { Settings }
 import /core/tally { Counts }
 import /core/views { Assignment, Receipt, Report }
-import /headlines { Trial }
+import /headlines { Choice, Trial }
 
 const min_views = 40
 const window = 10s
@@ -12,15 +12,26 @@ const window = 10s
 type Few = Int where 0 <= it <= 2
 
 type Step =
-  | visit(Few, Few)  // A reader and a position.
-  | crowd(Few, Few)  // A position, and the only version whose readers stay.
+  | visit(Few, Few)     // A reader and a position.
+  | prefetch(Few)       // A reader is assigned, and doesn't see the story yet.
+  | late_view(u8, Few)  // A page that was prefetched, and a position.
+  | crowd(Few, Few)     // A position, and the only version whose readers stay.
   | report(u8, Report)
   | reword(Few)
   | wait(Few)
   | step_back
   | review
 
-data LoggedView { id: Int, headline: Text, position: Int, shown_at: Moment, reports: List<Report> }
+data LoggedView {
+  id: Int,
+  headline: Text,
+  position: Int,
+  shown_at: Moment,
+  weighs: Bool,
+  reports: List<Report>,
+}
+
+data Page { reader: Text, choice: Choice }
 
 type Model {
   now: Moment = Moment.epoch(),
@@ -29,6 +40,9 @@ type Model {
   headlines: List<Text> = ["a", "b", "c"],
   dropped: Set<Int> = Set(),
   readers: Map<Text, Int> = Map(),
+  first_choices: Map<Text, Choice> = Map(),
+  seen_by: Set<Text> = Set(),
+  prefetched: List<Page> = [],
   views: List<LoggedView> = [],
   verdict: Verdict = :running,
 }
@@ -51,18 +65,38 @@ fn Model.counts(self, version: Int) -> Counts {
   }
 }
 
-// Returns the reader's version.
-fn Model.visit(edit self, edit trial: Trial, reader: Str, position: Int) -> Int {
+// Whether a reader who has been assigned has yet to see the story, and still has their first words.
+fn Model.is_still_new(self, reader: Str) -> Bool {
+  first = @first_choices.get(reader) else panic("they've been assigned")
+  version = first.assignment.version
+  @verdict is :running
+    and not @seen_by.has(reader)
+    and not @dropped.has(version)
+    and @headlines[version] == first.headline
+}
+
+fn Model.assign(edit self, edit trial: Trial, reader: Str) -> Page {
   choice = trial.assign(reader)
   version = choice.assignment.version
   expect choice.headline == @headlines[version] and not @dropped.has(version)
   if @readers.get(reader) is some(last) { expect version == last or @dropped.has(last) }
-  if @verdict is :running {
-    expect choice.assignment.is_returning == @readers.has(reader)
+  if @first_choices.get(reader) is some(first) {
+    expect if @is_still_new(reader) { choice == first } else { choice.assignment.newcomer == 0 }
+    expect choice.assignment.is_returning == not @is_still_new(reader)
+  } else {
+    expect not choice.assignment.is_returning
+    if @verdict is :running {
+      @first_choices[reader] = choice
+      expect choice.assignment.newcomer == @first_choices.size
+    }
   }
 
   @readers[reader] = version
+  Page { reader, choice }
+}
 
+fn Model.show(edit self, edit trial: Trial, page: Page, position: Int) {
+  Page { reader, choice } = page
   id = trial.record_view(choice.assignment, position, @tell_time())
   expect @views.all(view => view.id != id)
   @views.push(LoggedView {
@@ -70,10 +104,18 @@ fn Model.visit(edit self, edit trial: Trial, reader: Str, position: Int) -> Int 
     headline: choice.headline,
     position,
     shown_at: @latest,
+    weighs: @verdict is :running and @is_still_new(reader),
     reports: [],
   })
 
-  version
+  @seen_by.add(reader)
+}
+
+// Returns the reader's version.
+fn Model.visit(edit self, edit trial: Trial, reader: Str, position: Int) -> Int {
+  page = @assign(edit trial, reader)
+  @show(edit trial, page, position)
+  page.choice.assignment.version
 }
 
 fn Model.report(edit self, edit trial: Trial, index: Int, report: Report) {
@@ -131,6 +173,10 @@ fn run(steps: [Step], seed: u64) -> Verdict {
   for step in steps {
     match step {
       :visit(reader, position) => _ = model.visit(edit trial, "regular {reader}", position)
+      :prefetch(reader) => model.prefetched.push(model.assign(edit trial, "regular {reader}"))
+      :late_view(page, position) => if model.prefetched.size > 0 {
+        model.show(edit trial, model.prefetched[Int(page) % model.prefetched.size], position)
+      }
       :crowd(position, best) => for _ in 0..100 {
         version = model.visit(edit trial, "passer-by {model.views.size}", position)
         model.report(
@@ -151,6 +197,10 @@ fn run(steps: [Step], seed: u64) -> Verdict {
     for version, standing in trial.standings() {
       expect standing.counts == model.counts(version)
       expect standing.is_dropped == model.dropped.has(version)
+      if not standing.is_dropped {
+        expect trial.versions[version].tally.groups.values().sum(counts => counts.views)
+          == model.closed_views(version).count(view => view.weighs)
+      }
     }
 
     expect (trial.standings().sum(standing => standing.share) - 1.0).abs() < 1e-9
