@@ -5,10 +5,6 @@
   they leave?** We assume the first, and don't count a report that misses its window. Otherwise long
   reads count as failures: with half its stays that late, a 6% headline loses every trial to a 4%
   one. A longer window mends that, and delays each verdict by as much.
-- **How often is a reader assigned again before they've seen the story,** as after a prefetch, or a
-  visit without scrolling? We assume seldom, and count them as returning from their second
-  assignment on. If half are, a win takes nearly twice as long. If all are, every trial is a draw
-  for the first headline. The alternative is to keep a reader new until their first view.
 - **May two versions have the same words?** We allow it, so that a headline can be tried against
   itself, and treat them as two headlines. So if one is dropped, its readers may get other words
   while their own are still in the trial. The alternative is to refuse a duplicate.
@@ -35,12 +31,15 @@
 8. A headline gains nothing from being new to readers who had already seen the story under other
    words.
 9. A headline that really is better wins within minutes.
+10. Each reader has at most one view that weighs, however often they're assigned.
 
 ## Other rules
 - A report that a reader left or stayed also counts as their click. If reports on one view
   disagree, staying wins.
 - Each `RecordView` is a new view. If several are recorded with one assignment, all but the first
   count as a returning reader's.
+- If a reader's version is reworded or dropped before they've seen the story, none of their views
+  weighs, even if it's later reworded back.
 - While a trial runs, a new reader's view is refused if their assignment has lost its number.
 - A version can only be beaten by a rival that has had its own minimum of views.
 - While a trial runs, each version in it gets at least a fifth as many new readers as any other.

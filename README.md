@@ -46,8 +46,9 @@ standings, err := trial.Standings()
   a browser.
 - Report a stay as soon as the reader has stayed long enough. If you wait until they leave, the
   longest reads miss the report window, and count against their headline.
-- Call `Assign` once for each visit. A reader is returning from their second assignment on, even if
-  they never saw the first.
+- Call `Assign` whenever you build a page, even for a prefetch. A reader stays new, and gets the same
+  assignment, until a view of theirs is recorded. They're also returning once their version has been
+  reworded or dropped, or there's a verdict.
 
 | Setting | Default | Meaning |
 |-|-|-|
@@ -60,16 +61,16 @@ standings, err := trial.Standings()
 ## How it decides
 A view is only counted when its report window closes, together with its success if it had one.
 
-**Only a reader's first view weighs in choosing between versions,** which means the first that's
-recorded with their first assignment. Other views count in the standings and toward a version's
-minimum, but have no weight in a comparison, even after a rewording or a drop gives the reader new
-words. So the winner is the best headline for someone who hasn't seen the story, and the standings'
-totals may rank the versions differently.
+**Only a reader's first view weighs in choosing between versions,** and only if it's of the wording
+that they were first given. Other views count in the standings and toward a version's minimum, but
+have no weight in a comparison, even after a rewording or a drop gives the reader new words. So the
+winner is the best headline for someone who hasn't seen the story, and the standings' totals may
+rank the versions differently.
 
 Traffic shifts in steps, whenever a version's chance of being better has moved by a tenth. Each
-shift or rewording ends a *round*, and a reader belongs to the round that they were assigned in,
-however late they see the story. So it's only luck that tells one version's readers in a round from
-another's, even if the audience changes.
+shift or rewording ends a *round*, and a reader belongs to the round that they were first assigned
+in, however late they see the story. So it's only luck that tells one version's readers in a round
+from another's, even if the audience changes.
 
 First views are compared within groups that had the same position and the same round, by the
 Cochran-Mantel-Haenszel test. The bar for dropping a version allows for looking again and again.
@@ -93,6 +94,11 @@ halves at each further sight. Each row is 200 trials with the default settings.
 | 4%, 4% and 2% | 2 had a winner, and it wasn't the third |
 | 4% and 4%, with a reader who reloads ten times a second | 4 had a winner |
 | 4% and 4%, with each reader's first assignment used for all their views | 3 had a winner |
+| 4% and 6%, with every first visit prefetched | The better won all 200, typically in 5.3 minutes |
+| The same, with 4% and 4% | 3 had a winner |
+| 4% and 6%, with 6 visits in 10 unseen | The better won all 200, typically in 8.3 minutes |
+| The same, with 4% and 4% | 6 had a winner |
+| The same, one reworded at 10 minutes into 3.6% | The new wording won none |
 | 4% and 4%, one reworded at 10 minutes into 3.6% | The new wording won none |
 | The same, into 4% | 1 had a winner |
 | The same, into 6% | The new wording won all 200, typically 7 minutes later |
@@ -120,9 +126,10 @@ These are proved of the Stet library, by the times that its caller gives. A read
 **Readers**
 - A returning reader gets the same headline, whatever calls come between, unless its version was
   dropped or reworded. Every reader gets a version that's still in the trial.
-- While a trial runs, a reader is assigned as new on their first visit and on no other. At most one
-  view of that assignment is a first view, however many are recorded with it, and no view of a later
-  assignment is. This rests on the page service passing assignments back unchanged.
+- While a trial runs, a new reader gets the same assignment until a view of theirs is recorded, or
+  their version is reworded or dropped. Any other that they get is a returning reader's.
+- However often a reader is assigned, no view of theirs weighs but the first that's recorded. This
+  rests on the page service passing assignments back unchanged.
 - While a trial runs, a new reader's version is chosen by one random ticket, and the share in the
   standings is that version's part of the tickets. Each version in the trial has at least a fifth of
   any other's share. That the random numbers are even is only tested.
@@ -136,8 +143,8 @@ These are proved of the Stet library, by the times that its caller gives. A read
 
 **Drops and verdicts**
 - The counts that are set against each other are of first views alone, from the same position and
-  round. A reader's round never changes, and two new readers are only in the same one if they were
-  shared out by the same weights, among the same wordings.
+  round. A reader's round never changes, and two readers are only in the same one if they were
+  first shared out by the same weights, among the same wordings.
 - Every wording starts with no views, and with the same weight as every other did.
 - A version is only dropped for a rival that was in the trial when the review began, and only once
   each has had its minimum number of views, with their whole report windows.

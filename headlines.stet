@@ -48,9 +48,10 @@ pub type Trial {
   views: OpenViews,
   // The version that each reader was last given, by a hash of the reader's id, so that ids aren't
   // kept and a long one costs nothing. Two readers with the same hash just share a version.
+  // They stay in the order that they came, so a reader's number is one more than their position.
   readers: Map<u64, Int> = Map(),
-  // Whether each newcomer has had their first view, in the order of their numbers.
-  has_viewed: List<Bool> = [],
+  // For each reader, in that order, whether they've yet to have a view or be assigned as returning.
+  awaits_view: List<Bool> = [],
   pub readonly rounds: Rounds = Rounds(),
   hash_key: [u8; 16],
   rng: random.Rng,
@@ -92,17 +93,29 @@ pub type Trial {
       }
     }
   }
-  // No reader is forgotten, and only `assign` meets one.
+  // No reader is forgotten or given another number, and only `assign` meets one.
   claim every method {
     every key: u64 {
-      if (old self).has_met(key) { @has_met(key) }
+      if (old self).has_met(key) { @number_of(key) == (old self).number_of(key) }
     }
   }
   claim every method except [assign] { identical(@readers, old @readers) }
   // No reader has two views that weigh in a comparison, however their assignments are used.
-  claim @has_viewed.size == @readers.size
-  claim has_one_first_view_each(@views.history(), @has_viewed)
-  claim every method except [assign, record_view] { @has_viewed == old @has_viewed }
+  claim @awaits_view.size == @readers.size
+  claim has_one_first_view_each(@views.history(), @awaits_view)
+  claim every method except [assign, record_view] { @awaits_view == old @awaits_view }
+  // A wording's `readers_before` tells who was first assigned before it began.
+  claim every version in @versions { version.readers_before <= @readers.size }
+  claim every method {
+    every index, was in old @versions {
+      @versions[index].readers_before
+        == if @versions[index].revision == was.revision {
+          was.readers_before
+        } else {
+          @readers.size
+        }
+    }
+  }
   // A dropped version never comes back, and only an editor changes a headline.
   claim every method {
     @versions.size == old @versions.size and every index, was in old @versions {
@@ -119,14 +132,14 @@ pub type Trial {
     every index, was in old @versions { @versions[index].weight == was.weight }
   }
   // Whatever changes a weight or a wording ends the round, just after the latest newcomer.
-  claim every end in @rounds.ends { end <= @has_viewed.size }
+  claim every end in @rounds.ends { end <= @awaits_view.size }
   claim every method {
-    @rounds.ends == old @rounds.ends + [old @has_viewed.size]
+    @rounds.ends == old @rounds.ends + [old @awaits_view.size]
       or (@rounds.ends == old @rounds.ends and lineup.is_same_raffle(old @versions, @versions))
   }
   // A reader stays in the round that they were assigned in, however late their view is.
   claim every method {
-    every newcomer in 1..=old @has_viewed.size {
+    every newcomer in 1..=old @awaits_view.size {
       @rounds.round_of(newcomer) == (old self).rounds.round_of(newcomer)
     }
   }
@@ -138,13 +151,13 @@ pub spec fn Trial.kept_version(self, key: u64) -> Int? {
 }
 
 // Each first view is of a newcomer who has been ticked off, and no two are of the same one.
-spec fn has_one_first_view_each(views: [View], has_viewed: [Bool]) -> Bool {
+spec fn has_one_first_view_each(views: [View], awaits_view: [Bool]) -> Bool {
   every i, view in views {
     Assignment { is_returning, newcomer, .. } = view.assignment
     if view.is_first {
       not is_returning
-        and 1 <= newcomer <= has_viewed.size
-        and has_viewed[newcomer - 1]
+        and 1 <= newcomer <= awaits_view.size
+        and not awaits_view[newcomer - 1]
         and every j, other in views {
           if other.is_first and other.assignment.newcomer == newcomer { j == i }
         }
@@ -154,8 +167,31 @@ spec fn has_one_first_view_each(views: [View], has_viewed: [Bool]) -> Bool {
 
 pub spec fn Trial.has_met(self, key: u64) -> Bool { @readers.has(key) }
 
+// A reader's number, or 0 if the trial hasn't met them.
+pub spec fn Trial.number_of(self, key: u64) -> Int {
+  if @readers.position(key) is some(index) { index + 1 } else { 0 }
+}
+
+pub spec fn Trial.is_awaiting(self, newcomer: Int) -> Bool {
+  1 <= newcomer <= @awaits_view.size and @awaits_view[newcomer - 1]
+}
+
+// Whether a running trial awaits this reader's first view, of the wording that they were first
+// given.
+pub spec fn Trial.is_still_new(self, key: u64) -> Bool {
+  version = @readers.get(key) else return false
+  not @is_over()
+    and @is_awaiting(@number_of(key))
+    and is_in_trial(@versions, version)
+    and @number_of(key) > @versions[version].readers_before
+}
+
+pub spec fn Trial.latest_view_weighs(self) -> Bool {
+  @views.history().last() is some(view) and view.is_first
+}
+
 pub spec fn Trial.has_numbered(self, assignment: Assignment) -> Bool {
-  assignment.is_returning or @is_over() or 1 <= assignment.newcomer <= @has_viewed.size
+  assignment.is_returning or @is_over() or 1 <= assignment.newcomer <= @awaits_view.size
 }
 
 pub spec fn Trial.is_over(self) -> Bool { @verdict is not :running }
@@ -212,7 +248,9 @@ fn find_problem(settings: Settings) -> Problem? {
   none
 }
 
-// Chooses the headline for a reader, who is known by any id that's the same on each visit.
+// Chooses the headline for a reader, who is known by any id that's the same on each visit. A new
+// reader gets the same assignment until a view of theirs is recorded, unless their version is
+// reworded or dropped, or the trial ends.
 export fn Trial.assign(edit self, reader: [u8]) -> Choice fails Problem {
   claim fails == reader.is_empty()
   claim if succeeds { is_in_trial(@versions, result.assignment.version) }
@@ -224,9 +262,10 @@ export fn Trial.assign(edit self, reader: [u8]) -> Choice fails Problem {
   claim @views.clock == old @views.clock
   claim if succeeds { @kept_version(@key_of(reader)) == result.assignment.version }
 
-  // While the trial runs, a reader is new on their first visit and on no other.
+  // A reader is new on their first visit, and for as long as their first view is awaited.
   claim if succeeds {
-    result.assignment.is_returning == (old self).has_met(@key_of(reader))
+    result.assignment.is_returning
+      == ((old self).has_met(@key_of(reader)) and not (old self).is_still_new(@key_of(reader)))
   }
 
   claim if succeeds and @verdict is :running { @has_met(@key_of(reader)) }
@@ -241,21 +280,39 @@ export fn Trial.assign(edit self, reader: [u8]) -> Choice fails Problem {
       and lineup.holds_ticket(@versions, result.assignment.version, ticket)
   }
 
-  // Only a running trial's new reader gets a number, and it's one that nobody has had.
-  claim if succeeds and not result.assignment.is_returning and @verdict is :running {
-    @has_viewed == old @has_viewed + [false] and result.assignment.newcomer == @has_viewed.size
+  // Only a running trial's new reader is given their number, and it's one that nobody else has had.
+  claim if succeeds {
+    result.assignment.newcomer
+      == if result.assignment.is_returning { 0 } else { @number_of(@key_of(reader)) }
+  }
+
+  claim if fails {
+    identical(self, old self)
+  } else if result.assignment.is_returning {
+    @awaits_view == (old @awaits_view).with_item_at(@number_of(@key_of(reader)) - 1, false)
+  } else if (old self).has_met(@key_of(reader)) or @is_over() {
+    identical(self, old self)
   } else {
-    @has_viewed == old @has_viewed and (fails or result.assignment.newcomer == 0)
+    @awaits_view == old @awaits_view + [true] and result.assignment.newcomer == @awaits_view.size
   }
 
   // Every reader who had no id would be taken for the same one, and go to one version.
   if reader.is_empty() { fail :no_reader }
 
   key = @key_of(reader)
-  last_given = @readers.get(key)
-  is_returning = last_given is not none
-  if last_given is some(version) and is_in_trial(@versions, version) {
-    return @choice(version, is_returning)
+  position = @readers.position(key)
+  is_returning = position is not none
+  if position is some(index) {
+    version = @readers.value_at(index)
+    is_kept = is_in_trial(@versions, version)
+    has_first_words = is_kept and index >= @versions[version].readers_before
+    if @awaits_view[index] and has_first_words and @verdict is :running {
+      return @choice(version, is_returning: false, newcomer: index + 1)
+    }
+
+    // A reader who's moved off a dropped version mustn't pass for a newcomer to their next one.
+    @awaits_view[index] = false
+    if is_kept { return @choice(version, is_returning) }
   }
 
   // The answer can't change once the trial is over, so there's no need to remember more readers.
@@ -265,8 +322,8 @@ export fn Trial.assign(edit self, reader: [u8]) -> Choice fails Problem {
   @readers[key] = version
   if is_returning { return @choice(version, is_returning) }
 
-  @has_viewed.push(false)
-  @choice(version, is_returning, newcomer: @has_viewed.size)
+  @awaits_view.push(true)
+  @choice(version, is_returning, newcomer: @awaits_view.size)
 }
 
 fn Trial.choice(self, version: Int, is_returning: Bool, newcomer: Int = 0) -> Choice {
@@ -292,7 +349,7 @@ export fn Trial.record_view(edit self, assignment: Assignment, position: Int, no
         View {
           id: result,
           assignment,
-          is_first: is_new and not old @has_viewed[assignment.newcomer - 1],
+          is_first: is_new and old @awaits_view[assignment.newcomer - 1],
           round: (old self).rounds.round_of(assignment.newcomer),
           position,
           shown_at: @views.clock,
@@ -303,19 +360,19 @@ export fn Trial.record_view(edit self, assignment: Assignment, position: Int, no
     }
 
   claim if fails { identical(self, old self) }
-  claim @has_viewed
+  claim @awaits_view
     == if succeeds and is_new {
-      (old @has_viewed).with_item_at(assignment.newcomer - 1, true)
+      (old @awaits_view).with_item_at(assignment.newcomer - 1, false)
     } else {
-      old @has_viewed
+      old @awaits_view
     }
 
   if not lineup.is_known(@versions, assignment) { fail :unknown_version }
   var is_first = false
   if not assignment.is_returning and @verdict is :running {
     // To carry on would leave a page service that loses the number with trials that never learn.
-    if not 1 <= assignment.newcomer <= @has_viewed.size { fail :unknown_newcomer }
-    is_first = not replace(edit @has_viewed[assignment.newcomer - 1], true)
+    if not 1 <= assignment.newcomer <= @awaits_view.size { fail :unknown_newcomer }
+    is_first = replace(edit @awaits_view[assignment.newcomer - 1], false)
   }
 
   @advance(now)
@@ -391,8 +448,8 @@ export fn Trial.reword(edit self, version: Int, headline: Str, now: Moment) fail
 
   @advance(now)
   revision = Size.of(@versions[version].revision + 1) else panic("nobody rewords 2^56 times")
-  @versions[version] = Version { headline, revision }
-  @rounds.end_after(@has_viewed.size)
+  @versions[version] = Version { headline, revision, readers_before: @readers.size }
+  @rounds.end_after(@readers.size)
   @deadline = @views.clock + @settings.time_limit
 }
 
@@ -433,7 +490,7 @@ export fn Trial.review(edit self, now: Moment) -> Review {
   if @verdict is not :running { return Review { dropped: [], verdict: @verdict } }
 
   dropped = judging.drop_losers(edit @versions, @settings)
-  if judging.shift_traffic(edit @versions) { @rounds.end_after(@has_viewed.size) }
+  if judging.shift_traffic(edit @versions) { @rounds.end_after(@readers.size) }
   @verdict = judging.verdict(@versions, @settings, is_out_of_time: @views.clock >= @deadline)
   Review { dropped, verdict: @verdict }
 }

@@ -54,6 +54,8 @@ test "new readers are shared evenly, and each keeps their headline" {
   }
 
   for i, choice in first {
+    expect trial.assign("reader {i}") == choice
+    _ = trial.record_view(choice.assignment, 1, start)
     again = trial.assign("reader {i}")
     expect again.headline == choice.headline
     expect again.assignment.is_returning and not choice.assignment.is_returning
@@ -64,8 +66,8 @@ test "no two of many readers are taken for one, though their ids differ only at 
   var trial = new_trial()
   same = "x".repeat(100)
   for reader in 0..150_000 {
-    expect not trial.assign("{same}{reader}").assignment.is_returning
-    expect not trial.assign("{reader}{same}").assignment.is_returning
+    expect trial.assign("{same}{reader}").assignment.newcomer == 2 * reader + 1
+    expect trial.assign("{reader}{same}").assignment.newcomer == 2 * reader + 2
   }
 }
 

@@ -36,23 +36,30 @@ pub fn sees_same_headline(edit trial: Trial, reader: [u8], between: [Call]) -> B
   is_gone or second.headline == first.headline
 }
 
-// Whatever happens between a reader's two visits, even a drop or a rewording, a running trial
-// doesn't take them for a new reader again.
+// Whatever happens between a reader's two visits, a running trial only takes them for new at the
+// second if it gives them the very same assignment.
 pub fn is_new_only_once(edit trial: Trial, reader: [u8], between: [Call]) -> ProofOnly<Bool> {
   require not reader.is_empty()
 
   claim succeeds and result
 
-  _ = trial.assign(reader)
+  first = trial.assign(reader).assignment
   spec key = trial.key_of(reader)
+  spec number = trial.number_of(key)
   for call in between {
-    invariant trial.is_over() or trial.has_met(key)
+    invariant trial.is_over() or (trial.has_met(key) and trial.number_of(key) == number)
+    invariant is_known(trial.versions, first)
+    invariant if trial.is_still_new(key) {
+      not first.is_returning
+        and not has_left(trial, first)
+        and trial.kept_version(key) == first.version
+    }
 
     make(edit trial, call) catch _ {}
   }
 
-  second = trial.assign(reader)
-  proof_only(trial.is_over() or second.assignment.is_returning)
+  second = trial.assign(reader).assignment
+  proof_only(trial.is_over() or second.is_returning or second == first)
 }
 
 // Whatever happens after a new reader's visit, they get the same assignment again, until a view of
@@ -63,7 +70,19 @@ pub fn stays_new_until_seen(edit trial: Trial, reader: [u8], between: [Call]) ->
   claim succeeds and result
 
   first = trial.assign(reader).assignment
-  for call in between { make(edit trial, call) catch _ {} }
+  spec key = trial.key_of(reader)
+  for at, call in between {
+    invariant is_known(trial.versions, first)
+    invariant first.is_returning
+      or is_viewed_in(between[..at], first)
+      or has_left(trial, first)
+      or trial.is_over()
+      or (trial.is_still_new(key)
+        and trial.number_of(key) == first.newcomer
+        and trial.kept_version(key) == first.version)
+
+    make(edit trial, call) catch _ {}
+  }
 
   second = trial.assign(reader).assignment
   proof_only(
@@ -73,6 +92,44 @@ pub fn stays_new_until_seen(edit trial: Trial, reader: [u8], between: [Call]) ->
       or has_left(trial, first)
       or trial.is_over()
   )
+}
+
+// However often a reader is assigned, and whichever of those assignments their views are recorded
+// with, no view but their first weighs.
+pub fn weighs_only_first(edit trial: Trial, reader: [u8], calls: [Call]) -> ProofOnly<Bool> {
+  require not reader.is_empty()
+
+  claim succeeds and result
+
+  spec key = trial.key_of(reader)
+  var given: List<Assignment> = [trial.assign(reader).assignment], has_viewed = false
+  spec number = trial.number_of(key)
+  spec var has_weighed_later = false
+  for call in calls {
+    invariant not has_weighed_later
+    invariant trial.key_of(reader) == key
+    invariant trial.is_over() or (trial.has_met(key) and trial.number_of(key) == number)
+    invariant trial.is_over() or not (has_viewed and trial.is_awaiting(number))
+    invariant trial.is_over() or every assignment in given {
+      if assignment.is_returning {
+        not trial.is_awaiting(number)
+      } else {
+        assignment.newcomer == number
+      }
+    }
+
+    match call {
+      :assign(id) if id == reader => given.push(trial.assign(reader).assignment)
+      :record_view(assignment, position, now) if given.has(assignment) => {
+        _ = trial.record_view(assignment, position, now) catch _ { continue }
+        spec has_weighed_later = has_weighed_later or (has_viewed and trial.latest_view_weighs())
+        has_viewed = true
+      }
+      else => make(edit trial, call) catch _ {}
+    }
+  }
+
+  proof_only(not has_weighed_later)
 }
 
 spec fn is_viewed_in(calls: [Call], given: Assignment) -> Bool {
@@ -87,7 +144,7 @@ spec fn has_left(trial: Trial, given: Assignment) -> Bool {
     or trial.versions[given.version].revision != given.revision
 }
 
-// Whatever happens between two new readers' visits, the second is in a later round, unless both
+// Whatever happens between two readers' first visits, the second is in a later round, unless both
 // were shared out by the same weights, among the same wordings.
 pub fn had_same_odds(
   edit trial: Trial,
@@ -108,9 +165,11 @@ pub fn had_same_odds(
     make(edit trial, call) catch _ {}
   }
 
+  spec is_first_visit = not trial.has_met(trial.key_of(other))
   second = trial.assign(other).assignment.newcomer
   proof_only(
-    second == 0
+    not is_first_visit
+      or second == 0
       or trial.rounds.round_of(first) < trial.rounds.round_of(second)
       or is_same_raffle(raffle, trial.versions)
   )

@@ -16,6 +16,8 @@ const even_weight = (min_weight + max_weight) / 2
 pub data Version {
   headline: Text,
   revision: Size = 0,
+  // How many readers the trial had met when this wording began.
+  readers_before: Size = 0,
   is_dropped: Bool = false,
   // Its share of new readers, relative to the other versions that are still in the trial.
   weight: Weight = even_weight,

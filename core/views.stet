@@ -13,11 +13,11 @@ pub data Assignment {
   version: Int,
   // How many times that headline had been reworded.
   revision: Int,
-  // Whether the reader had been given one of this story's headlines before. If so, their view is
-  // counted, but plays no part in comparing versions.
+  // Whether the reader had seen the story, or had first been given a wording that has since left
+  // the trial. If so, their view is counted, but plays no part in comparing versions.
   is_returning: Bool,
   // A running trial numbers its new readers from 1, so that it can tell their first view from any
-  // more that are recorded with the same assignment. In other assignments it's 0.
+  // more that are recorded with the same number. In other assignments it's 0.
   newcomer: Int = 0,
 }
 
@@ -26,7 +26,7 @@ pub data View {
   assignment: Assignment,
   // Whether it's a new reader's first view. No others are used to compare versions.
   is_first: Bool,
-  // For a first view, the round in which its reader was assigned.
+  // For a first view, the round in which its reader was first assigned.
   round: Int,
   position: Int,
   shown_at: Moment,

@@ -76,6 +76,26 @@ func TestGoroutinesRecordViewsOfOneAssignment(t *testing.T) {
 	expect(t, must(trial.Standings())[kept.Version].Successes, 8*500)
 }
 
+func TestGoroutinesPrefetchForTheSameReaders(t *testing.T) {
+	const goroutines, readers = 8, 2000
+	trial, _ := newTrial(t)
+
+	var given [goroutines][readers]Assignment
+	inParallel(goroutines, func(index int) {
+		for reader := range readers {
+			given[index][reader] = must(trial.Assign(strconv.Itoa(reader)))
+		}
+	})
+	for reader, first := range given[0] {
+		expect(t, first.Newcomer, int64(reader+1))
+		for index := range given {
+			expect(t, given[index][reader], first)
+		}
+		must(trial.RecordView(first, 1))
+		expect(t, must(trial.Assign(strconv.Itoa(reader))).IsReturning, true)
+	}
+}
+
 func TestClosingWhileOthersCall(t *testing.T) {
 	trial, _ := newTrial(t)
 	inParallel(8, func(index int) {

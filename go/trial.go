@@ -122,6 +122,8 @@ func (t *Trial) Close() {
 }
 
 // Assign chooses the headline for a reader, who is known by any id that's the same on each visit.
+// A new reader gets the same assignment until a view of theirs is recorded, unless their version
+// is reworded or dropped, or the trial ends.
 func (t *Trial) Assign(reader string) (assignment Assignment, err error) {
 	id := C.headlines_Bytes{data: (*C.uint8_t)(unsafe.StringData(reader)), size: C.size_t(len(reader))}
 	err = t.use(func(s *C.state) error {

@@ -56,11 +56,11 @@ type Assignment struct {
 	Version int
 	// How many times that headline had been reworded.
 	Revision int64
-	// Whether the reader had been given one of this story's headlines before. If so, their view is
-	// counted, but plays no part in comparing versions.
+	// Whether the reader had seen the story, or had first been given a wording that has since left
+	// the trial. If so, their view is counted, but plays no part in comparing versions.
 	IsReturning bool
 	// A running trial numbers its new readers from 1, so that it can tell their first view from any
-	// more that are recorded with the same assignment. In other assignments it's 0.
+	// more that are recorded with the same number. In other assignments it's 0.
 	Newcomer int64
 }
 
