@@ -25,6 +25,7 @@ pub type Problem =
   | version_dropped
   | trial_over
   | unknown_newcomer
+  | twin_headline
 
 // The headline to show a reader.
 pub data Choice { headline: Text, assignment: Assignment }

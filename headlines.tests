@@ -23,6 +23,17 @@ test "a headline of zero-width characters is blank" {
   trial.reword(0, "{invisible}Better", start)
 }
 
+test "a trial can't start with two headlines that are the same, character for character" {
+  expect Trial.new(["A", "B", "A"], Settings {}, 1, start) fails :twin_headline
+  _ = Trial.new(["A", "a", "A ", "\u{e9}", "e\u{301}"], Settings {}, 1, start)
+}
+
+test "twins are the last reason to refuse a trial" {
+  expect Trial.new([" ", " "], Settings {}, 1, start) fails :blank_headline
+  expect Trial.new(["A", "A", " "], Settings {}, 1, start) fails :blank_headline
+  expect Trial.new(["A", "A"], Settings { time_limit: 0s }, 1, start) fails :bad_time_limit
+}
+
 test "a setting that's out of range is refused by name" {
   nan = 0.0 / 0.0
   (settings, problem) = each(
@@ -383,13 +394,37 @@ test "saving the same words again keeps the counts" {
   expect trial.standings() == before
 }
 
+test "a version can't be reworded into the words of another that's in the trial" {
+  var trial = Trial.new(["A", "B", "C"], Settings {}, 1, start)
+  _ = trial.show_to_crowd("early", [20, 20, 20], start)
+  _ = trial.review(start + 2m)
+  _ = trial.record_view(trial.assign("ann").assignment, 1, start + 2m)
+  before = trial.standings()
+  expect trial.reword(1, each("A", "C"), start + 30m) fails :twin_headline
+  trial.reword(1, "B", start + 30m)
+  expect trial.standings() == before
+  expect trial.review(start + 1h - 1us).verdict == :running
+  expect trial.review(start + 1h).verdict is :draw(_)
+}
+
+test "words that were dropped or reworded away may be used again" {
+  var trial = Trial.new(["A", "B", "C"], Settings {}, 1, start)
+  _ = trial.show_to_crowd("early", [1, 20, 20], start)
+  expect trial.review(start + 2m) == Review { dropped: [0], verdict: :running }
+  trial.reword(1, "A", start + 2m)
+  expect trial.reword(2, "A", start + 2m) fails :twin_headline
+  trial.reword(2, "B", start + 2m)
+  expect trial.standings().map(standing => standing.headline) == ["A", "A", "B"]
+}
+
 test "only a version of a running trial can be reworded" {
   var trial = new_trial()
   _ = trial.show_to_crowd("early", [20, 20, 1], start)
   _ = trial.review(start + 2m)
-  expect trial.reword(each(-1, 3), "Better", start) fails :unknown_version
-  expect trial.reword(2, "Better", start) fails :version_dropped
+  words = each("Better", "Bravo")
+  expect trial.reword(each(-1, 3), words, start) fails :unknown_version
+  expect trial.reword(2, words, start) fails :version_dropped
   expect trial.reword(0, " ", start) fails :blank_headline
   _ = trial.review(start + 1h)
-  expect trial.reword(0, "Better", start) fails :trial_over
+  expect trial.reword(0, words, start) fails :trial_over
 }
