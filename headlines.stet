@@ -60,6 +60,7 @@ pub type Trial {
   verdict: Verdict = :running,
 }
   claim @versions.any(version => not version.is_dropped)
+  claim lineup.has_no_twins(@versions)
   claim lineup.is_counted(@versions, @views)
   // A view is counted by the first call whose time is past its window.
   claim @views.has_none_due()

@@ -1,6 +1,6 @@
 // This file is only here for its proofs, which are about whole runs of calls.
 import ./core/judging { share_of_risk }
-import ./core/lineup { is_in_trial, is_known, is_same_raffle }
+import ./core/lineup { is_in_trial, is_known, is_running, is_same_raffle }
 import ./core/views { Assignment, Report }
 import ./headlines { Trial }
 
@@ -34,6 +34,31 @@ pub fn sees_same_headline(edit trial: Trial, reader: [u8], between: [Call]) -> B
   second = trial.assign(reader)
   is_gone = trial.versions[version].is_dropped or trial.versions[version].revision != revision
   is_gone or second.headline == first.headline
+}
+
+// A reader is never moved off words that have stayed in the trial, whichever version has them.
+pub fn keeps_running_words(edit trial: Trial, reader: [u8], between: [Call]) -> ProofOnly<Bool> {
+  require not reader.is_empty()
+
+  claim succeeds and result
+
+  first = trial.assign(reader)
+  version = first.assignment.version
+  spec key = trial.key_of(reader)
+  spec var have_stayed = true
+  for call in between {
+    invariant if have_stayed {
+      is_in_trial(trial.versions, version)
+        and trial.kept_version(key) == version
+        and trial.versions[version].headline == first.headline
+    }
+
+    make(edit trial, call) catch _ {}
+    spec have_stayed = have_stayed and is_running(trial.versions, first.headline)
+  }
+
+  second = trial.assign(reader)
+  proof_only(not have_stayed or second.headline == first.headline)
 }
 
 // Whatever happens between a reader's two visits, a running trial only takes them for new at the

@@ -37,6 +37,20 @@ pub fn is_in_trial(versions: [Version], index: Int) -> Bool {
   0 <= index < versions.size and not versions[index].is_dropped
 }
 
+// Whether a version that's still in the trial has these words.
+pub spec fn is_running(versions: [Version], headline: Str) -> Bool {
+  any version in versions { not version.is_dropped and version.headline == headline }
+}
+
+// No two versions that are still in the trial have the same words.
+pub spec fn has_no_twins(versions: [Version]) -> Bool {
+  every index, version in versions {
+    every other, rival in versions {
+      other == index or version.is_dropped or rival.is_dropped or version.headline != rival.headline
+    }
+  }
+}
+
 // New readers are shared by a raffle, in which each version has a run of tickets.
 pub spec fn tickets_of(versions: [Version]) -> Int {
   versions.sum(version => if version.is_dropped { 0 } else { Int(version.weight) })
