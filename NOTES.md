@@ -5,9 +5,6 @@
   they leave?** We assume the first, and don't count a report that misses its window. Otherwise long
   reads count as failures: with half its stays that late, a 6% headline loses every trial to a 4%
   one. A longer window mends that, and delays each verdict by as much.
-- **May two versions have the same words?** We allow it, so that a headline can be tried against
-  itself, and treat them as two headlines. So if one is dropped, its readers may get other words
-  while their own are still in the trial. The alternative is to refuse a duplicate.
 - **Can an assignment reach the wrong trial,** such as another story's, or one begun again after a
   restart? We assume not. If its numbers fit, it's taken as a view of that trial's headline. To
   refuse it, an assignment would need one more field, which the page service would have to keep.
@@ -32,6 +29,7 @@
    words.
 9. A headline that really is better wins within minutes.
 10. Each reader has at most one view that weighs, however often they're assigned.
+11. No two versions that are still in a trial ever have the same words.
 
 ## Other rules
 - A report that a reader left or stayed also counts as their click. If reports on one view
@@ -48,6 +46,9 @@
   whom the others were given after it.
 - A reworded version keeps its readers, who see the new words, and the time limit starts again.
   Versions that it had already beaten stay dropped. Saving the same words changes nothing.
+- Words that were dropped or reworded away may be used again. They're then a new headline, and the
+  readers who had them before aren't sent back to them.
+- A call is only refused as a twin if there's no other reason to refuse it.
 - A dropped version can't be reworded, and nor can any once there's a verdict.
 - After a draw, returning readers keep their headline, and new ones get the leader.
 - A draw between versions that are level goes to the one that editors listed first.

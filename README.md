@@ -49,6 +49,8 @@ standings, err := trial.Standings()
 - Call `Assign` whenever you build a page, even for a prefetch. A reader stays new, and gets the same
   assignment, until a view of theirs is recorded. They're also returning once their version has been
   reworded or dropped, or there's a verdict.
+- `New` and `Reword` return `ErrTwinHeadline` if two versions in the trial would have the same words,
+  character for character. A dropped version's words may be used again.
 
 | Setting | Default | Meaning |
 |-|-|-|
@@ -126,6 +128,8 @@ These are proved of the Stet library, by the times that its caller gives. A read
 **Readers**
 - A returning reader gets the same headline, whatever calls come between, unless its version was
   dropped or reworded. Every reader gets a version that's still in the trial.
+- No two versions that are still in the trial have the same words, so no reader is moved off words
+  that have stayed in it. A rewording that's refused changes nothing.
 - While a trial runs, a new reader gets the same assignment until a view of theirs is recorded, or
   their version is reworded or dropped. Any other that they get is a returning reader's.
 - However often a reader is assigned, no view of theirs weighs but the first that's recorded. This

@@ -209,7 +209,8 @@ export fn Trial.new(headlines: [Text], settings: Settings, seed: u64, now: Momen
   claim fails
     == (headlines.size < 2
       or headlines.any(headline => headline.is_blank())
-      or find_problem(settings) is not none)
+      or find_problem(settings) is not none
+      or not headlines.all_distinct(headline => headline))
   claim if succeeds {
     result.versions.map(version => version.headline) == headlines
       and identical(result.settings, settings)
@@ -224,6 +225,7 @@ export fn Trial.new(headlines: [Text], settings: Settings, seed: u64, now: Momen
   if headlines.size < 2 { fail :too_few_headlines }
   if headlines.any(headline => headline.is_blank()) { fail :blank_headline }
   if find_problem(settings) is some(problem) { fail problem }
+  if Set.of(headlines).size < headlines.size { fail :twin_headline }
 
   var rng = random.new(seed), hash_key = [u8(0); 16]
   hash_key.copy_from(rng.bytes(16))
@@ -424,7 +426,10 @@ export fn Trial.report(edit self, view: Int, report: Report, now: Moment) -> Rec
 // new wording: moving them would leave it with a fresher audience than its rivals have.
 export fn Trial.reword(edit self, version: Int, headline: Str, now: Moment) fails Problem {
   claim fails
-    == old (not is_in_trial(@versions, version) or headline.is_blank() or @verdict is not :running)
+    == old (not is_in_trial(@versions, version)
+      or headline.is_blank()
+      or @verdict is not :running
+      or (headline != @versions[version].headline and lineup.is_running(@versions, headline)))
   claim every other, was in old @versions {
     other == version
       or (@versions[other].headline == was.headline and @versions[other].revision == was.revision)
@@ -447,6 +452,11 @@ export fn Trial.reword(edit self, version: Int, headline: Str, now: Moment) fail
 
   // An editor who saves twice shouldn't lose the counts.
   if headline == @versions[version].headline { return }
+
+  // If one of two twins were dropped, its readers could be moved off words that are still running.
+  if @versions.any(rival => not rival.is_dropped and rival.headline == headline) {
+    fail :twin_headline
+  }
 
   @advance(now)
   revision = Size.of(@versions[version].revision + 1) else panic("nobody rewords 2^56 times")

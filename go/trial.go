@@ -38,6 +38,7 @@ var problems = map[C.headlines_Problem]error{
 	C.headlines_Problem_version_dropped:   ErrVersionDropped,
 	C.headlines_Problem_trial_over:        ErrTrialOver,
 	C.headlines_Problem_unknown_newcomer:  ErrUnknownNewcomer,
+	C.headlines_Problem_twin_headline:     ErrTwinHeadline,
 }
 
 var receipts = [...]Receipt{

@@ -117,6 +117,7 @@ func TestBadInputLeavesTheTrialWorking(t *testing.T) {
 	expect(t, trial.Reword(3, "Delta"), ErrUnknownVersion)
 	expect(t, trial.Reword(0, ""), ErrBlankHeadline)
 	expect(t, trial.Reword(0, "\xff"), ErrNotUTF8)
+	expect(t, trial.Reword(0, "Brävo"), ErrTwinHeadline)
 	expect(t, must(trial.Assign("\xff\x00 any bytes")).Headline, first.Headline)
 
 	trial.Close()
@@ -127,6 +128,7 @@ func TestNewRefusesBadInput(t *testing.T) {
 	expect(t, errorOf(New(nil, DefaultSettings())), ErrTooFewHeadlines)
 	expect(t, errorOf(New([]string{"Alpha", ""}, DefaultSettings())), ErrBlankHeadline)
 	expect(t, errorOf(New([]string{"Alpha", "\xff"}, DefaultSettings())), ErrNotUTF8)
+	expect(t, errorOf(New([]string{"A", "B", "A"}, DefaultSettings())), ErrTwinHeadline)
 
 	for want, spoil := range map[error]func(*Settings){
 		ErrBadMinViews:     func(s *Settings) { s.MinViews = 0 },

@@ -11,6 +11,7 @@ import (
 var (
 	ErrTooFewHeadlines = errors.New("headlines: a trial needs at least two headlines")
 	ErrBlankHeadline   = errors.New("headlines: a headline is blank")
+	ErrTwinHeadline    = errors.New("headlines: another version in the trial has the same words")
 	ErrNotUTF8         = errors.New("headlines: a headline isn't valid UTF-8")
 	ErrBadMinViews     = errors.New("headlines: the minimum number of views must be at least 1")
 	ErrBadReportWindow = errors.New("headlines: the report window must be at least a microsecond")

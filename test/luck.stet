@@ -22,7 +22,8 @@ fn run_trial(case: Case, seed: u64) -> Int {
   risk = F64(case.risk_percent) / 100.0
   settings = Settings { min_views: 1, report_window: 1us, risk, draw_margin: 0.0 }
   var now = Moment.epoch(), rng = random.stream(seed, 1), reader = u64(0), drops = 0
-  var trial = Trial.new(List.filled(case.versions, Text("Headline")), settings, seed, now)
+  headlines = List.filled_by(case.versions, version => "Headline {version}")
+  var trial = Trial.new(headlines, settings, seed, now)
 
   for round in 0..=case.rewordings {
     version = round % case.versions
