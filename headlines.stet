@@ -26,6 +26,7 @@ pub type Problem =
   | trial_over
   | unknown_newcomer
   | twin_headline
+  | other_trial
 
 // The headline to show a reader.
 pub data Choice { headline: Text, assignment: Assignment }

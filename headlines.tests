@@ -201,6 +201,23 @@ test "losers are dropped once their views have had time to report back" {
   expect trial.assign("{each("early", "new")} {each(0..3)}").headline == "Bravo"
 }
 
+test "another trial's assignment is refused before anything else, and changes nothing" {
+  var trial = new_trial(), other = Trial.new(["Alpha", "Bravo", "Charlie"], Settings {}, 2, start)
+  own = trial.assign("ann").assignment
+  new = other.assign("ann").assignment
+  _ = other.record_view(new, 1, start)
+  returning = other.assign("ann").assignment
+  stray = each(new, returning, Assignment { ..new, version: 3 }, Assignment { ..new, newcomer: 0 })
+  expect trial.record_view(stray, 1, start + 1h) fails :other_trial
+  expect trial.assign("ann").assignment == own
+
+  _ = trial.show_to_crowd("early", [1, 50, 1], start)
+  expect trial.review(start + 2m).verdict == :winner(1)
+  expect trial.record_view(stray, 1, start + 2m) fails :other_trial
+  expect trial.standings().sum(standing => standing.counts.views) == 3600
+  _ = trial.record_view(own, 1, start + 2m)
+}
+
 test "a review after every view doesn't stop a trial from learning" {
   var trial = Trial.new(["Alpha", "Bravo"], Settings {}, 1, start), now = start
   for reader in 0..8000 {

@@ -39,6 +39,7 @@ var problems = map[C.headlines_Problem]error{
 	C.headlines_Problem_trial_over:        ErrTrialOver,
 	C.headlines_Problem_unknown_newcomer:  ErrUnknownNewcomer,
 	C.headlines_Problem_twin_headline:     ErrTwinHeadline,
+	C.headlines_Problem_other_trial:       ErrOtherTrial,
 }
 
 var receipts = [...]Receipt{

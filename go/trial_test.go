@@ -1,6 +1,7 @@
 package headlines
 
 import (
+	"encoding/json"
 	"fmt"
 	"math"
 	"reflect"
@@ -105,6 +106,44 @@ func TestReportsAndRewording(t *testing.T) {
 
 	want := Standing{Headline: "Delta", Share: 1.0 / 3, Views: 3, Clicks: 2, Successes: 1}
 	expect(t, must(trial.Standings())[fresh.Version], want)
+}
+
+// throughBrowser writes an assignment as JSON, and reads it back by way of 64-bit floats.
+func throughBrowser(t *testing.T, sent Assignment) (back Assignment) {
+	var fields map[string]any
+	expect(t, json.Unmarshal(must(json.Marshal(sent)), &fields), nil)
+	expect(t, json.Unmarshal(must(json.Marshal(fields)), &back), nil)
+	return back
+}
+
+func TestAnotherTrialsAssignmentIsRefused(t *testing.T) {
+	clock, settings := &fakeClock{}, DefaultSettings()
+	settings.Clock = clock.now
+	first, second := must(New(wordings, settings)), must(New(wordings, settings))
+	defer first.Close()
+	defer second.Close()
+
+	stray, own := must(first.Assign("ann")), must(second.Assign("ann"))
+	must(first.RecordView(stray, 1))
+	returning := must(first.Assign("ann"))
+	expect(t, returning.IsReturning, true)
+	expectRefusals := func() {
+		expect(t, errorOf(second.RecordView(stray, 1)), ErrOtherTrial)
+		expect(t, errorOf(second.RecordView(returning, 1)), ErrOtherTrial)
+	}
+	expectRefusals()
+
+	// Her own is still her first view, which is what makes her a returning reader.
+	expect(t, must(second.Assign("ann")), own)
+	expect(t, throughBrowser(t, own), own)
+	must(second.RecordView(throughBrowser(t, own), 1))
+	expect(t, must(second.Assign("ann")).IsReturning, true)
+
+	showToCrowd(second, false, true, false)
+	clock.wait(2 * time.Minute)
+	expect(t, must(second.Review()).Verdict, Winner)
+	expectRefusals()
+	must(second.RecordView(throughBrowser(t, own), 1))
 }
 
 func TestBadInputLeavesTheTrialWorking(t *testing.T) {

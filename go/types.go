@@ -19,6 +19,7 @@ var (
 	ErrBadDrawMargin   = errors.New("headlines: the draw margin must be finite and not negative")
 	ErrBadTimeLimit    = errors.New("headlines: the time limit must be at least a microsecond")
 	ErrNoReader        = errors.New("headlines: the reader's id is empty")
+	ErrOtherTrial      = errors.New("headlines: this trial didn't give that assignment")
 	ErrUnknownVersion  = errors.New("headlines: this trial has no such version")
 	ErrUnknownView     = errors.New("headlines: this trial has no such view")
 	ErrUnknownNewcomer = errors.New("headlines: a new reader's assignment has lost its Newcomer number")
