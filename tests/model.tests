@@ -16,6 +16,7 @@ type Step =
   | prefetch(Few)       // A reader is assigned, and doesn't see the story yet.
   | late_view(u8, Few)  // A page that was prefetched, and a position.
   | crowd(Few, Few)     // A position, and the only version whose readers stay.
+  | stray(Few, Bool)    // A reader of another trial, and whether it has recorded their view.
   | report(u8, Report)
   | reword(Few)
   | wait(Few)
@@ -170,6 +171,7 @@ fn Model.review(edit self, edit trial: Trial) {
 fn run(steps: [Step], seed: u64) -> Verdict {
   settings = Settings { min_views, report_window: window, risk: 0.5, time_limit: 30s }
   var model = Model {}, trial = Trial.new(model.headlines, settings, seed, model.now)
+  var other = Trial.new(model.headlines, settings, seed +% 1, model.now)
   for step in steps {
     match step {
       :visit(reader, position) => _ = model.visit(edit trial, "regular {reader}", position)
@@ -184,6 +186,11 @@ fn run(steps: [Step], seed: u64) -> Verdict {
           model.views.size - 1,
           if version == best { :stayed } else { :left },
         )
+      }
+      :stray(reader, is_seen) => {
+        assignment = other.assign("regular {reader}").assignment
+        if is_seen { _ = other.record_view(assignment, 0, model.now) }
+        expect trial.record_view(assignment, 0, model.now) fails :other_trial
       }
       :report(back, report) => if back < model.views.size {
         model.report(edit trial, model.views.size - 1 - back, report)
