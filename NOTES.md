@@ -5,9 +5,6 @@
   they leave?** We assume the first, and don't count a report that misses its window. Otherwise long
   reads count as failures: with half its stays that late, a 6% headline loses every trial to a 4%
   one. A longer window mends that, and delays each verdict by as much.
-- **Can an assignment reach the wrong trial,** such as another story's, or one begun again after a
-  restart? We assume not. If its numbers fit, it's taken as a view of that trial's headline. To
-  refuse it, an assignment would need one more field, which the page service would have to keep.
 - **Should a trial with too few views end at its time limit?** It doesn't, since a draw would take
   new readers from a version before its minimum. So a quiet story may never get a verdict.
 - **Does the page service keep a whole `Assignment` between `Assign` and `RecordView`?** We assume
@@ -30,6 +27,7 @@
 9. A headline that really is better wins within minutes.
 10. Each reader has at most one view that weighs, however often they're assigned.
 11. No two versions that are still in a trial ever have the same words.
+12. A trial never counts a view of another trial's assignment.
 
 ## Other rules
 - A report that a reader left or stayed also counts as their click. If reports on one view
@@ -38,6 +36,7 @@
   count as a returning reader's.
 - If a reader's version is reworded or dropped before they've seen the story, none of their views
   weighs, even if it's later reworded back.
+- An assignment that has lost its trial's id is refused as another trial's.
 - While a trial runs, a new reader's view is refused if their assignment has lost its number.
 - A version can only be beaten by a rival that has had its own minimum of views.
 - While a trial runs, each version in it gets at least a fifth as many new readers as any other.

@@ -41,9 +41,12 @@ err = trial.Reword(1, "Is your child's tap safe?")
 standings, err := trial.Standings()
 ```
 
-- Pass an assignment back to the trial that gave it, with all its fields unchanged. View ids are
-  consecutive, and so are new readers' numbers in assignments, so sign either before you hand it to
-  a browser.
+- Pass an assignment back with all its fields unchanged. It survives a trip through a browser as
+  JSON. View ids are consecutive, and so are new readers' numbers in assignments, so sign either
+  before you hand it to a browser.
+- Any trial but the one that gave an assignment refuses it with `ErrOtherTrial`. A trial's id is 52
+  bits that come from its seed, so **two trials with the same fixed `Seed` aren't told apart.** Leave
+  `Seed` at 0 outside tests.
 - Report a stay as soon as the reader has stayed long enough. If you wait until they leave, the
   longest reads miss the report window, and count against their headline.
 - Call `Assign` whenever you build a page, even for a prefetch. A reader stays new, and gets the same
@@ -140,6 +143,9 @@ These are proved of the Stet library, by the times that its caller gives. A read
 
 **Views and reports**
 - A view of any assignment that the trial gave is taken, however late it comes.
+- An assignment with another trial's id is refused as that, changes nothing and is never counted. A
+  trial's id never changes, and is below 2^53. That different seeds give different ids is only
+  tested, and two have one chance in 2^52 of sharing one.
 - A report is taken if it comes inside its view's window, and is too late otherwise.
 - The standings give each version's headline and whether it was dropped. Their counts are of all the
   views of its present wording whose windows have passed, and of no others. Each view is counted

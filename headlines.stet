@@ -45,6 +45,7 @@ pub data Standing {
 pub data Review { dropped: List<Int>, verdict: Verdict }
 
 pub type Trial {
+  pub readonly id: Int,
   settings: Settings,
   pub readonly versions: List<Version>,
   views: OpenViews,
@@ -62,6 +63,10 @@ pub type Trial {
 }
   claim @versions.any(version => not version.is_dropped)
   claim lineup.has_no_twins(@versions)
+  // The id is exact as a JavaScript number, and no view is of another trial's assignment.
+  claim 0 < @id < 1 << 53
+  claim every method { @id == old @id }
+  claim every view in @views.history() { view.assignment.trial == @id }
   claim lineup.is_counted(@versions, @views)
   // A view is counted by the first call whose time is past its window.
   claim @views.has_none_due()
@@ -231,10 +236,15 @@ export fn Trial.new(headlines: [Text], settings: Settings, seed: u64, now: Momen
   var rng = random.new(seed), hash_key = [u8(0); 16]
   hash_key.copy_from(rng.bytes(16))
 
+  // No reader's id is empty, so this is nobody's hash. Browsers see it, and it tells them nothing
+  // about the seed.
+  id = 1 + Int(siphash.siphash(hash_key, "") >> 12)
+
   // View ids start at random, so that a report that was meant for another trial is refused. They're
   // never 0, and stay small enough for JavaScript's numbers.
   views = OpenViews(settings.report_window, 1 + rng.below(1 << 52), now)
   Trial {
+    id,
     settings,
     versions: headlines.map(headline => Version { headline }),
     views,
@@ -262,6 +272,7 @@ export fn Trial.assign(edit self, reader: [u8]) -> Choice fails Problem {
   claim if succeeds {
     result.headline == @versions[result.assignment.version].headline
       and result.assignment.revision == @versions[result.assignment.version].revision
+      and result.assignment.trial == @id
   }
 
   claim @views.clock == old @views.clock
@@ -335,7 +346,10 @@ fn Trial.choice(self, version: Int, is_returning: Bool, newcomer: Int = 0) -> Ch
   require 0 <= version < @versions.size
 
   Version { headline, revision, .. } = @versions[version]
-  Choice { headline, assignment: Assignment { version, revision, is_returning, newcomer } }
+  Choice {
+    headline,
+    assignment: Assignment { version, revision, is_returning, newcomer, trial: @id },
+  }
 }
 
 // Records that a reader saw their headline, and returns the id to report on that view by.
@@ -346,7 +360,10 @@ export fn Trial.record_view(edit self, assignment: Assignment, position: Int, no
   spec is_new = not assignment.is_returning and not (old self).is_over()
 
   claim fails
-    == not (lineup.is_known(old @versions, assignment) and (old self).has_numbered(assignment))
+    == not (assignment.trial == @id
+      and lineup.is_known(old @versions, assignment)
+      and (old self).has_numbered(assignment))
+  claim if assignment.trial != @id { fails :other_trial }
   claim @views.clock == if succeeds { max(old @views.clock, now) } else { old @views.clock }
   claim @views.history()
     == if succeeds {
@@ -372,6 +389,7 @@ export fn Trial.record_view(edit self, assignment: Assignment, position: Int, no
       old @awaits_view
     }
 
+  if assignment.trial != @id { fail :other_trial }
   if not lineup.is_known(@versions, assignment) { fail :unknown_version }
   var is_first = false
   if not assignment.is_returning and @verdict is :running {

@@ -91,6 +91,16 @@ test "each seed gives a trial its own view ids" {
   expect Set.of(ids).size == ids.size
 }
 
+test "each seed gives a trial its own id, whichever of its bits differ" {
+  shift = each(0, 54)
+  ids = List.filled_by(1000, seed => {
+    var trial = Trial.new(["Alpha", "Bravo"], Settings {}, u64(seed) << shift, start)
+    trial.assign("ann").assignment.trial
+  })
+
+  expect Set.of(ids).size == ids.size
+}
+
 test "a view and its success are counted together, once its window has passed" {
   var trial = new_trial()
   assignment = trial.assign("ann").assignment
@@ -164,7 +174,7 @@ test "a rewording makes returning readers of its own version's unseen ones, and 
 test "a view of a wording that the trial never had is refused" {
   var trial = new_trial()
   (version, revision) = each((-1, 0), (3, 0), (0, 1), (0, -1))
-  assignment = Assignment { version, revision, is_returning: false }
+  assignment = Assignment { version, revision, is_returning: false, trial: trial.id }
   expect trial.record_view(assignment, 1, start) fails :unknown_version
 }
 

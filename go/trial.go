@@ -141,6 +141,7 @@ func (t *Trial) Assign(reader string) (assignment Assignment, err error) {
 			Revision:    int64(choice.assignment.revision),
 			IsReturning: bool(choice.assignment.is_returning),
 			Newcomer:    int64(choice.assignment.newcomer),
+			Trial:       int64(choice.assignment.trial),
 		}
 		return stopped(C.headlines_try_drop_Choice(&s.heap, choice))
 	})
@@ -156,6 +157,7 @@ func (t *Trial) RecordView(assignment Assignment, position int) (view ViewID, er
 		revision:     C.int64_t(assignment.Revision),
 		is_returning: C.bool(assignment.IsReturning),
 		newcomer:     C.int64_t(assignment.Newcomer),
+		trial:        C.int64_t(assignment.Trial),
 	}
 	err = t.use(func(s *C.state) error {
 		var result C.headlines_IntOrProblem

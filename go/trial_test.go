@@ -56,12 +56,13 @@ func TestDefaults(t *testing.T) {
 
 func TestWinner(t *testing.T) {
 	trial, clock := newTrial(t)
+	id := must(trial.Assign("0")).Trial
 	showToCrowd(trial, false, true, false)
 	clock.wait(2*time.Minute - time.Microsecond)
 	expect(t, must(trial.Review()), Review{Verdict: Running, Chosen: -1})
 	clock.wait(time.Microsecond)
 	expect(t, must(trial.Review()), Review{Dropped: []int{0, 2}, Verdict: Winner, Chosen: 1})
-	expect(t, must(trial.Assign("7")), Assignment{Headline: "Brävo", Version: 1, IsReturning: true})
+	expect(t, must(trial.Assign("7")), Assignment{Headline: "Brävo", Version: 1, IsReturning: true, Trial: id})
 	expect(t, trial.Reword(0, "Delta"), ErrVersionDropped)
 	expect(t, trial.Reword(1, "Delta"), ErrTrialOver)
 }
@@ -91,7 +92,7 @@ func TestReportsAndRewording(t *testing.T) {
 	stale := must(trial.Assign("ann"))
 	expect(t, trial.Reword(stale.Version, "Delta"), nil)
 	fresh := must(trial.Assign("ann"))
-	expect(t, fresh, Assignment{Headline: "Delta", Version: stale.Version, Revision: 1, IsReturning: true})
+	expect(t, fresh, Assignment{Headline: "Delta", Version: stale.Version, Revision: 1, IsReturning: true, Trial: stale.Trial})
 
 	view := func(assignment Assignment) ViewID { return must(trial.RecordView(assignment, 1)) }
 	stayed, left, late := view(fresh), view(fresh), view(fresh)
@@ -150,8 +151,9 @@ func TestBadInputLeavesTheTrialWorking(t *testing.T) {
 	trial, _ := newTrial(t)
 	first := must(trial.Assign("\xff\x00 any bytes"))
 	expect(t, errorOf(trial.Assign("")), ErrNoReader)
-	expect(t, errorOf(trial.RecordView(Assignment{Version: math.MinInt}, 1)), ErrUnknownVersion)
-	expect(t, errorOf(trial.RecordView(Assignment{Version: first.Version}, 1)), ErrUnknownNewcomer)
+	expect(t, errorOf(trial.RecordView(Assignment{Version: math.MinInt}, 1)), ErrOtherTrial)
+	expect(t, errorOf(trial.RecordView(Assignment{Version: math.MinInt, Trial: first.Trial}, 1)), ErrUnknownVersion)
+	expect(t, errorOf(trial.RecordView(Assignment{Version: first.Version, Trial: first.Trial}, 1)), ErrUnknownNewcomer)
 	expect(t, errorOf(trial.ReportClick(0)), ErrUnknownView)
 	expect(t, trial.Reword(3, "Delta"), ErrUnknownVersion)
 	expect(t, trial.Reword(0, ""), ErrBlankHeadline)

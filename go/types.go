@@ -47,7 +47,8 @@ type Settings struct {
 
 	// For tests and simulations. With nil, the trial uses time.Now.
 	Clock func() time.Time
-	// For tests and simulations. With 0, the trial picks a seed at random.
+	// For tests and simulations. With 0, the trial picks a seed at random. Two trials with the same
+	// seed can't tell each other's assignments from their own.
 	Seed uint64
 }
 
@@ -64,6 +65,8 @@ type Assignment struct {
 	// A running trial numbers its new readers from 1, so that it can tell their first view from any
 	// more that are recorded with the same number. In other assignments it's 0.
 	Newcomer int64
+	// The id of the trial that gave it. It's never 0, and is small enough for a browser's numbers.
+	Trial int64
 }
 
 // ViewID names one view in one trial. It's never 0. Ids are consecutive, so sign one before you
