@@ -23,6 +23,23 @@ test "a headline of zero-width characters is blank" {
   trial.reword(0, "{invisible}Better", start)
 }
 
+test "a headline of control characters is blank" {
+  invisible = each("\u{0}", "\u{1b} \u{200b}\u{9f}")
+  expect Trial.new(["Alpha", invisible], Settings {}, 1, start) fails :blank_headline
+  var trial = new_trial()
+  before = trial.standings()
+  expect trial.reword(0, invisible, start) fails :blank_headline
+  expect trial.standings() == before
+}
+
+test "a headline with anything to see in it is kept exactly as given" {
+  headline = each("a\u{0}b", "\u{0} \u{a1}\u{7f}\n")
+  var started = Trial.new([headline, "Bravo"], Settings {}, 1, start), reworded = new_trial()
+  reworded.reword(0, headline, start)
+  expect List.filled_by(20, reader => started.assign("{reader}").headline).has(headline)
+  expect List.filled_by(20, reader => reworded.assign("{reader}").headline).has(headline)
+}
+
 test "a trial can't start with two headlines that are the same, character for character" {
   expect Trial.new(["A", "B", "A"], Settings {}, 1, start) fails :twin_headline
   _ = Trial.new(["A", "a", "A ", "\u{e9}", "e\u{301}"], Settings {}, 1, start)

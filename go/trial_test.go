@@ -147,6 +147,20 @@ func TestAnotherTrialsAssignmentIsRefused(t *testing.T) {
 	must(second.RecordView(throughBrowser(t, own), 1))
 }
 
+func TestControlCharacters(t *testing.T) {
+	trial := must(New([]string{"a\x00b", "a\x00c"}, DefaultSettings()))
+	defer trial.Close()
+	for _, blank := range []string{"\x00", "\x1b \u200b\u009f"} {
+		expect(t, errorOf(New([]string{"Alpha", blank}, DefaultSettings())), ErrBlankHeadline)
+		expect(t, trial.Reword(0, blank), ErrBlankHeadline)
+	}
+
+	ann := must(trial.Assign("ann"))
+	expect(t, ann.Headline, []string{"a\x00b", "a\x00c"}[ann.Version])
+	expect(t, trial.Reword(ann.Version, "a\x00d"), nil)
+	expect(t, must(trial.Assign("ann")).Headline, "a\x00d")
+}
+
 func TestBadInputLeavesTheTrialWorking(t *testing.T) {
 	trial, _ := newTrial(t)
 	first := must(trial.Assign("\xff\x00 any bytes"))
