@@ -62,6 +62,7 @@ pub type Trial {
   verdict: Verdict = :running,
 }
   claim @versions.any(version => not version.is_dropped)
+  claim every version in @versions { lineup.has_words(version.headline) }
   claim lineup.has_no_twins(@versions)
   // The id is exact as a JavaScript number, and no view is of another trial's assignment.
   claim 0 < @id < 1 << 53

@@ -26,6 +26,13 @@ pub data Version {
   tally: Tally = Tally(),
 }
 
+// Whether a headline has any character but whitespace, zero-width ones and control characters.
+pub spec fn has_words(headline: Str) -> Bool {
+  any code in utf8_chars(headline) {
+    not (is_blank_char(code) or code <= 0x1f or 0x7f <= code <= 0x9f)
+  }
+}
+
 // Whether a version has no credit or blame yet.
 pub spec fn is_fresh(version: Version) -> Bool {
   version.tally.total.views == 0
