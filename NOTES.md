@@ -52,6 +52,7 @@
 - After a draw, returning readers keep their headline, and new ones get the leader.
 - A draw between versions that are level goes to the one that editors listed first.
 - Views are still counted after the verdict, but new readers are no longer remembered.
-- A trial needs two or more headlines. None may be just whitespace or zero-width characters.
+- A trial needs two or more headlines. None may be just whitespace, zero-width characters and control
+  characters (U+0000 to U+001F, and U+007F to U+009F). Any other is kept exactly as given.
 - A reader's id can't be empty.
 - A time that's earlier than one already given counts as that later one.

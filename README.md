@@ -133,6 +133,8 @@ These are proved of the Stet library, by the times that its caller gives. A read
   dropped or reworded. Every reader gets a version that's still in the trial.
 - No two versions that are still in the trial have the same words, so no reader is moved off words
   that have stayed in it. A rewording that's refused changes nothing.
+- No headline is only whitespace, zero-width characters and control characters. Any other that's
+  taken reaches readers exactly as it was given.
 - While a trial runs, a new reader gets the same assignment until a view of theirs is recorded, or
   their version is reworded or dropped. Any other that they get is a returning reader's.
 - However often a reader is assigned, no view of theirs weighs but the first that's recorded. This

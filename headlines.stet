@@ -215,7 +215,7 @@ export fn Trial.new(headlines: [Text], settings: Settings, seed: u64, now: Momen
     fails Problem {
   claim fails
     == (headlines.size < 2
-      or headlines.any(headline => headline.is_blank())
+      or not headlines.all(headline => lineup.has_words(headline))
       or find_problem(settings) is not none
       or not headlines.all_distinct(headline => headline))
   claim if succeeds {
@@ -230,7 +230,7 @@ export fn Trial.new(headlines: [Text], settings: Settings, seed: u64, now: Momen
   }
 
   if headlines.size < 2 { fail :too_few_headlines }
-  if headlines.any(headline => headline.is_blank()) { fail :blank_headline }
+  if headlines.any(lineup.is_blank) { fail :blank_headline }
   if find_problem(settings) is some(problem) { fail problem }
   if Set.of(headlines).size < headlines.size { fail :twin_headline }
 
@@ -447,7 +447,7 @@ export fn Trial.report(edit self, view: Int, report: Report, now: Moment) -> Rec
 export fn Trial.reword(edit self, version: Int, headline: Str, now: Moment) fails Problem {
   claim fails
     == old (not is_in_trial(@versions, version)
-      or headline.is_blank()
+      or not lineup.has_words(headline)
       or @verdict is not :running
       or (headline != @versions[version].headline and lineup.is_running(@versions, headline)))
   claim every other, was in old @versions {
@@ -468,7 +468,7 @@ export fn Trial.reword(edit self, version: Int, headline: Str, now: Moment) fail
   if not 0 <= version < @versions.size { fail :unknown_version }
   if @versions[version].is_dropped { fail :version_dropped }
   if @verdict is not :running { fail :trial_over }
-  if headline.is_blank() { fail :blank_headline }
+  if lineup.is_blank(headline) { fail :blank_headline }
 
   // An editor who saves twice shouldn't lose the counts.
   if headline == @versions[version].headline { return }

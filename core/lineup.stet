@@ -28,9 +28,20 @@ pub data Version {
 
 // Whether a headline has any character but whitespace, zero-width ones and control characters.
 pub spec fn has_words(headline: Str) -> Bool {
-  any code in utf8_chars(headline) {
+  any char in headline.chars.remaining() {
+    code = Int(char)
     not (is_blank_char(code) or code <= 0x1f or 0x7f <= code <= 0x9f)
   }
+}
+
+pub fn is_blank(headline: Str) -> Bool {
+  claim result == not has_words(headline)
+
+  headline.chars.all(char => {
+    char.is_space()
+      or char is '\u{200b}'..='\u{200d}' | '\u{2060}' | '\u{feff}'
+      or char is '\u{0}'..='\u{1f}' | '\u{7f}'..='\u{9f}'
+  })
 }
 
 // Whether a version has no credit or blame yet.
