@@ -1,17 +1,9 @@
 # Notes
 
 ## Open questions about the spec
-- **Does the page service report a stay as soon as the reader has stayed long enough, or only when
-  they leave?** We assume the first, and don't count a report that misses its window. Otherwise long
-  reads count as failures: with half its stays that late, a 6% headline loses every trial to a 4%
-  one. A longer window mends that, and delays each verdict by as much.
-- **Should a trial with too few views end at its time limit?** It doesn't, since a draw would take
-  new readers from a version before its minimum. So a quiet story may never get a verdict.
-- **Does the page service keep a whole `Assignment` between `Assign` and `RecordView`?** We assume
-  so. One that stores just some of its fields has to store `Newcomer` too, or new readers' views get
-  `ErrUnknownNewcomer`.
-- **Does the risk cover a whole trial, however often it's reworded?** We take it that it does, so a
-  later wording needs a clearer lead to win or lose.
+- **Are other invisible characters blank too,** such as a direction mark (U+200E) or a soft hyphen?
+  We take "zero-width" to mean U+200B to U+200D, U+2060 and U+FEFF, so a headline of only those
+  others is accepted, and readers see nothing.
 
 ## Rules that must always hold
 1. A returning reader sees the same headline for as long as it stays in the trial.
@@ -21,7 +13,7 @@
 5. A reworded headline gets no credit or blame for its earlier wording.
 6. Every reader gets a headline that's still in the trial, and a verdict is never taken back.
 7. Equally good headlines get a winner no more often than the risk allows, however often readers
-   come back.
+   come back. The risk covers a whole trial, however often it's reworded.
 8. A headline gains nothing from being new to readers who had already seen the story under other
    words.
 9. A headline that really is better wins within minutes.
@@ -47,12 +39,14 @@
   Versions that it had already beaten stay dropped. Saving the same words changes nothing.
 - Words that were dropped or reworded away may be used again. They're then a new headline, and the
   readers who had them before aren't sent back to them.
-- A call is only refused as a twin if there's no other reason to refuse it.
+- A call is only refused as a twin if there's no other reason to refuse it. A blank headline is
+  reported before a bad setting.
 - A dropped version can't be reworded, and nor can any once there's a verdict.
+- A trial with too few views runs on past its time limit, so a quiet story may never get a verdict.
 - After a draw, returning readers keep their headline, and new ones get the leader.
 - A draw between versions that are level goes to the one that editors listed first.
 - Views are still counted after the verdict, but new readers are no longer remembered.
-- A trial needs two or more headlines. None may be just whitespace, zero-width characters and control
-  characters (U+0000 to U+001F, and U+007F to U+009F). Any other is kept exactly as given.
+- A trial needs two or more headlines. None may be just whitespace, zero-width characters and
+  control characters (U+0000 to U+001F, and U+007F to U+009F). Any other is kept exactly as given.
 - A reader's id can't be empty.
 - A time that's earlier than one already given counts as that later one.

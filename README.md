@@ -45,15 +45,15 @@ standings, err := trial.Standings()
   JSON. View ids are consecutive, and so are new readers' numbers in assignments, so sign either
   before you hand it to a browser.
 - Any trial but the one that gave an assignment refuses it with `ErrOtherTrial`. A trial's id is 52
-  bits that come from its seed, so **two trials with the same fixed `Seed` aren't told apart.** Leave
-  `Seed` at 0 outside tests.
+  bits that come from its seed, so **two trials with the same fixed `Seed` aren't told apart.**
+  Leave `Seed` at 0 outside tests.
 - Report a stay as soon as the reader has stayed long enough. If you wait until they leave, the
   longest reads miss the report window, and count against their headline.
-- Call `Assign` whenever you build a page, even for a prefetch. A reader stays new, and gets the same
-  assignment, until a view of theirs is recorded. They're also returning once their version has been
-  reworded or dropped, or there's a verdict.
-- `New` and `Reword` return `ErrTwinHeadline` if two versions in the trial would have the same words,
-  character for character. A dropped version's words may be used again.
+- Call `Assign` whenever you build a page, even for a prefetch. A reader stays new, and gets the
+  same assignment, until a view of theirs is recorded, their version is reworded or dropped, or
+  there's a verdict.
+- `New` and `Reword` return `ErrTwinHeadline` if two versions in the trial would have the same
+  words, character for character. A dropped version's words may be used again.
 
 | Setting | Default | Meaning |
 |-|-|-|
@@ -120,21 +120,23 @@ test/risk.stet and slow/risk.stet give luck every chance, at risks from 1% to 90
 equal versions that are all reworded. The nearest that they come to the limit is a winner in 15% of
 trials at a risk of 20%, on a story with 800,000 new readers and seven rewordings.
 
-Assigning a reader and recording their view took about 1.5 µs from Go. A trial remembers every
+Assigning a reader and recording their view took about 0.6 µs from Go. A trial remembers every
 reader until it's closed: 3.6 million took 140 MB. Its calls wait whenever that table doubles,
-which took 0.6 s near 17 million readers.
+which took 0.4 s near 17 million readers.
 
 ## What's proved
 These are proved of the Stet library, by the times that its caller gives. A reader is known by a
 64-bit hash of their id, so two with the same hash would be taken for one.
 
+**Headlines**
+- No two versions that are still in the trial have the same words, so no reader is moved off words
+  that have stayed in it.
+- No headline is only whitespace, zero-width characters and control characters. One that's taken
+  reaches readers exactly as it was given, and a rewording that's refused changes nothing.
+
 **Readers**
 - A returning reader gets the same headline, whatever calls come between, unless its version was
   dropped or reworded. Every reader gets a version that's still in the trial.
-- No two versions that are still in the trial have the same words, so no reader is moved off words
-  that have stayed in it. A rewording that's refused changes nothing.
-- No headline is only whitespace, zero-width characters and control characters. Any other that's
-  taken reaches readers exactly as it was given.
 - While a trial runs, a new reader gets the same assignment until a view of theirs is recorded, or
   their version is reworded or dropped. Any other that they get is a returning reader's.
 - However often a reader is assigned, no view of theirs weighs but the first that's recorded. This
@@ -154,6 +156,9 @@ These are proved of the Stet library, by the times that its caller gives. A read
   once, is one click if any report was taken, and is one success if one said that its reader stayed.
 
 **Drops and verdicts**
+
+Nine of the claims behind these assume that `compare`, which weighs one version against another,
+returns. That isn't proved: it would stop the call if one round had billions of new readers.
 - The counts that are set against each other are of first views alone, from the same position and
   round. A reader's round never changes, and two readers are only in the same one if they were
   first shared out by the same weights, among the same wordings.
@@ -181,7 +186,8 @@ These are proved of the Stet library, by the times that its caller gives. A read
   The bar rests on a normal approximation, and on new readers acting independently.
 - That returning readers change no drop, share or verdict, except by helping a version to its
   minimum.
-- Which settings are refused, and that different ids hash differently.
+- Which settings are refused, which error a refused headline gets, and that different ids hash
+  differently.
 - The Go package, including its lock and its clock.
 
 Five of the library's own assumptions are checked as it runs, such as that no round has billions of

@@ -237,8 +237,8 @@ export fn Trial.new(headlines: [Text], settings: Settings, seed: u64, now: Momen
   var rng = random.new(seed), hash_key = [u8(0); 16]
   hash_key.copy_from(rng.bytes(16))
 
-  // No reader's id is empty, so this is nobody's hash. Browsers see it, and it tells them nothing
-  // about the seed.
+  // No reader's id is empty, so this is nobody's hash. Browsers see it, so it isn't one of the
+  // trial's random numbers.
   id = 1 + Int(siphash.siphash(hash_key, "") >> 12)
 
   // View ids start at random, so that a report that was meant for another trial is refused. They're
