@@ -1,9 +1,7 @@
 # Notes
 
 ## Open questions about the spec
-- **Are other invisible characters blank too,** such as a direction mark (U+200E) or a soft hyphen?
-  We take "zero-width" to mean U+200B to U+200D, U+2060 and U+FEFF, so a headline of only those
-  others is accepted, and readers see nothing.
+None.
 
 ## Rules that must always hold
 1. A returning reader sees the same headline for as long as it stays in the trial.
@@ -20,6 +18,10 @@
 10. Each reader has at most one view that weighs, however often they're assigned.
 11. No two versions that are still in a trial ever have the same words.
 12. A trial never counts a view of another trial's assignment.
+13. Saving and restoring a trial changes nothing that a reader or an editor sees.
+14. A restored trial never credits a view or a report to a reader, a view or a wording that it
+    wasn't for.
+15. A damaged save is refused.
 
 ## Other rules
 - A report that a reader left or stayed also counts as their click. If reports on one view
@@ -50,3 +52,15 @@
   control characters (U+0000 to U+001F, and U+007F to U+009F). Any other is kept exactly as given.
 - A reader's id can't be empty.
 - A time that's earlier than one already given counts as that later one.
+- A trial's time stands still from a save until its restore. Neither is a time given, so neither
+  closes a view, and a clock that had stepped back before the save still has to catch up after it.
+- Every assignment and view from before a save is good in a trial that's restored from it, through
+  any number of restores.
+- A restored trial refuses a report on a view that was recorded elsewhere after the save as an
+  unknown view. It refuses an assignment as another trial's if its new reader's number or its
+  wording was first given there.
+- Of the other assignments given after the save, it takes those from the trial that was saved, and
+  refuses those from any other restore. If the saved trial went on to a verdict, the new readers
+  that it then met have no number, so their views are refused until the restored one has a verdict.
+- No bytes may stop the library, take memory out of proportion to their size, or give a trial that
+  breaks a rule. Later releases go on reading today's saves.
