@@ -1,0 +1,22 @@
+// Wraps a save's contents, so that one that was damaged on its way back is noticed. Anyone can work
+// out a checksum, so what's inside still has to be checked.
+import crc
+
+const label = "headline trial\n"
+const checksum_size = 8
+
+pub fn wrap(contents: [u8]) -> List<u8> {
+  claim unwrap(result) == contents
+
+  var save = concat([label, contents])
+  save.put_le64(crc.crc64(0, save))
+  save
+}
+
+// Returns none unless the label and the checksum are both right.
+pub fn unwrap(save: [u8]) -> [u8]? {
+  end = save.size - checksum_size
+  checksum = try save.le64(end)
+  if crc.crc64(0, save[..end]) != checksum { return none }
+  save[..end].strip_prefix(label)
+}
