@@ -1,4 +1,6 @@
 // Holds each view open while its reports come in, and gives it up once they've had time to.
+import random
+import ./spans { Span, id_limit }
 
 // What the page service learned about a view. A reader who left or stayed must have clicked, so
 // it doesn't matter if the click's own report is late or lost.
@@ -36,25 +38,35 @@ pub data View {
   stayed: Bool = false,
 }
 
-// Views close in the order that they were shown, so a closed one takes no memory: any id below
-// the oldest open one is closed.
+// Views close in the order that they were shown, so a closed one takes no memory: any id that was
+// given and isn't open is closed.
 pub type OpenViews {
   pub readonly window: Duration,
   // The latest time that any call has given.
   pub readonly clock: Moment,
+  // The ids that were given before the latest restore, and those of them that were open then,
+  // oldest first.
+  earlier_ids: List<Span> = [],
+  carried_ids: Set<Int> = Set(),
+  // The ids since then are consecutive, and stop short of `end_id`.
   pub readonly first_id: Size,
   pub readonly next_id: Size,
+  end_id: Size = id_limit,
   pub readonly open: Deque<View> = Deque(),
-  // Every view that has closed, as it was when it did.
+  // Every view that has closed since the trial began or was restored, as it was when it did.
   pub readonly closed: ProofOnly<List<View>> = proof_only([]),
 }
+  // No id is given twice.
+  claim 0 < @first_id <= @next_id <= @end_id <= id_limit
+  claim spans.is_ordered(@earlier_ids) and spans.is_clear_of(@earlier_ids, @first_id, @end_id)
+  claim every id in @carried_ids.keys() { spans.holds(@earlier_ids, id) }
   // A reader who stayed has clicked.
   claim every view in @closed { view.clicked or not view.stayed }
   claim every view in @open.items() { view.clicked or not view.stayed }
   // Every view is either open or closed, and none closes twice.
-  claim @first_id + @closed.size + @open.size == @next_id
-  claim every i, view in @closed { view.id == @first_id + i }
-  claim every i, view in @open.items() { view.id == @first_id + @closed.size + i }
+  claim @closed.size + @open.size == @carried_ids.size + @next_id - @first_id
+  claim every i, view in @closed { view.id == @id_at(i) }
+  claim every i, view in @open.items() { view.id == @id_at(@closed.size + i) }
   // The oldest open view is the first to be due.
   claim every i, view in @open.items() {
     view.shown_at <= @clock
@@ -63,8 +75,21 @@ pub type OpenViews {
   // No view closes before it has had time to report back.
   claim every view in @closed { @clock - view.shown_at >= @window }
 
-// Every view so far, oldest first.
+// Every view so far, oldest first, but for those that had closed before the latest restore.
 pub spec fn OpenViews.history(self) -> [View] { @closed + @open.items() }
+
+spec fn OpenViews.id_at(self, i: Int) -> Int {
+  if 0 <= i < @carried_ids.size {
+    @carried_ids.keys()[i]
+  } else {
+    @first_id + i - @carried_ids.size
+  }
+}
+
+// Whether any view has had this id, even before a restore.
+pub spec fn OpenViews.has_given(self, id: Int) -> Bool {
+  @first_id <= id < @next_id or spans.holds(@earlier_ids, id)
+}
 
 pub spec fn OpenViews.has_none_due(self) -> Bool {
   every view in @open.items() { @clock - view.shown_at < @window }
@@ -78,6 +103,8 @@ pub spec fn OpenViews.due(self) -> [View] {
 }
 
 pub fn OpenViews.new(window: Duration, first_id: Size, now: Moment) -> OpenViews {
+  require 0 < first_id < id_limit
+
   OpenViews { window, clock: now, first_id, next_id: first_id }
 }
 
@@ -96,8 +123,11 @@ pub fn OpenViews.add(
   claim @open.items()
     == old @open.items()
       + [View { id: result, assignment, is_first, round, position, shown_at: @clock }]
+  claim not (old self).has_given(result) and 0 < result < id_limit
+  claim every id: Int { @has_given(id) == ((old self).has_given(id) or id == result) }
 
   id = @next_id
+  if id == @end_id { panic("a trial has more ids than it could ever use") }
   @open.push_back(View { id, assignment, is_first, round, position, shown_at: @clock })
   @next_id += 1
   id
@@ -105,8 +135,8 @@ pub fn OpenViews.add(
 
 // Returns none if no view was given this id.
 pub fn OpenViews.report(edit self, id: Int, report: Report) -> Receipt? {
-  claim (result is none) == not @first_id <= id < @next_id
-  claim (result == :too_late) == (@first_id <= id < @first_id + @closed.size)
+  claim (result is none) == not @has_given(id)
+  claim (result == :too_late) == (@has_given(id) and not old @open.items().any(was => was.id == id))
 
   // Only the view that's named changes, and only a report that its reader stayed makes it a
   // success.
@@ -120,8 +150,8 @@ pub fn OpenViews.report(edit self, id: Int, report: Report) -> Receipt? {
       }
   }
 
-  if not @first_id <= id < @next_id { return none }
-  edit view = @open.get(id - (@next_id - @open.size)) else return :too_late
+  from_end = @count_from(id) else return if spans.has(@earlier_ids, id) { :too_late } else { none }
+  edit view = @open.get(@open.size - from_end) else return :too_late
 
   is_news = match report {
     :clicked | :left => not view.clicked
@@ -131,6 +161,13 @@ pub fn OpenViews.report(edit self, id: Int, report: Report) -> Receipt? {
   view.clicked = true
   if report is :stayed { view.stayed = true }
   if is_news { :recorded } else { :repeated }
+}
+
+// Counts this view and all later ones. Returns none if it isn't in the history.
+fn OpenViews.count_from(self, id: Int) -> Int? {
+  if @first_id <= id < @next_id { return @next_id - id }
+  place = try @carried_ids.position(id)
+  @carried_ids.size - place + @next_id - @first_id
 }
 
 // Closes and returns the oldest view, if its window has passed.
@@ -143,4 +180,48 @@ pub fn OpenViews.close_next(edit self) -> View? {
   if @clock - oldest.shown_at < @window { return none }
   @closed = proof_only(@closed + [oldest])
   @open.pop_front()
+}
+
+pub data SavedViews { clock: Moment, ids: List<Span>, open: List<View> }
+
+pub fn OpenViews.save(self) -> SavedViews {
+  var ids = copy @earlier_ids
+  if @next_id > @first_id {
+    spans.add(edit ids, Span { first: @first_id, end: @next_id })
+  }
+
+  SavedViews { clock: @clock, ids, open: @open.map(view => view) }
+}
+
+// Returns none if no trial could have had these views. `rng` chooses the ids of new ones.
+pub fn OpenViews.restore(
+  take saved: SavedViews,
+  window: Duration,
+  edit rng: random.Rng,
+) -> OpenViews? {
+  SavedViews { clock, ids, open } = take saved
+
+  // A trial would need centuries to use half of its ids, and the rest leave room to carry on.
+  used = try spans.count(ids)
+  if used > id_limit / 2 { return none }
+
+  var carried_ids = Set<Int>()
+  for i, view in open {
+    if view.stayed and not view.clicked { return none }
+    if view.shown_at > clock or clock - view.shown_at >= window { return none }
+    if i > 0 and view.shown_at < open[i - 1].shown_at { return none }
+    if not spans.has(ids, view.id) or not carried_ids.add(view.id) { return none }
+  }
+
+  unused = spans.draw_unused(ids, edit rng)
+  OpenViews {
+    window,
+    clock,
+    earlier_ids: ids,
+    carried_ids,
+    first_id: unused.first,
+    next_id: unused.first,
+    end_id: unused.end,
+    open: Deque.of(open),
+  }
 }

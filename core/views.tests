@@ -66,3 +66,59 @@ test "a clock that steps back doesn't shorten a window" {
   expect views.close_at(10m + 59s) is none
   expect views.close_at(11m) is not none
 }
+
+fn restored(saved: SavedViews, seed: u64) -> OpenViews? {
+  var rng = random.new(seed)
+  OpenViews.restore(saved, 1m, edit rng)
+}
+
+test "reports find open and closed views from before any number of restores" (seed: u64) {
+  var views = OpenViews(1m, 7, start), ids = List<Int>()
+  for round in 0..8 {
+    views.advance(start + round * 20s)
+    while views.close_next() is some(view) { expect view.stayed }
+    ids += [views.add(assignment, true, 0, 0), views.add(assignment, true, 0, 0)]
+    views = restored(views.save(), seed +% u64(round)) else panic("it was just saved")
+    for i, id in ids {
+      expect views.report(id, :stayed) == match round - i / 2 {
+        0 => Receipt.recorded
+        1 | 2 => :repeated
+        else => :too_late
+      }
+    }
+  }
+
+  expect Set.of(ids).size == ids.size
+}
+
+test "a view that was added elsewhere after the save is unknown" {
+  var original = OpenViews(1m, 7, start)
+  _ = original.add(assignment, true, 0, 0)
+  var first = restored(original.save(), 1) else panic("it was just saved")
+  var second = restored(original.save(), 2) else panic("it was just saved")
+  elsewhere = [original.add(assignment, true, 0, 0), second.add(assignment, true, 0, 0)]
+  for _ in 0..100 { _ = first.add(assignment, true, 0, 0) }
+  for id in elsewhere { expect first.report(id, :stayed) is none }
+}
+
+test "saved views that no trial could have had are refused" {
+  var views = OpenViews(1m, 7, start)
+  _ = views.add(assignment, true, 0, 0)
+  views.advance(start + 30s)
+  _ = views.add(assignment, true, 0, 0)
+  var saved = views.save()
+  expect restored(saved, 1) is not none
+
+  match each(0..8) {
+    0 => saved.open[0].stayed = true
+    1 => saved.open[1].shown_at = start + 31s
+    2 => saved.open[1].shown_at = start - 1s
+    3 => saved.clock = start + 1m
+    4 => saved.open[1].id = 7
+    5 => saved.open[1].id = 9
+    6 => saved.ids.push(Span { first: 8, end: 10 })
+    else => saved.ids.push(Span { first: 10, end: id_limit })
+  }
+
+  expect restored(saved, 1) is none
+}
