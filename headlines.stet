@@ -548,7 +548,8 @@ export fn Trial.standings(self) -> List<Standing> {
 
   // The counts are of all of this wording's views whose windows have passed, and of no others.
   claim every index, version in @versions {
-    is_count_of(result[index].counts, lineup.views_of(@views.due(), index, version.revision))
+    since_restore = lineup.views_of(@views.due(), index, version.revision)
+    is_count_of(result[index].counts, version.tally.carried.total, since_restore)
   }
 
   List.filled_by(@versions.size, index => {

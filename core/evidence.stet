@@ -11,12 +11,10 @@ pub data Evidence { surplus: F64 = 0.0, variance: F64 = 0.0 }
 // It tunes how soon a difference of that size is found, and not how often we're wrong.
 const prior_variance = 16.0
 
-// Whether both were shown to new readers in the same position.
+// Whether both were shown to new readers in the same position, and in the same round.
 pub spec fn share_a_position(first: Tally, second: Tally) -> Bool {
-  any ours in first.counted {
-    any theirs in second.counted {
-      ours.position == theirs.position and ours.is_first and theirs.is_first
-    }
+  any group: Group {
+    first.counts_in(group).views > 0 and second.counts_in(group).views > 0
   }
 }
 

@@ -1,6 +1,6 @@
 // The versions of a story's headline, and how new readers are shared among them.
 import random
-import ./tally { Tally }
+import ./tally { SavedTally, Tally }
 import ./views { Assignment, OpenViews, View }
 
 pub const max_weight = 1000
@@ -138,6 +138,7 @@ pub spec fn only_counts_grew(before: [Version], after: [Version]) -> Bool {
   after.size == before.size and every index, was in before {
     identical(after[index], Version { ..was, tally: after[index].tally })
       and after[index].tally.total.views >= was.tally.total.views
+      and identical(after[index].tally.carried, was.tally.carried)
   }
 }
 
@@ -156,4 +157,50 @@ pub fn count_closed_views(edit versions: [Version], edit views: OpenViews) {
     edit version = versions[view.assignment.version]
     if version.revision == view.assignment.revision { version.tally.add(view) }
   }
+}
+
+pub data SavedVersion {
+  headline: Text,
+  revision: Size,
+  readers_before: Size,
+  is_dropped: Bool,
+  weight: Weight,
+  earned_weight: Weight,
+  tally: SavedTally,
+}
+
+pub fn Version.save(self) -> SavedVersion {
+  Version { headline, revision, readers_before, is_dropped, weight, earned_weight, tally } = self
+  SavedVersion {
+    headline,
+    revision,
+    readers_before,
+    is_dropped,
+    weight,
+    earned_weight,
+    tally: tally.save(),
+  }
+}
+
+// Returns none if a headline is blank or has a twin, or its counts are impossible.
+pub fn restore(saved: [SavedVersion]) -> List<Version>? {
+  var versions = List<Version>(), running = Set<Text>()
+  for version in saved {
+    SavedVersion { headline, revision, readers_before, is_dropped, weight, earned_weight, .. } =
+      version
+    if is_blank(headline) { return none }
+    if not is_dropped and not running.add(headline) { return none }
+    tally = try Tally.restore(version.tally)
+    versions.push(Version {
+      headline,
+      revision,
+      readers_before,
+      is_dropped,
+      weight,
+      earned_weight,
+      tally,
+    })
+  }
+
+  versions
 }

@@ -8,24 +8,33 @@ pub data Counts { views: Size = 0, clicks: Size = 0, successes: Size = 0 }
 // traffic gives each version its own mix of both, so plain totals would mislead.
 pub data Group { position: Int, round: Int }
 
+pub data SavedTally { total: Counts = Counts {}, groups: Map<Group, Counts> = Map() }
+
 pub type Tally {
   pub readonly total: Counts = Counts {},
   pub readonly groups: Map<Group, Counts> = Map(),
+  // What had been counted by the latest restore, and the views that have been since.
+  pub readonly carried: ProofOnly<SavedTally> = proof_only(SavedTally {}),
   pub readonly counted: ProofOnly<List<View>> = proof_only([]),
 }
-  claim is_count_of(@total, @counted)
+  claim is_count_of(@total, @carried.total, @counted)
   // A group has the first views of its own position and round, and no others.
   claim every group: Group {
-    @counts_in(group).views == @counted.count(view => is_in(view, group))
-      and @counts_in(group).successes == @counted.count(view => is_in(view, group) and view.stayed)
+    carried = @carried.groups.get(group) else Counts {}
+    @counts_in(group).views == carried.views + @counted.count(view => is_in(view, group))
+      and @counts_in(group).successes
+        == carried.successes + @counted.count(view => is_in(view, group) and view.stayed)
   }
+  claim @total.is_possible() and every _, counts in @groups { counts.is_possible() }
 
 // Each view is counted once. It's one click if its reader clicked, and one success if they stayed.
-pub spec fn is_count_of(counts: Counts, views: [View]) -> Bool {
-  counts.views == views.size
-    and counts.clicks == views.count(view => view.clicked)
-    and counts.successes == views.count(view => view.stayed)
+pub spec fn is_count_of(counts: Counts, carried: Counts, views: [View]) -> Bool {
+  counts.views == carried.views + views.size
+    and counts.clicks == carried.clicks + views.count(view => view.clicked)
+    and counts.successes == carried.successes + views.count(view => view.stayed)
 }
+
+pub fn Counts.is_possible(self) -> Bool { @successes <= @clicks <= @views }
 
 spec fn is_in(view: View, group: Group) -> Bool {
   view.position == group.position and view.round == group.round and view.is_first
@@ -36,6 +45,8 @@ pub fn Tally.new() -> Tally { Tally {} }
 pub fn Tally.counts_in(self, group: Group) -> Counts { @groups.get(group) else Counts {} }
 
 pub fn Tally.add(edit self, view: View) {
+  proved require view.clicked or not view.stayed
+
   claim @counted == old @counted + [view]
 
   @total.add(view)
@@ -47,6 +58,15 @@ pub fn Tally.add(edit self, view: View) {
 
   group = Group { position: view.position, round: view.round }
   @groups.get_or_insert(group, Counts {}).add(view)
+}
+
+pub fn Tally.save(self) -> SavedTally { SavedTally { total: @total, groups: @groups } }
+
+// Returns none if there are more successes than clicks, or more clicks than views.
+pub fn Tally.restore(saved: SavedTally) -> Tally? {
+  SavedTally { total, groups } = saved
+  if not (total.is_possible() and groups.all((_, counts) => counts.is_possible())) { return none }
+  Tally { total, groups, carried: proof_only(saved) }
 }
 
 fn Counts.add(edit self, view: View) {
