@@ -1,12 +1,16 @@
 // Runs a trial between the headlines that editors wrote for one story.
+import bytes { Bytes }
 import random
 import siphash
+import ./core/envelope
 import ./core/judging { Verdict }
-import ./core/lineup { Version, is_in_trial }
+import ./core/lineup { SavedVersion, Version, is_in_trial }
 import ./core/rounds { Rounds }
 import ./core/settings { Settings }
 import ./core/tally { Counts, is_count_of }
-import ./core/views { Assignment, OpenViews, Receipt, Report, View }
+import ./core/views { Assignment, OpenViews, Receipt, Report, SavedViews, View }
+
+part saving
 
 // A panic would cost the page service its trial.
 must only panic explicitly
@@ -27,6 +31,7 @@ pub type Problem =
   | unknown_newcomer
   | twin_headline
   | other_trial
+  | bad_save
 
 // The headline to show a reader.
 pub data Choice { headline: Text, assignment: Assignment }
@@ -58,6 +63,8 @@ pub type Trial {
   pub readonly rounds: Rounds = Rounds(),
   hash_key: [u8; 16],
   rng: random.Rng,
+  // How far the caller's clock is ahead of the trial's, which stood still until it was restored.
+  clock_offset: Duration = 0s,
   deadline: Moment,
   verdict: Verdict = :running,
 }
@@ -82,7 +89,9 @@ pub type Trial {
   // Views and successes only come from the page service.
   claim every method except [record_view, report] { @views.history() == (old self).views.history() }
   claim judging.is_sound(@verdict, @versions, @settings)
-  claim every method { identical(@settings, old @settings) }
+  claim every method {
+    identical(@settings, old @settings) and @clock_offset == old @clock_offset
+  }
   // The last version left is the winner at once.
   claim @verdict is not :running
     or every index, _ in @versions { not judging.is_last_left(@versions, index) }
@@ -207,6 +216,9 @@ pub spec fn Trial.is_over(self) -> Bool { @verdict is not :running }
 
 pub fn Trial.key_of(self, reader: [u8]) -> u64 { siphash.siphash(@hash_key, reader) }
 
+// The trial's own time, when its caller's clock says `now`.
+pub fn Trial.time_at(self, now: Moment) -> Moment { now - @clock_offset }
+
 export fn default_settings() -> Settings { Settings {} }
 
 // Begins a trial. Versions are numbered from 0, in the order of `headlines`. The same seed and the
@@ -222,6 +234,7 @@ export fn Trial.new(headlines: [Text], settings: Settings, seed: u64, now: Momen
     result.versions.map(version => version.headline) == headlines
       and identical(result.settings, settings)
       and result.views.clock == now
+      and result.clock_offset == 0s
       and result.views.history().size == 0
       and result.readers.is_empty()
       and result.versions.all(version => not version.is_dropped and lineup.is_fresh(version))
@@ -365,7 +378,8 @@ export fn Trial.record_view(edit self, assignment: Assignment, position: Int, no
       and lineup.is_known(old @versions, assignment)
       and (old self).has_numbered(assignment))
   claim if assignment.trial != @id { fails :other_trial }
-  claim @views.clock == if succeeds { max(old @views.clock, now) } else { old @views.clock }
+  claim @views.clock
+    == if succeeds { max(old @views.clock, @time_at(now)) } else { old @views.clock }
   claim @views.history()
     == if succeeds {
       (old self).views.history() + [
@@ -405,7 +419,7 @@ export fn Trial.record_view(edit self, assignment: Assignment, position: Int, no
 
 // Records what a view's reader did. Reports may come in any order, and more than once.
 export fn Trial.report(edit self, view: Int, report: Report, now: Moment) -> Receipt fails Problem {
-  claim @views.clock == max(old @views.clock, now)
+  claim @views.clock == max(old @views.clock, @time_at(now))
 
   // A report on any view that was recorded is taken, unless that view's window has passed.
   claim fails == not (old self).views.history().any(was => was.id == view)
@@ -461,7 +475,7 @@ export fn Trial.reword(edit self, version: Int, headline: Str, now: Moment) fail
     @versions[version].headline == headline
       and @versions[version].revision == old @versions[version].revision + 1
       and lineup.is_fresh(@versions[version])
-      and @views.clock == max(old @views.clock, now)
+      and @views.clock == max(old @views.clock, @time_at(now))
       and @deadline == @views.clock + @settings.time_limit
   }
 
@@ -489,7 +503,7 @@ export fn Trial.reword(edit self, version: Int, headline: Str, now: Moment) fail
 // more often doesn't make a wrong verdict likelier than the settings allow.
 export fn Trial.review(edit self, now: Moment) -> Review {
   claim result.verdict == @verdict
-  claim @views.clock == max(old @views.clock, now)
+  claim @views.clock == max(old @views.clock, @time_at(now))
 
   // Each drop is announced, once.
   claim every i, index in result.dropped { not result.dropped[..i].has(index) }
@@ -528,7 +542,7 @@ export fn Trial.review(edit self, now: Moment) -> Review {
 }
 
 fn Trial.advance(edit self, now: Moment) {
-  @views.advance(now)
+  @views.advance(@time_at(now))
   lineup.count_closed_views(edit @versions, edit @views)
 }
 

@@ -9,6 +9,10 @@ pub type Rounds { pub readonly ends: List<Int> = [] }
 
 pub fn Rounds.new() -> Rounds { Rounds {} }
 
+pub fn Rounds.restore(take ends: List<Int>) -> Rounds? {
+  if ends.is_sorted() { Rounds { ends } } else { none }
+}
+
 // Rounds are numbered from 0.
 pub fn Rounds.round_of(self, newcomer: Int) -> Int {
   claim 0 <= result <= @ends.size

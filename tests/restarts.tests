@@ -1,0 +1,103 @@
+// Saves and restores trials at chosen points.
+import /core/judging { Verdict }
+import /core/settings { Settings }
+import /core/tally { Counts }
+import /headlines { Review, Trial }
+
+const start = Moment.epoch()
+
+fn new_trial() -> Trial { Trial.new(["A", "B"], Settings {}, 1, start) }
+
+// It uses the seed that the trial began with, as a test of the page service might.
+fn restarted(trial: Trial, now: Moment) -> Trial { Trial.restore(trial.save(now), 1, now) }
+
+fn visit(edit trial: Trial, reader: Str, now: Moment) -> Int {
+  trial.record_view(trial.assign(reader).assignment, 1, now)
+}
+
+fn totals(trial: Trial) -> (Int, Int) {
+  counts = trial.standings().map(standing => standing.counts)
+  (counts.sum(each => each.views), counts.sum(each => each.successes))
+}
+
+test "open views keep the rest of their windows, whatever the clock says at the restore" {
+  var trial = new_trial()
+  (ann, bob) = (visit(edit trial, "ann", start), visit(edit trial, "bob", start))
+  restored_at = start + 30s + each(3h, -24h)
+  trial = Trial.restore(trial.save(start + 30s), 2, restored_at)
+  expect trial.report(ann, :stayed, restored_at + 89s) == :recorded
+  expect totals(trial) == (0, 0)
+  expect trial.report(bob, :stayed, restored_at + 90s) == :too_late
+  expect totals(trial) == (2, 1)
+}
+
+test "a view whose window passed just before the save is counted by the next call, as ever" {
+  var trial = new_trial()
+  ann = visit(edit trial, "ann", start)
+  trial = restarted(trial, start + 5m)
+  expect totals(trial) == (0, 0)
+  expect trial.report(ann, :stayed, start + 5m) == :too_late
+  expect totals(trial) == (1, 0)
+}
+
+test "the time limit keeps what it had left, and a verdict stands" {
+  var trial = Trial.new(["A", "B"], Settings { min_views: 1, time_limit: 10m }, 1, start)
+  readers = List.filled_by(10, reader => "reader {reader}")
+  var reader_of = Map<Text, Text>()
+  for reader in readers {
+    headline = trial.assign(reader).headline
+    if reader_of.has(headline) { continue }
+    reader_of[headline] = reader
+    _ = visit(edit trial, reader, start)
+  }
+
+  later = start + 4m + 24h
+  trial = Trial.restore(trial.save(start + 4m), 2, later)
+  expect trial.review(later + 359s).verdict == :running
+  expect trial.review(later + 360s) == Review { dropped: [], verdict: :draw(0) }
+
+  trial = restarted(trial, later + 360s)
+  expect trial.review(later + 360s) == Review { dropped: [], verdict: :draw(0) }
+  expect trial.assign(reader_of["B"]).headline == "B"
+  expect trial.assign("someone new").headline == "A"
+  expect trial.reword(0, "C", later + 360s) fails :trial_over
+}
+
+test "an unseen reader is still new after three restarts, and only their first view weighs" {
+  var trial = new_trial(), other = Trial.new(["A", "B"], Settings {}, 2, start)
+  earlier = trial.assign("ann")
+  for _ in 0..3 { trial = restarted(trial, start) }
+  later = trial.assign("ann")
+  expect later.headline == earlier.headline and not later.assignment.is_returning
+
+  _ = trial.record_view(earlier.assignment, 1, start)
+  _ = trial.record_view(later.assignment, 2, start)
+  expect trial.assign("ann").assignment.is_returning
+  expect trial.record_view(other.assign("ann").assignment, 1, start) fails :other_trial
+
+  _ = trial.review(start + 2m)
+  counted = trial.versions[earlier.assignment.version].tally
+  expect counted.total.views == 2
+  expect counted.groups
+    == Map.of_pairs([(tally.Group { position: 1, round: 0 }, Counts { views: 1 })])
+}
+
+test "a save has no reader's id, and any damage to it is refused" {
+  var trial = new_trial()
+  _ = trial.report(visit(edit trial, "ann@example.com", start), :stayed, start)
+  trial.reword(0, "C", start + 1m)
+  _ = visit(edit trial, "bob", start + 2m)
+  save = trial.save(start + 2m)
+  expect not save.contains("ann@example.com")
+  expect Trial.restore(save, 2, start).standings() == trial.standings()
+
+  expect Trial.restore(save + [0], 2, start) fails :bad_save
+  for at, byte in save {
+    expect Trial.restore(save[..at], 2, start) fails :bad_save
+    var changed = copy save
+    for flip in [1, 0x80, 0xff] {
+      changed[at] = byte ^ u8(flip)
+      expect Trial.restore(changed, 2, start) fails :bad_save
+    }
+  }
+}
