@@ -6,6 +6,7 @@ import ./core/envelope
 import ./core/judging { Verdict }
 import ./core/lineup { SavedVersion, Version, is_in_trial }
 import ./core/rounds { Rounds }
+import ./core/runs { Run }
 import ./core/settings { Settings }
 import ./core/tally { Counts, is_count_of }
 import ./core/views { Assignment, OpenViews, Receipt, Report, SavedViews, View }
@@ -50,7 +51,9 @@ pub data Standing {
 pub data Review { dropped: List<Int>, verdict: Verdict }
 
 pub type Trial {
+  // This run's id, and by theirs, the runs whose saves it carries on from.
   pub readonly id: Int,
+  earlier_runs: Map<Int, Run> = Map(),
   settings: Settings,
   pub readonly versions: List<Version>,
   views: OpenViews,
@@ -72,9 +75,11 @@ pub type Trial {
   claim every version in @versions { lineup.has_words(version.headline) }
   claim lineup.has_no_twins(@versions)
   // The id is exact as a JavaScript number, and no view is of another trial's assignment.
-  claim 0 < @id < 1 << 53
-  claim every method { @id == old @id }
-  claim every view in @views.history() { view.assignment.trial == @id }
+  claim 0 < @id < 1 << 53 and not @earlier_runs.has(@id)
+  claim every method {
+    @id == old @id and identical(@earlier_runs, old @earlier_runs)
+  }
+  claim every view in @views.history() { @is_own(view.assignment) }
   claim lineup.is_counted(@versions, @views)
   // A view is counted by the first call whose time is past its window.
   claim @views.has_none_due()
@@ -215,6 +220,13 @@ pub spec fn Trial.has_numbered(self, assignment: Assignment) -> Bool {
 pub spec fn Trial.is_over(self) -> Bool { @verdict is not :running }
 
 pub fn Trial.key_of(self, reader: [u8]) -> u64 { siphash.siphash(@hash_key, reader) }
+
+// Whether an assignment is from this run, or means the same here as in the earlier one that gave
+// it.
+pub fn Trial.is_own(self, assignment: Assignment) -> Bool {
+  assignment.trial == @id
+    or (@earlier_runs.get(assignment.trial) is some(run) and run.covers(assignment))
+}
 
 // The trial's own time, when its caller's clock says `now`.
 pub fn Trial.time_at(self, now: Moment) -> Moment { now - @clock_offset }
@@ -374,10 +386,10 @@ export fn Trial.record_view(edit self, assignment: Assignment, position: Int, no
   spec is_new = not assignment.is_returning and not (old self).is_over()
 
   claim fails
-    == not (assignment.trial == @id
+    == not (@is_own(assignment)
       and lineup.is_known(old @versions, assignment)
       and (old self).has_numbered(assignment))
-  claim if assignment.trial != @id { fails :other_trial }
+  claim if not @is_own(assignment) { fails :other_trial }
   claim @views.clock
     == if succeeds { max(old @views.clock, @time_at(now)) } else { old @views.clock }
   claim @views.history()
@@ -404,7 +416,7 @@ export fn Trial.record_view(edit self, assignment: Assignment, position: Int, no
       old @awaits_view
     }
 
-  if assignment.trial != @id { fail :other_trial }
+  if not @is_own(assignment) { fail :other_trial }
   if not lineup.is_known(@versions, assignment) { fail :unknown_version }
   var is_first = false
   if not assignment.is_returning and @verdict is :running {

@@ -5,7 +5,8 @@ part of headlines
 data Save is Bytes {
   // The trial's time, which may be later than any that a call has given it.
   saved_at: Moment,
-  id: Int,
+  // Every run so far, by its id, including the one that was saved.
+  runs: Map<Int, Run>,
   settings: Settings,
   versions: List<SavedVersion>,
   views: SavedViews,
@@ -22,9 +23,15 @@ data Save is Bytes {
 export fn Trial.save(self, now: Moment) -> List<u8> { envelope.wrap(bytes.encode(@to_save(now))) }
 
 fn Trial.to_save(self, now: Moment) -> Save {
+  var all_runs = copy @earlier_runs
+  all_runs[@id] = Run {
+    readers: @readers.size,
+    revisions: @versions.map(version => version.revision),
+  }
+
   Save {
     saved_at: @time_at(now),
-    id: @id,
+    runs: all_runs,
     settings: @settings,
     versions: @versions.map(version => version.save()),
     views: @views.save(),
@@ -51,7 +58,8 @@ export fn Trial.restore(saved: [u8], seed: u64, now: Moment) -> Trial fails Prob
 
 fn Trial.from_save(take save: Save, edit ids: random.Rng, now: Moment) -> Trial? {
   Trial {
-    id: save.id,
+    id: runs.draw_id(save.runs, edit ids),
+    earlier_runs: take save.runs,
     settings: save.settings,
     versions: try lineup.restore(save.versions),
     views: try OpenViews.restore(take save.views, save.settings.report_window, edit ids),

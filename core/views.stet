@@ -21,7 +21,7 @@ pub data Assignment {
   // A running trial numbers its new readers from 1, so that it can tell their first view from any
   // more that are recorded with the same number. In other assignments it's 0.
   newcomer: Int = 0,
-  // The id of the trial that gave it. No trial's is 0.
+  // The id that the trial had when it gave it, which changes at each restore. It's never 0.
   trial: Int = 0,
 }
 

@@ -2,6 +2,7 @@
 import /core/judging { Verdict }
 import /core/settings { Settings }
 import /core/tally { Counts }
+import /core/views { Assignment, Receipt }
 import /headlines { Review, Trial }
 
 const start = Moment.epoch()
@@ -80,6 +81,57 @@ test "an unseen reader is still new after three restarts, and only their first v
   expect counted.total.views == 2
   expect counted.groups
     == Map.of_pairs([(tally.Group { position: 1, round: 0 }, Counts { views: 1 })])
+}
+
+test "what happened elsewhere after a save is refused, and never taken for something else" {
+  var original = new_trial()
+  ann = original.assign("ann").assignment
+  anns_view = original.record_view(ann, 1, start)
+  save = original.save(start)
+
+  bob = original.assign("bob").assignment
+  bobs_view = original.record_view(bob, 1, start)
+  original.reword(ann.version, "X", start)
+  anns_x = original.assign("ann").assignment
+
+  var trial = Trial.restore(save, 1, start)
+  cy = trial.assign("cy").assignment
+  cys_view = trial.record_view(cy, 1, start)
+  trial.reword(ann.version, "Y", start)
+  for receipt in [Receipt.recorded, :repeated] {
+    expect trial.record_view(bob, 1, start) fails :other_trial
+    expect trial.record_view(anns_x, 1, start) fails :other_trial
+    expect trial.report(bobs_view, :stayed, start) fails :unknown_view
+    expect trial.report(anns_view, :stayed, start) == receipt
+    trial = restarted(trial, start)
+  }
+
+  var second = Trial.restore(save, 2, start)
+  dee = second.assign("dee").assignment
+  dees_view = second.record_view(dee, 1, start)
+  expect second.record_view(cy, 1, start) fails :other_trial
+  expect second.report(cys_view, :stayed, start) fails :unknown_view
+  expect trial.record_view(dee, 1, start) fails :other_trial
+  expect trial.report(dees_view, :stayed, start) fails :unknown_view
+}
+
+test "a reader who was met after the save is still refused once the restored trial is over" {
+  var original = Trial.new(["A", "B"], Settings { min_views: 1 }, 1, start)
+  for reader in 0..10 { _ = visit(edit original, "{reader}", start) }
+  var trial = restarted(original, start)
+  bob = original.assign("bob").assignment
+  expect not trial.assign("bob").assignment.is_returning
+  expect trial.review(start + 1h).verdict is :draw(_)
+  expect trial.record_view(bob, 1, start + 1h) fails :other_trial
+}
+
+test "an assignment from before a restart that has lost a field gets the error that it would have" {
+  var trial = new_trial()
+  ann = trial.assign("ann").assignment
+  trial = restarted(trial, start)
+  expect trial.record_view(Assignment { ..ann, trial: 0 }, 1, start) fails :other_trial
+  expect trial.record_view(Assignment { ..ann, newcomer: 0 }, 1, start) fails :unknown_newcomer
+  expect trial.record_view(Assignment { ..ann, version: 2 }, 1, start) fails :unknown_version
 }
 
 test "a save has no reader's id, and any damage to it is refused" {

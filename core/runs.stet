@@ -1,0 +1,25 @@
+// A run is a trial's life from its start or a restore, and has an id of its own. A run can go on
+// after it's saved, and give readers' numbers and wordings that mean something else to a trial
+// that's restored from that save.
+import random
+import ./spans { id_limit }
+import ./views { Assignment }
+
+// How many readers a run had numbered by the time of its save, and each version's revision then.
+pub data Run { readers: Size, revisions: List<Size> }
+
+// Whether the assignment has no reader's number or wording that came after the save.
+pub fn Run.covers(self, assignment: Assignment) -> Bool {
+  if not assignment.is_returning and assignment.newcomer > @readers { return false }
+  revision = @revisions.get(assignment.version) else return true
+  assignment.revision <= revision
+}
+
+pub fn draw_id(earlier: Map<Int, Run>, edit rng: random.Rng) -> Int {
+  claim 0 < result < id_limit and not earlier.has(result)
+
+  loop {
+    id = 1 + rng.below(id_limit - 1)
+    if not earlier.has(id) { return id }
+  }
+}
