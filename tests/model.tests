@@ -22,6 +22,7 @@ type Step =
   | wait(Few)
   | step_back
   | review
+  | restart
 
 data LoggedView {
   id: Int,
@@ -82,7 +83,8 @@ fn Model.assign(edit self, edit trial: Trial, reader: Str) -> Page {
   expect choice.headline == @headlines[version] and not @dropped.has(version)
   if @readers.get(reader) is some(last) { expect version == last or @dropped.has(last) }
   if @first_choices.get(reader) is some(first) {
-    expect if @is_still_new(reader) { choice == first } else { choice.assignment.newcomer == 0 }
+    again = Choice { ..first, assignment: Assignment { ..first.assignment, trial: trial.id } }
+    expect if @is_still_new(reader) { choice == again } else { choice.assignment.newcomer == 0 }
     expect choice.assignment.is_returning == not @is_still_new(reader)
   } else {
     expect not choice.assignment.is_returning
@@ -199,6 +201,7 @@ fn run(steps: [Step], seed: u64) -> Verdict {
       :wait(length) => model.now += [1us, window - 1us, window][length]
       :step_back => model.now -= 3s
       :review => model.review(edit trial)
+      :restart => trial = Trial.restore(trial.save(model.now), seed, model.now)
     }
 
     for version, standing in trial.standings() {
