@@ -8,6 +8,7 @@ import ./core/lineup { SavedVersion, Version, is_in_trial }
 import ./core/rounds { Rounds }
 import ./core/runs { Run }
 import ./core/settings { Settings }
+import ./core/spans
 import ./core/tally { Counts, is_count_of }
 import ./core/views { Assignment, OpenViews, Receipt, Report, SavedViews, View }
 

@@ -57,11 +57,21 @@ export fn Trial.restore(saved: [u8], seed: u64, now: Moment) -> Trial fails Prob
 }
 
 fn Trial.from_save(take save: Save, edit ids: random.Rng, now: Moment) -> Trial? {
+  versions = try lineup.restore(save.versions)
+  if find_problem(save.settings) is not none
+      or not judging.could_have_reached(save.verdict, versions, save.settings)
+      or not save.has_sound_readers()
+      or not save.has_sound_runs()
+      or not save.has_sound_views()
+      or not save.has_sound_counts() {
+    return none
+  }
+
   Trial {
     id: runs.draw_id(save.runs, edit ids),
     earlier_runs: take save.runs,
     settings: save.settings,
-    versions: try lineup.restore(save.versions),
+    versions,
     views: try OpenViews.restore(take save.views, save.settings.report_window, edit ids),
     readers: take save.readers,
     awaits_view: take save.awaits_view,
@@ -72,4 +82,51 @@ fn Trial.from_save(take save: Save, edit ids: random.Rng, now: Moment) -> Trial?
     deadline: save.deadline,
     verdict: save.verdict,
   }
+}
+
+// Nothing names a reader whom the trial hasn't met.
+fn Save.has_sound_readers(self) -> Bool {
+  @awaits_view.size == @readers.size
+    and @round_ends.all(end => end <= @readers.size)
+    and @versions.all(version => version.readers_before <= @readers.size)
+}
+
+// No run has given a reader's number or a wording that the trial has yet to give.
+fn Save.has_sound_runs(self) -> Bool {
+  @runs.all((id, run) => {
+    0 < id < 1 << 53
+      and run.readers <= @readers.size
+      and run.revisions.size == @versions.size
+      and every index, version in @versions { run.revisions[index] <= version.revision }
+  })
+}
+
+// Each open view is of one of the trial's assignments, and no reader could have two that weigh.
+fn Save.has_sound_views(self) -> Bool {
+  var newcomers = Set<Int>()
+  for view in @views.open {
+    Assignment { version, revision, is_returning, newcomer, trial } = view.assignment
+    if not (@runs.get(trial) is some(run) and run.covers(view.assignment)) { return false }
+    if not (@versions.get(version) is some(now) and 0 <= revision <= now.revision) { return false }
+    if not view.is_first { continue }
+    if is_returning or not 1 <= newcomer <= @awaits_view.size { return false }
+    if @awaits_view[newcomer - 1] or not newcomers.add(newcomer) { return false }
+  }
+
+  true
+}
+
+// Every view had an id, every first view a reader, and every rewording ended a round. That also
+// keeps the counts far too small to overflow.
+fn Save.has_sound_counts(self) -> Bool {
+  var views = i128(@views.open.size), first_views = i128(@views.open.count(view => view.is_first))
+  for version in @versions {
+    if version.revision > @round_ends.size { return false }
+    views += version.tally.total.views
+    for _, counts in version.tally.groups { first_views += counts.views }
+  }
+
+  spans.count(@views.ids) is some(ids)
+    and views <= ids
+    and first_views <= @awaits_view.count(awaits => not awaits)
 }

@@ -243,6 +243,20 @@ pub fn verdict(versions: [Version], settings: Settings, is_out_of_time: Bool) ->
   if is_out_of_time or are_all_close(versions, settings) { :draw(leader) } else { :running }
 }
 
+// Whether reviews could have left a trial with these drops and this verdict.
+pub fn could_have_reached(reached: Verdict, versions: [Version], settings: Settings) -> Bool {
+  first_left = versions.find_where(version => not version.is_dropped) else return false
+  versions.size >= 2
+    and versions.all(
+      version => not version.is_dropped or version.tally.total.views >= settings.min_views
+    )
+    and if reached is :running {
+      has_rival(versions, first_left)
+    } else {
+      reached == verdict(versions, settings, is_out_of_time: true)
+    }
+}
+
 // Returns the version that has earned the greatest weight, or in a tie the first listed.
 fn find_leader(versions: [Version]) -> Int {
   claim is_leader(versions, result)
