@@ -138,3 +138,48 @@ func TestAnHourOfNationalTraffic(t *testing.T) {
 	expect(t, views, perSecond*seconds)
 	expect(t, must(trial.Assign("0")).Headline, first.Headline)
 }
+
+// Each save has to be of one moment, so every reader whose view it has is a returning one there.
+func TestSavingWhileOthersCall(t *testing.T) {
+	trial, clock := newTrial(t)
+	inParallel(8, func(index int) {
+		for count := range 300 {
+			reader := fmt.Sprint(index, "/", count)
+			assignment, view := visit(trial, reader)
+			if count%30 == 0 {
+				restored := restore(t, must(trial.Save()), clock)
+				expect(t, must(restored.ReportClick(view)), Recorded)
+				again := must(restored.Assign(reader))
+				expect(t, again.IsReturning && again.Headline == assignment.Headline, true)
+			}
+		}
+	})
+}
+
+func TestRestartInNationalTraffic(t *testing.T) {
+	clock, settings := &fakeClock{}, DefaultSettings()
+	settings.Clock = clock.now
+	trial := must(New(wordings[:2], settings))
+	defer trial.Close()
+	given := make([]string, 1_000_000)
+	for reader := range given {
+		assignment, _ := visit(trial, strconv.Itoa(reader))
+		given[reader] = assignment.Headline
+	}
+	clock.wait(2 * time.Minute)
+	must(trial.Review())
+
+	began := time.Now()
+	save := must(trial.Save())
+	saving := time.Since(began)
+	restored := restore(t, save, clock)
+	restoring := time.Since(began) - saving
+	t.Logf("%d bytes, saved in %v and restored in %v", len(save), saving, restoring)
+	expect(t, []bool{len(save) <= 16_000_000, saving < time.Second, restoring < time.Second}, []bool{true, true, true})
+
+	for reader, headline := range given {
+		if again := must(restored.Assign(strconv.Itoa(reader))); again.Headline != headline || !again.IsReturning {
+			t.Fatalf("reader %d had %q, and now gets %+v", reader, headline, again)
+		}
+	}
+}

@@ -9,6 +9,7 @@ package headlines
 import "C"
 
 import (
+	"bytes"
 	_ "embed"
 	"fmt"
 	"math/rand/v2"
@@ -40,6 +41,7 @@ var problems = map[C.headlines_Problem]error{
 	C.headlines_Problem_unknown_newcomer:  ErrUnknownNewcomer,
 	C.headlines_Problem_twin_headline:     ErrTwinHeadline,
 	C.headlines_Problem_other_trial:       ErrOtherTrial,
+	C.headlines_Problem_bad_save:          ErrBadSave,
 }
 
 var receipts = [...]Receipt{
@@ -69,13 +71,6 @@ func DefaultSettings() Settings {
 
 // New begins a trial. Versions are numbered from 0, in the order of headlines.
 func New(headlines []string, settings Settings) (*Trial, error) {
-	if settings.Clock == nil {
-		settings.Clock = time.Now
-	}
-	if settings.Seed == 0 {
-		settings.Seed = rand.Uint64()
-	}
-
 	texts := make([]C.headlines_Text, len(headlines))
 	for i, headline := range headlines {
 		if !utf8.ValidString(headline) {
@@ -93,12 +88,35 @@ func New(headlines []string, settings Settings) (*Trial, error) {
 		time_limit:    C.headlines_Duration(settings.TimeLimit.Microseconds()),
 	}
 
-	t := &Trial{clock: settings.Clock, started: settings.Clock()}
+	return start(settings.Clock, settings.Seed, func(s *C.state, seed C.uint64_t, result *C.headlines_TrialOrProblem) C.headlines_TryStatus {
+		return C.headlines_try_Trial_new(&s.heap, list, &limits, seed, startTime, result)
+	})
+}
+
+// Restore makes a trial that carries on from a save, as if no time had passed since. It returns
+// ErrBadSave for any bytes but those that Save gave.
+func Restore(save []byte, options RestoreOptions) (*Trial, error) {
+	saved := C.headlines_Bytes{data: (*C.uint8_t)(unsafe.SliceData(save)), size: C.size_t(len(save))}
+	return start(options.Clock, options.Seed, func(s *C.state, seed C.uint64_t, result *C.headlines_TrialOrProblem) C.headlines_TryStatus {
+		return C.headlines_try_Trial_restore(&s.heap, saved, seed, startTime, result)
+	})
+}
+
+// start builds a trial in a heap of its own, and then starts its clock.
+func start(clock func() time.Time, seed uint64, build func(*C.state, C.uint64_t, *C.headlines_TrialOrProblem) C.headlines_TryStatus) (*Trial, error) {
+	if clock == nil {
+		clock = time.Now
+	}
+	if seed == 0 {
+		seed = rand.Uint64()
+	}
+
+	t := &Trial{clock: clock}
 	t.state = (*C.state)(C.malloc(C.sizeof_state))
 	*t.state = C.state{}
 	err := t.use(func(s *C.state) error {
 		var result C.headlines_TrialOrProblem
-		status := C.headlines_try_Trial_new(&s.heap, list, &limits, C.uint64_t(settings.Seed), t.now(), &result)
+		status := build(s, C.uint64_t(seed), &result)
 		if err := failure(status, result.kind != C.headlines_TrialOrProblem_ok, &result.anon0); err != nil {
 			return err
 		}
@@ -109,7 +127,22 @@ func New(headlines []string, settings Settings) (*Trial, error) {
 		t.Close()
 		return nil, err
 	}
+	t.started = clock()
 	return t, nil
+}
+
+// Save returns the trial as bytes for Restore, and changes nothing in it. Other calls wait until
+// it's done. The bytes have no reader's id, but keep them private.
+func (t *Trial) Save() (save []byte, err error) {
+	err = t.use(func(s *C.state) error {
+		var result C.headlines_U8List
+		if err := stopped(C.headlines_try_Trial_save(&s.heap, &s.trial, t.now(), &result)); err != nil {
+			return err
+		}
+		save = bytes.Clone(unsafe.Slice((*byte)(result.data), result.size))
+		return stopped(C.headlines_try_drop_U8List(&s.heap, &result))
+	})
+	return save, err
 }
 
 // Close frees the trial's memory. Later calls return ErrClosed.
@@ -270,9 +303,12 @@ func (t *Trial) use(calls func(*C.state) error) error {
 	return calls(t.state)
 }
 
+// The library only needs to know how much time has passed.
+const startTime = 0
+
 // now goes by the monotonic clock, so that setting the machine's time can't close views early.
 func (t *Trial) now() C.headlines_Moment {
-	return C.headlines_Moment(t.started.UnixMicro() + t.clock().Sub(t.started).Microseconds())
+	return C.headlines_Moment(startTime + t.clock().Sub(t.started).Microseconds())
 }
 
 func stopped(status C.headlines_TryStatus) error {

@@ -25,6 +25,7 @@ var (
 	ErrUnknownNewcomer = errors.New("headlines: a new reader's assignment has lost its Newcomer number")
 	ErrVersionDropped  = errors.New("headlines: that version has been dropped")
 	ErrTrialOver       = errors.New("headlines: the trial is over")
+	ErrBadSave         = errors.New("headlines: the bytes are damaged, or aren't a saved trial")
 	ErrClosed          = errors.New("headlines: the trial has been closed")
 
 	// ErrStopped is wrapped with the reason. It means that memory ran out or the library has a
@@ -52,6 +53,15 @@ type Settings struct {
 	Seed uint64
 }
 
+// RestoreOptions are for tests and simulations. A trial's settings are in its save.
+type RestoreOptions struct {
+	// With nil, the trial uses time.Now.
+	Clock func() time.Time
+	// With 0, the trial picks a seed at random. It only chooses the new ids. Two restores of the same
+	// save with the same seed can't tell each other's assignments and views from their own.
+	Seed uint64
+}
+
 // Assignment is what a reader was given. Pass it to RecordView unchanged.
 type Assignment struct {
 	Headline string
@@ -65,12 +75,13 @@ type Assignment struct {
 	// A running trial numbers its new readers from 1, so that it can tell their first view from any
 	// more that are recorded with the same number. In other assignments it's 0.
 	Newcomer int64
-	// The id of the trial that gave it. It's never 0, and is small enough for a browser's numbers.
+	// The id that the trial had when it gave it, which changes at each restore. It's never 0, and
+	// is small enough for a browser's numbers.
 	Trial int64
 }
 
-// ViewID names one view in one trial. It's never 0. Ids are consecutive, so sign one before you
-// hand it to a browser.
+// ViewID names one view in one trial. It's never 0. Ids are consecutive between restarts, so sign
+// one before you hand it to a browser.
 type ViewID int64
 
 // Receipt says what became of a report.

@@ -1,0 +1,149 @@
+package headlines
+
+import (
+	"bytes"
+	"fmt"
+	"math/rand/v2"
+	"slices"
+	"testing"
+	"time"
+)
+
+func restore(t testing.TB, save []byte, clock *fakeClock) *Trial {
+	trial := must(Restore(save, RestoreOptions{Clock: clock.now}))
+	t.Cleanup(trial.Close)
+	return trial
+}
+
+func visit(trial *Trial, reader string) (Assignment, ViewID) {
+	assignment := must(trial.Assign(reader))
+	return assignment, must(trial.RecordView(assignment, 1))
+}
+
+// side is one of two trials that get the same calls, with what it has given.
+type side struct {
+	trial       *Trial
+	assignments []Assignment
+	views       []ViewID
+}
+
+// call makes the call that the seed draws, and returns its answer without the identifying numbers.
+func (s *side) call(seed uint64, stays []float64) any {
+	rng := rand.New(rand.NewPCG(seed, 0))
+	recent := func(size int) int { return size - 1 - rng.IntN(1+rng.IntN(size)) }
+	switch kind := rng.IntN(1000); {
+	case kind < 600 || len(s.views) == 0:
+		assignment := must(s.trial.Assign(fmt.Sprint(rng.IntN(3000))))
+		s.assignments = append(s.assignments, assignment)
+		if rng.IntN(4) > 0 {
+			view := must(s.trial.RecordView(assignment, rng.IntN(3)))
+			s.views = append(s.views, view)
+			must(s.trial.ReportReading(view, rng.Float64() < stays[assignment.Version]))
+		}
+		assignment.Trial = 0
+		return assignment
+	case kind < 700:
+		view, err := s.trial.RecordView(s.assignments[recent(len(s.assignments))], rng.IntN(3))
+		s.views = append(s.views, view)
+		return err
+	case kind < 850:
+		return must(s.trial.ReportReading(s.views[recent(len(s.views))], rng.IntN(4) == 0))
+	case kind < 851:
+		return s.trial.Reword(rng.IntN(3), fmt.Sprint(rng.IntN(5)))
+	case kind < 950:
+		return must(s.trial.Review())
+	default:
+		return must(s.trial.Standings())
+	}
+}
+
+func TestRestartsChangeNoAnswer(t *testing.T) {
+	verdicts := map[Verdict]bool{}
+	for seed := range uint64(6) {
+		rng, clock, settings := rand.New(rand.NewPCG(seed, 1)), &fakeClock{}, DefaultSettings()
+		settings.Clock, settings.Seed = clock.now, 1+seed
+		settings.MinViews, settings.TimeLimit = 100, 10*time.Minute
+		stays := []float64{0.1, 0.6, []float64{0.2, 0.6}[seed%2]}
+		unbroken, restarted := side{trial: must(New(wordings, settings))}, side{trial: must(New(wordings, settings))}
+		for step := 0; step < 8000 && !t.Failed(); step++ {
+			clock.wait(time.Duration(rng.IntN(500_000)) * time.Microsecond)
+			if rng.IntN(50) == 0 {
+				save := must(restarted.trial.Save())
+				restarted.trial.Close()
+				restarted.trial = restore(t, save, clock)
+			}
+			call := rng.Uint64()
+			expect(t, restarted.call(call, stays), unbroken.call(call, stays))
+		}
+		verdicts[must(unbroken.trial.Review()).Verdict] = true
+		unbroken.trial.Close()
+	}
+	expect(t, verdicts[Winner] && verdicts[Draw], true)
+}
+
+func TestTimeStandsStillUntilTheRestore(t *testing.T) {
+	for _, outage := range []time.Duration{3 * time.Hour, -24 * time.Hour} {
+		trial, clock := newTrial(t)
+		_, ann := visit(trial, "ann")
+		_, bob := visit(trial, "bob")
+		clock.wait(30 * time.Second)
+		save := must(trial.Save())
+		clock.wait(outage)
+		trial = restore(t, save, clock)
+
+		clock.wait(89 * time.Second)
+		expect(t, must(trial.ReportReading(ann, true)), Recorded)
+		views, _ := totals(trial)
+		expect(t, views, 0)
+		clock.wait(time.Second)
+		expect(t, must(trial.ReportReading(bob, true)), TooLate)
+		views, successes := totals(trial)
+		expect(t, []int64{views, successes}, []int64{2, 1})
+	}
+}
+
+func TestTwoRestoresOfOneSaveAreToldApart(t *testing.T) {
+	original, clock := newTrial(t)
+	ann, _ := visit(original, "ann")
+	save := must(original.Save())
+	trials := []*Trial{original, restore(t, save, clock), restore(t, save, clock)}
+	for _, giver := range trials {
+		assignment, view := visit(giver, "bob")
+		expect(t, throughBrowser(t, assignment), assignment)
+		expect(t, ViewID(float64(view)), view)
+		must(giver.RecordView(ann, 1))
+		for _, other := range trials {
+			if other != giver {
+				visit(other, "cy")
+				expect(t, errorOf(other.RecordView(assignment, 1)), ErrOtherTrial)
+				expect(t, errorOf(other.ReportClick(view)), ErrUnknownView)
+			}
+		}
+	}
+}
+
+func TestBadSaves(t *testing.T) {
+	trial, clock := newTrial(t)
+	visit(trial, "ann@example.com")
+	clock.wait(2 * time.Minute)
+	expect(t, trial.Reword(0, "Delta"), nil)
+	visit(trial, "bob")
+	save := must(trial.Save())
+	expect(t, bytes.Contains(save, []byte("ann@example.com")), false)
+	expect(t, must(trial.Save()), save)
+
+	refuse := func(bad []byte) { expect(t, errorOf(Restore(bad, RestoreOptions{})), ErrBadSave) }
+	refuse(nil)
+	refuse(append(slices.Clone(save), 0))
+	for at := range save {
+		refuse(save[:at])
+		changed := slices.Clone(save)
+		for range 255 {
+			changed[at]++
+			refuse(changed)
+		}
+	}
+
+	trial.Close()
+	expect(t, errorOf(trial.Save()), ErrClosed)
+}
