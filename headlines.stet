@@ -93,6 +93,9 @@ pub type Trial {
   // Each view earns at most one success.
   claim every version in @versions { version.tally.total.successes <= version.tally.total.views }
   // Views and successes only come from the page service.
+  claim every method except [record_view] {
+    every id: Int { @views.has_given(id) == (old self).views.has_given(id) }
+  }
   claim every method except [record_view, report] { @views.history() == (old self).views.history() }
   claim judging.is_sound(@verdict, @versions, @settings)
   claim every method {
@@ -128,6 +131,13 @@ pub type Trial {
   claim @awaits_view.size == @readers.size
   claim has_one_first_view_each(@views.history(), @awaits_view)
   claim every method except [assign, record_view] { @awaits_view == old @awaits_view }
+  // A wording keeps the counts that a restore carried over, for as long as it lasts.
+  claim every method {
+    every index, was in old @versions {
+      @versions[index].revision != was.revision
+        or identical(@versions[index].tally.carried, was.tally.carried)
+    }
+  }
   // A wording's `readers_before` tells who was first assigned before it began.
   claim every version in @versions { version.readers_before <= @readers.size }
   claim every method {
@@ -249,6 +259,8 @@ export fn Trial.new(headlines: [Text], settings: Settings, seed: u64, now: Momen
       and result.views.clock == now
       and result.clock_offset == 0s
       and result.views.history().size == 0
+      and (every id: Int { not result.views.has_given(id) })
+      and result.earlier_runs.is_empty()
       and result.readers.is_empty()
       and result.versions.all(version => not version.is_dropped and lineup.is_fresh(version))
       and result.verdict == :running
@@ -409,6 +421,15 @@ export fn Trial.record_view(edit self, assignment: Assignment, position: Int, no
       (old self).views.history()
     }
 
+  // No other view has had its id, even before a restore.
+  claim if succeeds {
+    0 < result < 1 << 53 and not (old self).views.has_given(result)
+  }
+
+  claim every id: Int {
+    @views.has_given(id) == ((old self).views.has_given(id) or (succeeds and id == result))
+  }
+
   claim if fails { identical(self, old self) }
   claim @awaits_view
     == if succeeds and is_new {
@@ -435,7 +456,11 @@ export fn Trial.report(edit self, view: Int, report: Report, now: Moment) -> Rec
   claim @views.clock == max(old @views.clock, @time_at(now))
 
   // A report on any view that was recorded is taken, unless that view's window has passed.
-  claim fails == not (old self).views.history().any(was => was.id == view)
+  claim fails == not (old self).views.has_given(view)
+  claim if succeeds and not (old self).views.history().any(was => was.id == view) {
+    result == :too_late
+  }
+
   claim every was in (old self).views.history() {
     if was.id == view {
       succeeds
@@ -459,10 +484,6 @@ export fn Trial.report(edit self, view: Int, report: Report, now: Moment) -> Rec
       } else {
         was
       }
-  }
-
-  prove if @views.first_id <= view < @views.next_id {
-    @views.history()[view - @views.first_id].id == view
   }
 
   @advance(now)

@@ -103,17 +103,33 @@ fn Save.has_sound_runs(self) -> Bool {
 
 // Each open view is of one of the trial's assignments, and no reader could have two that weigh.
 fn Save.has_sound_views(self) -> Bool {
+  claim result
+    == (@views.open.all(view => @has_given(view.assignment))
+      and has_one_first_view_each(@views.open, @awaits_view))
+
   var newcomers = Set<Int>()
-  for view in @views.open {
-    Assignment { version, revision, is_returning, newcomer, trial } = view.assignment
-    if not (@runs.get(trial) is some(run) and run.covers(view.assignment)) { return false }
-    if not (@versions.get(version) is some(now) and 0 <= revision <= now.revision) { return false }
+  for at, view in @views.open {
+    invariant @views.open[..at].all(done => @has_given(done.assignment))
+    invariant has_one_first_view_each(@views.open[..at], @awaits_view)
+    invariant every number: Int {
+      newcomers.has(number)
+        == @views.open[..at].any(done => done.is_first and done.assignment.newcomer == number)
+    }
+
+    if not @has_given(view.assignment) { return false }
     if not view.is_first { continue }
+    Assignment { is_returning, newcomer, .. } = view.assignment
     if is_returning or not 1 <= newcomer <= @awaits_view.size { return false }
     if @awaits_view[newcomer - 1] or not newcomers.add(newcomer) { return false }
   }
 
   true
+}
+
+fn Save.has_given(self, assignment: Assignment) -> Bool {
+  run = @runs.get(assignment.trial) else return false
+  version = @versions.get(assignment.version) else return false
+  run.covers(assignment) and 0 <= assignment.revision <= version.revision
 }
 
 // Every view had an id, every first view a reader, and every rewording ended a round. That also

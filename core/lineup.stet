@@ -47,6 +47,7 @@ pub fn is_blank(headline: Str) -> Bool {
 // Whether a version has no credit or blame yet.
 pub spec fn is_fresh(version: Version) -> Bool {
   version.tally.total.views == 0
+    and version.tally.carried.groups.is_empty()
     and version.weight == even_weight
     and version.earned_weight == even_weight
 }
@@ -182,10 +183,34 @@ pub fn Version.save(self) -> SavedVersion {
   }
 }
 
+pub spec fn are_saved_as(versions: [Version], saved: [SavedVersion]) -> Bool {
+  saved.size == versions.size and every index, version in versions {
+    kept = saved[index]
+    kept.headline == version.headline
+      and kept.revision == version.revision
+      and kept.readers_before == version.readers_before
+      and kept.is_dropped == version.is_dropped
+      and kept.weight == version.weight
+      and kept.earned_weight == version.earned_weight
+      and kept.tally.total == version.tally.total
+      and identical(kept.tally.groups, version.tally.groups)
+  }
+}
+
 // Returns none if a headline is blank or has a twin, or its counts are impossible.
 pub fn restore(saved: [SavedVersion]) -> List<Version>? {
+  claim if result is some(versions) {
+    are_saved_as(versions, saved) and has_no_twins(versions) and every version in versions {
+      has_words(version.headline) and version.tally.is_just_restored()
+    }
+  }
+
   var versions = List<Version>(), running = Set<Text>()
-  for version in saved {
+  for at, version in saved {
+    invariant are_saved_as(versions, saved[..at]) and has_no_twins(versions)
+    invariant every words: Text { running.has(words) == is_running(versions, words) }
+    invariant every done in versions { has_words(done.headline) and done.tally.is_just_restored() }
+
     SavedVersion { headline, revision, readers_before, is_dropped, weight, earned_weight, .. } =
       version
     if is_blank(headline) { return none }

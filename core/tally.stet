@@ -62,6 +62,10 @@ pub fn Tally.add(edit self, view: View) {
 
 pub fn Tally.save(self) -> SavedTally { SavedTally { total: @total, groups: @groups } }
 
+pub spec fn Tally.is_just_restored(self) -> Bool {
+  @counted.size == 0 and @carried.total == @total and identical(@carried.groups, @groups)
+}
+
 // Returns none if there are more successes than clicks, or more clicks than views.
 pub fn Tally.restore(saved: SavedTally) -> Tally? {
   SavedTally { total, groups } = saved

@@ -138,6 +138,12 @@ pub fn OpenViews.report(edit self, id: Int, report: Report) -> Receipt? {
   claim (result is none) == not @has_given(id)
   claim (result == :too_late) == (@has_given(id) and not old @open.items().any(was => was.id == id))
 
+  claim every was in @closed { was.id != id or result == :too_late }
+  claim every was in old @open.items() {
+    is_known = was.stayed or (was.clicked and report != :stayed)
+    was.id != id or result == if is_known { Receipt.repeated } else { :recorded }
+  }
+
   // Only the view that's named changes, and only a report that its reader stayed makes it a
   // success.
   claim @open.size == old @open.size
@@ -184,7 +190,15 @@ pub fn OpenViews.close_next(edit self) -> View? {
 
 pub data SavedViews { clock: Moment, ids: List<Span>, open: List<View> }
 
+pub spec fn OpenViews.is_saved_as(self, saved: SavedViews) -> Bool {
+  saved.clock == @clock
+    and saved.open == @open.items()
+    and every id: Int { spans.holds(saved.ids, id) == @has_given(id) }
+}
+
 pub fn OpenViews.save(self) -> SavedViews {
+  claim @is_saved_as(result)
+
   var ids = copy @earlier_ids
   if @next_id > @first_id {
     spans.add(edit ids, Span { first: @first_id, end: @next_id })
@@ -199,6 +213,13 @@ pub fn OpenViews.restore(
   window: Duration,
   edit rng: random.Rng,
 ) -> OpenViews? {
+  claim if result is some(views) {
+    views.window == window
+      and views.closed.size == 0
+      and views.has_none_due()
+      and views.is_saved_as(old saved)
+  }
+
   SavedViews { clock, ids, open } = take saved
 
   // A trial would need centuries to use half of its ids, and the rest leave room to carry on.
