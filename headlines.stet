@@ -206,6 +206,8 @@ pub spec fn Trial.number_of(self, key: u64) -> Int {
   if @readers.position(key) is some(index) { index + 1 } else { 0 }
 }
 
+pub spec fn Trial.newcomers(self) -> Int { @awaits_view.size }
+
 pub spec fn Trial.is_awaiting(self, newcomer: Int) -> Bool {
   1 <= newcomer <= @awaits_view.size and @awaits_view[newcomer - 1]
 }

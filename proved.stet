@@ -2,7 +2,7 @@
 import ./core/judging { share_of_risk }
 import ./core/lineup { is_in_trial, is_known, is_running, is_same_raffle }
 import ./core/views { Assignment, Report }
-import ./headlines { Trial }
+import ./headlines { Problem, Trial }
 
 pub type Call =
   | assign(List<u8>)
@@ -10,6 +10,39 @@ pub type Call =
   | report(Int, Report, Moment)
   | reword(Int, Text, Moment)
   | review(Moment)
+  | restart(Moment, u64, Moment)
+
+// Saves a trial, and puts a restored one in its place.
+pub fn restart(edit trial: Trial, saved_at: Moment, seed: u64, now: Moment) fails Problem {
+  claim if fails { identical(trial, old trial) }
+  claim if succeeds { trial.carries_on_from(old trial) }
+
+  // So each reader is known as they were.
+  claim every reader: List<u8> { trial.key_of(reader) == (old trial).key_of(reader) }
+  claim every key: u64 {
+    trial.kept_version(key) == (old trial).kept_version(key)
+      and trial.has_met(key) == (old trial).has_met(key)
+      and trial.number_of(key) == (old trial).number_of(key)
+      and trial.is_still_new(key) == (old trial).is_still_new(key)
+  }
+
+  // No time passes, whatever the clocks say.
+  claim if succeeds { trial.time_at(now) == (old trial).time_at(saved_at) }
+
+  // It takes what the saved trial had given, and nothing that has since got ahead of the save.
+  claim if succeeds {
+    trial.id != old trial.id and every assignment: Assignment {
+      trial.is_own(assignment)
+        == if assignment.trial == old trial.id {
+          not (old trial).is_ahead(assignment)
+        } else {
+          assignment.trial == trial.id or (old trial).is_own(assignment)
+        }
+    }
+  }
+
+  trial = Trial.restore(trial.save(saved_at), seed, now)
+}
 
 // Whatever happens between a reader's two visits, they get the same headline, unless its version
 // was dropped or reworded.
@@ -22,6 +55,7 @@ pub fn sees_same_headline(edit trial: Trial, reader: [u8], between: [Call]) -> B
   Assignment { version, revision, .. } = first.assignment
   spec key = trial.key_of(reader)
   for call in between {
+    invariant trial.key_of(reader) == key
     invariant if is_in_trial(trial.versions, version) { trial.kept_version(key) == version }
     invariant trial.versions[version].revision >= revision
     invariant if trial.versions[version].revision == revision {
@@ -47,6 +81,7 @@ pub fn keeps_running_words(edit trial: Trial, reader: [u8], between: [Call]) -> 
   spec key = trial.key_of(reader)
   spec var have_stayed = true
   for call in between {
+    invariant trial.key_of(reader) == key
     invariant if have_stayed {
       is_in_trial(trial.versions, version)
         and trial.kept_version(key) == version
@@ -62,7 +97,7 @@ pub fn keeps_running_words(edit trial: Trial, reader: [u8], between: [Call]) -> 
 }
 
 // Whatever happens between a reader's two visits, a running trial only takes them for new at the
-// second if it gives them the very same assignment.
+// second if it gives them the very same assignment, but for the id that a restart changes.
 pub fn is_new_only_once(edit trial: Trial, reader: [u8], between: [Call]) -> ProofOnly<Bool> {
   require not reader.is_empty()
 
@@ -73,6 +108,7 @@ pub fn is_new_only_once(edit trial: Trial, reader: [u8], between: [Call]) -> Pro
   spec number = trial.number_of(key)
   for call in between {
     invariant trial.is_over() or (trial.has_met(key) and trial.number_of(key) == number)
+    invariant trial.key_of(reader) == key
     invariant is_known(trial.versions, first)
     invariant if trial.is_still_new(key) {
       not first.is_returning
@@ -84,7 +120,9 @@ pub fn is_new_only_once(edit trial: Trial, reader: [u8], between: [Call]) -> Pro
   }
 
   second = trial.assign(reader).assignment
-  proof_only(trial.is_over() or second.is_returning or second == first)
+  proof_only(
+    trial.is_over() or second.is_returning or second == Assignment { ..first, trial: trial.id }
+  )
 }
 
 // Whatever happens after a new reader's visit, they get the same assignment again, until a view of
@@ -97,6 +135,7 @@ pub fn stays_new_until_seen(edit trial: Trial, reader: [u8], between: [Call]) ->
   first = trial.assign(reader).assignment
   spec key = trial.key_of(reader)
   for at, call in between {
+    invariant trial.key_of(reader) == key
     invariant is_known(trial.versions, first)
     invariant first.is_returning
       or is_viewed_in(between[..at], first)
@@ -111,7 +150,7 @@ pub fn stays_new_until_seen(edit trial: Trial, reader: [u8], between: [Call]) ->
 
   second = trial.assign(reader).assignment
   proof_only(
-    second == first
+    second == Assignment { ..first, trial: trial.id }
       or first.is_returning
       or is_viewed_in(between, first)
       or has_left(trial, first)
@@ -184,6 +223,7 @@ pub fn had_same_odds(
   first = trial.assign(reader).assignment.newcomer
   spec raffle = trial.versions
   for call in between {
+    invariant first <= trial.newcomers()
     invariant is_same_raffle(raffle, trial.versions)
       or (trial.rounds.ends.last() is some(end) and first <= end)
 
@@ -215,6 +255,7 @@ pub fn takes_view(
   assignment = trial.assign(reader).assignment
   for call in between {
     invariant is_known(trial.versions, assignment) and trial.has_numbered(assignment)
+    invariant trial.is_own(assignment) and not trial.is_ahead(assignment)
 
     make(edit trial, call) catch _ {}
   }
@@ -241,11 +282,17 @@ pub fn risk_shared_out(rewordings: Int) -> F64 {
 }
 
 fn make(edit trial: Trial, call: Call) {
+  claim (trial.rounds.ends == old trial.rounds.ends
+      and is_same_raffle(old trial.versions, trial.versions))
+    or trial.rounds.ends == old trial.rounds.ends + [(old trial).newcomers()]
+  claim trial.newcomers() >= (old trial).newcomers()
+
   match call {
     :assign(reader) => _ = trial.assign(reader)
     :record_view(assignment, position, now) => _ = trial.record_view(assignment, position, now)
     :report(view, report, now) => _ = trial.report(view, report, now)
     :reword(version, headline, now) => trial.reword(version, headline, now)
     :review(now) => _ = trial.review(now)
+    :restart(saved_at, seed, now) => restart(edit trial, saved_at, seed, now)
   }
 }

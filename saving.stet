@@ -14,15 +14,65 @@ data Save is Bytes {
   awaits_view: List<Bool>,
   round_ends: List<Int>,
   hash_key: [u8; 16],
-  rng: random.Rng,
+  rng_state: (u64, u64, u64, u64),
   deadline: Moment,
   verdict: Verdict,
 }
 
 // Returns the trial as bytes, which have no reader's id but should be kept private.
-export fn Trial.save(self, now: Moment) -> List<u8> { envelope.wrap(bytes.encode(@to_save(now))) }
+export fn Trial.save(self, now: Moment) -> List<u8> { envelope.wrap(@to_save(now).encode()) }
+
+fn Save.encode(self) -> List<u8> {
+  claim identical(bytes.try_decode<Save>(result), self)
+
+  proof maps_go_by_entries()
+  bytes.encode(self)
+}
+
+// Whether a trial is in the same state as another was. Only its ids and its clock's offset differ.
+pub spec fn Trial.carries_on_from(self, was: Trial) -> Bool {
+  identical(@settings, was.settings)
+    and lineup.are_alike(@versions, was.versions)
+    and @views.clock == was.views.clock
+    and @views.open.items() == was.views.open.items()
+    and (every id: Int { @views.has_given(id) == was.views.has_given(id) })
+    and identical(@readers, was.readers)
+    and @awaits_view == was.awaits_view
+    and @rounds.ends == was.rounds.ends
+    and @hash_key == was.hash_key
+    and identical(@rng, was.rng)
+    and @deadline == was.deadline
+    and @verdict == was.verdict
+}
+
+// Whether an assignment has a new reader's number or a wording that the trial has yet to give.
+pub spec fn Trial.is_ahead(self, assignment: Assignment) -> Bool {
+  (not assignment.is_returning and assignment.newcomer > @readers.size)
+    or (0 <= assignment.version < @versions.size
+      and assignment.revision > @versions[assignment.version].revision)
+}
+
+spec fn Trial.is_saved_as(self, save: Save) -> Bool {
+  identical(@settings, save.settings)
+    and lineup.are_saved_as(@versions, save.versions)
+    and @views.is_saved_as(save.views)
+    and identical(@readers, save.readers)
+    and @awaits_view == save.awaits_view
+    and @rounds.ends == save.round_ends
+    and @hash_key == save.hash_key
+    and @rng.stand_in() == save.rng_state
+    and @deadline == save.deadline
+    and @verdict == save.verdict
+}
 
 fn Trial.to_save(self, now: Moment) -> Save {
+  claim @is_saved_as(result) and result.saved_at == @time_at(now)
+  claim result.runs.has(@id)
+  claim every assignment: Assignment {
+    (result.runs.get(assignment.trial) is some(run) and run.covers(assignment))
+      == if assignment.trial == @id { not @is_ahead(assignment) } else { @is_own(assignment) }
+  }
+
   var all_runs = copy @earlier_runs
   all_runs[@id] = Run {
     readers: @readers.size,
@@ -35,11 +85,11 @@ fn Trial.to_save(self, now: Moment) -> Save {
     settings: @settings,
     versions: @versions.map(version => version.save()),
     views: @views.save(),
-    readers: @readers,
-    awaits_view: @awaits_view,
-    round_ends: @rounds.ends,
+    readers: copy @readers,
+    awaits_view: copy @awaits_view,
+    round_ends: copy @rounds.ends,
     hash_key: @hash_key,
-    rng: @rng,
+    rng_state: @rng.stand_in(),
     deadline: @deadline,
     verdict: @verdict,
   }
@@ -57,6 +107,13 @@ export fn Trial.restore(saved: [u8], seed: u64, now: Moment) -> Trial fails Prob
 }
 
 fn Trial.from_save(take save: Save, edit ids: random.Rng, now: Moment) -> Trial? {
+  claim if result is some(trial) {
+    trial.is_saved_as(old save)
+      and identical(trial.earlier_runs, old save.runs)
+      and trial.clock_offset == now - old save.saved_at
+      and trial.versions.all(version => version.tally.is_just_restored())
+  }
+
   versions = try lineup.restore(save.versions)
   if find_problem(save.settings) is not none
       or not judging.could_have_reached(save.verdict, versions, save.settings)
@@ -77,7 +134,7 @@ fn Trial.from_save(take save: Save, edit ids: random.Rng, now: Moment) -> Trial?
     awaits_view: take save.awaits_view,
     rounds: try Rounds.restore(take save.round_ends),
     hash_key: save.hash_key,
-    rng: save.rng,
+    rng: try random.Rng.from_stand_in(save.rng_state),
     clock_offset: now - save.saved_at,
     deadline: save.deadline,
     verdict: save.verdict,

@@ -183,6 +183,15 @@ pub fn Version.save(self) -> SavedVersion {
   }
 }
 
+// The versions are the same, but for when their views were counted.
+pub spec fn are_alike(versions: [Version], others: [Version]) -> Bool {
+  others.size == versions.size and every index, version in versions {
+    identical(others[index], Version { ..version, tally: others[index].tally })
+      and others[index].tally.total == version.tally.total
+      and identical(others[index].tally.groups, version.tally.groups)
+  }
+}
+
 pub spec fn are_saved_as(versions: [Version], saved: [SavedVersion]) -> Bool {
   saved.size == versions.size and every index, version in versions {
     kept = saved[index]
