@@ -47,7 +47,7 @@ pub spec fn Trial.carries_on_from(self, was: Trial) -> Bool {
 
 // Whether an assignment has a new reader's number or a wording that the trial has yet to give.
 pub spec fn Trial.is_ahead(self, assignment: Assignment) -> Bool {
-  (not assignment.is_returning and assignment.newcomer > @readers.size)
+  not (@is_over() or assignment.is_returning or assignment.newcomer <= @readers.size)
     or (0 <= assignment.version < @versions.size
       and assignment.revision > @versions[assignment.version].revision)
 }
@@ -77,6 +77,7 @@ fn Trial.to_save(self, now: Moment) -> Save {
   all_runs[@id] = Run {
     readers: @readers.size,
     revisions: @versions.map(version => version.revision),
+    is_over: @verdict is not :running,
   }
 
   Save {
@@ -153,6 +154,7 @@ fn Save.has_sound_runs(self) -> Bool {
   @runs.all((id, run) => {
     0 < id < 1 << 53
       and run.readers <= @readers.size
+      and not (run.is_over and @verdict is :running)
       and run.revisions.size == @versions.size
       and every index, version in @versions { run.revisions[index] <= version.revision }
   })

@@ -29,7 +29,7 @@ test "a save that breaks a rule is refused, though its checksum is right" {
   var save = busy_save()
   _ = Trial.restore(forge(save), 1, saved_at)
 
-  match each(0..27) {
+  match each(0..28) {
     0 => save.settings.risk = 0.0 / 0.0
     1 => save.settings.min_views = 1000
     2 => save.versions[1].headline = "A"
@@ -56,6 +56,7 @@ test "a save that breaks a rule is refused, though its checksum is right" {
     23 => save.versions[0].tally.groups.value_at(0).views += 40
     24 => save.versions[0].tally.total.successes += 1
     25 => save.views.ids.clear()
+    26 => save.runs.value_at(0).is_over = true
     else => save.views.clock += 2m
   }
 

@@ -5,12 +5,12 @@ import random
 import ./spans { id_limit }
 import ./views { Assignment }
 
-// How many readers a run had numbered by the time of its save, and each version's revision then.
-pub data Run { readers: Size, revisions: List<Size> }
+// How far a run had got by the time of its save. One that was over went on to number nobody.
+pub data Run { readers: Size, revisions: List<Size>, is_over: Bool }
 
 // Whether the assignment has no reader's number or wording that came after the save.
 pub fn Run.covers(self, assignment: Assignment) -> Bool {
-  if not assignment.is_returning and assignment.newcomer > @readers { return false }
+  if not (@is_over or assignment.is_returning or assignment.newcomer <= @readers) { return false }
   revision = @revisions.get(assignment.version) else return true
   assignment.revision <= revision
 }

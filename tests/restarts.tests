@@ -125,6 +125,17 @@ test "a reader who was met after the save is still refused once the restored tri
   expect trial.record_view(bob, 1, start + 1h) fails :other_trial
 }
 
+test "a view with a made-up reader's number, which is taken after the verdict, spoils no save" {
+  var trial = Trial.new(["A", "B"], Settings { min_views: 1 }, 1, start)
+  for reader in 0..10 { _ = visit(edit trial, "{reader}", start) }
+  expect trial.review(start + 1h).verdict is :draw(_)
+  made_up = Assignment { ..trial.assign("ann").assignment, newcomer: 99 }
+  for _ in 0..3 {
+    _ = trial.record_view(made_up, 1, start + 1h)
+    trial = restarted(trial, start + 1h)
+  }
+}
+
 test "an assignment from before a restart that has lost a field gets the error that it would have" {
   var trial = new_trial()
   ann = trial.assign("ann").assignment
