@@ -171,6 +171,15 @@ pub type Trial {
     @rounds.ends == old @rounds.ends + [old @awaits_view.size]
       or (@rounds.ends == old @rounds.ends and lineup.is_same_raffle(old @versions, @versions))
   }
+  // These are what a restore checks, so that it never refuses a real save.
+  claim @versions.size >= 2 and every version in @versions { version.revision <= @rounds.ends.size }
+  claim every id, run in @earlier_runs {
+    0 < id < 1 << 53 and run.is_behind(@readers.size, @versions, @is_over())
+  }
+  claim every view in @views.history() { not @is_ahead(view.assignment) }
+  claim lineup.views_in(@versions) + @views.open.size <= @views.ids_given()
+  claim lineup.first_views_in(@versions) + @views.open_first_views()
+    <= @awaits_view.count(awaits => not awaits)
   // A reader stays in the round that they were assigned in, however late their view is.
   claim every method {
     every newcomer in 1..=old @awaits_view.size {

@@ -14,6 +14,7 @@ pub type Call =
 
 // Saves a trial, and puts a restored one in its place.
 pub fn restart(edit trial: Trial, saved_at: Moment, seed: u64, now: Moment) fails Problem {
+  claim if (old trial).is_realistic() { succeeds }
   claim if fails { identical(trial, old trial) }
   claim if succeeds { trial.carries_on_from(old trial) }
 

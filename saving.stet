@@ -45,6 +45,12 @@ pub spec fn Trial.carries_on_from(self, was: Trial) -> Bool {
     and @verdict == was.verdict
 }
 
+// These two hold of any real trial. It would need centuries to have so many views, and a generator
+// only refuses a state of all zeros, which it never reaches.
+pub spec fn Trial.is_realistic(self) -> Bool {
+  @views.ids_given() <= 1 << 52 and random.Rng.from_stand_in(@rng.stand_in()) is not none
+}
+
 // Whether an assignment has a new reader's number or a wording that the trial has yet to give.
 pub spec fn Trial.is_ahead(self, assignment: Assignment) -> Bool {
   not (@is_over() or assignment.is_returning or assignment.newcomer <= @readers.size)
@@ -68,6 +74,8 @@ spec fn Trial.is_saved_as(self, save: Save) -> Bool {
 fn Trial.to_save(self, now: Moment) -> Save {
   claim @is_saved_as(result) and result.saved_at == @time_at(now)
   claim result.runs.has(@id)
+  claim result.is_sound(@versions)
+  claim if @is_realistic() { result.views.is_sound(@settings.report_window) }
   claim every assignment: Assignment {
     (result.runs.get(assignment.trial) is some(run) and run.covers(assignment))
       == if assignment.trial == @id { not @is_ahead(assignment) } else { @is_own(assignment) }
@@ -115,15 +123,26 @@ fn Trial.from_save(take save: Save, edit ids: random.Rng, now: Moment) -> Trial?
       and trial.versions.all(version => version.tally.is_just_restored())
   }
 
-  versions = try lineup.restore(save.versions)
-  if find_problem(save.settings) is not none
-      or not judging.could_have_reached(save.verdict, versions, save.settings)
-      or not save.has_sound_readers()
-      or not save.has_sound_runs()
-      or not save.has_sound_views()
-      or not save.has_sound_counts() {
-    return none
+  // It's never refused if a trial made it.
+  claim every was: Trial {
+    if was.is_realistic()
+        and was.is_saved_as(old save)
+        and (old save).is_sound(was.versions)
+        and (old save).views.is_sound(was.settings.report_window) {
+      result is not none
+    }
   }
+
+  versions = try lineup.restore(save.versions)
+  prove every was: Trial {
+    if was.is_saved_as(save) and save.is_sound(was.versions) { save.is_sound(versions) }
+  } by {
+    if was.is_saved_as(save) and save.is_sound(was.versions) {
+      judged_alike(save, was.versions, versions)
+    }
+  }
+
+  if not save.keeps_rules(versions) { return none }
 
   Trial {
     id: runs.draw_id(save.runs, edit ids),
@@ -142,6 +161,40 @@ fn Trial.from_save(take save: Save, edit ids: random.Rng, now: Moment) -> Trial?
   }
 }
 
+// Whether the parts of a save agree with each other. `versions` are its own, once restored.
+fn Save.keeps_rules(self, versions: [Version]) -> Bool {
+  claim result == @is_sound(versions)
+
+  find_problem(@settings) is none
+    and judging.could_have_reached(@verdict, versions, @settings)
+    and @has_sound_readers()
+    and @has_sound_runs(versions)
+    and @has_sound_views()
+    and @has_sound_counts(versions)
+}
+
+spec fn Save.is_sound(self, versions: [Version]) -> Bool {
+  find_problem(@settings) is none
+    and judging.is_reachable(@verdict, versions, @settings)
+    and @has_sound_readers()
+    and @has_sound_runs(versions)
+    and @views.open.all(view => @has_given(view.assignment))
+    and has_one_first_view_each(@views.open, @awaits_view)
+    and versions.all(version => version.revision <= @round_ends.size)
+    and spans.is_ordered(@views.ids)
+    and lineup.views_in(versions) + @views.open.size <= spans.size_of(@views.ids)
+    and lineup.first_views_in(versions) + @views.open.count(view => view.is_first)
+      <= @awaits_view.count(awaits => not awaits)
+}
+
+proof fn judged_alike(save: Save, versions: [Version], others: [Version]) {
+  require lineup.are_alike(versions, others), save.is_sound(versions)
+
+  claim save.is_sound(others)
+
+  lineup.totals_agree(versions, others)
+}
+
 // Nothing names a reader whom the trial hasn't met.
 fn Save.has_sound_readers(self) -> Bool {
   @awaits_view.size == @readers.size
@@ -150,14 +203,11 @@ fn Save.has_sound_readers(self) -> Bool {
 }
 
 // No run has given a reader's number or a wording that the trial has yet to give.
-fn Save.has_sound_runs(self) -> Bool {
-  @runs.all((id, run) => {
-    0 < id < 1 << 53
-      and run.readers <= @readers.size
-      and not (run.is_over and @verdict is :running)
-      and run.revisions.size == @versions.size
-      and every index, version in @versions { run.revisions[index] <= version.revision }
-  })
+fn Save.has_sound_runs(self, versions: [Version]) -> Bool {
+  @runs.all(
+    (id, run) => 0 < id < 1 << 53
+      and run.is_behind(@readers.size, versions, @verdict is not :running)
+  )
 }
 
 // Each open view is of one of the trial's assignments, and no reader could have two that weigh.
@@ -193,15 +243,10 @@ fn Save.has_given(self, assignment: Assignment) -> Bool {
 
 // Every view had an id, every first view a reader, and every rewording ended a round. That also
 // keeps the counts far too small to overflow.
-fn Save.has_sound_counts(self) -> Bool {
-  var views = i128(@views.open.size), first_views = i128(@views.open.count(view => view.is_first))
-  for version in @versions {
-    if version.revision > @round_ends.size { return false }
-    views += version.tally.total.views
-    for _, counts in version.tally.groups { first_views += counts.views }
-  }
-
-  spans.count(@views.ids) is some(ids)
-    and views <= ids
-    and first_views <= @awaits_view.count(awaits => not awaits)
+fn Save.has_sound_counts(self, versions: [Version]) -> Bool {
+  ids = spans.count(@views.ids) else return false
+  seen_by = @awaits_view.count(awaits => not awaits)
+  open_first_views = @views.open.count(view => view.is_first)
+  versions.all(version => version.revision <= @round_ends.size)
+    and lineup.has_at_most(versions, ids - @views.open.size, seen_by - open_first_views)
 }

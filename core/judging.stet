@@ -244,16 +244,19 @@ pub fn verdict(versions: [Version], settings: Settings, is_out_of_time: Bool) ->
 }
 
 // Whether reviews could have left a trial with these drops and this verdict.
+pub spec fn is_reachable(reached: Verdict, versions: [Version], settings: Settings) -> Bool {
+  versions.size >= 2
+    and versions.any(version => not version.is_dropped)
+    and (every version in versions {
+      not version.is_dropped or version.tally.total.views >= settings.min_views
+    })
+    and is_sound(reached, versions, settings)
+    and (reached is not :running
+      or every index, _ in versions { not is_last_left(versions, index) })
+}
+
 pub fn could_have_reached(reached: Verdict, versions: [Version], settings: Settings) -> Bool {
-  claim result
-    == (versions.size >= 2
-      and versions.any(version => not version.is_dropped)
-      and (every version in versions {
-        not version.is_dropped or version.tally.total.views >= settings.min_views
-      })
-      and is_sound(reached, versions, settings)
-      and (reached is not :running
-        or every index, _ in versions { not is_last_left(versions, index) }))
+  claim result == is_reachable(reached, versions, settings)
 
   first_left = versions.find_where(version => not version.is_dropped) else return false
   versions.size >= 2

@@ -134,6 +134,14 @@ pub spec fn is_counted(versions: [Version], views: OpenViews) -> Bool {
     }
 }
 
+pub spec fn views_in(versions: [Version]) -> Int {
+  versions.sum(version => version.tally.total.views)
+}
+
+pub spec fn first_views_in(versions: [Version]) -> Int {
+  versions.sum(version => tally.views_in(version.tally.groups))
+}
+
 // Only the counts differ, and they've only grown.
 pub spec fn only_counts_grew(before: [Version], after: [Version]) -> Bool {
   after.size == before.size and every index, was in before {
@@ -151,9 +159,15 @@ pub fn count_closed_views(edit versions: [Version], edit views: OpenViews) {
   claim is_counted(versions, views)
   claim only_counts_grew(old versions, versions)
   claim views.has_none_due() and views.history() == (old views).history()
+  claim views_in(versions) + views.open.size <= views_in(old versions) + old views.open.size
+  claim first_views_in(versions) + views.open_first_views()
+    <= first_views_in(old versions) + (old views).open_first_views()
 
   while views.close_next() is some(view) {
     invariant is_counted(versions, views)
+    invariant views_in(versions) + views.open.size <= views_in(old versions) + old views.open.size
+    invariant first_views_in(versions) + views.open_first_views()
+      <= first_views_in(old versions) + (old views).open_first_views()
 
     edit version = versions[view.assignment.version]
     if version.revision == view.assignment.revision { version.tally.add(view) }
@@ -214,6 +228,15 @@ pub fn restore(saved: [SavedVersion]) -> List<Version>? {
     }
   }
 
+  // What a trial saved is never refused.
+  claim every was: List<Version> {
+    if are_saved_as(was, saved)
+        and has_no_twins(was)
+        and was.all(version => has_words(version.headline)) {
+      result is not none
+    }
+  }
+
   var versions = List<Version>(), running = Set<Text>()
   for at, version in saved {
     invariant are_saved_as(versions, saved[..at]) and has_no_twins(versions)
@@ -237,4 +260,39 @@ pub fn restore(saved: [SavedVersion]) -> List<Version>? {
   }
 
   versions
+}
+
+// Versions that have the same counts have the same totals.
+pub proof fn totals_agree(versions: [Version], others: [Version]) {
+  require others.size == versions.size
+  require every index, version in versions {
+    others[index].tally.total == version.tally.total
+      and identical(others[index].tally.groups, version.tally.groups)
+  }
+
+  claim views_in(versions) == views_in(others)
+    and first_views_in(versions) == first_views_in(others)
+
+  if versions.size > 0 {
+    totals_agree(versions[..versions.size - 1], others[..others.size - 1])
+  }
+}
+
+// Whether the versions have counted no more than so many views, and so many first views.
+pub fn has_at_most(versions: [Version], views: Int, first_views: Int) -> Bool {
+  claim result == (views_in(versions) <= views and first_views_in(versions) <= first_views)
+
+  var views_left = views, first_views_left = first_views
+  if views < 0 or first_views < 0 { return false }
+  for at, version in versions {
+    invariant 0 <= views_left == views - views_in(versions[..at])
+    invariant 0 <= first_views_left == first_views - first_views_in(versions[..at])
+
+    first = version.tally.groups.values().sum(counts => i128(counts.views))
+    if version.tally.total.views > views_left or first > first_views_left { return false }
+    views_left -= version.tally.total.views
+    first_views_left -= Int(first)
+  }
+
+  true
 }

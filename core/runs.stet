@@ -2,6 +2,7 @@
 // after it's saved, and give readers' numbers and wordings that mean something else to a trial
 // that's restored from that save.
 import random
+import ./lineup { Version }
 import ./spans { id_limit }
 import ./views { Assignment }
 
@@ -13,6 +14,14 @@ pub fn Run.covers(self, assignment: Assignment) -> Bool {
   if not (@is_over or assignment.is_returning or assignment.newcomer <= @readers) { return false }
   revision = @revisions.get(assignment.version) else return true
   assignment.revision <= revision
+}
+
+// Whether a trial has got at least as far as this run had.
+pub fn Run.is_behind(self, readers: Int, versions: [Version], is_over: Bool) -> Bool {
+  @readers <= readers
+    and (is_over or not @is_over)
+    and @revisions.size == versions.size
+    and every index, version in versions { @revisions[index] <= version.revision }
 }
 
 pub fn draw_id(earlier: Map<Int, Run>, edit rng: random.Rng) -> Int {

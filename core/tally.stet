@@ -40,6 +40,10 @@ spec fn is_in(view: View, group: Group) -> Bool {
   view.position == group.position and view.round == group.round and view.is_first
 }
 
+pub spec fn views_in(groups: Map<Group, Counts>) -> Int {
+  groups.values().sum(counts => counts.views)
+}
+
 pub fn Tally.new() -> Tally { Tally {} }
 
 pub fn Tally.counts_in(self, group: Group) -> Counts { @groups.get(group) else Counts {} }
@@ -48,6 +52,7 @@ pub fn Tally.add(edit self, view: View) {
   proved require view.clicked or not view.stayed
 
   claim @counted == old @counted + [view]
+  claim views_in(@groups) == views_in(old @groups) + if view.is_first { 1 } else { 0 }
 
   @total.add(view)
   @counted = proof_only(@counted + [view])

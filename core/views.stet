@@ -91,6 +91,10 @@ pub spec fn OpenViews.has_given(self, id: Int) -> Bool {
   @first_id <= id < @next_id or spans.holds(@earlier_ids, id)
 }
 
+pub spec fn OpenViews.ids_given(self) -> Int { spans.size_of(@earlier_ids) + @next_id - @first_id }
+
+pub spec fn OpenViews.open_first_views(self) -> Int { @open.items().count(view => view.is_first) }
+
 pub spec fn OpenViews.has_none_due(self) -> Bool {
   every view in @open.items() { @clock - view.shown_at < @window }
 }
@@ -146,7 +150,7 @@ pub fn OpenViews.report(edit self, id: Int, report: Report) -> Receipt? {
 
   // Only the view that's named changes, and only a report that its reader stayed makes it a
   // success.
-  claim @open.size == old @open.size
+  claim @open.size == old @open.size and @open_first_views() == (old self).open_first_views()
   claim every i, was in old @open.items() {
     @open.items()[i]
       == if was.id == id {
@@ -193,11 +197,25 @@ pub data SavedViews { clock: Moment, ids: List<Span>, open: List<View> }
 pub spec fn OpenViews.is_saved_as(self, saved: SavedViews) -> Bool {
   saved.clock == @clock
     and saved.open == @open.items()
+    and spans.size_of(saved.ids) == @ids_given()
     and every id: Int { spans.holds(saved.ids, id) == @has_given(id) }
 }
 
+pub spec fn SavedViews.is_sound(self, window: Duration) -> Bool {
+  spans.is_ordered(@ids) and spans.size_of(@ids) <= id_limit / 2 and every i, view in @open {
+    (view.clicked or not view.stayed)
+      and view.shown_at <= @clock
+      and @clock - view.shown_at < window
+      and spans.holds(@ids, view.id)
+      and every j, earlier in @open {
+        j >= i or (earlier.shown_at <= view.shown_at and earlier.id != view.id)
+      }
+  }
+}
+
 pub fn OpenViews.save(self) -> SavedViews {
-  claim @is_saved_as(result)
+  claim @is_saved_as(result) and spans.is_ordered(result.ids)
+  claim if @has_none_due() and @ids_given() <= id_limit / 2 { result.is_sound(@window) }
 
   var ids = copy @earlier_ids
   if @next_id > @first_id {
@@ -219,6 +237,8 @@ pub fn OpenViews.restore(
       and views.has_none_due()
       and views.is_saved_as(old saved)
   }
+
+  claim if (old saved).is_sound(window) { result is not none }
 
   SavedViews { clock, ids, open } = take saved
 
