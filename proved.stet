@@ -30,9 +30,16 @@ pub fn restart(edit trial: Trial, saved_at: Moment, seed: u64, now: Moment) fail
   // No time passes, whatever the clocks say.
   claim if succeeds { trial.time_at(now) == (old trial).time_at(saved_at) }
 
+  // Its id is new.
+  claim if succeeds {
+    not (old trial).has_had_id(trial.id) and every id: Int {
+      trial.has_had_id(id) == (id == trial.id or (old trial).has_had_id(id))
+    }
+  }
+
   // It takes what the saved trial had given, and nothing that has since got ahead of the save.
   claim if succeeds {
-    trial.id != old trial.id and every assignment: Assignment {
+    every assignment: Assignment {
       trial.is_own(assignment)
         == if assignment.trial == old trial.id {
           not (old trial).is_ahead(assignment)
@@ -263,6 +270,32 @@ pub fn takes_view(
 
   view = trial.record_view(assignment, position, now)
   trial.report(view, :stayed, now) == :recorded
+}
+
+// A trial is saved, and runs on to give a new reader's number or a wording. Whatever a restored one
+// goes on to do, it refuses that assignment.
+pub fn refuses_lost_assignment(
+  edit trial: Trial,
+  lost: Assignment,
+  seed: u64,
+  calls: [Call],
+  now: Moment,
+) -> ProofOnly<Bool> {
+  claim result
+
+  spec is_lost = lost.trial == trial.id and trial.is_ahead(lost)
+  restart(edit trial, now, seed, now) catch _ { return proof_only(not trial.is_realistic()) }
+  for call in calls {
+    invariant if is_lost { trial.has_had_id(lost.trial) and not trial.is_own(lost) }
+
+    make(edit trial, call) catch _ {}
+  }
+
+  _ = trial.record_view(lost, 1, now) catch problem {
+    return proof_only(not is_lost or problem == :other_trial)
+  }
+
+  proof_only(not is_lost)
 }
 
 // All of a pair's wordings together are given no more than the whole risk. The limit is only there

@@ -45,6 +45,9 @@ pub spec fn Trial.carries_on_from(self, was: Trial) -> Bool {
     and @verdict == was.verdict
 }
 
+// Whether this is the id of the present run, or of one that it carries on from.
+pub spec fn Trial.has_had_id(self, id: Int) -> Bool { id == @id or @earlier_runs.has(id) }
+
 // These two hold of any real trial. It would need centuries to have so many views, and a generator
 // only refuses a state of all zeros, which it never reaches.
 pub spec fn Trial.is_realistic(self) -> Bool {
@@ -73,7 +76,7 @@ spec fn Trial.is_saved_as(self, save: Save) -> Bool {
 
 fn Trial.to_save(self, now: Moment) -> Save {
   claim @is_saved_as(result) and result.saved_at == @time_at(now)
-  claim result.runs.has(@id)
+  claim every id: Int { result.runs.has(id) == @has_had_id(id) }
   claim result.is_sound(@versions)
   claim if @is_realistic() { result.views.is_sound(@settings.report_window) }
   claim every assignment: Assignment {
@@ -107,6 +110,8 @@ fn Trial.to_save(self, now: Moment) -> Save {
 // Makes a trial that carries on from a save, as if no time had passed since. The seed only chooses
 // its new ids: two restores of the same save with the same seed aren't told apart.
 export fn Trial.restore(saved: [u8], seed: u64, now: Moment) -> Trial fails Problem {
+  claim if fails or envelope.unwrap(saved) is none { fails :bad_save }
+
   contents = envelope.unwrap(saved) else fail :bad_save
   save = bytes.try_decode<Save>(contents) else fail :bad_save
 

@@ -20,3 +20,22 @@ pub fn unwrap(save: [u8]) -> [u8]? {
   if crc.crc64(0, save[..end]) != checksum { return none }
   save[..end].strip_prefix(label)
 }
+
+// Whichever one byte of a save is changed, it's refused.
+pub fn shows_change(save: [u8], at: Int, byte: u8) -> Bool {
+  require 0 <= at < save.size, byte != save[at]
+
+  claim result
+
+  var changed = copy save
+  changed[at] = byte
+  spec end = save.size - checksum_size
+  prove if at < end {
+    crc.crc64_of(0, changed[..end]) != crc.crc64_of(0, save[..end])
+  } by {
+    crc.crc64_shows_change(0, save[..end], at, byte)
+    prove changed[..end] == save[..end].with_item_at(at, byte)
+  }
+
+  unwrap(save) is none or unwrap(changed) is none
+}
