@@ -4,6 +4,7 @@ import (
 	"bytes"
 	"fmt"
 	"math/rand/v2"
+	"os"
 	"slices"
 	"testing"
 	"time"
@@ -146,4 +147,47 @@ func TestBadSaves(t *testing.T) {
 
 	trial.Close()
 	expect(t, errorOf(trial.Save()), ErrClosed)
+}
+
+// Every release has to pass this, so never write the file again. Its trial had 150 readers and a
+// drop, and at two minutes a rewording, Ann's view and click, a restart and Bob's assignment. It
+// was saved 30 seconds later.
+func TestSaveFromJanuary2027(t *testing.T) {
+	ann := Assignment{Headline: "Brävo", Version: 1, Newcomer: 151, Trial: 390026263962579}
+	bob := Assignment{Headline: "Delta", Version: 2, Revision: 1, Newcomer: 152, Trial: 4498575983662573}
+	const annsView, closedView = 3781345924436830, 3781345924436829
+
+	clock := &fakeClock{}
+	trial := restore(t, must(os.ReadFile("testdata/2027-01.save")), clock)
+	expect(t, must(trial.Standings()), []Standing{
+		{Headline: "Alpha", IsDropped: true, Views: 49, Clicks: 49},
+		{Headline: "Brävo", Share: 7.0 / 13, Views: 48, Clicks: 48, Successes: 45},
+		{Headline: "Delta", Share: 6.0 / 13},
+	})
+
+	initials := func(name string, isReturning bool) (all string) {
+		for reader := range 24 {
+			assignment, _ := visit(trial, fmt.Sprint(name, reader))
+			expect(t, assignment.IsReturning, isReturning)
+			all += assignment.Headline[:1]
+		}
+		return all
+	}
+	expect(t, initials("", true), "DDDDDBBBDDDBBDBDBDBDDDDB")
+	expect(t, initials("new ", false), "BBDBBBBBDBBDBBDDBBDDBDBB")
+
+	expect(t, must(trial.Assign("bob")).Newcomer, bob.Newcomer)
+	must(trial.RecordView(ann, 1))
+	must(trial.RecordView(bob, 1))
+	expect(t, must(trial.ReportClick(closedView)), TooLate)
+	clock.wait(89 * time.Second)
+	expect(t, must(trial.ReportClick(annsView)), Repeated)
+	clock.wait(time.Second)
+	expect(t, must(trial.ReportClick(annsView)), TooLate)
+
+	// The time limit of ten minutes began again at the rewording.
+	clock.wait(8*time.Minute - time.Second)
+	expect(t, must(trial.Review()).Verdict, Running)
+	clock.wait(time.Second)
+	expect(t, must(trial.Review()).Verdict, Draw)
 }
