@@ -41,7 +41,7 @@ func main() {
 	settings.Seed = 1
 	settings.Clock = func() time.Time { return time.Unix(int64(second), 0) }
 	trial := must(headlines.New([]string{drafts[0].headline, drafts[1].headline, drafts[2].headline}, settings))
-	defer trial.Close()
+	defer func() { trial.Close() }()
 
 	announce := func(news string) { fmt.Printf("%2d:%02d  %s\n", second/60, second%60, news) }
 	onTheirWay := map[int][]reading{}
@@ -58,6 +58,12 @@ func main() {
 		case 150:
 			position = 2
 			announce("The story moves down the page")
+		case 200:
+			// The page service would store these bytes, and its next process would read them.
+			save := must(trial.Save())
+			trial.Close()
+			trial = must(headlines.Restore(save, headlines.RestoreOptions{Clock: settings.Clock}))
+			announce("A deploy: the trial is saved and restored, with reports still on their way")
 		}
 
 		for range viewsPerSecond {

@@ -6,6 +6,7 @@ func Example() {
 	//  1:00  Reworded: Water watchdog warns of lead in schools
 	//  2:29  Dropped: You won't believe what's in your tap water
 	//  2:30  The story moves down the page
+	//  3:20  A deploy: the trial is saved and restored, with reports still on their way
 	//  5:14  Dropped: Water watchdog warns of lead in schools
 	//  5:14  We have a winner: Lead found in one in ten schools' water
 	//
