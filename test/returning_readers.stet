@@ -10,9 +10,11 @@ import ./checks { Checks }
 
 const trials = 200
 const new_readers_per_second = 25
-const longest_absence = 360  // This and the next two are in seconds.
+const longest_absence = 360  // This and the next four are in seconds.
 const report_delay = 30
 const reworded_at = 600
+const between_crashes = 120
+const lost_in_crash = 20
 
 data Rewording { second: Int, version: Int, chance: F64 }
 
@@ -31,6 +33,8 @@ data Page {
   is_prefetched: Bool = false,
   // The share of visits that are assigned, but never scroll to the story.
   unseen_share: F64 = 0.0,
+  // Whether the trial keeps crashing, and is at once restored from a slightly earlier save.
+  crashes: Bool = false,
 }
 
 fn Page.reworded_into(self, chance: F64) -> Page {
@@ -54,10 +58,21 @@ fn run_trial(page: Page, seed: u64) -> Outcome {
   var trial = Trial.new(headlines, Settings {}, seed, start)
   var rng = random.stream(seed, 1), chances = copy page.chances, next_id = u64(0), second = 0
   var visitors = Map<Int, List<Reader>>(), stays = Map<Int, List<Int>>()  // By when they're due.
+  var save = List<u8>()
 
   loop {
     now = start + second * 1s
-    for view in stays.swap_remove(second) else [] { _ = trial.report(view, :stayed, now) }
+    if page.crashes and second > 0 {
+      if (second + lost_in_crash) % between_crashes == 0 { save = trial.save(now) }
+      if second % between_crashes == 0 { trial = Trial.restore(save, seed, now) }
+    }
+
+    for view in stays.swap_remove(second) else [] {
+      _ = trial.report(view, :stayed, now) catch problem {
+        if not (page.crashes and problem == :unknown_view) { fail problem }
+      }
+    }
+
     if page.rewordings.first_where(rewording => rewording.second == second) is some(rewording) {
       trial.reword(rewording.version, "Reworded at {second}", now)
       chances[rewording.version] = rewording.chance
@@ -189,6 +204,12 @@ fn main() -> u8 {
   better_unseen = run_trials(Page { ..unseen, chances: [0.04, 0.06] })
   checks.at_least(195, wins(better_unseen, 1), "unseen visits, a better headline, its wins")
   checks.at_most(570, median_seconds(better_unseen), "unseen visits, median seconds")
+
+  crashing = Page { ..equal, crashes: true }
+  checks.at_most(16, winners(run_trials(crashing)), "crashes, equal headlines, winners")
+  better_crashing = run_trials(Page { ..crashing, chances: [0.04, 0.06] })
+  checks.at_least(195, wins(better_crashing, 1), "crashes, a better headline, its wins")
+  checks.at_most(510, median_seconds(better_crashing), "crashes, median seconds")
 
   rewordings =
     List.filled_by(12, i => Rewording { second: 600 * (i + 1), version: 1, chance: 0.04 })
