@@ -1,5 +1,6 @@
 // Holds each view open while its reports come in, and gives it up once they've had time to.
 import random
+import ./packing { PackedViews }
 import ./spans { Span, id_limit }
 
 // What the page service learned about a view. A reader who left or stayed must have clicked, so
@@ -193,6 +194,15 @@ pub fn OpenViews.close_next(edit self) -> View? {
 }
 
 pub data SavedViews { clock: Moment, ids: List<Span>, open: List<View> }
+
+pub SavedViews is StandIn {
+  fn stand_in(self) -> (Moment, List<Span>, PackedViews) { (@clock, @ids, packing.pack(@open)) }
+
+  fn from_stand_in(take written: (Moment, List<Span>, PackedViews)) -> SavedViews? {
+    (clock, ids, packed) = take written
+    SavedViews { clock, ids, open: try packed.unpack() }
+  }
+}
 
 pub spec fn OpenViews.is_saved_as(self, saved: SavedViews) -> Bool {
   saved.clock == @clock

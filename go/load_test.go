@@ -5,6 +5,7 @@ import (
 	"strconv"
 	"sync"
 	"sync/atomic"
+	"syscall"
 	"testing"
 	"time"
 )
@@ -156,7 +157,22 @@ func TestSavingWhileOthersCall(t *testing.T) {
 	})
 }
 
+// The gate runs simulations beside these tests, so the wall clock would time those too.
+func processorTime() time.Duration {
+	var usage syscall.Rusage
+	if err := syscall.Getrusage(syscall.RUSAGE_SELF, &usage); err != nil {
+		panic(err)
+	}
+	return time.Duration(usage.Utime.Nano() + usage.Stime.Nano())
+}
+
+// Views whose windows have passed are only counted by the next call, which may be after the save.
 func TestRestartInNationalTraffic(t *testing.T) {
+	t.Run("counted", func(t *testing.T) { restartWithMillionReaders(t, true) })
+	t.Run("not yet counted", func(t *testing.T) { restartWithMillionReaders(t, false) })
+}
+
+func restartWithMillionReaders(t *testing.T, isReviewed bool) {
 	clock, settings := &fakeClock{}, DefaultSettings()
 	settings.Clock = clock.now
 	trial := must(New(wordings[:2], settings))
@@ -165,15 +181,18 @@ func TestRestartInNationalTraffic(t *testing.T) {
 	for reader := range given {
 		assignment, _ := visit(trial, strconv.Itoa(reader))
 		given[reader] = assignment.Headline
+		clock.wait(100 * time.Microsecond)
 	}
 	clock.wait(2 * time.Minute)
-	must(trial.Review())
+	if isReviewed {
+		must(trial.Review())
+	}
 
-	began := time.Now()
+	began := processorTime()
 	save := must(trial.Save())
-	saving := time.Since(began)
+	saving := processorTime() - began
 	restored := restore(t, save, clock)
-	restoring := time.Since(began) - saving
+	restoring := processorTime() - began - saving
 	t.Logf("%d bytes, saved in %v and restored in %v", len(save), saving, restoring)
 	expect(t, []bool{len(save) <= 16_000_000, saving < time.Second, restoring < time.Second}, []bool{true, true, true})
 

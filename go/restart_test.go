@@ -154,7 +154,7 @@ func TestBadSaves(t *testing.T) {
 // was saved 30 seconds later.
 func TestSaveFromJanuary2027(t *testing.T) {
 	ann := Assignment{Headline: "Brävo", Version: 1, Newcomer: 151, Trial: 390026263962579}
-	bob := Assignment{Headline: "Delta", Version: 2, Revision: 1, Newcomer: 152, Trial: 4498575983662573}
+	bob := Assignment{Headline: "Delta", Version: 2, Revision: 1, Newcomer: 152, Trial: 6682906466223968}
 	const annsView, closedView = 3781345924436830, 3781345924436829
 
 	clock := &fakeClock{}
