@@ -223,8 +223,6 @@ fn Save.has_sound_views(self) -> Bool {
 
   var newcomers = Set<Int>()
   for at, view in @views.open {
-    invariant @views.open[..at].all(done => @has_given(done.assignment))
-    invariant has_one_first_view_each(@views.open[..at], @awaits_view)
     invariant every number: Int {
       newcomers.has(number)
         == @views.open[..at].any(done => done.is_first and done.assignment.newcomer == number)

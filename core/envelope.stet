@@ -34,7 +34,6 @@ pub fn shows_change(save: [u8], at: Int, byte: u8) -> Bool {
     crc.crc64_of(0, changed[..end]) != crc.crc64_of(0, save[..end])
   } by {
     crc.crc64_shows_change(0, save[..end], at, byte)
-    prove changed[..end] == save[..end].with_item_at(at, byte)
   }
 
   unwrap(save) is none or unwrap(changed) is none

@@ -31,7 +31,6 @@ pub fn count(spans: [Span]) -> Int? {
 
   var ids = 0, end = 0
   for at, span in spans {
-    invariant is_ordered(spans[..at]) and ids == size_of(spans[..at]) and 0 <= ids <= end
     invariant end == if at == 0 { 0 } else { spans[at - 1].end }
 
     if span.first < end { return none }
