@@ -587,6 +587,8 @@ export fn Trial.review(edit self, now: Moment) -> Review {
 }
 
 fn Trial.advance(edit self, now: Moment) {
+  claim @views.clock == max(old @views.clock, @time_at(now))
+
   @views.advance(@time_at(now))
   lineup.count_closed_views(edit @versions, edit @views)
 }
