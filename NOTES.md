@@ -23,6 +23,9 @@ None.
     wasn't for.
 15. A damaged save is refused.
 
+All of these hold across a save and its restore. What happened after the save is lost, so to the
+restored trial it never happened.
+
 ## Other rules
 - A report that a reader left or stayed also counts as their click. If reports on one view
   disagree, staying wins.
@@ -61,6 +64,7 @@ None.
   wording was first given there.
 - Of the other assignments given after the save, it takes those from the trial that was saved, and
   refuses those from any other restore. If the saved trial went on to a verdict, the new readers
-  that it then met have no number, so their views are refused until the restored one has a verdict.
+  that it then met have no number, so their views are refused for that until the restored one has a
+  verdict too.
 - No bytes may stop the library, take memory out of proportion to their size, or give a trial that
   breaks a rule. Later releases go on reading today's saves.

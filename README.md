@@ -10,13 +10,13 @@ You need Stet, Go 1.24 or later, and a C compiler for cgo.
 ```sh
 stet release headlines.stet --lib c -o go/lib
 cd go
-go run ./demo    # a simulated front page: a rewording, a move, two drops and a winner
+go run ./demo    # a simulated front page: a rewording, a move, a restart, two drops and a winner
 go test ./...
 ```
 
 To use it from your own module, add `require headlines v0.0.0` and `replace headlines => PATH/go`
 to its go.mod. Keep one `Trial` for each story. Any goroutine may call it. A trial lives in one
-process's memory.
+process's memory, and `Save` and `Restore` carry it to the next.
 
 ```go
 trial, err := headlines.New([]string{"Lead in school water", "Is your tap safe?"}, headlines.DefaultSettings())
@@ -42,11 +42,11 @@ standings, err := trial.Standings()
 ```
 
 - Pass an assignment back with all its fields unchanged. It survives a trip through a browser as
-  JSON. View ids are consecutive, and so are new readers' numbers in assignments, so sign either
-  before you hand it to a browser.
-- Any trial but the one that gave an assignment refuses it with `ErrOtherTrial`. A trial's id is 52
-  bits that come from its seed, so **two trials with the same fixed `Seed` aren't told apart.**
-  Leave `Seed` at 0 outside tests.
+  JSON. View ids are consecutive between restarts, and so are new readers' numbers in assignments,
+  so sign either before you hand it to a browser.
+- An unrelated trial refuses an assignment with `ErrOtherTrial`. A trial's id is 52 bits that come
+  from its seed, so **two trials with the same fixed `Seed` aren't told apart,** and nor are two
+  restores of one save with the same fixed `Seed`. Leave `Seed` at 0 outside tests.
 - Report a stay as soon as the reader has stayed long enough. If you wait until they leave, the
   longest reads miss the report window, and count against their headline.
 - Call `Assign` whenever you build a page, even for a prefetch. A reader stays new, and gets the
@@ -54,6 +54,9 @@ standings, err := trial.Standings()
   there's a verdict.
 - `New` and `Reword` return `ErrTwinHeadline` if two versions in the trial would have the same
   words, character for character. A dropped version's words may be used again.
+- A headline is blank if it has only whitespace, control characters and the zero-width U+200B to
+  U+200D, U+2060 and U+FEFF. Nothing else counts, so **one of only other invisible characters, such
+  as U+200E or a soft hyphen, is accepted.**
 
 | Setting | Default | Meaning |
 |-|-|-|
@@ -62,6 +65,39 @@ standings, err := trial.Standings()
 | `Risk` | 0.05 | Roughly how often equally good headlines may be given a winner |
 | `DrawMargin` | 0.1 | It's a draw once the versions' odds of success are shown to be within 10% |
 | `TimeLimit` | 1 hour | It's also a draw after this long, once every version has had its minimum |
+
+## Restarts
+```go
+save, err := trial.Save() // Just before a deploy, and every half minute. Store the bytes.
+
+trial, err = headlines.Restore(save, headlines.RestoreOptions{}) // In any process, or a later release.
+```
+
+A restored trial carries on as if it had never stopped, and every assignment and view from before
+the save is still good. Only an assignment's `Trial` and the ids of new views differ. The trial's
+time stands still until the restore, so an outage uses up no report window and no time limit.
+
+- **A crash loses all that came after the last save:** views, reports, rewordings, drops and even a
+  verdict. Readers who were first met then are new again, and may get another headline. **Save after
+  each rewording, drop and verdict** to keep those from being lost.
+- Pages from that lost time still report. A report on one of their views gets `ErrUnknownView`, and
+  an assignment whose new reader's number or wording was first given then gets `ErrOtherTrial`.
+  Their other assignments may be taken or refused. Throw away what's refused.
+- **Keep a save private.** It has no reader's id, but whoever has it can test whether an id was a
+  reader's, and foresee which headlines new readers will draw.
+- `Restore` returns `ErrBadSave` for a save that's damaged, and for anything else that isn't one.
+  Its checksum only shows accidents. Someone who can write to your store can make up a trial's
+  headlines and counts, though not a trial that breaks its rules.
+- **A trial's other calls wait while it's saved.** A save has about 11 bytes for each reader, 4 for
+  each open view and 40 for each restart so far. Making one briefly takes about as much memory again
+  as the trial has.
+
+| Readers | Open views | Save | Calls wait for | Restoring takes |
+|-|-|-|-|-|
+| 1 million | None | 11 MB | 0.02 s | 0.05 s |
+| 1 million | 1 million | 15 MB | 0.15 s | 0.25 s |
+| 3.6 million | 120,000 | 40 MB | 0.1 s | 0.2 s |
+| 17 million | 120,000 | 190 MB | 1.1 s | 1.9 s |
 
 ## How it decides
 A view is only counted when its report window closes, together with its success if it had one.
@@ -107,6 +143,8 @@ halves at each further sight. Each row is 200 trials with the default settings.
 | 4% and 4%, one reworded at 10 minutes into 3.6% | The new wording won none |
 | The same, into 4% | 1 had a winner |
 | The same, into 6% | The new wording won all 200, typically 7 minutes later |
+| 4% and 6%, with a crash every 2 minutes that loses 20 seconds | The better won all 200, typically in 7 minutes |
+| The same, with 4% and 4% | 2 had a winner |
 
 On the page in tests/newsroom.tests, where the story fades and moves, at 100 views a second, a
 headline with twice its rivals' successes typically won in 3 minutes, and one with 25% more in 9.
@@ -126,7 +164,9 @@ which took 0.4 s near 17 million readers.
 
 ## What's proved
 These are proved of the Stet library, by the times that its caller gives. A reader is known by a
-64-bit hash of their id, so two with the same hash would be taken for one.
+64-bit hash of their id, so two with the same hash would be taken for one. They hold of a restored
+trial too, and "whatever calls come between" includes saving it and restoring that save. What
+involves a save rests on Stet's model of its Maps.
 
 **Headlines**
 - No two versions that are still in the trial have the same words, so no reader is moved off words
@@ -137,8 +177,9 @@ These are proved of the Stet library, by the times that its caller gives. A read
 **Readers**
 - A returning reader gets the same headline, whatever calls come between, unless its version was
   dropped or reworded. Every reader gets a version that's still in the trial.
-- While a trial runs, a new reader gets the same assignment until a view of theirs is recorded, or
-  their version is reworded or dropped. Any other that they get is a returning reader's.
+- While a trial runs, a new reader gets the same assignment, but for the id that a restart changes,
+  until a view of theirs is recorded, or their version is reworded or dropped. Any other that they
+  get is a returning reader's.
 - However often a reader is assigned, no view of theirs weighs but the first that's recorded. This
   rests on the page service passing assignments back unchanged.
 - While a trial runs, a new reader's version is chosen by one random ticket, and the share in the
@@ -148,12 +189,26 @@ These are proved of the Stet library, by the times that its caller gives. A read
 **Views and reports**
 - A view of any assignment that the trial gave is taken, however late it comes.
 - An assignment with another trial's id is refused as that, changes nothing and is never counted. A
-  trial's id never changes, and is below 2^53. That different seeds give different ids is only
-  tested, and two have one chance in 2^52 of sharing one.
-- A report is taken if it comes inside its view's window, and is too late otherwise.
+  trial's id only changes at a restore, and is below 2^53. That different seeds give different ids
+  is only tested, and two have one chance in 2^52 of sharing one.
+- A report is taken if it comes inside its view's window, and is too late otherwise. No two of a
+  trial's views have the same id, even across restores, and every id is below 2^53.
 - The standings give each version's headline and whether it was dropped. Their counts are of all the
   views of its present wording whose windows have passed, and of no others. Each view is counted
   once, is one click if any report was taken, and is one success if one said that its reader stayed.
+
+**Saves**
+- A trial that's restored from a save has the same settings, wordings, weights, counts, open views,
+  readers, rounds, random numbers, deadline and verdict, and the time that it had at the save.
+- Such a save is never refused. That assumes no more than 2^52 views, and that the random generator
+  hasn't reached a state that it can't be restored to.
+- A restored trial knows just the view ids that had been given by the save, and those that it gives.
+- If the saved trial goes on to give a new reader's number or a wording, the restored one refuses
+  that assignment as another trial's, whatever calls and restarts follow.
+- A save with any one byte changed is refused.
+- Whatever bytes are restored, the trial has no blank or twin headlines, a version that's still in
+  it, no version dropped short of its minimum, no more successes than views, no more first views
+  than readers, and a verdict that fits its versions.
 
 **Drops and verdicts**
 
@@ -186,10 +241,18 @@ returns. That isn't proved: it would stop the call if one round had billions of 
   The bar rests on a normal approximation, and on new readers acting independently.
 - That returning readers change no drop, share or verdict, except by helping a version to its
   minimum.
+- That a trial which keeps being restarted gives the very answers of one that never stops.
+- That views which were recorded elsewhere after a save are refused, and so are the assignments of
+  another restore. That's down to random ids: two runs of a million views each have about one chance
+  in four billion of sharing one.
+- That a save which is cut short or added to is refused, and that none has a reader's id. A 64-bit
+  checksum guards against other damage. That a forged save can't stop a later call, and that
+  January 2027's save is still read, are tested too. The memory that a forged save takes was only
+  measured.
 - Which settings are refused, which error a refused headline gets, and that different ids hash
   differently.
 - The Go package, including its lock and its clock.
 
-Five of the library's own assumptions are checked as it runs, such as that no round has billions of
+Six of the library's own assumptions are checked as it runs, such as that no round has billions of
 new readers, and so are overflows of its counters. If one failed, or memory ran out, Go would get
 `ErrStopped` and that trial would be lost.
