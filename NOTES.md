@@ -1,7 +1,10 @@
 # Notes
 
 ## Open questions about the spec
-None.
+- **Should an alert move a reader who already has another headline?** The ticket on alerts says that
+  a reader gets the named version, but rule 1 says that they keep theirs, and the ticket doesn't
+  lift it. So for now they keep theirs while it's in the trial, and become a returning reader. That
+  includes a reader with no view yet, whose page may be on their screen already, or be shown later.
 
 ## Rules that must always hold
 1. A returning reader sees the same headline for as long as it stays in the trial.
@@ -22,6 +25,9 @@ None.
 14. A restored trial never credits a view or a report to a reader, a view or a wording that it
     wasn't for.
 15. A damaged save is refused.
+16. Once a reader has come from an alert, no later view of theirs weighs in choosing between
+    versions.
+17. A restored trial knows the readers who came from an alert as the saved one did.
 
 All of these hold across a save and its restore. What happened after the save is lost, so to the
 restored trial it never happened.
@@ -33,6 +39,14 @@ restored trial it never happened.
   count as a returning reader's.
 - If a reader's version is reworded or dropped before they've seen the story, none of their views
   weighs, even if it's later reworded back.
+- To come from an alert is to be assigned with a version named. While a trial runs, that assignment
+  and all the reader's later ones are a returning reader's. Their views count in the standings and
+  toward the minimum, and a first view from before the alert still weighs.
+- Such a reader gets the named version in its present words, unless they already have a version
+  that's still in the trial. If the named one has been dropped, they're shared among the rest.
+- Once there's a verdict, a reader is assigned as if no version had been named.
+- Naming a version that the trial never had is refused as unknown, even after the verdict, and
+  changes nothing. An empty reader's id is reported first.
 - An assignment that has lost its trial's id is refused as another trial's.
 - While a trial runs, a new reader's view is refused if their assignment has lost its number.
 - A version can only be beaten by a rival that has had its own minimum of views.
