@@ -120,17 +120,19 @@ pub type Trial {
       }
     }
   }
-  // No reader is forgotten or given another number, and only `assign` meets one.
+  // No reader is forgotten or given another number, and only an assignment meets one.
   claim every method {
     every key: u64 {
       if (old self).has_met(key) { @number_of(key) == (old self).number_of(key) }
     }
   }
-  claim every method except [assign] { identical(@readers, old @readers) }
+  claim every method except [assign, assign_from_alert] { identical(@readers, old @readers) }
   // No reader has two views that weigh in a comparison, however their assignments are used.
   claim @awaits_view.size == @readers.size
   claim has_one_first_view_each(@views.history(), @awaits_view)
-  claim every method except [assign, record_view] { @awaits_view == old @awaits_view }
+  claim every method except [assign, assign_from_alert, record_view] {
+    @awaits_view == old @awaits_view
+  }
   // A wording keeps the counts that a restore carried over, for as long as it lasts.
   claim every method {
     every index, was in old @versions {
@@ -314,8 +316,8 @@ fn find_problem(settings: Settings) -> Problem? {
 }
 
 // Chooses the headline for a reader, who is known by any id that's the same on each visit. A new
-// reader gets the same assignment until a view of theirs is recorded, unless their version is
-// reworded or dropped, or the trial ends.
+// reader gets the same assignment until a view of theirs is recorded, unless they come from an
+// alert, their version is reworded or dropped, or the trial ends.
 export fn Trial.assign(edit self, reader: [u8]) -> Choice fails Problem {
   claim fails == reader.is_empty()
   claim if succeeds { is_in_trial(@versions, result.assignment.version) }
@@ -390,6 +392,27 @@ export fn Trial.assign(edit self, reader: [u8]) -> Choice fails Problem {
 
   @awaits_view.push(true)
   @choice(version, is_returning, newcomer: @awaits_view.size)
+}
+
+// Chooses the headline for a reader who has seen `version` in an alert or a newsletter. They get
+// that version, unless they already have one that's still in the trial, and are a returning reader
+// from now on. Once there's a verdict, they're assigned like anyone else.
+export fn Trial.assign_from_alert(edit self, reader: [u8], version: Int) -> Choice fails Problem {
+  if reader.is_empty() { fail :no_reader }
+  if not 0 <= version < @versions.size { fail :unknown_version }
+  if @verdict is not :running { return @assign(reader) }
+
+  // If it has been dropped, `assign` moves them off it as it does its other readers.
+  key = @key_of(reader)
+  if @readers.position(key) is some(index) {
+    @awaits_view[index] = false
+    if not is_in_trial(@versions, @readers.value_at(index)) { @readers[key] = version }
+  } else {
+    @readers[key] = version
+    @awaits_view.push(false)
+  }
+
+  @assign(reader)
 }
 
 fn Trial.choice(self, version: Int, is_returning: Bool, newcomer: Int = 0) -> Choice {
