@@ -10,10 +10,12 @@ const min_views = 40
 const window = 10s
 
 type Few = Int where 0 <= it <= 2
+type Named = Int where -1 <= it <= 3
 
 type Step =
   | visit(Few, Few)     // A reader and a position.
   | prefetch(Few)       // A reader is assigned, and doesn't see the story yet.
+  | alert(Few, Named)   // A reader comes from an alert, and doesn't see the story yet.
   | late_view(u8, Few)  // A page that was prefetched, and a position.
   | crowd(Few, Few)     // A position, and the only version whose readers stay.
   | stray(Few, Bool)    // A reader of another trial, and whether it has recorded their view.
@@ -43,7 +45,7 @@ type Model {
   dropped: Set<Int> = Set(),
   readers: Map<Text, Int> = Map(),
   first_choices: Map<Text, Choice> = Map(),
-  seen_by: Set<Text> = Set(),
+  seen_by: Set<Text> = Set(),  // On the page, or in an alert.
   prefetched: List<Page> = [],
   views: List<LoggedView> = [],
   verdict: Verdict = :running,
@@ -78,7 +80,31 @@ fn Model.is_still_new(self, reader: Str) -> Bool {
 }
 
 fn Model.assign(edit self, edit trial: Trial, reader: Str) -> Page {
-  choice = trial.assign(reader)
+  @check(trial.assign(reader), trial, reader)
+}
+
+fn Model.assign_from_alert(edit self, edit trial: Trial, reader: Str, named: Int) -> Page? {
+  if not 0 <= named < @headlines.size {
+    expect trial.assign_from_alert(reader, named) fails :unknown_version
+    return none
+  }
+
+  var unnamed = copy trial
+  choice = trial.assign_from_alert(reader, named)
+  if @verdict is not :running {
+    expect choice == unnamed.assign(reader)
+  } else {
+    has_own = @readers.get(reader) is some(last) and not @dropped.has(last)
+    expect has_own or @dropped.has(named) or choice.assignment.version == named
+    @seen_by.add(reader)
+    if not @first_choices.has(reader) { @first_choices[reader] = choice }
+  }
+
+  @check(choice, trial, reader)
+}
+
+// Checks what a reader was given, and logs it.
+fn Model.check(edit self, choice: Choice, trial: Trial, reader: Str) -> Page {
   version = choice.assignment.version
   expect choice.headline == @headlines[version] and not @dropped.has(version)
   if @readers.get(reader) is some(last) { expect version == last or @dropped.has(last) }
@@ -178,6 +204,10 @@ fn run(steps: [Step], seed: u64) -> Verdict {
     match step {
       :visit(reader, position) => _ = model.visit(edit trial, "regular {reader}", position)
       :prefetch(reader) => model.prefetched.push(model.assign(edit trial, "regular {reader}"))
+      :alert(reader, named) => {
+        page = model.assign_from_alert(edit trial, "regular {reader}", named)
+        if page is some(given) { model.prefetched.push(given) }
+      }
       :late_view(page, position) => if model.prefetched.size > 0 {
         model.show(edit trial, model.prefetched[Int(page) % model.prefetched.size], position)
       }

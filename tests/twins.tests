@@ -1,5 +1,5 @@
-// Runs a trial beside a twin that only hears of each reader's first visit. Whoever comes back, and
-// whatever they do, the two have to make the same decisions.
+// Runs a trial beside a twin that only hears of each new reader's first visit. Whoever comes back
+// or comes from an alert, and whatever they do, the two have to make the same decisions.
 import /core/judging { Verdict }
 import /core/settings { Settings }
 import /core/views { Assignment }
@@ -17,6 +17,7 @@ type Step =
   | everyone_returns(Few, Taste)
   | reloads(u8, Few, Taste)       // One earlier reader, many times over.
   | kept_assignments(Few, Taste)  // Every reader again, recorded with their first assignment.
+  | alert(Few, Few, Taste)        // A crowd that saw this version in an alert.
   | reword(Few)
   | review
 
@@ -36,6 +37,15 @@ fn Twins.visit(edit self, reader: Int, position: Int, taste: Taste) {
   @readers.push(assignment)
   _ = @twin.assign("{reader}")
   show(edit @twin, assignment, position, taste, @now)
+}
+
+// The twin only takes a number for them, so that it has the same ones for later readers.
+fn Twins.come_from_alert(edit self, version: Int, position: Int, taste: Taste) {
+  reader = "{@readers.size}"
+  assignment = @trial.assign_from_alert(reader, version).assignment
+  show(edit @trial, assignment, position, taste, @now)
+  @readers.push(assignment)
+  _ = @twin.assign(reader)
 }
 
 // Returns the verdict that the steps led to.
@@ -60,6 +70,9 @@ fn run(steps: [Step], seed: u64) -> Verdict {
       }
       :kept_assignments(position, taste) => for assignment in twins.readers {
         show(edit twins.trial, assignment, position, taste, twins.now)
+      }
+      :alert(version, position, taste) => for _ in 0..60 {
+        twins.come_from_alert(version, position, taste)
       }
       :reword(version) => if not twins.trial.versions[version].is_dropped {
         twins.trial.reword(version, "wording {index}", twins.now)

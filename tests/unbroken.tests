@@ -3,7 +3,7 @@
 import /core/judging { Verdict }
 import /core/settings { Settings }
 import /core/views { Assignment, Report }
-import /headlines { Trial }
+import /headlines { Choice, Trial }
 
 const window = 10s
 
@@ -12,6 +12,7 @@ type Few = Int where 0 <= it <= 2
 type Step =
   | visit(u8, Few)  // A reader and a position.
   | unseen_visit(u8)
+  | alert(u8, Few)      // A reader, and the version that's named.
   | late_view(u8, Few)  // Any assignment so far, and a position.
   | crowd(Few, Few)     // A position, and the only version whose readers stay.
   | report(u8, Report)
@@ -35,7 +36,14 @@ type Pair {
 }
 
 fn Pair.assign(edit self, reader: Str) -> (Assignment, Assignment) {
-  (expected, choice) = (@unbroken.assign(reader), @trial.assign(reader))
+  @compare(@unbroken.assign(reader), @trial.assign(reader))
+}
+
+fn Pair.assign_from_alert(edit self, reader: Str, version: Int) -> (Assignment, Assignment) {
+  @compare(@unbroken.assign_from_alert(reader, version), @trial.assign_from_alert(reader, version))
+}
+
+fn Pair.compare(edit self, expected: Choice, choice: Choice) -> (Assignment, Assignment) {
   expect choice.headline == expected.headline and 0 < choice.assignment.trial < 1 << 53
   expect choice.assignment == Assignment { ..expected.assignment, trial: choice.assignment.trial }
   @assignments.push((expected.assignment, choice.assignment))
@@ -95,6 +103,7 @@ fn run(steps: [Step], seed: u64) -> Verdict {
     match step {
       :visit(reader, position) => pair.show(pair.assign("{reader % 8}"), position)
       :unseen_visit(reader) => _ = pair.assign("{reader % 8}")
+      :alert(reader, version) => _ = pair.assign_from_alert("{reader % 8}", version)
       :late_view(at, position) => if pair.assignments.size > 0 {
         pair.show(pair.assignments[Int(at) % pair.assignments.size], position)
       }
@@ -152,6 +161,7 @@ test "that holds through drops, and past a winner or a draw" {
   after: List<Step> = [
     :review,
     :visit(0, 0),
+    :alert(1, 2),
     :late_view(9, 1),
     :reword(1, 2),
     :crowd(0, 0),
