@@ -97,6 +97,37 @@ func TestGoroutinesPrefetchForTheSameReaders(t *testing.T) {
 	}
 }
 
+// Whichever call meets a reader first settles their headline. Each goroutine's view comes after an
+// alert, so if any of them weighed, version 0 would win.
+func TestGoroutinesRaceAlertsAgainstPrefetches(t *testing.T) {
+	const goroutines, readers = 6, 3000
+	trial, clock := newTrial(t)
+
+	var given [goroutines][readers]string
+	inParallel(goroutines, func(index int) {
+		for reader := range readers {
+			id := strconv.Itoa(reader)
+			var prefetched Assignment
+			if index%2 == 0 {
+				prefetched = must(trial.Assign(id))
+			}
+			assignment := must(trial.AssignFromAlert(id, (reader+index)%3))
+			expect(t, assignment.IsReturning, true)
+			if index%2 == 0 {
+				expect(t, assignment.Headline, prefetched.Headline)
+				assignment = prefetched
+			}
+			given[index][reader] = assignment.Headline
+			must(trial.ReportReading(must(trial.RecordView(assignment, 1)), assignment.Version == 0))
+		}
+	})
+	for index := range given {
+		expect(t, given[index], given[0])
+	}
+	clock.wait(2 * time.Minute)
+	expect(t, must(trial.Review()), Review{Verdict: Running, Chosen: -1})
+}
+
 func TestClosingWhileOthersCall(t *testing.T) {
 	trial, _ := newTrial(t)
 	inParallel(8, func(index int) {
@@ -138,6 +169,27 @@ func TestAnHourOfNationalTraffic(t *testing.T) {
 	views, _ := totals(trial)
 	expect(t, views, perSecond*seconds)
 	expect(t, must(trial.Assign("0")).Headline, first.Headline)
+}
+
+// One alert brings a million readers, who all stay, and the trial is then restarted.
+func TestAnAlertInNationalTraffic(t *testing.T) {
+	const readers = 1_000_000
+	trial, clock := newTrial(t)
+	for reader := range readers {
+		assignment := must(trial.AssignFromAlert(strconv.Itoa(reader), 1))
+		must(trial.ReportReading(must(trial.RecordView(assignment, 1)), true))
+		clock.wait(100 * time.Microsecond)
+	}
+
+	restored := restore(t, must(trial.Save()), clock)
+	clock.wait(2 * time.Minute)
+	expect(t, must(restored.Review()), Review{Verdict: Running, Chosen: -1})
+	expect(t, must(restored.Standings())[1], Standing{Headline: "Brävo", Share: 1.0 / 3, Views: readers, Clicks: readers, Successes: readers})
+	for reader := range readers {
+		if again := must(restored.Assign(strconv.Itoa(reader))); again.Version != 1 || !again.IsReturning {
+			t.Fatalf("reader %d now gets %+v", reader, again)
+		}
+	}
 }
 
 // Each save has to be of one moment, so every reader whose view it has is a returning one there.

@@ -157,28 +157,48 @@ func (t *Trial) Close() {
 }
 
 // Assign chooses the headline for a reader, who is known by any id that's the same on each visit.
-// A new reader gets the same assignment until a view of theirs is recorded, unless their version
-// is reworded or dropped, or the trial ends.
+// A new reader gets the same assignment until a view of theirs is recorded, unless they come from
+// an alert, their version is reworded or dropped, or the trial ends.
 func (t *Trial) Assign(reader string) (assignment Assignment, err error) {
-	id := C.headlines_Bytes{data: (*C.uint8_t)(unsafe.StringData(reader)), size: C.size_t(len(reader))}
 	err = t.use(func(s *C.state) error {
 		var result C.headlines_ChoiceOrProblem
-		status := C.headlines_try_Trial_assign(&s.heap, &s.trial, id, &result)
-		if err := failure(status, result.kind != C.headlines_ChoiceOrProblem_ok, &result.anon0); err != nil {
-			return err
-		}
-		choice := member[C.headlines_Choice](&result.anon0)
-		assignment = Assignment{
-			Headline:    goString(choice.headline),
-			Version:     int(choice.assignment.version),
-			Revision:    int64(choice.assignment.revision),
-			IsReturning: bool(choice.assignment.is_returning),
-			Newcomer:    int64(choice.assignment.newcomer),
-			Trial:       int64(choice.assignment.trial),
-		}
-		return stopped(C.headlines_try_drop_Choice(&s.heap, choice))
+		status := C.headlines_try_Trial_assign(&s.heap, &s.trial, readerID(reader), &result)
+		return takeChoice(s, status, &result, &assignment)
 	})
 	return assignment, err
+}
+
+// AssignFromAlert is Assign for a reader who has seen the given version in an alert or a
+// newsletter. They get that version, unless they already have one that's still in the trial, and
+// are a returning reader from now on. Once there's a verdict, they're assigned like anyone else.
+func (t *Trial) AssignFromAlert(reader string, version int) (assignment Assignment, err error) {
+	err = t.use(func(s *C.state) error {
+		var result C.headlines_ChoiceOrProblem
+		status := C.headlines_try_Trial_assign_from_alert(&s.heap, &s.trial, readerID(reader), C.int64_t(version), &result)
+		return takeChoice(s, status, &result, &assignment)
+	})
+	return assignment, err
+}
+
+func readerID(reader string) C.headlines_Bytes {
+	return C.headlines_Bytes{data: (*C.uint8_t)(unsafe.StringData(reader)), size: C.size_t(len(reader))}
+}
+
+// takeChoice copies a call's choice into assignment, and frees it.
+func takeChoice(s *C.state, status C.headlines_TryStatus, result *C.headlines_ChoiceOrProblem, assignment *Assignment) error {
+	if err := failure(status, result.kind != C.headlines_ChoiceOrProblem_ok, &result.anon0); err != nil {
+		return err
+	}
+	choice := member[C.headlines_Choice](&result.anon0)
+	*assignment = Assignment{
+		Headline:    goString(choice.headline),
+		Version:     int(choice.assignment.version),
+		Revision:    int64(choice.assignment.revision),
+		IsReturning: bool(choice.assignment.is_returning),
+		Newcomer:    int64(choice.assignment.newcomer),
+		Trial:       int64(choice.assignment.trial),
+	}
+	return stopped(C.headlines_try_drop_Choice(&s.heap, choice))
 }
 
 // RecordView records that a reader saw their headline, and returns the id to report on it by.

@@ -109,6 +109,30 @@ func TestReportsAndRewording(t *testing.T) {
 	expect(t, must(trial.Standings())[fresh.Version], want)
 }
 
+func TestReadersFromAnAlert(t *testing.T) {
+	trial, clock := newTrial(t)
+	expect(t, errorOf(trial.AssignFromAlert("", 3)), ErrNoReader)
+	for _, version := range []int{3, -1, math.MinInt, math.MaxInt} {
+		expect(t, errorOf(trial.AssignFromAlert("bob", version)), ErrUnknownVersion)
+	}
+	bob := must(trial.Assign("bob"))
+	expect(t, bob.IsReturning, false)
+
+	ann := must(trial.AssignFromAlert("ann", 1))
+	expect(t, ann, Assignment{Headline: "Brävo", Version: 1, IsReturning: true, Trial: bob.Trial})
+	expect(t, must(trial.Assign("ann")), ann)
+	view := must(trial.RecordView(ann, 1))
+
+	restored := restore(t, must(trial.Save()), clock)
+	again := must(restored.Assign("ann"))
+	ann.Trial = again.Trial
+	expect(t, again, ann)
+	expect(t, must(restored.ReportClick(view)), Recorded)
+
+	trial.Close()
+	expect(t, errorOf(trial.AssignFromAlert("ann", 1)), ErrClosed)
+}
+
 // throughBrowser writes an assignment as JSON, and reads it back by way of 64-bit floats.
 func throughBrowser(t *testing.T, sent Assignment) (back Assignment) {
 	var fields map[string]any
