@@ -35,6 +35,10 @@ data Page {
   unseen_share: F64 = 0.0,
   // Whether the trial keeps crashing, and is at once restored from a slightly earlier save.
   crashes: Bool = false,
+  // The share of new readers who have seen the first headline once, in an alert.
+  alerted_share: F64 = 0.0,
+  // Whether the page service names that version at their first visit.
+  names_alerts: Bool = true,
 }
 
 fn Page.reworded_into(self, chance: F64) -> Page {
@@ -48,6 +52,8 @@ data Reader {
   chance: F64 = 0.0,
   has_read: Bool = false,
   kept: Assignment? = none,
+  // The version to name at their next visit.
+  alert: Int? = none,
 }
 
 data Outcome { verdict: Verdict, seconds: Int }
@@ -85,12 +91,24 @@ fn run_trial(page: Page, seed: u64) -> Outcome {
     var readers = visitors.swap_remove(second) else []
     for _ in 0..new_readers_per_second {
       if page.is_prefetched { _ = trial.assign(next_id.le_bytes()) }
-      readers.push(Reader { id: next_id })
+      var reader = Reader { id: next_id }
+      if page.alerted_share > 0.0 and rng.chance(page.alerted_share) {
+        reader.words = (0, 0)
+        reader.chance = page.chances[0]
+        if page.names_alerts { reader.alert = 0 }
+      }
+
+      readers.push(reader)
       next_id += 1
     }
 
     for edit reader in readers {
-      assignment = reader.kept else trial.assign(reader.id.le_bytes()).assignment
+      assignment = if reader.alert.take() is some(version) {
+        trial.assign_from_alert(reader.id.le_bytes(), version).assignment
+      } else {
+        reader.kept else trial.assign(reader.id.le_bytes()).assignment
+      }
+
       if page.keeps_assignments { reader.kept = assignment }
       is_unseen = page.unseen_share > 0.0 and rng.chance(page.unseen_share)
       if not is_unseen {
@@ -210,6 +228,16 @@ fn main() -> u8 {
   better_crashing = run_trials(Page { ..crashing, chances: [0.04, 0.06] })
   checks.at_least(195, wins(better_crashing, 1), "crashes, a better headline, its wins")
   checks.at_most(510, median_seconds(better_crashing), "crashes, median seconds")
+
+  alerted = Page { ..equal, alerted_share: 0.3 }
+  checks.at_most(16, winners(run_trials(alerted)), "an alert, equal headlines, winners")
+  better_alerted = run_trials(Page { ..alerted, chances: [0.06, 0.04] })
+  checks.at_least(195, wins(better_alerted, 0), "an alert, a better headline, its wins")
+  checks.at_most(570, median_seconds(better_alerted), "an alert, median seconds")
+
+  // This shows that the page does mislead a trial that isn't told of the alert.
+  unnamed = run_trials(Page { ..alerted, names_alerts: false })
+  checks.at_least(150, wins(unnamed, 1), "an alert that isn't named, the other headline's wins")
 
   rewordings =
     List.filled_by(12, i => Rewording { second: 600 * (i + 1), version: 1, chance: 0.04 })
