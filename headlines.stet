@@ -398,6 +398,58 @@ export fn Trial.assign(edit self, reader: [u8]) -> Choice fails Problem {
 // that version, unless they already have one that's still in the trial, and are a returning reader
 // from now on. Once there's a verdict, they're assigned like anyone else.
 export fn Trial.assign_from_alert(edit self, reader: [u8], version: Int) -> Choice fails Problem {
+  claim if reader.is_empty() {
+    fails :no_reader
+  } else if 0 <= version < @versions.size {
+    succeeds
+  } else {
+    fails :unknown_version
+  }
+
+  claim if fails { identical(self, old self) }
+  claim if succeeds {
+    is_in_trial(@versions, result.assignment.version)
+      and result.headline == @versions[result.assignment.version].headline
+      and result.assignment.revision == @versions[result.assignment.version].revision
+      and result.assignment.trial == @id
+      and result.assignment.newcomer == 0
+      and @kept_version(@key_of(reader)) == result.assignment.version
+  }
+
+  // A version that the reader is bound to get comes first, then the named one, and then the raffle.
+  claim if succeeds {
+    if (old self).kept_version(@key_of(reader)) is some(kept) {
+      result.assignment.version == kept
+    } else if is_in_trial(@versions, version) {
+      result.assignment.version == version
+    } else {
+      last random.Rng.below(_, tickets) returned ticket
+        and tickets == lineup.tickets_of(@versions)
+        and lineup.holds_ticket(@versions, result.assignment.version, ticket)
+    }
+  }
+
+  // A running trial remembers them, and no longer awaits a first view of theirs.
+  claim if succeeds {
+    result.assignment.is_returning == (not @is_over() or (old self).has_met(@key_of(reader)))
+      and @has_met(@key_of(reader)) == result.assignment.is_returning
+      and @awaits_view
+        == if (old self).has_met(@key_of(reader)) {
+          (old @awaits_view).with_item_at(@number_of(@key_of(reader)) - 1, false)
+        } else if @is_over() {
+          old @awaits_view
+        } else {
+          old @awaits_view + [false]
+        }
+      and not @is_awaiting(@number_of(@key_of(reader)))
+  }
+
+  claim every key: u64 {
+    key == @key_of(reader) or @has_met(key) == (old self).has_met(key)
+  }
+
+  claim @views.clock == old @views.clock
+
   if reader.is_empty() { fail :no_reader }
   if not 0 <= version < @versions.size { fail :unknown_version }
   if @verdict is not :running { return @assign(reader) }

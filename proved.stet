@@ -2,10 +2,11 @@
 import ./core/judging { share_of_risk }
 import ./core/lineup { is_in_trial, is_known, is_running, is_same_raffle }
 import ./core/views { Assignment, Report }
-import ./headlines { Problem, Trial }
+import ./headlines { Choice, Problem, Trial }
 
 pub type Call =
   | assign(List<u8>)
+  | assign_from_alert(List<u8>, Int)
   | record_view(Assignment, Int, Moment)
   | report(Int, Report, Moment)
   | reword(Int, Text, Moment)
@@ -52,14 +53,35 @@ pub fn restart(edit trial: Trial, saved_at: Moment, seed: u64, now: Moment) fail
   trial = Trial.restore(trial.save(saved_at), seed, now)
 }
 
-// Whatever happens between a reader's two visits, they get the same headline, unless its version
-// was dropped or reworded.
-pub fn sees_same_headline(edit trial: Trial, reader: [u8], between: [Call]) -> Bool {
-  require not reader.is_empty()
+// Assigns a reader, with the version of their alert if they've come from one.
+fn visit(edit trial: Trial, reader: [u8], alert: Int?) -> Choice {
+  if alert is some(version) {
+    trial.assign_from_alert(reader, version)
+  } else {
+    trial.assign(reader)
+  }
+}
+
+// Whether an alert, if there was one, is of a version that the trial has had.
+fn can_name(trial: Trial, alert: Int?) -> Bool {
+  version = alert else return true
+  0 <= version < trial.versions.size
+}
+
+// Whatever happens between a reader's two visits, and whichever alerts they come from, they get the
+// same headline, unless its version was dropped or reworded.
+pub fn sees_same_headline(
+  edit trial: Trial,
+  reader: [u8],
+  alert: Int?,
+  between: [Call],
+  next_alert: Int?,
+) -> Bool {
+  require not reader.is_empty(), can_name(trial, alert), can_name(trial, next_alert)
 
   claim succeeds and result
 
-  first = trial.assign(reader)
+  first = visit(edit trial, reader, alert)
   Assignment { version, revision, .. } = first.assignment
   spec key = trial.key_of(reader)
   for call in between {
@@ -73,23 +95,29 @@ pub fn sees_same_headline(edit trial: Trial, reader: [u8], between: [Call]) -> B
     make(edit trial, call) catch _ {}  // A call that's refused mustn't break the rule either.
   }
 
-  second = trial.assign(reader)
+  second = visit(edit trial, reader, next_alert)
   is_gone = trial.versions[version].is_dropped or trial.versions[version].revision != revision
   is_gone or second.headline == first.headline
 }
 
 // A reader is never moved off words that have stayed in the trial, whichever version has them.
-pub fn keeps_running_words(edit trial: Trial, reader: [u8], between: [Call]) -> ProofOnly<Bool> {
-  require not reader.is_empty()
+pub fn keeps_running_words(
+  edit trial: Trial,
+  reader: [u8],
+  alert: Int?,
+  between: [Call],
+  next_alert: Int?,
+) -> ProofOnly<Bool> {
+  require not reader.is_empty(), can_name(trial, alert), can_name(trial, next_alert)
 
   claim succeeds and result
 
-  first = trial.assign(reader)
+  first = visit(edit trial, reader, alert)
   version = first.assignment.version
   spec key = trial.key_of(reader)
   spec var have_stayed = true
   for call in between {
-    invariant trial.key_of(reader) == key
+    invariant trial.key_of(reader) == key and can_name(trial, next_alert)
     invariant if have_stayed {
       is_in_trial(trial.versions, version)
         and trial.kept_version(key) == version
@@ -100,7 +128,7 @@ pub fn keeps_running_words(edit trial: Trial, reader: [u8], between: [Call]) -> 
     spec have_stayed = have_stayed and is_running(trial.versions, first.headline)
   }
 
-  second = trial.assign(reader)
+  second = visit(edit trial, reader, next_alert)
   proof_only(not have_stayed or second.headline == first.headline)
 }
 
@@ -134,7 +162,7 @@ pub fn is_new_only_once(edit trial: Trial, reader: [u8], between: [Call]) -> Pro
 }
 
 // Whatever happens after a new reader's visit, they get the same assignment again, until a view of
-// theirs is recorded, their wording leaves the trial or the trial ends.
+// theirs is recorded, they come from an alert, their wording leaves the trial or the trial ends.
 pub fn stays_new_until_seen(edit trial: Trial, reader: [u8], between: [Call]) -> ProofOnly<Bool> {
   require not reader.is_empty()
 
@@ -142,17 +170,20 @@ pub fn stays_new_until_seen(edit trial: Trial, reader: [u8], between: [Call]) ->
 
   first = trial.assign(reader).assignment
   spec key = trial.key_of(reader)
+  spec var has_come_from_alert = false
   for at, call in between {
     invariant trial.key_of(reader) == key
     invariant is_known(trial.versions, first)
     invariant first.is_returning
       or is_viewed_in(between[..at], first)
+      or has_come_from_alert
       or has_left(trial, first)
       or trial.is_over()
       or (trial.is_still_new(key)
         and trial.number_of(key) == first.newcomer
         and trial.kept_version(key) == first.version)
 
+    spec has_come_from_alert = has_come_from_alert or is_alert_for(call, trial, key)
     make(edit trial, call) catch _ {}
   }
 
@@ -161,27 +192,59 @@ pub fn stays_new_until_seen(edit trial: Trial, reader: [u8], between: [Call]) ->
     second == Assignment { ..first, trial: trial.id }
       or first.is_returning
       or is_viewed_in(between, first)
+      or has_come_from_alert
       or has_left(trial, first)
       or trial.is_over()
   )
 }
 
+// Whatever happens after a reader comes to a running trial from an alert, they're a returning one.
+pub fn stays_returning(
+  edit trial: Trial,
+  reader: [u8],
+  version: Int,
+  between: [Call],
+  next_alert: Int?,
+) -> Bool {
+  require not reader.is_empty(), can_name(trial, version), can_name(trial, next_alert)
+
+  claim succeeds and (result or (old trial).is_over())
+
+  _ = trial.assign_from_alert(reader, version)
+  spec key = trial.key_of(reader)
+  for call in between {
+    invariant trial.key_of(reader) == key
+    invariant (old trial).is_over()
+      or (trial.has_met(key) and not trial.is_awaiting(trial.number_of(key)))
+
+    make(edit trial, call) catch _ {}
+  }
+
+  visit(edit trial, reader, next_alert).assignment.is_returning
+}
+
 // However often a reader is assigned, and whichever of those assignments their views are recorded
-// with, no view but their first weighs.
-pub fn weighs_only_first(edit trial: Trial, reader: [u8], calls: [Call]) -> ProofOnly<Bool> {
-  require not reader.is_empty()
+// with, no view but their first weighs, and not even that once they've come from an alert.
+pub fn weighs_only_first(
+  edit trial: Trial,
+  reader: [u8],
+  alert: Int?,
+  calls: [Call],
+) -> ProofOnly<Bool> {
+  require not reader.is_empty(), can_name(trial, alert)
 
   claim succeeds and result
 
   spec key = trial.key_of(reader)
-  var given: List<Assignment> = [trial.assign(reader).assignment], has_viewed = false
+  var given: List<Assignment> = [visit(edit trial, reader, alert).assignment]
+  var has_seen_story = alert is not none
   spec number = trial.number_of(key)
   spec var has_weighed_later = false
   for call in calls {
     invariant not has_weighed_later
     invariant trial.key_of(reader) == key
     invariant trial.is_over() or (trial.has_met(key) and trial.number_of(key) == number)
-    invariant trial.is_over() or not (has_viewed and trial.is_awaiting(number))
+    invariant trial.is_over() or not (has_seen_story and trial.is_awaiting(number))
     invariant trial.is_over() or every assignment in given {
       if assignment.is_returning {
         not trial.is_awaiting(number)
@@ -192,10 +255,16 @@ pub fn weighs_only_first(edit trial: Trial, reader: [u8], calls: [Call]) -> Proo
 
     match call {
       :assign(id) if id == reader => given.push(trial.assign(reader).assignment)
+      :assign_from_alert(id, version) if id == reader => {
+        choice = trial.assign_from_alert(reader, version) catch _ { continue }
+        given.push(choice.assignment)
+        has_seen_story = true
+      }
       :record_view(assignment, position, now) if given.has(assignment) => {
         _ = trial.record_view(assignment, position, now) catch _ { continue }
-        spec has_weighed_later = has_weighed_later or (has_viewed and trial.latest_view_weighs())
-        has_viewed = true
+        spec has_weighed_later =
+          has_weighed_later or (has_seen_story and trial.latest_view_weighs())
+        has_seen_story = true
       }
       else => make(edit trial, call) catch _ {}
     }
@@ -208,6 +277,14 @@ spec fn is_viewed_in(calls: [Call], given: Assignment) -> Bool {
   any call in calls {
     call is :record_view(assignment, _, _) and assignment.newcomer == given.newcomer
   }
+}
+
+// Whether the reader with this key comes from an alert in this call, and isn't refused.
+spec fn is_alert_for(call: Call, trial: Trial, key: u64) -> Bool {
+  call is :assign_from_alert(reader, version)
+    and trial.key_of(reader) == key
+    and not reader.is_empty()
+    and can_name(trial, version)
 }
 
 // Whether the wording has been dropped or reworded.
@@ -252,15 +329,16 @@ pub fn had_same_odds(
 pub fn takes_view(
   edit trial: Trial,
   reader: [u8],
+  alert: Int?,
   between: [Call],
   position: Int,
   now: Moment,
 ) -> Bool {
-  require not reader.is_empty()
+  require not reader.is_empty(), can_name(trial, alert)
 
   claim succeeds and result
 
-  assignment = trial.assign(reader).assignment
+  assignment = visit(edit trial, reader, alert).assignment
   for call in between {
     invariant is_known(trial.versions, assignment) and trial.has_numbered(assignment)
     invariant trial.is_own(assignment) and not trial.is_ahead(assignment)
@@ -320,9 +398,12 @@ fn make(edit trial: Trial, call: Call) {
       and is_same_raffle(old trial.versions, trial.versions))
     or trial.rounds.ends == old trial.rounds.ends + [(old trial).newcomers()]
   claim trial.newcomers() >= (old trial).newcomers()
+  claim trial.versions.size == old trial.versions.size
+  claim every reader: List<u8> { trial.key_of(reader) == (old trial).key_of(reader) }
 
   match call {
     :assign(reader) => _ = trial.assign(reader)
+    :assign_from_alert(reader, version) => _ = trial.assign_from_alert(reader, version)
     :record_view(assignment, position, now) => _ = trial.record_view(assignment, position, now)
     :report(view, report, now) => _ = trial.report(view, report, now)
     :reword(version, headline, now) => trial.reword(version, headline, now)
