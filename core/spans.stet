@@ -30,9 +30,7 @@ pub fn count(spans: [Span]) -> Int? {
   claim if result is some(ids) { ids == size_of(spans) }
 
   var ids = 0, end = 0
-  for at, span in spans {
-    invariant end == if at == 0 { 0 } else { spans[at - 1].end }
-
+  for span in spans {
     if span.first < end { return none }
     ids += span.end - span.first
     end = span.end
