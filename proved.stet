@@ -241,8 +241,8 @@ pub fn weighs_only_first(
   spec number = trial.number_of(key)
   spec var has_weighed_later = false
   for call in calls {
-    invariant not has_weighed_later
     invariant trial.key_of(reader) == key
+    invariant not has_weighed_later
     invariant trial.is_over() or (trial.has_met(key) and trial.number_of(key) == number)
     invariant trial.is_over() or not (has_seen_story and trial.is_awaiting(number))
     invariant trial.is_over() or every assignment in given {
@@ -255,9 +255,8 @@ pub fn weighs_only_first(
 
     match call {
       :assign(id) if id == reader => given.push(trial.assign(reader).assignment)
-      :assign_from_alert(id, version) if id == reader => {
-        choice = trial.assign_from_alert(reader, version) catch _ { continue }
-        given.push(choice.assignment)
+      :assign_from_alert(id, version) if id == reader and can_name(trial, version) => {
+        given.push(trial.assign_from_alert(reader, version).assignment)
         has_seen_story = true
       }
       :record_view(assignment, position, now) if given.has(assignment) => {
@@ -399,6 +398,17 @@ fn make(edit trial: Trial, call: Call) {
     or trial.rounds.ends == old trial.rounds.ends + [(old trial).newcomers()]
   claim trial.newcomers() >= (old trial).newcomers()
   claim trial.versions.size == old trial.versions.size
+  claim if (old trial).is_over() { trial.is_over() }
+  claim every key: u64 {
+    if (old trial).has_met(key) {
+      trial.has_met(key) and trial.number_of(key) == (old trial).number_of(key)
+    }
+  }
+
+  claim every newcomer in 1..=(old trial).newcomers() {
+    if trial.is_awaiting(newcomer) { (old trial).is_awaiting(newcomer) }
+  }
+
   claim every reader: List<u8> { trial.key_of(reader) == (old trial).key_of(reader) }
 
   match call {
