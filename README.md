@@ -42,16 +42,16 @@ standings, err := trial.Standings()
 ```
 
 - Pass an assignment back with all its fields unchanged. It survives a trip through a browser as
-  JSON. View ids are consecutive between restarts, and so are new readers' numbers in assignments,
-  so sign either before you hand it to a browser.
+  JSON. View ids are consecutive between restarts, and new readers' numbers in assignments are as
+  easy to guess, so sign either before you hand it to a browser.
 - An unrelated trial refuses an assignment with `ErrOtherTrial`. A trial's id is 52 bits that come
   from its seed, so **two trials with the same fixed `Seed` aren't told apart,** and nor are two
   restores of one save with the same fixed `Seed`. Leave `Seed` at 0 outside tests.
 - Report a stay as soon as the reader has stayed long enough. If you wait until they leave, the
   longest reads miss the report window, and count against their headline.
 - Call `Assign` whenever you build a page, even for a prefetch. A reader stays new, and gets the
-  same assignment, until a view of theirs is recorded, their version is reworded or dropped, or
-  there's a verdict.
+  same assignment, until a view of theirs is recorded, they come from an alert, their version is
+  reworded or dropped, or there's a verdict.
 - `New` and `Reword` return `ErrTwinHeadline` if two versions in the trial would have the same
   words, character for character. A dropped version's words may be used again.
 - A headline is blank if it has only whitespace, control characters and the zero-width U+200B to
@@ -66,6 +66,26 @@ standings, err := trial.Standings()
 | `DrawMargin` | 0.1 | It's a draw once the versions' odds of success are shown to be within 10% |
 | `TimeLimit` | 1 hour | It's also a draw after this long, once every version has had its minimum |
 
+## Alerts and newsletters
+```go
+// In place of Assign, for a reader who has seen version 1 in a push alert or a newsletter:
+assignment, err := trial.AssignFromAlert(readerID, 1)
+```
+
+**Name the version whenever you know that a reader has seen it away from the page,** and do so in
+their first assignment, even for a prefetch. Once is enough, and naming it again does no harm. Any
+who aren't named pass for new readers, and make the alert's headline look worse than it is.
+
+- The reader gets that version, in its present words. If it has been dropped, they're shared among
+  the rest.
+- **A reader who already has a version keeps it** while it's in the trial, even if they've had no
+  view of it. So an alert never changes a headline that may be on their screen.
+- Either way, they're a returning reader from then on. Their views count in the standings and toward
+  the minimum, but none that's recorded later weighs, even with an earlier assignment. So a trial
+  learns nothing from them, and needs other readers to find a winner.
+- Once there's a verdict, it's the same as `Assign`. But a version that the trial never had always
+  gets `ErrUnknownVersion`, and changes nothing.
+
 ## Restarts
 ```go
 save, err := trial.Save() // Just before a deploy, and every half minute. Store the bytes.
@@ -78,8 +98,8 @@ the save is still good. Only an assignment's `Trial` and the ids of new views di
 time stands still until the restore, so an outage uses up no report window and no time limit.
 
 - **A crash loses all that came after the last save:** views, reports, rewordings, drops and even a
-  verdict. Readers who were first met then are new again, and may get another headline. **Save after
-  each rewording, drop and verdict** to keep those from being lost.
+  verdict. Readers who were first met then are new again, and may get another headline, even if they
+  came from an alert. **Save after each rewording, drop and verdict** to keep those from being lost.
 - Pages from that lost time still report. A report on one of their views gets `ErrUnknownView`, and
   an assignment whose new reader's number or wording was first given then gets `ErrOtherTrial`.
   Their other assignments may be taken or refused. Throw away what's refused.
@@ -103,10 +123,10 @@ time stands still until the restore, so an outage uses up no report window and n
 A view is only counted when its report window closes, together with its success if it had one.
 
 **Only a reader's first view weighs in choosing between versions,** and only if it's of the wording
-that they were first given. Other views count in the standings and toward a version's minimum, but
-have no weight in a comparison, even after a rewording or a drop gives the reader new words. So the
-winner is the best headline for someone who hasn't seen the story, and the standings' totals may
-rank the versions differently.
+that they were first given, and they haven't come from an alert. Other views count in the standings
+and toward a version's minimum, but have no weight in a comparison, even after a rewording or a drop
+gives the reader new words. So the winner is the best headline for someone who hasn't seen the
+story, and the standings' totals may rank the versions differently.
 
 Traffic shifts in steps, whenever a version's chance of being better has moved by a tenth. Each
 shift or rewording ends a *round*, and a reader belongs to the round that they were first assigned
@@ -145,6 +165,9 @@ halves at each further sight. Each row is 200 trials with the default settings.
 | The same, into 6% | The new wording won all 200, typically 7 minutes later |
 | 4% and 6%, with a crash every 2 minutes that loses 20 seconds | The better won all 200, typically in 7 minutes |
 | The same, with 4% and 4% | 2 had a winner |
+| 6% and 4%, with 3 readers in 10 from an alert of the first | The better won all 200, typically in 6.5 minutes |
+| The same, with 4% and 4% | 4 had a winner |
+| The same, if the alert's version isn't named | The other headline wrongly won 170 |
 
 On the page in tests/newsroom.tests, where the story fades and moves, at 100 views a second, a
 headline with twice its rivals' successes typically won in 3 minutes, and one with 25% more in 9.
@@ -175,13 +198,21 @@ involves a save rests on Stet's model of its Maps.
   reaches readers exactly as it was given, and a rewording that's refused changes nothing.
 
 **Readers**
-- A returning reader gets the same headline, whatever calls come between, unless its version was
-  dropped or reworded. Every reader gets a version that's still in the trial.
+- A returning reader gets the same headline, whatever calls come between and whichever alerts they
+  come from, unless its version was dropped or reworded. Every reader gets a version that's still in
+  the trial.
 - While a trial runs, a new reader gets the same assignment, but for the id that a restart changes,
-  until a view of theirs is recorded, or their version is reworded or dropped. Any other that they
-  get is a returning reader's.
-- However often a reader is assigned, no view of theirs weighs but the first that's recorded. This
-  rests on the page service passing assignments back unchanged.
+  until a view of theirs is recorded, they come from an alert, or their version is reworded or
+  dropped. Any other that they get is a returning reader's.
+- However often a reader is assigned, no view of theirs weighs but the first that's recorded, and
+  none that's recorded after they've come from an alert. This rests on the page service passing
+  assignments back unchanged.
+- A reader who comes to a running trial from an alert gets the named version in its present words,
+  unless they have one that's still in the trial. If it was dropped, a ticket is drawn instead, as
+  for a new reader. That assignment and all their later ones are a returning reader's. After the
+  verdict, the named version makes no difference to what they get.
+- Naming a version is refused just if the reader's id is empty, or else if the trial never had that
+  version, and a refusal changes nothing.
 - While a trial runs, a new reader's version is chosen by one random ticket, and the share in the
   standings is that version's part of the tickets. Each version in the trial has at least a fifth of
   any other's share. That the random numbers are even is only tested.
@@ -239,8 +270,8 @@ returns. That isn't proved: it would stop the call if one round had billions of 
   simulated.
 - That equal headlines get a winner no more often than the risk allows, with or without rewordings.
   The bar rests on a normal approximation, and on new readers acting independently.
-- That returning readers change no drop, share or verdict, except by helping a version to its
-  minimum.
+- That returning readers, and those from an alert, change no drop, share or verdict, except by
+  helping a version to its minimum.
 - That a trial which keeps being restarted gives the very answers of one that never stops.
 - That views which were recorded elsewhere after a save are refused, and so are the assignments of
   another restore. That's down to random ids: two runs of a million views each have about one chance

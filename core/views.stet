@@ -19,7 +19,7 @@ pub data Assignment {
   // Whether the reader had seen the story, or had first been given a wording that has since left
   // the trial. If so, their view is counted, but plays no part in comparing versions.
   is_returning: Bool,
-  // A running trial numbers its new readers from 1, so that it can tell their first view from any
+  // A running trial numbers its readers from 1, so that it can tell a new one's first view from any
   // more that are recorded with the same number. In other assignments it's 0.
   newcomer: Int = 0,
   // The id that the trial had when it gave it, which changes at each restore. It's never 0.
