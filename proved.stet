@@ -398,6 +398,18 @@ fn make(edit trial: Trial, call: Call) {
     or trial.rounds.ends == old trial.rounds.ends + [(old trial).newcomers()]
   claim trial.newcomers() >= (old trial).newcomers()
   claim trial.versions.size == old trial.versions.size
+  claim every index, was in old trial.versions {
+    if not was.is_dropped and is_running(trial.versions, was.headline) {
+      is_in_trial(trial.versions, index) and trial.versions[index].headline == was.headline
+    }
+  }
+
+  claim every key: u64 {
+    if (old trial).kept_version(key) is some(version) and is_in_trial(trial.versions, version) {
+      trial.kept_version(key) == version
+    }
+  }
+
   claim if (old trial).is_over() { trial.is_over() }
   claim every key: u64 {
     if (old trial).has_met(key) {
