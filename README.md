@@ -186,10 +186,15 @@ reader until it's closed: 3.6 million took 140 MB. Its calls wait whenever that 
 which took 0.4 s near 17 million readers.
 
 ## What's proved
-These are proved of the Stet library, by the times that its caller gives. A reader is known by a
-64-bit hash of their id, so two with the same hash would be taken for one. They hold of a restored
-trial too, and "whatever calls come between" includes saving it and restoring that save. What
-involves a save rests on Stet's model of its Maps.
+These rules are proved of the Stet library, and not of the Go package that calls it. They share
+four limits:
+- **They hold across a restart, but not for what a crash loses.** "Whatever calls come between"
+  includes a save and its restore, with no call in between. Going back to an older save can change
+  a reader's headline, forget their alert, or undo a drop or a verdict.
+- A reader is known by a 64-bit hash of their id, so two with the same hash would be taken for one.
+- Windows and time limits go by the trial's own clock. That it keeps pace with the caller's is only
+  tested.
+- The proofs about saves trust that Stet's Maps work as specified.
 
 **Headlines**
 - No two versions that are still in the trial have the same words, so no reader is moved off words
@@ -198,24 +203,24 @@ involves a save rests on Stet's model of its Maps.
   reaches readers exactly as it was given, and a rewording that's refused changes nothing.
 
 **Readers**
+- Every reader gets a version that's still in the trial.
+- While a trial runs, a new reader's version is drawn by lot, with the chances that the standings
+  give as shares. Each version in the trial has at least a fifth of any other's share. That the
+  random numbers are even is only tested.
 - A returning reader gets the same headline, whatever calls come between and whichever alerts they
-  come from, unless its version was dropped or reworded. Every reader gets a version that's still in
-  the trial.
-- While a trial runs, a new reader gets the same assignment, but for the id that a restart changes,
-  until a view of theirs is recorded, they come from an alert, or their version is reworded or
-  dropped. Any other that they get is a returning reader's.
-- However often a reader is assigned, no view of theirs weighs but the first that's recorded, and
-  none that's recorded after they've come from an alert. This rests on the page service passing
-  assignments back unchanged.
+  come from, unless its version was dropped or reworded.
+- While a trial runs, a new reader gets the same assignment until a view of theirs is recorded, they
+  come from an alert, or their version is reworded or dropped. Any other that they get is a
+  returning reader's. A restart only changes the trial's id in it.
+- Only a reader's first recorded view can go into the counts that versions are compared by, and not
+  even that if they came from an alert before it. The page service has to pass assignments back
+  unchanged. That other views can't sway the trial in some other way is only tested.
 - A reader who comes to a running trial from an alert gets the named version in its present words,
-  unless they have one that's still in the trial. If it was dropped, a ticket is drawn instead, as
-  for a new reader. That assignment and all their later ones are a returning reader's. After the
-  verdict, the named version makes no difference to what they get.
-- Naming a version is refused just if the reader's id is empty, or else if the trial never had that
-  version, and a refusal changes nothing.
-- While a trial runs, a new reader's version is chosen by one random ticket, and the share in the
-  standings is that version's part of the tickets. Each version in the trial has at least a fifth of
-  any other's share. That the random numbers are even is only tested.
+  unless they have one that's still in the trial. If the named one was dropped, theirs is drawn by
+  lot. That assignment and all their later ones are a returning reader's. After the verdict, the
+  named version makes no difference to what they get.
+- Naming a version is refused if the reader's id is empty or the trial never had that version, and
+  for no other reason. A refusal changes nothing.
 
 **Views and reports**
 - A view of any assignment that the trial gave is taken, however late it comes.
@@ -224,43 +229,47 @@ involves a save rests on Stet's model of its Maps.
   is only tested, and two have one chance in 2^52 of sharing one.
 - A report is taken if it comes inside its view's window, and is too late otherwise. No two of a
   trial's views have the same id, even across restores, and every id is below 2^53.
-- The standings give each version's headline and whether it was dropped. Their counts are of all the
-  views of its present wording whose windows have passed, and of no others. Each view is counted
-  once, is one click if any report was taken, and is one success if one said that its reader stayed.
+- The standings give each version's headline and whether it was dropped. They count just the views
+  of its present wording whose windows had passed at the latest view, report, rewording or review.
+- Each view is counted once. It's one click if any report on it was taken, and one success if any of
+  those said that its reader stayed.
 
 **Saves**
 - A trial that's restored from a save has the same settings, wordings, weights, counts, open views,
   readers, rounds, random numbers, deadline and verdict, and the time that it had at the save.
-- Such a save is never refused. That assumes no more than 2^52 views, and that the random generator
-  hasn't reached a state that it can't be restored to.
-- A restored trial knows just the view ids that had been given by the save, and those that it gives.
+- An undamaged save is never refused. That assumes no more than 2^52 views, and that the random
+  generator hasn't reached a state that it can't be restored to.
+- A restored trial knows the view ids from before the save and those that it gives, and no others.
 - If the saved trial goes on to give a new reader's number or a wording, the restored one refuses
   that assignment as another trial's, whatever calls and restarts follow.
 - A save with any one byte changed is refused.
-- Whatever bytes are restored, the trial has no blank or twin headlines, a version that's still in
-  it, no version dropped short of its minimum, no more successes than views, no more first views
-  than readers, and a verdict that fits its versions.
+- Even a forged save can only give a trial that has a version left, and a verdict that fits its
+  versions. It can't have blank or twin headlines, a version dropped short of its minimum, more
+  successes than views, or more first views than readers.
 
 **Drops and verdicts**
 
-Nine of the claims behind these assume that `compare`, which weighs one version against another,
-returns. That isn't proved: it would stop the call if one round had billions of new readers.
+**That the right headline wins is only tested.** These rules say what has to be true before a drop
+or a verdict, and not how much evidence is enough. Nine of the claims behind them assume that
+comparing two versions doesn't stop the call, as it would if one round had billions of new readers.
 - The counts that are set against each other are of first views alone, from the same position and
-  round. A reader's round never changes, and two readers are only in the same one if they were
-  first shared out by the same weights, among the same wordings.
-- Every wording starts with no views, and with the same weight as every other did.
+  round. A reader's round never changes. Two readers are only in the same one if the wordings and
+  their weights were the same when each was first assigned, apart from any that had been dropped.
+- Every wording starts with no views, and with the same weight in the lot as every other did.
 - A version is only dropped for a rival that was in the trial when the review began, and only once
-  each has had its minimum number of views, with their whole report windows.
+  each has had its minimum number of views, with their whole report windows. Any reader's views
+  count toward that, even if they're returning or came from an alert.
 - It has to be behind that rival when their positions and rounds are added up, and to have the
   lower rate of success in at least one of them.
-- A review of a running trial drops a version only if the evidence against it has cleared the bar,
-  and leaves in no version that's that far behind another that's left. The shares of the risk that a
-  pair's wordings get add up to no more than the whole, for up to a million rewordings. How high the
-  bar is for a given share is only tested.
-- The last version left wins in that same review. Otherwise a review calls a draw just when all that
-  are left have had their minimum, and either the time limit has passed or they're shown to be
-  close. The draw goes to the one that has earned the greatest weight, or to the first listed in a
-  tie. What counts as close, and the weight that a version earns, are only tested.
+- A version is only dropped if the evidence against it has cleared the bar. Once it has, and both
+  it and its rival have had their minimum, a review of a running trial doesn't leave both in.
+- Two versions are judged at a share of the risk, and get a new share whenever either is reworded.
+  Their shares add up to no more than the whole, for up to a million rewordings.
+- When only one version is left, it wins in that same review. Otherwise a review calls a draw
+  exactly when all that are left have had their minimum, and either the time limit has passed or
+  they're shown to be close.
+- A draw goes to the version that has earned the greatest weight, or to the first listed in a tie.
+  What counts as close, and the weight that a version earns, are only tested.
 - A dropped version never comes back, each drop is announced once, and a verdict never changes.
 
 ## What's only tested
@@ -269,7 +278,9 @@ returns. That isn't proved: it would stop the call if one round had billions of 
 - That a better headline wins within minutes, and that traffic shifts toward it. Whole trials are
   simulated.
 - That equal headlines get a winner no more often than the risk allows, with or without rewordings.
-  The bar rests on a normal approximation, and on new readers acting independently.
+  The bar rests on a normal approximation, and on new readers acting independently. **A crash can
+  break this,** if it loses a rush of readers from an alert, or more of one headline's stays than
+  another's. So can readers who saw a headline before the trial began. REVIEWS.md has the figures.
 - That returning readers, and those from an alert, change no drop, share or verdict, except by
   helping a version to its minimum.
 - That a trial which keeps being restarted gives the very answers of one that never stops.
