@@ -1,0 +1,151 @@
+// Plays whole trials on a front page whose readers keep coming back.
+import cores
+import random
+import /core/judging { Verdict }
+import /core/settings { Settings }
+import /core/views { Assignment }
+import /headlines { Trial }
+
+const trials = 200
+const new_readers_per_second = 25
+const longest_absence = 360  // This and the next three are in seconds.
+const report_delay = 30
+const between_crashes = 120
+const lost_in_crash = 20
+
+pub data Rewording { second: Int, version: Int, chance: F64 }
+
+pub data Page {
+  // Each headline's chance of being read by someone who sees its words for the first time.
+  chances: List<F64>,
+  // What's left of that chance each time that the same reader sees the same words again.
+  fading: F64 = 0.5,
+  chance_of_return: F64 = 0.75,
+  rewordings: List<Rewording> = [],
+  // How often one more reader, who never clicks, loads the page.
+  reloads_per_second: Int = 0,
+  // Whether the page service keeps each reader's first assignment, and uses it for all their views.
+  keeps_assignments: Bool = false,
+  // Whether each reader is assigned once more, with no view, just before their first visit.
+  is_prefetched: Bool = false,
+  // The share of visits that are assigned, but never scroll to the story.
+  unseen_share: F64 = 0.0,
+  // Whether the trial keeps crashing, and is at once restored from a slightly earlier save.
+  crashes: Bool = false,
+  // The share of new readers who have seen the first headline once, in an alert.
+  alerted_share: F64 = 0.0,
+  // Whether the page service names that version at their first visit.
+  names_alerts: Bool = true,
+}
+
+// `words` is the version and revision that they last saw, and `chance` is for their next sight.
+data Reader {
+  id: u64,
+  words: (Int, Int)? = none,
+  chance: F64 = 0.0,
+  has_read: Bool = false,
+  kept: Assignment? = none,
+  // The version to name at their next visit.
+  alert: Int? = none,
+}
+
+pub data Outcome { verdict: Verdict, seconds: Int }
+
+pub fn run_trial(page: Page, seed: u64) -> Outcome {
+  start = Moment.epoch()
+  headlines = List.filled_by(page.chances.size, version => "Headline {version}")
+  var trial = Trial.new(headlines, Settings {}, seed, start)
+  var rng = random.stream(seed, 1), chances = copy page.chances, next_id = u64(0), second = 0
+  var visitors = Map<Int, List<Reader>>(), stays = Map<Int, List<Int>>()  // By when they're due.
+  var save = List<u8>()
+
+  loop {
+    now = start + second * 1s
+    if page.crashes and second > 0 {
+      if (second + lost_in_crash) % between_crashes == 0 { save = trial.save(now) }
+      if second % between_crashes == 0 { trial = Trial.restore(save, seed, now) }
+    }
+
+    for view in stays.swap_remove(second) else [] {
+      _ = trial.report(view, :stayed, now) catch problem {
+        if not (page.crashes and problem == :unknown_view) { fail problem }
+      }
+    }
+
+    if page.rewordings.first_where(rewording => rewording.second == second) is some(rewording) {
+      trial.reword(rewording.version, "Reworded at {second}", now)
+      chances[rewording.version] = rewording.chance
+    }
+
+    for _ in 0..page.reloads_per_second {
+      _ = trial.record_view(trial.assign("reloader").assignment, 1, now)
+    }
+
+    var readers = visitors.swap_remove(second) else []
+    for _ in 0..new_readers_per_second {
+      if page.is_prefetched { _ = trial.assign(next_id.le_bytes()) }
+      var reader = Reader { id: next_id }
+      if page.alerted_share > 0.0 and rng.chance(page.alerted_share) {
+        reader.words = (0, 0)
+        reader.chance = page.chances[0]
+        if page.names_alerts { reader.alert = 0 }
+      }
+
+      readers.push(reader)
+      next_id += 1
+    }
+
+    for edit reader in readers {
+      assignment = if reader.alert.take() is some(version) {
+        trial.assign_from_alert(reader.id.le_bytes(), version).assignment
+      } else {
+        reader.kept else trial.assign(reader.id.le_bytes()).assignment
+      }
+
+      if page.keeps_assignments { reader.kept = assignment }
+      is_unseen = page.unseen_share > 0.0 and rng.chance(page.unseen_share)
+      if not is_unseen {
+        view = trial.record_view(assignment, 1, now)
+        words = (assignment.version, assignment.revision)
+        reader.chance = if reader.words == words {
+          reader.chance * page.fading
+        } else {
+          chances[words.0]
+        }
+
+        reader.words = words
+        if not reader.has_read and rng.chance(reader.chance) {
+          reader.has_read = true
+          stays.get_or_insert(second + report_delay, []).push(view)
+        }
+      }
+
+      if rng.chance(page.chance_of_return) {
+        visitors.get_or_insert(second + rng.between(1, longest_absence), []).push(reader)
+      }
+    }
+
+    if second % 5 == 0 {
+      verdict = trial.review(now).verdict
+      if verdict is not :running { return Outcome { verdict, seconds: second } }
+    }
+
+    second += 1
+  }
+}
+
+pub fn seeds() -> List<u64> { List.filled_by(trials, seed => u64(seed)) }
+
+pub fn run_trials(page: Page) -> List<Outcome> { cores.map(seeds(), seed => run_trial(page, seed)) }
+
+pub fn winners(outcomes: [Outcome]) -> Int {
+  outcomes.count(outcome => outcome.verdict is :winner(_))
+}
+
+pub fn wins(outcomes: [Outcome], version: Int) -> Int {
+  outcomes.count(outcome => outcome.verdict == :winner(version))
+}
+
+pub fn median_seconds(outcomes: [Outcome]) -> Int {
+  outcomes.map(outcome => outcome.seconds).sorted()[outcomes.size / 2]
+}
