@@ -7,17 +7,20 @@ import /core/views { Assignment }
 import /headlines { Trial }
 
 const trials = 200
-const new_readers_per_second = 25
-const longest_absence = 360  // This and the next three are in seconds.
-const report_delay = 30
-const between_crashes = 120
-const lost_in_crash = 20
+const longest_absence = 360  // This and the other Ints that are times are in seconds.
 
 pub data Rewording { second: Int, version: Int, chance: F64 }
+
+// The trial crashes a while after it's saved, and is at once restored from that save.
+pub data Crash { saved_at: Int, lost_time: Int = 30 }
 
 pub data Page {
   // Each headline's chance of being read by someone who sees its words for the first time.
   chances: List<F64>,
+  new_readers_per_second: Int = 25,
+  // How long after a view of each version its stay is reported.
+  stay_delays: List<Int> = [30, 30, 30],
+  time_limit: Duration = 1h,
   // What's left of that chance each time that the same reader sees the same words again.
   fading: F64 = 0.5,
   chance_of_return: F64 = 0.75,
@@ -30,8 +33,7 @@ pub data Page {
   is_prefetched: Bool = false,
   // The share of visits that are assigned, but never scroll to the story.
   unseen_share: F64 = 0.0,
-  // Whether the trial keeps crashing, and is at once restored from a slightly earlier save.
-  crashes: Bool = false,
+  crashes: List<Crash> = [],
   // The share of new readers who have seen the first headline once, in an alert.
   alerted_share: F64 = 0.0,
   // Whether the page service names that version at their first visit.
@@ -54,21 +56,26 @@ pub data Outcome { verdict: Verdict, seconds: Int }
 pub fn run_trial(page: Page, seed: u64) -> Outcome {
   start = Moment.epoch()
   headlines = List.filled_by(page.chances.size, version => "Headline {version}")
-  var trial = Trial.new(headlines, Settings {}, seed, start)
+  var trial = Trial.new(headlines, Settings { time_limit: page.time_limit }, seed, start)
   var rng = random.stream(seed, 1), chances = copy page.chances, next_id = u64(0), second = 0
   var visitors = Map<Int, List<Reader>>(), stays = Map<Int, List<Int>>()  // By when they're due.
-  var save = List<u8>()
+  var save = List<u8>(), next_crash = 0
 
   loop {
     now = start + second * 1s
-    if page.crashes and second > 0 {
-      if (second + lost_in_crash) % between_crashes == 0 { save = trial.save(now) }
-      if second % between_crashes == 0 { trial = Trial.restore(save, seed, now) }
+    if page.crashes.get(next_crash) is some(crash) {
+      if second == crash.saved_at { save = trial.save(now) }
+      if second == crash.saved_at + crash.lost_time {
+        trial = Trial.restore(save, seed, now)
+        next_crash += 1
+      }
     }
+
+    is_lost = page.crashes.get(next_crash) is some(crash) and second >= crash.saved_at
 
     for view in stays.swap_remove(second) else [] {
       _ = trial.report(view, :stayed, now) catch problem {
-        if not (page.crashes and problem == :unknown_view) { fail problem }
+        if not (next_crash > 0 and problem == :unknown_view) { fail problem }
       }
     }
 
@@ -82,7 +89,7 @@ pub fn run_trial(page: Page, seed: u64) -> Outcome {
     }
 
     var readers = visitors.swap_remove(second) else []
-    for _ in 0..new_readers_per_second {
+    for _ in 0..page.new_readers_per_second {
       if page.is_prefetched { _ = trial.assign(next_id.le_bytes()) }
       var reader = Reader { id: next_id }
       if page.alerted_share > 0.0 and rng.chance(page.alerted_share) {
@@ -116,7 +123,7 @@ pub fn run_trial(page: Page, seed: u64) -> Outcome {
         reader.words = words
         if not reader.has_read and rng.chance(reader.chance) {
           reader.has_read = true
-          stays.get_or_insert(second + report_delay, []).push(view)
+          stays.get_or_insert(second + page.stay_delays[assignment.version], []).push(view)
         }
       }
 
@@ -127,7 +134,7 @@ pub fn run_trial(page: Page, seed: u64) -> Outcome {
 
     if second % 5 == 0 {
       verdict = trial.review(now).verdict
-      if verdict is not :running { return Outcome { verdict, seconds: second } }
+      if verdict is not :running and not is_lost { return Outcome { verdict, seconds: second } }
     }
 
     second += 1

@@ -4,7 +4,7 @@ import cores
 import random
 import ./checks { Checks }
 import ./front_page {
-  Outcome, Page, Rewording, median_seconds, run_trial, run_trials, seeds, winners, wins,
+  Crash, Outcome, Page, Rewording, median_seconds, run_trial, run_trials, seeds, winners, wins,
 }
 
 const reworded_at = 600  // This is in seconds.
@@ -81,7 +81,8 @@ fn main() -> u8 {
   checks.at_least(195, wins(better_unseen, 1), "unseen visits, a better headline, its wins")
   checks.at_most(570, median_seconds(better_unseen), "unseen visits, median seconds")
 
-  crashing = Page { ..equal, crashes: true }
+  crashes = List.filled_by(60, i => Crash { saved_at: 100 + 120 * i, lost_time: 20 })
+  crashing = Page { ..equal, crashes }
   checks.at_most(16, winners(run_trials(crashing)), "crashes, equal headlines, winners")
   better_crashing = run_trials(Page { ..crashing, chances: [0.04, 0.06] })
   checks.at_least(195, wins(better_crashing, 1), "crashes, a better headline, its wins")

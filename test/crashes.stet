@@ -1,0 +1,24 @@
+// Runs 200 whole trials of each case, in which a crash loses what came after a save.
+import ./checks { Checks }
+import ./front_page { Crash, Page, run_trials, winners, wins }
+
+fn check_lost_stays(edit checks: Checks) {
+  equal = Page {
+    chances: [0.04, 0.04],
+    new_readers_per_second: 500,
+    stay_delays: [15, 25],
+    time_limit: 10m,
+    chance_of_return: 0.0,
+    crashes: [Crash { saved_at: 60 }],
+  }
+
+  checks.at_most(16, winners(run_trials(equal)), "lost stays, equal headlines, winners")
+  better = run_trials(Page { ..equal, chances: [0.04, 0.05] })
+  checks.at_least(195, wins(better, 1), "lost stays, a better headline, its wins")
+}
+
+fn main() -> u8 {
+  var checks = Checks()
+  check_lost_stays(edit checks)
+  checks.exit_code()
+}
