@@ -237,6 +237,14 @@ pub spec fn Trial.latest_view_weighs(self) -> Bool {
   @views.history().last() is some(view) and view.is_first
 }
 
+pub spec fn Trial.has_had_view(self, id: Int) -> Bool { @views.has_given(id) }
+
+// Whether this view will go into the counts that versions are compared by, or has since the latest
+// restore.
+pub spec fn Trial.weighs(self, id: Int) -> Bool {
+  any view in @views.history() { view.id == id and view.is_first }
+}
+
 pub spec fn Trial.has_numbered(self, assignment: Assignment) -> Bool {
   assignment.is_returning or @is_over() or 1 <= assignment.newcomer <= @awaits_view.size
 }

@@ -11,13 +11,18 @@ pub type Call =
   | report(Int, Report, Moment)
   | reword(Int, Text, Moment)
   | review(Moment)
-  | restart(Moment, u64, Moment)
+  | restart(Moment, u64, Moment, Bool)
 
 // Saves a trial, and puts a restored one in its place.
-pub fn restart(edit trial: Trial, saved_at: Moment, seed: u64, now: Moment) fails Problem {
+pub fn restart(edit trial: Trial, saved_at: Moment, seed: u64, now: Moment, is_after_crash: Bool)
+    fails Problem {
   claim if (old trial).is_realistic() { succeeds }
   claim if fails { identical(trial, old trial) }
-  claim if succeeds { trial.carries_on_from(old trial) }
+  claim if succeeds { trial.carries_on_from(old trial, is_after_crash) }
+  claim every id: Int {
+    trial.has_had_view(id) == (old trial).has_had_view(id)
+      and if trial.weighs(id) { (old trial).weighs(id) and (fails or not is_after_crash) }
+  }
 
   // So each reader is known as they were.
   claim every reader: List<u8> { trial.key_of(reader) == (old trial).key_of(reader) }
@@ -50,7 +55,7 @@ pub fn restart(edit trial: Trial, saved_at: Moment, seed: u64, now: Moment) fail
     }
   }
 
-  trial = Trial.restore(trial.save(saved_at), seed, now)
+  trial = Trial.restore(trial.save(saved_at), seed, now, is_after_crash)
 }
 
 // Assigns a reader, with the version of their alert if they've come from one.
@@ -355,13 +360,17 @@ pub fn refuses_lost_assignment(
   edit trial: Trial,
   lost: Assignment,
   seed: u64,
+  is_after_crash: Bool,
   calls: [Call],
   now: Moment,
 ) -> ProofOnly<Bool> {
   claim result
 
   spec is_lost = lost.trial == trial.id and trial.is_ahead(lost)
-  restart(edit trial, now, seed, now) catch _ { return proof_only(not trial.is_realistic()) }
+  restart(edit trial, now, seed, now, is_after_crash) catch _ {
+    return proof_only(not trial.is_realistic())
+  }
+
   for call in calls {
     invariant if is_lost { trial.has_had_id(lost.trial) and not trial.is_own(lost) }
 
@@ -373,6 +382,32 @@ pub fn refuses_lost_assignment(
   }
 
   proof_only(not is_lost)
+}
+
+// A trial is restored after a crash. Whatever calls and restarts follow, no view from before the
+// save is added to the counts that versions are compared by.
+pub fn never_weighs_waiting_view(
+  edit trial: Trial,
+  view: Int,
+  saved_at: Moment,
+  seed: u64,
+  now: Moment,
+  calls: [Call],
+) -> ProofOnly<Bool> {
+  claim result
+
+  spec is_from_before = trial.has_had_view(view)
+  restart(edit trial, saved_at, seed, now, is_after_crash: true) catch _ {
+    return proof_only(not trial.is_realistic())
+  }
+
+  for call in calls {
+    invariant if is_from_before { trial.has_had_view(view) and not trial.weighs(view) }
+
+    make(edit trial, call) catch _ {}
+  }
+
+  proof_only(not (is_from_before and trial.weighs(view)))
 }
 
 // All of a pair's wordings together are given no more than the whole risk. The limit is only there
@@ -422,6 +457,11 @@ fn make(edit trial: Trial, call: Call) {
   }
 
   claim every reader: List<u8> { trial.key_of(reader) == (old trial).key_of(reader) }
+  claim every id: Int {
+    if (old trial).has_had_view(id) and not (old trial).weighs(id) {
+      trial.has_had_view(id) and not trial.weighs(id)
+    }
+  }
 
   match call {
     :assign(reader) => _ = trial.assign(reader)
@@ -430,6 +470,8 @@ fn make(edit trial: Trial, call: Call) {
     :report(view, report, now) => _ = trial.report(view, report, now)
     :reword(version, headline, now) => trial.reword(version, headline, now)
     :review(now) => _ = trial.review(now)
-    :restart(saved_at, seed, now) => restart(edit trial, saved_at, seed, now)
+    :restart(saved_at, seed, now, is_after_crash) => {
+      restart(edit trial, saved_at, seed, now, is_after_crash)
+    }
   }
 }

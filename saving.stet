@@ -29,12 +29,16 @@ fn Save.encode(self) -> List<u8> {
   bytes.encode(self)
 }
 
-// Whether a trial is in the same state as another was. Only its ids and its clock's offset differ.
-pub spec fn Trial.carries_on_from(self, was: Trial) -> Bool {
+// Whether a trial is in the same state as another was. Only its ids and its clock's offset differ,
+// and after a crash, none of its open views weighs.
+pub spec fn Trial.carries_on_from(self, was: Trial, is_after_crash: Bool) -> Bool {
   identical(@settings, was.settings)
     and lineup.are_alike(@versions, was.versions)
     and @views.clock == was.views.clock
-    and @views.open.items() == was.views.open.items()
+    and @views.open.size == was.views.open.size
+    and (every i, view in was.views.open.items() {
+      @views.open.items()[i] == View { ..view, is_first: view.is_first and not is_after_crash }
+    })
     and (every id: Int { @views.has_given(id) == was.views.has_given(id) })
     and identical(@readers, was.readers)
     and @awaits_view == was.awaits_view
@@ -109,8 +113,12 @@ fn Trial.to_save(self, now: Moment) -> Save {
 
 // Makes a trial that carries on from a save, as if no time had passed since. The seed only chooses
 // its new ids: two restores of the same save with the same seed aren't told apart.
-export fn Trial.restore(saved: [u8], seed: u64, now: Moment) -> Trial fails Problem {
+export fn Trial.restore(saved: [u8], seed: u64, now: Moment, is_after_crash: Bool = false) -> Trial
+    fails Problem {
   claim if fails or envelope.unwrap(saved) is none { fails :bad_save }
+  claim if succeeds and is_after_crash {
+    every id: Int { not result.weighs(id) }
+  }
 
   contents = envelope.unwrap(saved) else fail :bad_save
   save = bytes.try_decode<Save>(contents) else fail :bad_save

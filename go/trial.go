@@ -98,7 +98,7 @@ func New(headlines []string, settings Settings) (*Trial, error) {
 func Restore(save []byte, options RestoreOptions) (*Trial, error) {
 	saved := C.headlines_Bytes{data: (*C.uint8_t)(unsafe.SliceData(save)), size: C.size_t(len(save))}
 	return start(options.Clock, options.Seed, func(s *C.state, seed C.uint64_t, result *C.headlines_TrialOrProblem) C.headlines_TryStatus {
-		return C.headlines_try_Trial_restore(&s.heap, saved, seed, startTime, result)
+		return C.headlines_try_Trial_restore(&s.heap, saved, seed, startTime, false, result)
 	})
 }
 

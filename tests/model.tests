@@ -24,7 +24,7 @@ type Step =
   | wait(Few)
   | step_back
   | review
-  | restart
+  | restart(Bool)  // Whether it's after a crash.
 
 data LoggedView {
   id: Int,
@@ -195,6 +195,14 @@ fn Model.review(edit self, edit trial: Trial) {
   @verdict = review.verdict
 }
 
+fn Model.restart(edit self, edit trial: Trial, seed: u64, is_after_crash: Bool) {
+  trial = Trial.restore(trial.save(@now), seed, @now, is_after_crash)
+  for edit view in @views {
+    is_waiting = view.shown_at + window > @latest
+    if is_after_crash and is_waiting { view.weighs = false }
+  }
+}
+
 // Returns the verdict that the steps led to.
 fn run(steps: [Step], seed: u64) -> Verdict {
   settings = Settings { min_views, report_window: window, risk: 0.5, time_limit: 30s }
@@ -231,7 +239,7 @@ fn run(steps: [Step], seed: u64) -> Verdict {
       :wait(length) => model.now += [1us, window - 1us, window][length]
       :step_back => model.now -= 3s
       :review => model.review(edit trial)
-      :restart => trial = Trial.restore(trial.save(model.now), seed, model.now)
+      :restart(is_after_crash) => model.restart(edit trial, seed, is_after_crash)
     }
 
     for version, standing in trial.standings() {
