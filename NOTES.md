@@ -21,13 +21,14 @@
 10. Each reader has at most one view that weighs, however often they're assigned.
 11. No two versions that are still in a trial ever have the same words.
 12. A trial never counts a view of another trial's assignment.
-13. Saving and restoring a trial changes nothing that a reader or an editor sees.
+13. Saving and restoring a trial changes nothing that a reader or an editor sees, apart from rule 18.
 14. A restored trial never credits a view or a report to a reader, a view or a wording that it
     wasn't for.
 15. A damaged save is refused.
 16. Once a reader has come from an alert, no later view of theirs weighs in choosing between
     versions.
 17. A restored trial knows the readers who came from an alert as the saved one did.
+18. After a restore from a crash, no view that was waiting to be counted at the save ever weighs.
 
 All of these hold across a save and its restore. What happened after the save is lost, so to the
 restored trial it never happened.
@@ -71,6 +72,8 @@ restored trial it never happened.
 - A time that's earlier than one already given counts as that later one.
 - A trial's time stands still from a save until its restore. Neither is a time given, so neither
   closes a view, and a clock that had stepped back before the save still has to catch up after it.
+- A view is waiting to be counted until a view, report, rewording or review comes after its window.
+  So one whose window had passed by the save, with no such call since, doesn't weigh after a crash.
 - Every assignment and view from before a save is good in a trial that's restored from it, through
   any number of restores.
 - A restored trial refuses a report on a view that was recorded elsewhere after the save as an

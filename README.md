@@ -90,13 +90,23 @@ who aren't named pass for new readers, and make the alert's headline look worse 
 ```go
 save, err := trial.Save() // Just before a deploy, and every half minute. Store the bytes.
 
-trial, err = headlines.Restore(save, headlines.RestoreOptions{}) // In any process, or a later release.
+// In any process, or a later release:
+trial, err = headlines.Restore(save, headlines.RestoreOptions{AfterCrash: !wasLastAct})
 ```
 
-A restored trial carries on as if it had never stopped, and every assignment and view from before
-the save is still good. Only an assignment's `Trial` and the ids of new views differ. The trial's
-time stands still until the restore, so an outage uses up no report window and no time limit.
+Without `AfterCrash`, a restored trial carries on as if it had never stopped. Only an assignment's
+`Trial` and the ids of new views differ. Either way, every assignment and view from before the save
+is still good, and the trial's time stands still until the restore, so an outage uses up no report
+window and no time limit.
 
+- **Set `AfterCrash` unless the save was the trial's last act.** A deploy's save stops being that
+  once a trial has been restored from it and has run. A crash loses stays, and more of them from the
+  headline whose readers are slower to report. So with `AfterCrash`, no view that was waiting to be
+  counted at the save ever weighs in choosing between versions. Those views still take reports, and
+  count in the standings and toward the minimum, and their readers are returning readers.
+- **Each such restore costs a report window's evidence, so a trial that crashes that often learns
+  nothing.** Views that were counted before the save, and first views after the restore, weigh as
+  usual.
 - **A crash loses all that came after the last save:** views, reports, rewordings, drops and even a
   verdict. Readers who were first met then are new again, and may get another headline, even if they
   came from an alert. **Save after each rewording, drop and verdict** to keep those from being lost.
@@ -123,10 +133,11 @@ time stands still until the restore, so an outage uses up no report window and n
 A view is only counted when its report window closes, together with its success if it had one.
 
 **Only a reader's first view weighs in choosing between versions,** and only if it's of the wording
-that they were first given, and they haven't come from an alert. Other views count in the standings
-and toward a version's minimum, but have no weight in a comparison, even after a rewording or a drop
-gives the reader new words. So the winner is the best headline for someone who hasn't seen the
-story, and the standings' totals may rank the versions differently.
+that they were first given, they haven't come from an alert, and no crash caught it waiting to be
+counted. Other views count in the standings and toward a version's minimum, but have no weight in a
+comparison, even after a rewording or a drop gives the reader new words. So the winner is the best
+headline for someone who hasn't seen the story, and the standings' totals may rank the versions
+differently.
 
 Traffic shifts in steps, whenever a version's chance of being better has moved by a tenth. Each
 shift or rewording ends a *round*, and a reader belongs to the round that they were first assigned
@@ -163,11 +174,15 @@ halves at each further sight. Each row is 200 trials with the default settings.
 | 4% and 4%, one reworded at 10 minutes into 3.6% | The new wording won none |
 | The same, into 4% | 1 had a winner |
 | The same, into 6% | The new wording won all 200, typically 7 minutes later |
-| 4% and 6%, with a crash every 2 minutes that loses 20 seconds | The better won all 200, typically in 7 minutes |
+| 4% and 6%, with a crash every 2 minutes that loses 20 seconds, and no `AfterCrash` | The better won all 200, typically in 7 minutes |
 | The same, with 4% and 4% | 2 had a winner |
 | 6% and 4%, with 3 readers in 10 from an alert of the first | The better won all 200, typically in 6.5 minutes |
 | The same, with 4% and 4% | 4 had a winner |
 | The same, if the alert's version isn't named | The other headline wrongly won 170 |
+
+In test/crashes.stet, a crash loses 30 seconds of a page with 500 new readers a second, whose stays
+take 15 seconds with one headline and 25 with the other. With `AfterCrash`, two headlines of 4% had
+3 winners in 200 trials, and 5% beat 4% in all 200. Without it, the quicker one wrongly won 151.
 
 On the page in tests/newsroom.tests, where the story fades and moves, at 100 views a second, a
 headline with twice its rivals' successes typically won in 3 minutes, and one with 25% more in 9.
@@ -189,8 +204,8 @@ which took 0.4 s near 17 million readers.
 These rules are proved of the Stet library, and not of the Go package that calls it. They share
 four limits:
 - **They hold across a restart, but not for what a crash loses.** "Whatever calls come between"
-  includes a save and its restore, with no call in between. Going back to an older save can change
-  a reader's headline, forget their alert, or undo a drop or a verdict.
+  includes a save and its restore, of either kind, with no call in between. Going back to an older
+  save can change a reader's headline, forget their alert, or undo a drop or a verdict.
 - A reader is known by a 64-bit hash of their id, so two with the same hash would be taken for one.
 - Windows and time limits go by the trial's own clock. That it keeps pace with the caller's is only
   tested.
@@ -237,6 +252,8 @@ four limits:
 **Saves**
 - A trial that's restored from a save has the same settings, wordings, weights, counts, open views,
   readers, rounds, random numbers, deadline and verdict, and the time that it had at the save.
+- After a crash, the one difference is that its open views don't weigh. Whatever calls and restores
+  follow, none of them goes into the counts that versions are compared by.
 - An undamaged save is never refused. That assumes no more than 2^52 views, and that the random
   generator hasn't reached a state that it can't be restored to.
 - A restored trial knows the view ids from before the save and those that it gives, and no others.
@@ -279,11 +296,11 @@ comparing two versions doesn't stop the call, as it would if one round had billi
   simulated.
 - That equal headlines get a winner no more often than the risk allows, with or without rewordings.
   The bar rests on a normal approximation, and on new readers acting independently. **A crash can
-  break this,** if it loses a rush of readers from an alert, or more of one headline's stays than
-  another's. So can readers who saw a headline before the trial began. REVIEWS.md has the figures.
+  break this,** if it loses a rush of readers from an alert, or is restored without `AfterCrash`.
+  So can readers who saw a headline before the trial began. REVIEWS.md has the figures.
 - That returning readers, and those from an alert, change no drop, share or verdict, except by
   helping a version to its minimum.
-- That a trial which keeps being restarted gives the very answers of one that never stops.
+- That a trial which keeps being restarted without `AfterCrash` gives the very answers of one that never stops.
 - That views which were recorded elsewhere after a save are refused, and so are the assignments of
   another restore. That's down to random ids: two runs of a million views each have about one chance
   in four billion of sharing one.

@@ -2,7 +2,7 @@
 import ./core/judging { share_of_risk }
 import ./core/lineup { is_in_trial, is_known, is_running, is_same_raffle }
 import ./core/views { Assignment, Report }
-import ./headlines { Choice, Problem, Trial }
+import ./headlines { Choice, Problem, Trial, weighs_as_before }
 
 pub type Call =
   | assign(List<u8>)
@@ -56,6 +56,7 @@ pub fn restart(edit trial: Trial, saved_at: Moment, seed: u64, now: Moment, is_a
   }
 
   trial = Trial.restore(trial.save(saved_at), seed, now, is_after_crash)
+  proof weighs_as_before(trial, old trial, is_after_crash)
 }
 
 // Assigns a reader, with the version of their alert if they've come from one.

@@ -35,6 +35,7 @@ pub spec fn Trial.carries_on_from(self, was: Trial, is_after_crash: Bool) -> Boo
   identical(@settings, was.settings)
     and lineup.are_alike(@versions, was.versions)
     and @views.clock == was.views.clock
+    and @views.closed.size == 0
     and @views.open.size == was.views.open.size
     and (every i, view in was.views.open.items() {
       @views.open.items()[i] == View { ..view, is_first: view.is_first and not is_after_crash }
@@ -47,6 +48,20 @@ pub spec fn Trial.carries_on_from(self, was: Trial, is_after_crash: Bool) -> Boo
     and identical(@rng, was.rng)
     and @deadline == was.deadline
     and @verdict == was.verdict
+}
+
+// A restore gives no view a weight that it didn't have.
+pub proof fn weighs_as_before(trial: Trial, was: Trial, is_after_crash: Bool) {
+  require trial.carries_on_from(was, is_after_crash)
+
+  claim every id: Int {
+    if trial.weighs(id) { was.weighs(id) and not is_after_crash }
+  }
+
+  prove every i, view in trial.views.history() {
+    earlier = was.views.history()[was.views.closed.size + i]
+    view.id == earlier.id and view.is_first == (earlier.is_first and not is_after_crash)
+  }
 }
 
 // Whether this is the id of the present run, or of one that it carries on from.
@@ -113,6 +128,7 @@ fn Trial.to_save(self, now: Moment) -> Save {
 
 // Makes a trial that carries on from a save, as if no time had passed since. The seed only chooses
 // its new ids: two restores of the same save with the same seed aren't told apart.
+// `is_after_crash` says that the save wasn't the trial's last act, so reports may have been lost.
 export fn Trial.restore(saved: [u8], seed: u64, now: Moment, is_after_crash: Bool = false) -> Trial
     fails Problem {
   claim if fails or envelope.unwrap(saved) is none { fails :bad_save }
@@ -125,7 +141,11 @@ export fn Trial.restore(saved: [u8], seed: u64, now: Moment, is_after_crash: Boo
 
   // A test may use one seed throughout, so the ids depend on the save too.
   var ids = random.new(seed ^ siphash.siphash(save.hash_key, contents))
-  Trial.from_save(save, edit ids, now) else fail :bad_save
+  var trial = Trial.from_save(save, edit ids, now) else fail :bad_save
+
+  // The headline whose stays are slower to come would have lost more of them.
+  if is_after_crash { trial.views.keep_open_from_weighing() }
+  trial
 }
 
 fn Trial.from_save(take save: Save, edit ids: random.Rng, now: Moment) -> Trial? {
@@ -133,6 +153,7 @@ fn Trial.from_save(take save: Save, edit ids: random.Rng, now: Moment) -> Trial?
     trial.is_saved_as(old save)
       and identical(trial.earlier_runs, old save.runs)
       and trial.clock_offset == now - old save.saved_at
+      and trial.views.closed.size == 0
       and trial.versions.all(version => version.tally.is_just_restored())
   }
 

@@ -60,7 +60,7 @@ test "a save that breaks a rule is refused, though its checksum is right" {
     else => save.views.clock += 2m
   }
 
-  expect Trial.restore(forge(save), 1, saved_at) fails :bad_save
+  expect Trial.restore(forge(save), 1, saved_at, is_after_crash: each(false, true)) fails :bad_save
 }
 
 // Puts a trial through each kind of call, and checks what its readers and editors would see.

@@ -29,7 +29,8 @@ pub data Assignment {
 pub data View {
   id: Int,
   assignment: Assignment,
-  // Whether it's a new reader's first view. No others are used to compare versions.
+  // Whether it's a new reader's first view. No others are used to compare versions, and one that
+  // was open at a crash no longer passes for one.
   is_first: Bool,
   // For a first view, the round in which its reader was first assigned.
   round: Int,
@@ -191,6 +192,20 @@ pub fn OpenViews.close_next(edit self) -> View? {
   if @clock - oldest.shown_at < @window { return none }
   @closed = proof_only(@closed + [oldest])
   @open.pop_front()
+}
+
+// The views that are open now will still take reports and be counted, but never be compared.
+pub fn OpenViews.keep_open_from_weighing(edit self) {
+  claim @open.size == old @open.size and @open_first_views() == 0
+  claim every i, was in old @open.items() { @open.items()[i] == View { ..was, is_first: false } }
+
+  for at in 0..@open.size {
+    invariant @open.size == old @open.size and every i, was in old @open.items() {
+      @open.items()[i] == View { ..was, is_first: was.is_first and i >= at }
+    }
+
+    @open[at].is_first = false
+  }
 }
 
 pub data SavedViews { clock: Moment, ids: List<Span>, open: List<View> }

@@ -191,3 +191,19 @@ func TestSaveFromJanuary2027(t *testing.T) {
 	clock.wait(time.Second)
 	expect(t, must(trial.Review()).Verdict, Draw)
 }
+
+func TestViewsThatWereWaitingAtACrashDoNotWeigh(t *testing.T) {
+	for afterCrash, review := range map[bool]Review{
+		false: {Dropped: []int{0, 2}, Verdict: Winner, Chosen: 1},
+		true:  {Verdict: Running, Chosen: -1},
+	} {
+		trial, clock := newTrial(t)
+		showToCrowd(trial, false, true, false)
+		restored := must(Restore(must(trial.Save()), RestoreOptions{AfterCrash: afterCrash, Clock: clock.now}))
+		defer restored.Close()
+		clock.wait(2 * time.Minute)
+		expect(t, must(restored.Review()), review)
+		views, _ := totals(restored)
+		expect(t, views, 3600)
+	}
+}

@@ -94,11 +94,12 @@ func New(headlines []string, settings Settings) (*Trial, error) {
 }
 
 // Restore makes a trial that carries on from a save, as if no time had passed since. It returns
-// ErrBadSave for any bytes but those that Save gave.
+// ErrBadSave for any bytes but those that Save gave. Set AfterCrash unless the save was the trial's
+// last act.
 func Restore(save []byte, options RestoreOptions) (*Trial, error) {
 	saved := C.headlines_Bytes{data: (*C.uint8_t)(unsafe.SliceData(save)), size: C.size_t(len(save))}
 	return start(options.Clock, options.Seed, func(s *C.state, seed C.uint64_t, result *C.headlines_TrialOrProblem) C.headlines_TryStatus {
-		return C.headlines_try_Trial_restore(&s.heap, saved, seed, startTime, false, result)
+		return C.headlines_try_Trial_restore(&s.heap, saved, seed, startTime, C.bool(options.AfterCrash), result)
 	})
 }
 

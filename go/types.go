@@ -53,12 +53,17 @@ type Settings struct {
 	Seed uint64
 }
 
-// RestoreOptions are for tests and simulations. A trial's settings are in its save.
+// RestoreOptions say how to restore a trial. Its settings are in its save.
 type RestoreOptions struct {
-	// With nil, the trial uses time.Now.
+	// Whether the trial ran on after the save, so that reports may have been lost. If so, the views
+	// that were waiting to be counted at the save play no part in comparing versions.
+	AfterCrash bool
+
+	// For tests and simulations. With nil, the trial uses time.Now.
 	Clock func() time.Time
-	// With 0, the trial picks a seed at random. It only chooses the new ids. Two restores of the same
-	// save with the same seed can't tell each other's assignments and views from their own.
+	// For tests and simulations. With 0, the trial picks a seed at random. It only chooses the new
+	// ids. Two restores of the same save with the same seed can't tell each other's assignments and
+	// views from their own.
 	Seed uint64
 }
 

@@ -15,6 +15,10 @@ fn check_lost_stays(edit checks: Checks) {
   checks.at_most(16, winners(run_trials(equal)), "lost stays, equal headlines, winners")
   better = run_trials(Page { ..equal, chances: [0.04, 0.05] })
   checks.at_least(195, wins(better, 1), "lost stays, a better headline, its wins")
+
+  // This shows that the page does mislead a trial that isn't told of the crash.
+  untold = run_trials(Page { ..equal, admits_crashes: false })
+  checks.at_least(120, wins(untold, 0), "lost stays, restored as usual, the quicker one's wins")
 }
 
 fn main() -> u8 {

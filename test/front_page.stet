@@ -34,6 +34,8 @@ pub data Page {
   // The share of visits that are assigned, but never scroll to the story.
   unseen_share: F64 = 0.0,
   crashes: List<Crash> = [],
+  // Whether the page service says, when it restores the trial, that it's after a crash.
+  admits_crashes: Bool = true,
   // The share of new readers who have seen the first headline once, in an alert.
   alerted_share: F64 = 0.0,
   // Whether the page service names that version at their first visit.
@@ -66,7 +68,7 @@ pub fn run_trial(page: Page, seed: u64) -> Outcome {
     if page.crashes.get(next_crash) is some(crash) {
       if second == crash.saved_at { save = trial.save(now) }
       if second == crash.saved_at + crash.lost_time {
-        trial = Trial.restore(save, seed, now)
+        trial = Trial.restore(save, seed, now, is_after_crash: page.admits_crashes)
         next_crash += 1
       }
     }

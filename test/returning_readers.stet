@@ -81,8 +81,9 @@ fn main() -> u8 {
   checks.at_least(195, wins(better_unseen, 1), "unseen visits, a better headline, its wins")
   checks.at_most(570, median_seconds(better_unseen), "unseen visits, median seconds")
 
+  // These come too often for a trial to learn anything if it's told of them.
   crashes = List.filled_by(60, i => Crash { saved_at: 100 + 120 * i, lost_time: 20 })
-  crashing = Page { ..equal, crashes }
+  crashing = Page { ..equal, crashes, admits_crashes: false }
   checks.at_most(16, winners(run_trials(crashing)), "crashes, equal headlines, winners")
   better_crashing = run_trials(Page { ..crashing, chances: [0.04, 0.06] })
   checks.at_least(195, wins(better_crashing, 1), "crashes, a better headline, its wins")

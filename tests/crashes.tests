@@ -1,0 +1,92 @@
+// Restores trials as after a crash.
+import /core/settings { Settings }
+import /headlines { Review, Trial }
+
+const start = Moment.epoch()
+const no_news = Review { dropped: [], verdict: :running }
+
+data Visit { reader: Text, headline: Text, view: Int }
+
+fn new_trial() -> Trial { Trial.new(["A", "B"], Settings {}, 1, start) }
+
+// 3,000 new readers each have one view, and those of the headline that's `liked` stay.
+fn show_to_crowd(edit trial: Trial, liked: Str, now: Moment) -> List<Visit> {
+  List.filled_by(3000, number => {
+    reader = "{number} at {now}"
+    choice = trial.assign(reader)
+    view = trial.record_view(choice.assignment, 1, now)
+    if choice.headline == liked { _ = trial.report(view, :stayed, now) }
+    Visit { reader, headline: choice.headline, view }
+  })
+}
+
+fn crashed(trial: Trial, now: Moment) -> Trial {
+  Trial.restore(trial.save(now), 1, now, is_after_crash: true)
+}
+
+fn shares(trial: Trial) -> List<F64> { trial.standings().map(standing => standing.share) }
+
+test "waiting views weigh after any other restore" {
+  var trial = new_trial()
+  _ = show_to_crowd(edit trial, "B", start)
+  trial = Trial.restore(trial.save(start), 1, start)
+  expect trial.review(start + 2m) == Review { dropped: [0], verdict: :winner(1) }
+}
+
+test "views that were waiting at a crash take reports and are counted, but only later ones weigh" {
+  var trial = new_trial()
+  visits = show_to_crowd(edit trial, "B", start)
+  trial = crashed(trial, start)
+  if each(false, true) { trial = Trial.restore(trial.save(start), 1, start) }
+
+  of_a = visits.first_where(visit => visit.headline == "A") else panic("about half are")
+  expect trial.report(of_a.view, :stayed, start) == :recorded
+  expect trial.review(start + 2m) == no_news
+  expect shares(trial) == [0.5, 0.5]
+  (a, b) = (trial.standings()[0].counts, trial.standings()[1].counts)
+  expect a.views + b.views == 3000 and a.successes == 1 and b.successes == b.views
+
+  for visit in visits {
+    choice = trial.assign(visit.reader)
+    expect choice.headline == visit.headline and choice.assignment.is_returning
+  }
+
+  _ = show_to_crowd(edit trial, "A", start + 2m)
+  expect trial.review(start + 4m) == Review { dropped: [1], verdict: :winner(0) }
+}
+
+test "views that had been counted before the save still weigh after a crash" {
+  var trial = new_trial()
+  visits = show_to_crowd(edit trial, "B", start)
+  _ = trial.record_view(trial.assign(visits[0].reader).assignment, 1, start + 3m)
+  trial = crashed(trial, start + 3m)
+  expect trial.review(start + 3m) == Review { dropped: [0], verdict: :winner(1) }
+}
+
+test "a view is still waiting if no call has come since its window passed" {
+  var trial = new_trial()
+  _ = show_to_crowd(edit trial, "B", start)
+  trial = crashed(trial, start + 3m)
+  expect trial.review(start + 3m) == no_news
+}
+
+test "a reader who had no view before the save is still new after a crash" {
+  var trial = new_trial()
+  ann = trial.assign("ann").assignment
+  trial = crashed(trial, start)
+  _ = trial.record_view(ann, 1, start)
+  _ = trial.review(start + 2m)
+  expect trial.versions[ann.version].tally.groups.values().sum(counts => counts.views) == 1
+}
+
+test "a trial that crashes in every report window learns nothing, and ends in a draw" {
+  var trial = Trial.new(["A", "B"], Settings { time_limit: 6m }, 1, start)
+  for minutes in [0, 2, 4] {
+    now = start + minutes * 1m
+    expect trial.review(now) == no_news
+    _ = show_to_crowd(edit trial, "B", now)
+    trial = crashed(trial, now + 1m)
+  }
+
+  expect trial.review(start + 6m) == Review { dropped: [], verdict: :draw(0) }
+}
