@@ -1,6 +1,23 @@
 // Runs 200 whole trials of each case, in which a crash loses what came after a save.
 import ./checks { Checks }
-import ./front_page { Crash, Page, run_trials, winners, wins }
+import ./front_page { Crash, Page, median_seconds, run_trials, winners, wins }
+
+fn check_lost_alert(edit checks: Checks) {
+  crash = Crash { saved_at: 60, rush: 500, is_rush_alerted: true }
+  equal = Page { chances: [0.04, 0.04], crashes: [crash] }
+  checks.at_most(16, winners(run_trials(equal)), "a lost alert, equal headlines, winners")
+  better = run_trials(Page { ..equal, chances: [0.06, 0.04] })
+  checks.at_least(195, wins(better, 0), "a lost alert, a better headline, its wins")
+  checks.at_most(10 * 60, median_seconds(better), "a lost alert, median seconds")
+}
+
+fn check_lost_rush(edit checks: Checks) {
+  equal = Page { chances: [0.04, 0.04], crashes: [Crash { saved_at: 300, rush: 2000 }] }
+  checks.at_most(16, winners(run_trials(equal)), "a lost rush, equal headlines, winners")
+  better = run_trials(Page { ..equal, chances: [0.05, 0.04] })
+  checks.at_least(190, wins(better, 0), "a lost rush, a better headline, its wins")
+  checks.at_most(25 * 60, median_seconds(better), "a lost rush, median seconds")
+}
 
 fn check_lost_stays(edit checks: Checks) {
   equal = Page {
@@ -23,6 +40,8 @@ fn check_lost_stays(edit checks: Checks) {
 
 fn main() -> u8 {
   var checks = Checks()
+  check_lost_alert(edit checks)
+  check_lost_rush(edit checks)
   check_lost_stays(edit checks)
   checks.exit_code()
 }

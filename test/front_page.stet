@@ -12,7 +12,13 @@ const longest_absence = 360  // This and the other Ints that are times are in se
 pub data Rewording { second: Int, version: Int, chance: F64 }
 
 // The trial crashes a while after it's saved, and is at once restored from that save.
-pub data Crash { saved_at: Int, lost_time: Int = 30 }
+pub data Crash {
+  saved_at: Int,
+  lost_time: Int = 30,
+  // How many more new readers come in each lost second, and whether they're from the alert.
+  rush: Int = 0,
+  is_rush_alerted: Bool = false,
+}
 
 pub data Page {
   // Each headline's chance of being read by someone who sees its words for the first time.
@@ -53,6 +59,11 @@ data Reader {
   alert: Int? = none,
 }
 
+// A reader who has seen the first headline once, in an alert.
+fn Page.alerted_reader(self, id: u64) -> Reader {
+  Reader { id, words: (0, 0), chance: @chances[0], alert: if @names_alerts { 0 } else { none } }
+}
+
 pub data Outcome { verdict: Verdict, seconds: Int }
 
 pub fn run_trial(page: Page, seed: u64) -> Outcome {
@@ -73,7 +84,8 @@ pub fn run_trial(page: Page, seed: u64) -> Outcome {
       }
     }
 
-    is_lost = page.crashes.get(next_crash) is some(crash) and second >= crash.saved_at
+    // There's one if this second will be lost.
+    lost_in = page.crashes[next_crash..].first_where(crash => second >= crash.saved_at)
 
     for view in stays.swap_remove(second) else [] {
       _ = trial.report(view, :stayed, now) catch problem {
@@ -93,15 +105,18 @@ pub fn run_trial(page: Page, seed: u64) -> Outcome {
     var readers = visitors.swap_remove(second) else []
     for _ in 0..page.new_readers_per_second {
       if page.is_prefetched { _ = trial.assign(next_id.le_bytes()) }
-      var reader = Reader { id: next_id }
-      if page.alerted_share > 0.0 and rng.chance(page.alerted_share) {
-        reader.words = (0, 0)
-        reader.chance = page.chances[0]
-        if page.names_alerts { reader.alert = 0 }
-      }
-
-      readers.push(reader)
+      is_alerted = page.alerted_share > 0.0 and rng.chance(page.alerted_share)
+      readers.push(if is_alerted { page.alerted_reader(next_id) } else { Reader { id: next_id } })
       next_id += 1
+    }
+
+    if lost_in is some(crash) {
+      for _ in 0..crash.rush {
+        readers.push(
+          if crash.is_rush_alerted { page.alerted_reader(next_id) } else { Reader { id: next_id } }
+        )
+        next_id += 1
+      }
     }
 
     for edit reader in readers {
@@ -136,7 +151,7 @@ pub fn run_trial(page: Page, seed: u64) -> Outcome {
 
     if second % 5 == 0 {
       verdict = trial.review(now).verdict
-      if verdict is not :running and not is_lost { return Outcome { verdict, seconds: second } }
+      if verdict is not :running and lost_in is none { return Outcome { verdict, seconds: second } }
     }
 
     second += 1
