@@ -1,10 +1,7 @@
 # Notes
 
 ## Open questions about the spec
-- **Should an alert move a reader who already has another headline?** The ticket on alerts says that
-  a reader gets the named version, but rule 1 says that they keep theirs, and the ticket doesn't
-  lift it. So for now they keep theirs while it's in the trial, and become a returning reader. That
-  includes a reader with no view yet, whose page may be on their screen already, or be shown later.
+None.
 
 ## Rules that must always hold
 1. A returning reader sees the same headline for as long as it stays in the trial.
@@ -31,7 +28,8 @@
 18. After a restore from a crash, no view that was waiting to be counted at the save ever weighs.
 
 All of these hold across a save and its restore. What happened after the save is lost, so to the
-restored trial it never happened.
+restored trial it never happened. Rule 7 holds through a crash if the page service says that there
+was one, and on every visit names the version that the reader last saw.
 
 ## Other rules
 - A report that a reader left or stayed also counts as their click. If reports on one view
@@ -44,7 +42,8 @@ restored trial it never happened.
   and all the reader's later ones are a returning reader's. Their views count in the standings and
   toward the minimum, and a first view from before the alert still weighs.
 - Such a reader gets the named version in its present words, unless they already have a version
-  that's still in the trial. If the named one has been dropped, they're shared among the rest.
+  that's still in the trial, even one that they've had no view of. If the named one has been
+  dropped, they're shared among the rest.
 - Once there's a verdict, a reader is assigned as if no version had been named.
 - Naming a version that the trial never had is refused as unknown, even after the verdict, and
   changes nothing. An empty reader's id is reported first.

@@ -26,8 +26,16 @@ if err != nil {
 defer trial.Close()
 
 // On every visit, even a reload (each call also returns an error to check):
-assignment, err := trial.Assign(readerID)           // Show assignment.Headline.
-view, err := trial.RecordView(assignment, position) // Once, when the reader sees it.
+var assignment headlines.Assignment
+if cookie.HasSeen { // In an alert or on the page.
+	assignment, err = trial.AssignFromAlert(readerID, cookie.Version)
+} else {
+	assignment, err = trial.Assign(readerID)
+}
+
+// Show assignment.Headline. Then once, when the reader sees it:
+view, err := trial.RecordView(assignment, position)
+cookie.HasSeen, cookie.Version = true, assignment.Version // Even if the view was refused.
 
 // As reports arrive, in any order and any number of times:
 receipt, err := trial.ReportClick(view)
@@ -49,7 +57,7 @@ standings, err := trial.Standings()
   restores of one save with the same fixed `Seed`. Leave `Seed` at 0 outside tests.
 - Report a stay as soon as the reader has stayed long enough. If you wait until they leave, the
   longest reads miss the report window, and count against their headline.
-- Call `Assign` whenever you build a page, even for a prefetch. A reader stays new, and gets the
+- Assign the reader whenever you build a page, even for a prefetch. A reader stays new, and gets the
   same assignment, until a view of theirs is recorded, they come from an alert, their version is
   reworded or dropped, or there's a verdict.
 - `New` and `Reword` return `ErrTwinHeadline` if two versions in the trial would have the same
@@ -66,23 +74,24 @@ standings, err := trial.Standings()
 | `DrawMargin` | 0.1 | It's a draw once the versions' odds of success are shown to be within 10% |
 | `TimeLimit` | 1 hour | It's also a draw after this long, once every version has had its minimum |
 
-## Alerts and newsletters
-```go
-// In place of Assign, for a reader who has seen version 1 in a push alert or a newsletter:
-assignment, err := trial.AssignFromAlert(readerID, 1)
-```
+## Naming the version that a reader last saw
+**On every visit, even a prefetch, name the version that the reader last saw, in an alert or on the
+page.** Keep it with the reader, as in a cookie for each trial, and pass it to `AssignFromAlert` in
+place of calling `Assign`. A newsletter counts as an alert. **Don't name an assignment that they
+never saw,** or the trial will learn nothing from them.
 
-**Name the version whenever you know that a reader has seen it away from the page,** and do so in
-their first assignment, even for a prefetch. Once is enough, and naming it again does no harm. Any
-who aren't named pass for new readers, and make the alert's headline look worse than it is.
+A trial doesn't know who has seen an alert, or whom it has lost in a crash. Any who aren't named
+pass for new readers, and make the headline that they saw look worse than it is. "How well it does"
+has what that costs. In the rest of this page, a reader *comes from an alert* whenever a version is
+named for them.
 
 - The reader gets that version, in its present words. If it has been dropped, they're shared among
   the rest.
 - **A reader who already has a version keeps it** while it's in the trial, even if they've had no
   view of it. So an alert never changes a headline that may be on their screen.
 - Either way, they're a returning reader from then on. Their views count in the standings and toward
-  the minimum, but none that's recorded later weighs, even with an earlier assignment. So a trial
-  learns nothing from them, and needs other readers to find a winner.
+  the minimum, but none that's recorded later weighs, even with an earlier assignment. So record a
+  view on the page before you name its version. A trial needs new readers to find a winner.
 - Once there's a verdict, it's the same as `Assign`. But a version that the trial never had always
   gets `ErrUnknownVersion`, and changes nothing.
 
@@ -108,8 +117,9 @@ window and no time limit.
   nothing.** Views that were counted before the save, and first views after the restore, weigh as
   usual.
 - **A crash loses all that came after the last save:** views, reports, rewordings, drops and even a
-  verdict. Readers who were first met then are new again, and may get another headline, even if they
-  came from an alert. **Save after each rewording, drop and verdict** to keep those from being lost.
+  verdict. Readers who first saw the story then are new again, and may get another headline, unless
+  you name the version that they saw. **Save after each rewording, drop and verdict** to keep those
+  from being lost.
 - Pages from that lost time still report. A report on one of their views gets `ErrUnknownView`, and
   an assignment whose new reader's number or wording was first given then gets `ErrOtherTrial`.
   Their other assignments may be taken or refused. Throw away what's refused.
@@ -180,9 +190,22 @@ halves at each further sight. Each row is 200 trials with the default settings.
 | The same, with 4% and 4% | 4 had a winner |
 | The same, if the alert's version isn't named | The other headline wrongly won 170 |
 
-In test/crashes.stet, a crash loses 30 seconds of a page with 500 new readers a second, whose stays
-take 15 seconds with one headline and 25 with the other. With `AfterCrash`, two headlines of 4% had
-3 winners in 200 trials, and 5% beat 4% in all 200. Without it, the quicker one wrongly won 151.
+In test/crashes.stet, a crash loses a 30-second rush on that page, and the trial is restored with
+`AfterCrash`. It's either 500 readers a second from an alert of the first headline, after a save at
+1 minute, or 2,000 new readers a second, after a save at 5 minutes. If the version that each reader
+last saw is named, a lost rush only delays a winner: with no rush or crash, 6% typically beats 4% in
+5 minutes, and 5% does in 14.
+
+| Lost rush | Headlines | Named on every visit | Only an alert is named, once |
+|-|-|-|-|
+| From an alert | 4% and 4% | 4 had a winner | The second wrongly won all 200 |
+| From an alert | 6% and 4% | The better won all 200, typically in 6.6 minutes | The better won 182, and a trial typically took 22 minutes |
+| New readers | 4% and 4% | 3 had a winner | 87 had a winner |
+| New readers | 5% and 4% | The better won all 200, typically in 17 minutes | The better won 170, and a trial typically took 43 minutes |
+
+It also crashes a page with 500 new readers a second, whose stays take 15 seconds with one headline
+and 25 with the other. With `AfterCrash`, two headlines of 4% had 3 winners in 200 trials, and 5%
+beat 4% in all 200. Without it, the quicker of two equal headlines wrongly won 151.
 
 On the page in tests/newsroom.tests, where the story fades and moves, at 100 views a second, a
 headline with twice its rivals' successes typically won in 3 minutes, and one with 25% more in 9.
@@ -296,8 +319,9 @@ comparing two versions doesn't stop the call, as it would if one round had billi
   simulated.
 - That equal headlines get a winner no more often than the risk allows, with or without rewordings.
   The bar rests on a normal approximation, and on new readers acting independently. **A crash can
-  break this,** if it loses a rush of readers from an alert, or is restored without `AfterCrash`.
-  So can readers who saw a headline before the trial began. REVIEWS.md has the figures.
+  break this,** unless the page service sets `AfterCrash` and names the version that each reader
+  last saw. So can readers who saw a headline before the trial began. REVIEWS.md has the figures.
+- That no crash makes a reader new again, if the page service names the version that they last saw.
 - That returning readers, and those from an alert, change no drop, share or verdict, except by
   helping a version to its minimum.
 - That a trial which keeps being restarted without `AfterCrash` gives the very answers of one that never stops.

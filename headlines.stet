@@ -402,7 +402,7 @@ export fn Trial.assign(edit self, reader: [u8]) -> Choice fails Problem {
   @choice(version, is_returning, newcomer: @awaits_view.size)
 }
 
-// Chooses the headline for a reader who has seen `version` in an alert or a newsletter. They get
+// Chooses the headline for a reader who last saw `version`, in an alert or on the page. They get
 // that version, unless they already have one that's still in the trial, and are a returning reader
 // from now on. Once there's a verdict, they're assigned like anyone else.
 export fn Trial.assign_from_alert(edit self, reader: [u8], version: Int) -> Choice fails Problem {

@@ -169,9 +169,10 @@ func (t *Trial) Assign(reader string) (assignment Assignment, err error) {
 	return assignment, err
 }
 
-// AssignFromAlert is Assign for a reader who has seen the given version in an alert or a
-// newsletter. They get that version, unless they already have one that's still in the trial, and
-// are a returning reader from now on. Once there's a verdict, they're assigned like anyone else.
+// AssignFromAlert is Assign for a reader who last saw the given version, in an alert or on the page.
+// Call it on every visit of theirs, since a crash can make the trial forget them. They get that
+// version, unless they already have one that's still in the trial, and are a returning reader from
+// now on. Once there's a verdict, they're assigned like anyone else.
 func (t *Trial) AssignFromAlert(reader string, version int) (assignment Assignment, err error) {
 	err = t.use(func(s *C.state) error {
 		var result C.headlines_ChoiceOrProblem

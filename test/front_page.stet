@@ -20,6 +20,9 @@ pub data Crash {
   is_rush_alerted: Bool = false,
 }
 
+// Which versions the page service names. README.md asks for the one that the reader last saw.
+pub type Naming = nothing | alerts_once | last_seen
+
 pub data Page {
   // Each headline's chance of being read by someone who sees its words for the first time.
   chances: List<F64>,
@@ -44,8 +47,7 @@ pub data Page {
   admits_crashes: Bool = true,
   // The share of new readers who have seen the first headline once, in an alert.
   alerted_share: F64 = 0.0,
-  // Whether the page service names that version at their first visit.
-  names_alerts: Bool = true,
+  naming: Naming = :alerts_once,
 }
 
 // `words` is the version and revision that they last saw, and `chance` is for their next sight.
@@ -56,12 +58,17 @@ data Reader {
   has_read: Bool = false,
   kept: Assignment? = none,
   // The version to name at their next visit.
-  alert: Int? = none,
+  named: Int? = none,
 }
 
 // A reader who has seen the first headline once, in an alert.
 fn Page.alerted_reader(self, id: u64) -> Reader {
-  Reader { id, words: (0, 0), chance: @chances[0], alert: if @names_alerts { 0 } else { none } }
+  Reader {
+    id,
+    words: (0, 0),
+    chance: @chances[0],
+    named: if @naming is :nothing { none } else { 0 },
+  }
 }
 
 pub data Outcome { verdict: Verdict, seconds: Int }
@@ -120,12 +127,13 @@ pub fn run_trial(page: Page, seed: u64) -> Outcome {
     }
 
     for edit reader in readers {
-      assignment = if reader.alert.take() is some(version) {
+      assignment = if reader.named is some(version) {
         trial.assign_from_alert(reader.id.le_bytes(), version).assignment
       } else {
         reader.kept else trial.assign(reader.id.le_bytes()).assignment
       }
 
+      if page.naming is :alerts_once { reader.named = none }
       if page.keeps_assignments { reader.kept = assignment }
       is_unseen = page.unseen_share > 0.0 and rng.chance(page.unseen_share)
       if not is_unseen {
@@ -138,6 +146,7 @@ pub fn run_trial(page: Page, seed: u64) -> Outcome {
         }
 
         reader.words = words
+        if page.naming is :last_seen { reader.named = assignment.version }
         if not reader.has_read and rng.chance(reader.chance) {
           reader.has_read = true
           stays.get_or_insert(second + page.stay_delays[assignment.version], []).push(view)

@@ -96,7 +96,7 @@ fn main() -> u8 {
   checks.at_most(570, median_seconds(better_alerted), "an alert, median seconds")
 
   // This shows that the page does mislead a trial that isn't told of the alert.
-  unnamed = run_trials(Page { ..alerted, names_alerts: false })
+  unnamed = run_trials(Page { ..alerted, naming: :nothing })
   checks.at_least(150, wins(unnamed, 1), "an alert that isn't named, the other headline's wins")
 
   rewordings =

@@ -15,33 +15,27 @@ type Step =
   | crash
 
 type Reader {
-  // The version that the page service names at their next visit.
+  // The version that they last saw, which the page service names at every visit.
   cookie: Int? = none,
-  has_seen_story: Bool = false,
   // The headline that they last saw, if that was on the page.
   on_page: Text? = none,
 }
 
-fn Reader.assign(edit self, edit trial: Trial, id: Str) -> Choice {
-  if @cookie.take() is some(version) {
-    trial.assign_from_alert(id, version)
-  } else {
-    trial.assign(id)
-  }
+fn Reader.assign(self, edit trial: Trial, id: Str) -> Choice {
+  if @cookie is some(version) { trial.assign_from_alert(id, version) } else { trial.assign(id) }
 }
 
 fn Reader.visit(edit self, edit trial: Trial, id: Str) {
   choice = @assign(edit trial, id)
   _ = trial.record_view(choice.assignment, 1, now)
-  expect choice.assignment.is_returning == @has_seen_story
+  expect choice.assignment.is_returning == (@cookie is not none)
   expect @on_page is none or @on_page == choice.headline
-  @has_seen_story = true
+  @cookie = choice.assignment.version
   @on_page = choice.headline
 }
 
 fn Reader.see_alert(edit self, version: Int) {
   @cookie = version
-  @has_seen_story = true
   @on_page = none
 }
 

@@ -45,6 +45,7 @@ func main() {
 
 	announce := func(news string) { fmt.Printf("%2d:%02d  %s\n", second/60, second%60, news) }
 	onTheirWay := map[int][]reading{}
+	lastSeen := map[string]int{} // A real page service would keep each reader's version in a cookie.
 	position := 1
 
 	for ; ; second++ {
@@ -67,8 +68,15 @@ func main() {
 		}
 
 		for range viewsPerSecond {
-			assignment := must(trial.Assign(strconv.Itoa(rng.IntN(100_000))))
+			reader := strconv.Itoa(rng.IntN(100_000))
+			var assignment headlines.Assignment
+			if version, hasSeen := lastSeen[reader]; hasSeen {
+				assignment = must(trial.AssignFromAlert(reader, version))
+			} else {
+				assignment = must(trial.Assign(reader))
+			}
 			view := must(trial.RecordView(assignment, position))
+			lastSeen[reader] = assignment.Version
 			if shown := drafts[assignment.Version]; rng.Float64() < shown.click/float64(position) {
 				must(trial.ReportClick(view))
 				arrival := second + 20 + rng.IntN(90)
