@@ -207,3 +207,23 @@ func TestViewsThatWereWaitingAtACrashDoNotWeigh(t *testing.T) {
 		expect(t, views, 3600)
 	}
 }
+
+// Never write these files again either. Their trial's 3,000 readers saw "A" or "B", "A" was reworded
+// into "X", and the same readers came back. An hour later, that release called a draw for "X".
+func TestSavesFromAroundADrawInJanuary2027(t *testing.T) {
+	clock := &fakeClock{}
+	before := restore(t, must(os.ReadFile("testdata/2027-01-before-draw.save")), clock)
+	expect(t, must(before.Review()), Review{Verdict: Draw, Chosen: 1})
+	expect(t, must(before.Assign("new")).Headline, "B")
+
+	for _, afterCrash := range []bool{false, true} {
+		save := must(os.ReadFile("testdata/2027-01-after-draw.save"))
+		for range 2 {
+			after := must(Restore(save, RestoreOptions{AfterCrash: afterCrash, Clock: clock.now}))
+			defer after.Close()
+			expect(t, must(after.Review()), Review{Verdict: Draw, Chosen: 0})
+			expect(t, must(after.Assign("new")).Headline, "X")
+			save = must(after.Save())
+		}
+	}
+}
