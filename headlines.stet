@@ -657,6 +657,21 @@ export fn Trial.review(edit self, now: Moment) -> Review {
       == (judging.all_had_minimum(@versions, @settings)
         and (@views.clock >= @deadline or judging.are_level(@versions, @settings)))
 
+  claim if not (old self).is_over() and @verdict is :draw(chosen) {
+    judging.gets_draw(@versions, chosen)
+  }
+
+  // Readers aren't sent to an untried rewording, when words that were tried have done as well.
+  claim if not (old self).is_over() and @verdict is :draw(chosen) {
+    @versions[chosen].revision == 0
+      or lineup.is_tried(@versions[chosen])
+      or every rival in @versions {
+        rival.is_dropped
+          or rival.earned_weight < @versions[chosen].earned_weight
+          or not lineup.is_tried(rival)
+      }
+  }
+
   // No loser is left in the trial.
   claim (old self).is_over() or judging.has_no_loser(@versions, @settings)
 

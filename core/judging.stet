@@ -2,6 +2,7 @@
 import ./evidence { compare, is_ever_behind, lead_over, share_a_position }
 import ./lineup { Version, Weight, is_in_trial, max_weight, min_weight }
 import ./settings { Settings }
+import ./tally { views_in }
 
 // A winner or a draw holds the version that new readers get from then on.
 pub type Verdict = running | winner(Int) | draw(Int)
@@ -213,6 +214,30 @@ pub spec fn is_leader(versions: [Version], leader: Int) -> Bool {
   }
 }
 
+// It's in the trial, and no version there has earned a greater weight.
+pub spec fn is_in_lead(versions: [Version], index: Int) -> Bool {
+  is_in_trial(versions, index) and every version in versions {
+    version.is_dropped or version.earned_weight <= versions[index].earned_weight
+  }
+}
+
+// It has been reworded, and its present words have had fewer views that weigh than a leader's.
+spec fn is_passed_over(versions: [Version], index: Int) -> Bool {
+  version = versions.get(index) else return false
+  version.revision > 0 and any other, rival in versions {
+    is_in_lead(versions, other) and views_in(rival.tally.groups) > views_in(version.tally.groups)
+  }
+}
+
+// It's the first listed of the leaders that aren't passed over.
+pub spec fn gets_draw(versions: [Version], chosen: Int) -> Bool {
+  is_in_lead(versions, chosen)
+    and not is_passed_over(versions, chosen)
+    and every index in 0..chosen {
+      not is_in_lead(versions, index) or is_passed_over(versions, index)
+    }
+}
+
 pub spec fn is_last_left(versions: [Version], last: Int) -> Bool {
   every index: Int { is_in_trial(versions, index) == (index == last) }
 }
@@ -230,6 +255,7 @@ pub spec fn is_sound(verdict: Verdict, versions: [Version], settings: Settings) 
 
 pub fn verdict(versions: [Version], settings: Settings, is_out_of_time: Bool) -> Verdict {
   claim is_sound(result, versions, settings)
+  claim if result is :draw(chosen) { gets_draw(versions, chosen) }
   claim (result is not :running)
     == (all_had_minimum(versions, settings) and (is_out_of_time or are_level(versions, settings)))
 

@@ -52,6 +52,9 @@ pub spec fn is_fresh(version: Version) -> Bool {
     and version.earned_weight == even_weight
 }
 
+// Whether any view of a version's present words has weighed.
+pub spec fn is_tried(version: Version) -> Bool { tally.views_in(version.tally.groups) > 0 }
+
 pub fn is_in_trial(versions: [Version], index: Int) -> Bool {
   0 <= index < versions.size and not versions[index].is_dropped
 }
