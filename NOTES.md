@@ -26,6 +26,7 @@ None.
     versions.
 17. A restored trial knows the readers who came from an alert as the saved one did.
 18. After a restore from a crash, no view that was waiting to be counted at the save ever weighs.
+19. Earlier releases' saves still open, and a verdict in one never changes.
 
 All of these hold across a save and its restore. What happened after the save is lost, so to the
 restored trial it never happened. Rule 7 holds through a crash if the page service says that there
@@ -63,7 +64,9 @@ was one, and on every visit names the version that the reader last saw.
 - A dropped version can't be reworded, and nor can any once there's a verdict.
 - A trial with too few views runs on past its time limit, so a quiet story may never get a verdict.
 - After a draw, returning readers keep their headline, and new ones get the leader.
-- A draw between versions that are level goes to the one that editors listed first.
+- Among versions that are level in the lead, a draw passes over any reworded one whose present words
+  have had fewer views that weigh than another of them has, and goes to the first listed of the
+  rest. Views that are still waiting to be counted don't come into that.
 - Views are still counted after the verdict, but new readers are no longer remembered.
 - A trial needs two or more headlines. None may be just whitespace, zero-width characters and
   control characters (U+0000 to U+001F, and U+007F to U+009F). Any other is kept exactly as given.
@@ -83,4 +86,4 @@ was one, and on every visit names the version that the reader last saw.
   that it then met have no number, so their views are refused for that until the restored one has a
   verdict too.
 - No bytes may stop the library, take memory out of proportion to their size, or give a trial that
-  breaks a rule. Later releases go on reading today's saves.
+  breaks a rule.

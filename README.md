@@ -159,6 +159,11 @@ Cochran-Mantel-Haenszel test. The bar for dropping a version allows for looking 
 Each rewording gives luck another try, so the tries share the risk: two versions are judged at three
 quarters of it at first, and at 1/(4n(n+1)) of it once they've had n rewordings between them.
 
+A draw goes to the version that's in the lead. Among several that are level, it passes over any
+reworded one whose present words have had fewer views that weigh than another of them has, and goes
+to the first listed of the rest. **A draw at the time limit doesn't show that the headlines are
+close.** It only says that the trial didn't find out in time.
+
 That leaves two limits:
 - One reader's reloading can't sway a comparison, but **a crowd of made-up readers can,** since each
   new id is a new reader. The page service has to keep those out.
@@ -308,8 +313,10 @@ comparing two versions doesn't stop the call, as it would if one round had billi
 - When only one version is left, it wins in that same review. Otherwise a review calls a draw
   exactly when all that are left have had their minimum, and either the time limit has passed or
   they're shown to be close.
-- A draw goes to the version that has earned the greatest weight, or to the first listed in a tie.
-  What counts as close, and the weight that a version earns, are only tested.
+- A draw goes to the version that has earned the greatest weight. In a tie it goes to the first
+  listed, passing over any rewording that has had fewer counted views that weigh than another in the
+  tie. So a rewording with none never gets it over a level version that has some. What counts as
+  close, and the weight that a version earns, are only tested.
 - A dropped version never comes back, each drop is announced once, and a verdict never changes.
 
 ## What's only tested
@@ -330,7 +337,7 @@ comparing two versions doesn't stop the call, as it would if one round had billi
   in four billion of sharing one.
 - That a save which is cut short or added to is refused, and that none has a reader's id. A 64-bit
   checksum guards against other damage. That a forged save can't stop a later call, and that
-  January 2027's save is still read, are tested too. The memory that a forged save takes was only
+  January 2027's saves are still read, are tested too. The memory that a forged save takes was only
   measured.
 - Which settings are refused, which error a refused headline gets, and that different ids hash
   differently.

@@ -205,17 +205,8 @@ pub spec fn are_level(versions: [Version], settings: Settings) -> Bool {
   }
 }
 
-// No version in the trial has earned a greater weight, and none that's listed earlier as much.
-pub spec fn is_leader(versions: [Version], leader: Int) -> Bool {
-  is_in_trial(versions, leader) and every index, version in versions {
-    version.is_dropped
-      or version.earned_weight < versions[leader].earned_weight
-      or (version.earned_weight == versions[leader].earned_weight and index >= leader)
-  }
-}
-
 // It's in the trial, and no version there has earned a greater weight.
-pub spec fn is_in_lead(versions: [Version], index: Int) -> Bool {
+spec fn is_in_lead(versions: [Version], index: Int) -> Bool {
   is_in_trial(versions, index) and every version in versions {
     version.is_dropped or version.earned_weight <= versions[index].earned_weight
   }
@@ -238,6 +229,14 @@ pub spec fn gets_draw(versions: [Version], chosen: Int) -> Bool {
     }
 }
 
+// What stays true of the version that got a draw. Views that were waiting are still counted after
+// it, and an earlier release's save may have a draw that passed nobody over.
+spec fn fits_draw(versions: [Version], chosen: Int) -> Bool {
+  is_in_lead(versions, chosen) and every index in 0..chosen {
+    not is_in_lead(versions, index) or versions[index].revision > 0
+  }
+}
+
 pub spec fn is_last_left(versions: [Version], last: Int) -> Bool {
   every index: Int { is_in_trial(versions, index) == (index == last) }
 }
@@ -247,7 +246,7 @@ pub spec fn is_sound(verdict: Verdict, versions: [Version], settings: Settings) 
   match verdict {
     :running => true
     :draw(leader) => all_had_minimum(versions, settings)
-      and is_leader(versions, leader)
+      and fits_draw(versions, leader)
       and has_rival(versions, leader)
     :winner(winner) => all_had_minimum(versions, settings) and is_last_left(versions, winner)
   }
@@ -289,27 +288,53 @@ pub fn could_have_reached(reached: Verdict, versions: [Version], settings: Setti
     and versions.all(
       version => not version.is_dropped or version.tally.total.views >= settings.min_views
     )
-    and if reached is :running {
-      has_rival(versions, first_left)
-    } else {
-      reached == verdict(versions, settings, is_out_of_time: true)
+    and match reached {
+      :running => has_rival(versions, first_left)
+      :winner(_) => reached == verdict(versions, settings, is_out_of_time: true)
+      :draw(chosen) => verdict(versions, settings, is_out_of_time: true) is :draw(_)
+        and could_have_got_draw(versions, chosen)
     }
 }
 
-// Returns the version that has earned the greatest weight, or in a tie the first listed.
-fn find_leader(versions: [Version]) -> Int {
-  claim is_leader(versions, result)
+fn could_have_got_draw(versions: [Version], chosen: Int) -> Bool {
+  claim result == fits_draw(versions, chosen)
 
-  var leader =
+  if not is_in_trial(versions, chosen) { return false }
+  lead = versions[chosen].earned_weight
+  versions.all(version => version.is_dropped or version.earned_weight <= lead)
+    and not versions[..chosen].any(version => is_original_at(version, lead))
+}
+
+// Whether a version is in the trial with the words that it began with, and has earned this weight.
+fn is_original_at(version: Version, weight: Weight) -> Bool {
+  not version.is_dropped and version.revision == 0 and version.earned_weight == weight
+}
+
+// Returns the version that has earned the greatest weight. In a tie it's the first listed, but for
+// any rewording that has been tried less than another of them, and may only be level for that.
+fn find_leader(versions: [Version]) -> Int {
+  claim gets_draw(versions, result)
+
+  var most_tried =
     versions.find_where(version => not version.is_dropped) else panic("one is always left")
   for index, version in versions {
-    if not version.is_dropped and version.earned_weight > versions[leader].earned_weight {
-      leader = index
+    invariant is_in_trial(versions, most_tried)
+    invariant every done in versions[..index] {
+      done.is_dropped or rank(done) <= rank(versions[most_tried])
     }
+
+    invariant every earlier in versions[..most_tried] {
+      earlier.is_dropped or rank(earlier) < rank(versions[most_tried])
+    }
+
+    if not version.is_dropped and rank(version) > rank(versions[most_tried]) { most_tried = index }
   }
 
-  leader
+  lead = versions[most_tried].earned_weight
+  versions[..most_tried].find_where(version => is_original_at(version, lead)) else most_tried
 }
+
+fn rank(version: Version) -> (Int, i128) { (version.earned_weight, version.tally.first_views()) }
 
 fn has_rival(versions: [Version], index: Int) -> Bool {
   any other, rival in versions { other != index and not rival.is_dropped }

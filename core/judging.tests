@@ -115,3 +115,28 @@ test "out of time, it's a draw in favor of the leader, but only once each has ha
   expect verdict(versions, defaults, is_out_of_time: true)
     == if views == 1000 { :draw(1) } else { :running }
 }
+
+// Its views are in a position of its own, so it's level with any other.
+fn tried(position: Int, first_views: Int, revision: Size) -> Version {
+  Version { ..version([(position, first_views, 0)]), revision }
+}
+
+test "a rewording is only passed over for a leader that has had more views that weigh" {
+  (most, some_views) = (tried(1, 3000, 1), tried(2, 2000, 1))
+  (versions, chosen): (List<Version>, Int) = each(
+    ([some_views, most], 1),
+    ([some_views, tried(3, 2000, 0)], 0),
+    ([some_views, tried(3, 1000, 0), most], 1),
+    ([some_views, Version { ..most, is_dropped: true }, tried(3, 1000, 0)], 0),
+    ([some_views, Version { ..most, earned_weight: 599 }], 0),
+  )
+
+  expect verdict(versions, defaults, is_out_of_time: true) == :draw(chosen)
+}
+
+test "a saved draw is for a leader, and can only have passed over rewordings" {
+  behind = Version { ..tried(1, 1000, 0), earned_weight: 599 }
+  versions = [behind, tried(2, 1000, 1), tried(3, 2000, 0), tried(4, 3000, 0)]
+  chosen = each(-1..5)
+  expect could_have_reached(:draw(chosen), versions, defaults) == (chosen is 1 | 2)
+}

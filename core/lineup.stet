@@ -291,7 +291,7 @@ pub fn has_at_most(versions: [Version], views: Int, first_views: Int) -> Bool {
     invariant 0 <= views_left == views - views_in(versions[..at])
     invariant 0 <= first_views_left == first_views - first_views_in(versions[..at])
 
-    first = version.tally.groups.values().sum(counts => i128(counts.views))
+    first = version.tally.first_views()
     if version.tally.total.views > views_left or first > first_views_left { return false }
     views_left -= version.tally.total.views
     first_views_left -= Int(first)

@@ -48,6 +48,13 @@ pub fn Tally.new() -> Tally { Tally {} }
 
 pub fn Tally.counts_in(self, group: Group) -> Counts { @groups.get(group) else Counts {} }
 
+// How many of the counted views weigh.
+pub fn Tally.first_views(self) -> i128 {
+  claim result == views_in(@groups)
+
+  @groups.values().sum(counts => i128(counts.views))
+}
+
 pub fn Tally.add(edit self, view: View) {
   proved require view.clicked or not view.stayed
 

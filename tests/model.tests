@@ -172,6 +172,20 @@ fn Model.reword(edit self, edit trial: Trial, version: Int) {
   }
 }
 
+fn Model.views_that_weigh(self, version: Int) -> Int {
+  @closed_views(version).count(view => view.weighs)
+}
+
+// The version that a draw should go to, given the weights that the trial says they've earned.
+fn Model.draw_for(self, earned: [Int]) -> Int? {
+  left = [0, 1, 2].filter(version => not @dropped.has(version))
+  level = left.filter(version => left.all(rival => earned[rival] <= earned[version]))
+  level.first_where(version => {
+    is_reworded = @headlines[version].ends_with("!")
+    not (is_reworded and level.any(rival => @views_that_weigh(rival) > @views_that_weigh(version)))
+  })
+}
+
 fn Model.review(edit self, edit trial: Trial) {
   review = trial.review(@tell_time())
   for loser in review.dropped {
@@ -190,6 +204,8 @@ fn Model.review(edit self, edit trial: Trial) {
   if review.verdict is :winner(version) | :draw(version) { expect not @dropped.has(version) }
   if @verdict is not :running {
     expect review.verdict == @verdict and review.dropped.is_empty()
+  } else if review.verdict is :draw(version) {
+    expect version == @draw_for(trial.versions.map(each => Int(each.earned_weight)))
   }
 
   @verdict = review.verdict
@@ -247,7 +263,7 @@ fn run(steps: [Step], seed: u64) -> Verdict {
       expect standing.is_dropped == model.dropped.has(version)
       if not standing.is_dropped {
         expect trial.versions[version].tally.groups.values().sum(counts => counts.views)
-          == model.closed_views(version).count(view => view.weighs)
+          == model.views_that_weigh(version)
       }
     }
 
@@ -267,4 +283,10 @@ test "the log's checks are reached by a winner and by a draw" {
     == :winner(1)
   expect run([:crowd(0, 0), :crowd(0, 1), :crowd(0, 2), :wait(2), :wait(2), :wait(2), :review], 1)
     is :draw(_)
+}
+
+test "the log's checks are reached by a draw that passes over a rewording" {
+  level: List<Step> = [:crowd(0, 0), :crowd(1, 1), :crowd(2, 2), :restart(true), :reword(0)]
+  untried: List<Step> = [:crowd(0, 0), :crowd(0, 0), :restart(true), :visit(0, 0), :visit(1, 1)]
+  expect run(level + untried + [:wait(2), :wait(2), :wait(2), :review], 1) is :draw(1 | 2)
 }
