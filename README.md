@@ -15,8 +15,9 @@ go test ./...
 ```
 
 To use it from your own module, add `require headlines v0.0.0` and `replace headlines => PATH/go`
-to its go.mod. Keep one `Trial` for each story. Any goroutine may call it. A trial lives in one
-process's memory, and `Save` and `Restore` carry it to the next.
+to its go.mod. If you vendor your modules, run `go mod vendor` after each build of the library. Keep
+one `Trial` for each story. Any goroutine may call it. A trial lives in one process's memory, and
+`Save` and `Restore` carry it to the next.
 
 ```go
 trial, err := headlines.New([]string{"Lead in school water", "Is your tap safe?"}, headlines.DefaultSettings())
@@ -341,7 +342,7 @@ comparing two versions doesn't stop the call, as it would if one round had billi
   measured.
 - Which settings are refused, which error a refused headline gets, and that different ids hash
   differently.
-- The Go package, including its lock and its clock.
+- The Go package, including its lock, its clock and a build from a vendored copy.
 
 Six of the library's own assumptions are checked as it runs, such as that no round has billions of
 new readers, and so are overflows of its counters. If one failed, or memory ran out, Go would get

@@ -10,7 +10,7 @@ import "C"
 
 import (
 	"bytes"
-	_ "embed"
+	"embed"
 	"fmt"
 	"math/rand/v2"
 	"runtime"
@@ -20,10 +20,11 @@ import (
 	"unsafe"
 )
 
-// Go's cache ignores an archive in LDFLAGS, so this makes it notice when the library is rebuilt.
+// Go only knows of the files in lib/ if they're embedded. This makes its cache notice when the
+// library is rebuilt, and `go mod vendor` copy all of it. The linker leaves the unused copy out.
 //
-//go:embed lib/libheadlines.a
-var _ string
+//go:embed lib
+var _ embed.FS
 
 var problems = map[C.headlines_Problem]error{
 	C.headlines_Problem_too_few_headlines: ErrTooFewHeadlines,
