@@ -457,6 +457,15 @@ fn make(edit trial: Trial, call: Call) {
     if trial.is_awaiting(newcomer) { (old trial).is_awaiting(newcomer) }
   }
 
+  claim every key: u64 {
+    if (old trial).has_met(key) and trial.is_still_new(key) {
+      (old trial).is_still_new(key)
+        and (old trial).kept_version(key) is some(version)
+        and trial.kept_version(key) == version
+        and trial.versions[version].revision == (old trial).versions[version].revision
+    }
+  }
+
   claim every reader: List<u8> { trial.key_of(reader) == (old trial).key_of(reader) }
   claim every id: Int {
     if (old trial).has_had_view(id) and not (old trial).weighs(id) {
