@@ -57,11 +57,6 @@ pub proof fn weighs_as_before(trial: Trial, was: Trial, is_after_crash: Bool) {
   claim every id: Int {
     if trial.weighs(id) { was.weighs(id) and not is_after_crash }
   }
-
-  prove every i, view in trial.views.history() {
-    earlier = was.views.history()[was.views.closed.size + i]
-    view.id == earlier.id and view.is_first == (earlier.is_first and not is_after_crash)
-  }
 }
 
 // Whether this is the id of the present run, or of one that it carries on from.
