@@ -18,7 +18,8 @@ None.
 10. Each reader has at most one view that weighs, however often they're assigned.
 11. No two versions that are still in a trial ever have the same words.
 12. A trial never counts a view of another trial's assignment.
-13. Saving and restoring a trial changes nothing that a reader or an editor sees, apart from rule 18.
+13. Saving and restoring a trial changes nothing that a reader or an editor sees, except as rule 18
+    says.
 14. A restored trial never credits a view or a report to a reader, a view or a wording that it
     wasn't for.
 15. A damaged save is refused.

@@ -163,7 +163,7 @@ quarters of it at first, and at 1/(4n(n+1)) of it once they've had n rewordings 
 A draw goes to the version that's in the lead. Among several that are level, it passes over any
 reworded one whose present words have had fewer views that weigh than another of them has, and goes
 to the first listed of the rest. **A draw at the time limit doesn't show that the headlines are
-close.** It only says that the trial didn't find out in time.
+close.** The trial may just have had too few new readers to tell.
 
 That leaves two limits:
 - One reader's reloading can't sway a comparison, but **a crowd of made-up readers can,** since each
@@ -328,11 +328,13 @@ comparing two versions doesn't stop the call, as it would if one round had billi
 - That equal headlines get a winner no more often than the risk allows, with or without rewordings.
   The bar rests on a normal approximation, and on new readers acting independently. **A crash can
   break this,** unless the page service sets `AfterCrash` and names the version that each reader
-  last saw. So can readers who saw a headline before the trial began. REVIEWS.md has the figures.
+  last saw. Readers who saw a headline before the trial began can break it too, and REVIEWS.md has
+  those figures.
 - That no crash makes a reader new again, if the page service names the version that they last saw.
 - That returning readers, and those from an alert, change no drop, share or verdict, except by
   helping a version to its minimum.
-- That a trial which keeps being restarted without `AfterCrash` gives the very answers of one that never stops.
+- That a trial which keeps being restarted without `AfterCrash` gives the very answers of one that
+  never stops.
 - That views which were recorded elsewhere after a save are refused, and so are the assignments of
   another restore. That's down to random ids: two runs of a million views each have about one chance
   in four billion of sharing one.
