@@ -1,32 +1,23 @@
-const start = Moment.epoch()
-
-fn new_trial() -> Trial {
-  Trial.new(["Alpha", "Bravo", "Charlie"], Settings {}, 1, start)
-}
+import ./tests/helpers { new_trial, shares, show_to_crowd, start }
 
 test "a trial needs two headlines, and none may be blank" {
-  expect Trial.new([], Settings {}, 1, start) fails :too_few_headlines
-  expect Trial.new(["Alpha"], Settings {}, 1, start) fails :too_few_headlines
-  expect Trial.new(
-    ["Alpha", each("", " \n", "\u{a0}")],
-    Settings {},
-    1,
-    start,
-  ) fails :blank_headline
+  expect new_trial([]) fails :too_few_headlines
+  expect new_trial(["A"]) fails :too_few_headlines
+  expect new_trial(["A", each("", " \n", "\u{a0}")]) fails :blank_headline
 }
 
 test "a headline of zero-width characters is blank" {
   invisible = each("\u{200b}", "\u{feff}", " \u{2060}\u{a0}")
-  expect Trial.new(["Alpha", invisible], Settings {}, 1, start) fails :blank_headline
-  var trial = new_trial()
+  expect new_trial(["A", invisible]) fails :blank_headline
+  var trial = new_trial(["A", "B", "C"])
   expect trial.reword(0, invisible, start) fails :blank_headline
   trial.reword(0, "{invisible}Better", start)
 }
 
 test "a headline of control characters is blank" {
   invisible = each("\u{0}", "\u{1b} \u{200b}\u{9f}")
-  expect Trial.new(["Alpha", invisible], Settings {}, 1, start) fails :blank_headline
-  var trial = new_trial()
+  expect new_trial(["A", invisible]) fails :blank_headline
+  var trial = new_trial(["A", "B", "C"])
   before = trial.standings()
   expect trial.reword(0, invisible, start) fails :blank_headline
   expect trial.standings() == before
@@ -34,21 +25,21 @@ test "a headline of control characters is blank" {
 
 test "a headline with anything to see in it is kept exactly as given" {
   headline = each("a\u{0}b", "\u{0} \u{a1}\u{7f}\n")
-  var started = Trial.new([headline, "Bravo"], Settings {}, 1, start), reworded = new_trial()
+  var started = new_trial([headline, "B"]), reworded = new_trial(["A", "B", "C"])
   reworded.reword(0, headline, start)
   expect List.filled_by(20, reader => started.assign("{reader}").headline).has(headline)
   expect List.filled_by(20, reader => reworded.assign("{reader}").headline).has(headline)
 }
 
 test "a trial can't start with two headlines that are the same, character for character" {
-  expect Trial.new(["A", "B", "A"], Settings {}, 1, start) fails :twin_headline
-  _ = Trial.new(["A", "a", "A ", "\u{e9}", "e\u{301}"], Settings {}, 1, start)
+  expect new_trial(["A", "B", "A"]) fails :twin_headline
+  _ = new_trial(["A", "a", "A ", "\u{e9}", "e\u{301}"])
 }
 
 test "twins are the last reason to refuse a trial" {
-  expect Trial.new([" ", " "], Settings {}, 1, start) fails :blank_headline
-  expect Trial.new(["A", "A", " "], Settings {}, 1, start) fails :blank_headline
-  expect Trial.new(["A", "A"], Settings { time_limit: 0s }, 1, start) fails :bad_time_limit
+  expect new_trial([" ", " "]) fails :blank_headline
+  expect new_trial(["A", "A", " "]) fails :blank_headline
+  expect new_trial(["A", "A"], Settings { time_limit: 0s }) fails :bad_time_limit
 }
 
 test "a setting that's out of range is refused by name" {
@@ -66,18 +57,18 @@ test "a setting that's out of range is refused by name" {
   )
 
   expect find_problem(settings) == problem
-  expect Trial.new(["Alpha", "Bravo"], settings, 1, start) fails _
+  expect new_trial(["A", "B"], settings) fails _
 }
 
 test "a reader needs an id" {
-  var trial = new_trial()
+  var trial = new_trial(["A", "B", "C"])
   expect trial.assign("") fails :no_reader
 }
 
 test "new readers are shared evenly, and each keeps their headline" {
-  var trial = new_trial()
+  var trial = new_trial(["A", "B", "C"])
   first = List.filled_by(3000, i => trial.assign("reader {i}"))
-  for headline in ["Alpha", "Bravo", "Charlie"] {
+  for headline in ["A", "B", "C"] {
     expect 920 < first.count(choice => choice.headline == headline) < 1080
   }
 
@@ -91,7 +82,7 @@ test "new readers are shared evenly, and each keeps their headline" {
 }
 
 test "no two of many readers are taken for one, though their ids differ only at one end" {
-  var trial = new_trial()
+  var trial = new_trial(["A", "B", "C"])
   same = "x".repeat(100)
   for reader in 0..150_000 {
     expect trial.assign("{same}{reader}").assignment.newcomer == 2 * reader + 1
@@ -101,7 +92,7 @@ test "no two of many readers are taken for one, though their ids differ only at 
 
 test "each seed gives a trial its own view ids" {
   ids = List.filled_by(1000, seed => {
-    var trial = Trial.new(["Alpha", "Bravo"], Settings {}, u64(seed), start)
+    var trial = new_trial(["A", "B"], seed: u64(seed))
     trial.record_view(trial.assign("ann").assignment, 1, start)
   })
 
@@ -111,7 +102,7 @@ test "each seed gives a trial its own view ids" {
 test "each seed gives a trial its own id, whichever of its bits differ" {
   shift = each(0, 54)
   ids = List.filled_by(1000, seed => {
-    var trial = Trial.new(["Alpha", "Bravo"], Settings {}, u64(seed) << shift, start)
+    var trial = new_trial(["A", "B"], seed: u64(seed) << shift)
     trial.assign("ann").assignment.trial
   })
 
@@ -119,7 +110,7 @@ test "each seed gives a trial its own id, whichever of its bits differ" {
 }
 
 test "a view and its success are counted together, once its window has passed" {
-  var trial = new_trial()
+  var trial = new_trial(["A", "B", "C"])
   assignment = trial.assign("ann").assignment
   stayed = trial.record_view(assignment, 1, start)
   left = trial.record_view(assignment, 1, start)
@@ -135,7 +126,7 @@ test "a view and its success are counted together, once its window has passed" {
 }
 
 test "a returning reader's views count in the standings" {
-  var trial = new_trial()
+  var trial = new_trial(["A", "B", "C"])
   first = trial.assign("ann")
   var view = trial.record_view(first.assignment, 1, start)
   for visit in 1..=2 {
@@ -152,7 +143,7 @@ test "a returning reader's views count in the standings" {
 }
 
 test "a reader stays new until a view of theirs is recorded, and only that view weighs" {
-  var trial = new_trial()
+  var trial = new_trial(["A", "B", "C"])
   (ann, bob, again) = (trial.assign("ann"), trial.assign("bob"), trial.assign("ann"))
   expect again == ann and not ann.assignment.is_returning
   expect (ann.assignment.newcomer, bob.assignment.newcomer) == (1, 2)
@@ -170,7 +161,7 @@ test "a reader stays new until a view of theirs is recorded, and only that view 
 }
 
 test "a rewording makes returning readers of its own version's unseen ones, and of no others" {
-  var trial = Trial.new(["Alpha", "Bravo", "Charlie"], Settings {}, 4, start)
+  var trial = new_trial(["A", "B", "C"], seed: 4)
   (ann, bob) = (trial.assign("ann").assignment, trial.assign("bob").assignment)
   expect ann.version != bob.version
   trial.reword(ann.version, "Better", start)
@@ -189,47 +180,31 @@ test "a rewording makes returning readers of its own version's unseen ones, and 
 }
 
 test "a view of a wording that the trial never had is refused" {
-  var trial = new_trial()
+  var trial = new_trial(["A", "B", "C"])
   (version, revision) = each((-1, 0), (3, 0), (0, 1), (0, -1))
   assignment = Assignment { version, revision, is_returning: false, trial: trial.id }
   expect trial.record_view(assignment, 1, start) fails :unknown_version
 }
 
 test "a report that was meant for another trial is refused" {
-  var trial = new_trial(), other = Trial.new(["Delta", "Echo"], Settings {}, 2, start)
+  var trial = new_trial(["A", "B", "C"]), other = new_trial(["Delta", "Echo"], seed: 2)
   _ = trial.record_view(trial.assign("ann").assignment, 1, start)
   view = other.record_view(other.assign("ann").assignment, 1, start)
   expect trial.report(each(view, 0), :stayed, start) fails :unknown_view
 }
 
-// Shows the story to 3,600 new readers, of whom the given percentage stay for each version.
-// Returns each reader's version, where a reader's id is `name` and their number.
-fn Trial.show_to_crowd(edit self, name: Str, percents: [Int], now: Moment) -> List<Int> {
-  var given = List<Int>(), shown = List.filled(percents.size, 0)
-  for reader in 0..3600 {
-    assignment = @assign("{name} {reader}").assignment
-    view = @record_view(assignment, 1, now)
-    version = assignment.version
-    if shown[version] % 100 < percents[version] { _ = @report(view, :stayed, now) }
-    shown[version] += 1
-    given.push(version)
-  }
-
-  given
-}
-
 test "losers are dropped once their views have had time to report back" {
-  var trial = new_trial()
-  _ = trial.show_to_crowd("early", [1, 50, 1], start)
+  var trial = new_trial(["A", "B", "C"])
+  _ = show_to_crowd(edit trial, "early", [1, 50, 1], start)
   expect trial.review(start + 2m - 1us) == Review { dropped: [], verdict: :running }
   expect trial.review(start + 2m) == Review { dropped: [0, 2], verdict: :winner(1) }
   expect trial.review(start + 3m) == Review { dropped: [], verdict: :winner(1) }
-  expect trial.standings().map(standing => standing.share) == [0.0, 1.0, 0.0]
-  expect trial.assign("{each("early", "new")} {each(0..3)}").headline == "Bravo"
+  expect shares(trial) == [0.0, 1.0, 0.0]
+  expect trial.assign("{each("early", "new")} {each(0..3)}").headline == "B"
 }
 
 test "another trial's assignment is refused before anything else, and changes nothing" {
-  var trial = new_trial(), other = Trial.new(["Alpha", "Bravo", "Charlie"], Settings {}, 2, start)
+  var trial = new_trial(["A", "B", "C"]), other = new_trial(["A", "B", "C"], seed: 2)
   own = trial.assign("ann").assignment
   new = other.assign("ann").assignment
   _ = other.record_view(new, 1, start)
@@ -238,7 +213,7 @@ test "another trial's assignment is refused before anything else, and changes no
   expect trial.record_view(stray, 1, start + 1h) fails :other_trial
   expect trial.assign("ann").assignment == own
 
-  _ = trial.show_to_crowd("early", [1, 50, 1], start)
+  _ = show_to_crowd(edit trial, "early", [1, 50, 1], start)
   expect trial.review(start + 2m).verdict == :winner(1)
   expect trial.record_view(stray, 1, start + 2m) fails :other_trial
   expect trial.standings().sum(standing => standing.counts.views) == 3600
@@ -246,7 +221,7 @@ test "another trial's assignment is refused before anything else, and changes no
 }
 
 test "a review after every view doesn't stop a trial from learning" {
-  var trial = Trial.new(["Alpha", "Bravo"], Settings {}, 1, start), now = start
+  var trial = new_trial(["A", "B"]), now = start
   for reader in 0..8000 {
     assignment = trial.assign("{reader}").assignment
     view = trial.record_view(assignment, 1, now)
@@ -259,23 +234,24 @@ test "a review after every view doesn't stop a trial from learning" {
 }
 
 test "only a dropped version's readers move, and then they stay put" {
-  var trial = new_trial()
-  given = trial.show_to_crowd("early", [20, 23, 1], start)
+  var trial = new_trial(["A", "B", "C"])
+  visits = show_to_crowd(edit trial, "early", [20, 23, 1], start)
   expect trial.review(start + 2m) == Review { dropped: [2], verdict: :running }
   expect trial.standings()[1].share > 0.7
 
-  for reader, version in given {
-    now_given = trial.assign("early {reader}").assignment.version
+  for first in visits {
+    version = first.choice.assignment.version
+    now_given = trial.assign(first.reader).assignment.version
     expect if version == 2 { now_given != 2 } else { now_given == version }
-    expect trial.assign("early {reader}").assignment.version == now_given
+    expect trial.assign(first.reader).assignment.version == now_given
   }
 }
 
 test "an unseen reader is a returning one once their version is dropped, or there's a verdict" {
-  var trial = new_trial()
+  var trial = new_trial(["A", "B", "C"])
   unseen = List.filled_by(30, reader => trial.assign("unseen {reader}").assignment)
   expect unseen.any(first => first.version == 2)
-  _ = trial.show_to_crowd("early", [20, 20, 1], start)
+  _ = show_to_crowd(edit trial, "early", [20, 20, 1], start)
   expect trial.review(start + 2m) == Review { dropped: [2], verdict: :running }
   for _ in 0..2 {
     for reader, first in unseen {
@@ -292,23 +268,23 @@ test "an unseen reader is a returning one once their version is dropped, or ther
 }
 
 test "after a draw, returning readers keep their headline and new ones get the leader" {
-  var trial = new_trial()
-  given = trial.show_to_crowd("early", [20, 21, 20], start)
+  var trial = new_trial(["A", "B", "C"])
+  visits = show_to_crowd(edit trial, "early", [20, 21, 20], start)
   expect trial.review(start + 1h - 1us).verdict == :running
   expect trial.review(start + 1h) == Review { dropped: [], verdict: :draw(1) }
-  expect trial.standings().map(standing => standing.share) == [0.0, 1.0, 0.0]
+  expect shares(trial) == [0.0, 1.0, 0.0]
 
-  for reader, version in given {
-    expect trial.assign("early {reader}").assignment.version == version
-    expect trial.assign("late {reader}").headline == "Bravo"
+  for number, first in visits {
+    expect trial.assign(first.reader).assignment.version == first.choice.assignment.version
+    expect trial.assign("late {number}").headline == "B"
   }
 
-  expect trial.readers.size == given.size
+  expect trial.readers.size == visits.size
 }
 
 test "one reader's reloading doesn't sink their headline" {
-  var trial = new_trial()
-  for _ in 0..2 { _ = trial.show_to_crowd("early", [20, 20, 20], start) }
+  var trial = new_trial(["A", "B", "C"])
+  for _ in 0..2 { _ = show_to_crowd(edit trial, "early", [20, 20, 20], start) }
   for _ in 0..1000 {
     _ = trial.record_view(trial.assign("ann").assignment, 1, start)
   }
@@ -317,8 +293,8 @@ test "one reader's reloading doesn't sink their headline" {
 }
 
 test "views that are recorded with one assignment are counted, but only the first is compared" {
-  var trial = new_trial()
-  for _ in 0..2 { _ = trial.show_to_crowd("early", [20, 20, 20], start) }
+  var trial = new_trial(["A", "B", "C"])
+  for _ in 0..2 { _ = show_to_crowd(edit trial, "early", [20, 20, 20], start) }
   kept = trial.assign("ann").assignment
   for _ in 0..5000 { _ = trial.record_view(kept, 1, start) }
 
@@ -329,28 +305,28 @@ test "views that are recorded with one assignment are counted, but only the firs
 }
 
 test "a new reader's view is refused if their assignment has lost its number" {
-  var trial = new_trial()
+  var trial = new_trial(["A", "B", "C"])
   assignment = trial.assign("ann").assignment
   changed = Assignment { ..assignment, newcomer: each(0, 2, Int.min_value(), Int.max_value()) }
   expect trial.record_view(changed, 1, start) fails :unknown_newcomer
 }
 
 test "a returning reader's views count toward their version's minimum" {
-  var trial = Trial.new(["Alpha", "Bravo"], Settings { min_views: 2000 }, 1, start)
-  _ = trial.show_to_crowd("early", [1, 50], start)
+  var trial = new_trial(["A", "B"], Settings { min_views: 2000 })
+  _ = show_to_crowd(edit trial, "early", [1, 50], start)
   expect trial.review(start + 2m).verdict == :running
-  _ = trial.show_to_crowd("early", [0, 0], start + 2m)
+  _ = show_to_crowd(edit trial, "early", [0, 0], start + 2m)
   expect trial.review(start + 4m).verdict == :winner(1)
 }
 
 test "a trial that nobody saw has no verdict, however long it runs" {
-  var trial = new_trial()
+  var trial = new_trial(["A", "B", "C"])
   expect trial.review(start + 1_000_000h) == Review { dropped: [], verdict: :running }
 }
 
 test "a time far in the future doesn't stop the trial, or close a view early" {
-  var trial = new_trial()
-  _ = trial.show_to_crowd("early", [20, 20, 20], start)
+  var trial = new_trial(["A", "B", "C"])
+  _ = show_to_crowd(edit trial, "early", [20, 20, 20], start)
   far = start + Duration.from_ms(Int.max_value())
   trial.reword(0, "Better", far)
   view = trial.record_view(trial.assign("ann").assignment, 1, start)
@@ -359,22 +335,23 @@ test "a time far in the future doesn't stop the trial, or close a view early" {
 }
 
 test "a rewording starts that version's counts again, and its readers get the new words" {
-  var trial = new_trial()
-  given = trial.show_to_crowd("early", [20, 20, 20], start)
+  var trial = new_trial(["A", "B", "C"])
+  visits = show_to_crowd(edit trial, "early", [20, 20, 20], start)
   _ = trial.review(start + 2m)
   before = trial.standings()
   trial.reword(1, "Better", start + 2m)
   expect trial.standings().map(standing => standing.counts)
     == [before[0].counts, Counts {}, before[2].counts]
 
-  for reader, version in given {
-    expect trial.assign("early {reader}").headline == ["Alpha", "Better", "Charlie"][version]
+  for first in visits {
+    expect trial.assign(first.reader).headline
+      == ["A", "Better", "C"][first.choice.assignment.version]
   }
 }
 
 test "a new wording starts with the weight that a review would give it, whatever the old one had" {
-  var trial = new_trial()
-  _ = trial.show_to_crowd("early", [20, 23, 20], start)
+  var trial = new_trial(["A", "B", "C"])
+  _ = show_to_crowd(edit trial, "early", [20, 23, 20], start)
   _ = trial.review(start + 2m)
   version = each(0, 1)
   earned = trial.versions[version].weight
@@ -386,7 +363,7 @@ test "a new wording starts with the weight that a review would give it, whatever
 }
 
 test "views and reports of an earlier wording don't count for the new one" {
-  var trial = new_trial()
+  var trial = new_trial(["A", "B", "C"])
   stale = trial.assign("ann").assignment
   before = trial.record_view(stale, 1, start)
   trial.reword(stale.version, "Better", start)
@@ -398,49 +375,49 @@ test "views and reports of an earlier wording don't count for the new one" {
 }
 
 test "a rewording gains nothing from being new to readers who had seen the story" {
-  var trial = new_trial()
-  _ = trial.show_to_crowd("early", [20, 20, 20], start)
+  var trial = new_trial(["A", "B", "C"])
+  _ = show_to_crowd(edit trial, "early", [20, 20, 20], start)
   trial.reword(1, "Other words", start + 2m)
-  _ = trial.show_to_crowd("early", [10, 20, 10], start + 2m)
-  _ = trial.show_to_crowd("late", [20, 20, 20], start + 2m)
+  _ = show_to_crowd(edit trial, "early", [10, 20, 10], start + 2m)
+  _ = show_to_crowd(edit trial, "late", [20, 20, 20], start + 2m)
   expect trial.review(start + 4m) == Review { dropped: [], verdict: :running }
 }
 
 test "a rewording gains nothing from a rise in interest partway through a minute" {
-  var trial = new_trial()
-  _ = trial.show_to_crowd("early", [5, 5, 5], start)
+  var trial = new_trial(["A", "B", "C"])
+  _ = show_to_crowd(edit trial, "early", [5, 5, 5], start)
   trial.reword(1, "Other words", start + 30s)
-  _ = trial.show_to_crowd("late", [30, 30, 30], start + 30s)
+  _ = show_to_crowd(edit trial, "late", [30, 30, 30], start + 30s)
   expect trial.review(start + 3m) == Review { dropped: [], verdict: :running }
 }
 
 test "a loser that's reworded in time needs a new minimum of views" {
-  var trial = new_trial()
-  _ = trial.show_to_crowd("early", [1, 50, 1], start)
+  var trial = new_trial(["A", "B", "C"])
+  _ = show_to_crowd(edit trial, "early", [1, 50, 1], start)
   trial.reword(0, "Better", start + 2m)
   expect trial.review(start + 2h) == Review { dropped: [2], verdict: :running }
 }
 
 test "a rewording starts the time limit again" {
-  var trial = new_trial()
+  var trial = new_trial(["A", "B", "C"])
   trial.reword(0, "Better", start + 50m)
-  _ = trial.show_to_crowd("late", [20, 20, 20], start + 50m)
+  _ = show_to_crowd(edit trial, "late", [20, 20, 20], start + 50m)
   expect trial.review(start + 109m).verdict == :running
   expect trial.review(start + 110m).verdict is :draw(_)
 }
 
 test "saving the same words again keeps the counts" {
-  var trial = new_trial()
-  _ = trial.show_to_crowd("early", [20, 20, 20], start)
+  var trial = new_trial(["A", "B", "C"])
+  _ = show_to_crowd(edit trial, "early", [20, 20, 20], start)
   _ = trial.review(start + 2m)
   before = trial.standings()
-  trial.reword(0, "Alpha", start + 2m)
+  trial.reword(0, "A", start + 2m)
   expect trial.standings() == before
 }
 
 test "a version can't be reworded into the words of another that's in the trial" {
-  var trial = Trial.new(["A", "B", "C"], Settings {}, 1, start)
-  _ = trial.show_to_crowd("early", [20, 20, 20], start)
+  var trial = new_trial(["A", "B", "C"])
+  _ = show_to_crowd(edit trial, "early", [20, 20, 20], start)
   _ = trial.review(start + 2m)
   _ = trial.record_view(trial.assign("ann").assignment, 1, start + 2m)
   before = trial.standings()
@@ -452,8 +429,8 @@ test "a version can't be reworded into the words of another that's in the trial"
 }
 
 test "words that were dropped or reworded away may be used again" {
-  var trial = Trial.new(["A", "B", "C"], Settings {}, 1, start)
-  _ = trial.show_to_crowd("early", [1, 20, 20], start)
+  var trial = new_trial(["A", "B", "C"])
+  _ = show_to_crowd(edit trial, "early", [1, 20, 20], start)
   expect trial.review(start + 2m) == Review { dropped: [0], verdict: :running }
   trial.reword(1, "A", start + 2m)
   expect trial.reword(2, "A", start + 2m) fails :twin_headline
@@ -462,10 +439,10 @@ test "words that were dropped or reworded away may be used again" {
 }
 
 test "only a version of a running trial can be reworded" {
-  var trial = new_trial()
-  _ = trial.show_to_crowd("early", [20, 20, 1], start)
+  var trial = new_trial(["A", "B", "C"])
+  _ = show_to_crowd(edit trial, "early", [20, 20, 1], start)
   _ = trial.review(start + 2m)
-  words = each("Better", "Bravo")
+  words = each("Better", "B")
   expect trial.reword(each(-1, 3), words, start) fails :unknown_version
   expect trial.reword(2, words, start) fails :version_dropped
   expect trial.reword(0, " ", start) fails :blank_headline

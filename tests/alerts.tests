@@ -1,12 +1,8 @@
 // Readers who saw one of the headlines in an alert, before they opened the page.
-import /core/settings { Settings }
 import /core/tally { Counts }
 import /core/views { Assignment }
 import /headlines { Choice, Review, Trial }
-
-const start = Moment.epoch()
-
-fn new_trial(headlines: [Text]) -> Trial { Trial.new(headlines, Settings {}, 1, start) }
+import ./helpers { new_trial, restarted, shares, show, show_to_crowd, start }
 
 fn returning(trial: Trial, headline: Str, version: Int, revision: Int = 0) -> Choice {
   Choice {
@@ -15,25 +11,11 @@ fn returning(trial: Trial, headline: Str, version: Int, revision: Int = 0) -> Ch
   }
 }
 
-// Records a view, whose reader stays if it's of one of these headlines.
-fn show(edit trial: Trial, choice: Choice, liked: [Text]) {
-  view = trial.record_view(choice.assignment, 1, start)
-  if liked.has(choice.headline) { _ = trial.report(view, :stayed, start) }
-}
-
-fn shares(trial: Trial) -> List<F64> { trial.standings().map(standing => standing.share) }
-
 // Shows "A", "B" and "C" to 3,600 readers, and drops "C". Returns the ids of those who had it.
 fn drop_c(edit trial: Trial) -> List<Text> {
-  var readers = List<Text>()
-  for reader in 0..3600 {
-    choice = trial.assign("early {reader}")
-    show(edit trial, choice, ["A", "B"])
-    if choice.headline == "C" { readers.push("early {reader}") }
-  }
-
+  visits = show_to_crowd(edit trial, "early", [100, 100, 0], start)
   expect trial.review(start + 2m) == Review { dropped: [2], verdict: :running }
-  readers
+  visits.filter(visit => visit.choice.headline == "C").map(visit => visit.reader)
 }
 
 test "readers from an alert get its version as returning readers, and needn't name it again" {
@@ -51,7 +33,8 @@ test "readers from an alert get its version as returning readers, and needn't na
 test "their views count in the standings and toward the minimum, but don't weigh" {
   var trial = new_trial(["A", "B"])
   for reader in 0..3000 {
-    show(edit trial, trial.assign_from_alert("{reader}", reader / 1500), ["B"])
+    choice = trial.assign_from_alert("{reader}", reader / 1500)
+    _ = show(edit trial, choice.assignment, start, stays: choice.headline == "B")
   }
 
   expect trial.review(start + 2m) == Review { dropped: [], verdict: :running }
@@ -69,7 +52,10 @@ test "a view of a page that was prefetched before the alert doesn't weigh" {
     expect trial.assign_from_alert("{reader}", version) == returning(trial, first.headline, version)
   }
 
-  for first in prefetched { show(edit trial, first, ["B"]) }
+  for first in prefetched {
+    _ = show(edit trial, first.assignment, start, stays: first.headline == "B")
+  }
+
   expect trial.review(start + 2m) == Review { dropped: [], verdict: :running }
   expect shares(trial) == [0.5, 0.5]
   expect trial.standings().sum(standing => standing.counts.views) == 3000
@@ -77,9 +63,8 @@ test "a view of a page that was prefetched before the alert doesn't weigh" {
 
 test "a first view from before the alert still weighs" {
   var trial = new_trial(["A", "B"])
-  for reader in 0..3000 {
-    show(edit trial, trial.assign("{reader}"), ["B"])
-    _ = trial.assign_from_alert("{reader}", 0)
+  for visit in show_to_crowd(edit trial, "early", [0, 100], start, size: 3000) {
+    _ = trial.assign_from_alert(visit.reader, 0)
   }
 
   expect trial.review(start + 2m).verdict == :winner(1)
@@ -109,7 +94,7 @@ test "readers from an alert of a dropped version are shared among the rest, and 
 test "an alert doesn't move a reader off a headline that's still in the trial, seen or not" {
   var trial = new_trial(["A", "B"])
   first = if each(true, false) { trial.assign("ann") } else { trial.assign_from_alert("ann", 1) }
-  if each(true, false) { show(edit trial, first, []) }
+  if each(true, false) { _ = show(edit trial, first.assignment, start) }
   kept = returning(trial, first.headline, first.assignment.version)
   expect trial.assign_from_alert("ann", 1 - first.assignment.version) == kept
   expect trial.assign("ann") == kept
@@ -139,7 +124,7 @@ test "a version that the trial never had is refused, after an empty id, and chan
 
 test "after the verdict a named version is ignored, unless the trial never had it" {
   var trial = new_trial(["A", "B"])
-  for reader in 0..3000 { show(edit trial, trial.assign("{reader}"), []) }
+  _ = show_to_crowd(edit trial, "early", [0, 0], start, size: 3000)
   _ = trial.assign_from_alert("cy", 1)
   expect trial.review(start + 1h).verdict == :draw(0)
 
@@ -155,7 +140,7 @@ test "a restored trial knows who came from an alert, and who's still new" {
   var trial = new_trial(["A", "B"])
   view = trial.record_view(trial.assign_from_alert("ann", 1).assignment, 1, start)
   bob = trial.assign("bob")
-  trial = Trial.restore(trial.save(start), 1, start)
+  trial = restarted(trial, start)
 
   expect trial.assign("ann") == returning(trial, "B", 1)
   expect trial.report(view, :stayed, start) == :recorded

@@ -3,6 +3,7 @@
 import /core/settings { Settings }
 import /core/views { Assignment }
 import /headlines { Trial }
+import ./helpers { new_trial, show, start }
 
 const window = 1s
 const crowd_size = 1500
@@ -39,10 +40,7 @@ fn Page.assign_crowd(edit self, mood: Mood) -> List<Reader> {
 }
 
 fn Page.show(edit self, readers: [Reader]) {
-  for reader in readers {
-    view = @trial.record_view(reader.assignment, 1, @now)
-    if reader.stays { _ = @trial.report(view, :stayed, @now) }
-  }
+  for reader in readers { _ = show(edit @trial, reader.assignment, @now, reader.stays) }
 }
 
 test "no version loses if readers ignore the headline" (steps: List<Step>, seed: u64) {
@@ -55,8 +53,7 @@ test "no version loses if readers ignore the headline" (steps: List<Step>, seed:
     time_limit: 1_000_000h,
   }
 
-  start = Moment.epoch()
-  var page = Page { trial: Trial.new(["a", "b", "c"], settings, seed, start), now: start }
+  var page = Page { trial: new_trial(["a", "b", "c"], settings, seed), now: start }
   for index, step in steps + [:catch_up, :review] {
     match step {
       :prompt_crowd(mood) => page.show(page.assign_crowd(mood))

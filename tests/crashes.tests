@@ -1,45 +1,24 @@
 // Restores trials as after a crash.
 import /core/settings { Settings }
-import /headlines { Review, Trial }
+import /headlines { Review }
+import ./helpers { crashed, new_trial, restarted, shares, show_to_crowd, start }
 
-const start = Moment.epoch()
 const no_news = Review { dropped: [], verdict: :running }
 
-data Visit { reader: Text, headline: Text, view: Int }
-
-fn new_trial() -> Trial { Trial.new(["A", "B"], Settings {}, 1, start) }
-
-// 3,000 new readers each have one view, and those of the headline that's `liked` stay.
-fn show_to_crowd(edit trial: Trial, liked: Str, now: Moment) -> List<Visit> {
-  List.filled_by(3000, number => {
-    reader = "{number} at {now}"
-    choice = trial.assign(reader)
-    view = trial.record_view(choice.assignment, 1, now)
-    if choice.headline == liked { _ = trial.report(view, :stayed, now) }
-    Visit { reader, headline: choice.headline, view }
-  })
-}
-
-fn crashed(trial: Trial, now: Moment) -> Trial {
-  Trial.restore(trial.save(now), 1, now, is_after_crash: true)
-}
-
-fn shares(trial: Trial) -> List<F64> { trial.standings().map(standing => standing.share) }
-
 test "waiting views weigh after any other restore" {
-  var trial = new_trial()
-  _ = show_to_crowd(edit trial, "B", start)
-  trial = Trial.restore(trial.save(start), 1, start)
+  var trial = new_trial(["A", "B"])
+  _ = show_to_crowd(edit trial, "early", [0, 100], start, size: 3000)
+  trial = restarted(trial, start)
   expect trial.review(start + 2m) == Review { dropped: [0], verdict: :winner(1) }
 }
 
 test "views that were waiting at a crash take reports and are counted, but only later ones weigh" {
-  var trial = new_trial()
-  visits = show_to_crowd(edit trial, "B", start)
+  var trial = new_trial(["A", "B"])
+  visits = show_to_crowd(edit trial, "early", [0, 100], start, size: 3000)
   trial = crashed(trial, start)
-  if each(false, true) { trial = Trial.restore(trial.save(start), 1, start) }
+  if each(false, true) { trial = restarted(trial, start) }
 
-  of_a = visits.first_where(visit => visit.headline == "A") else panic("about half are")
+  of_a = visits.first_where(visit => visit.choice.headline == "A") else panic("about half are")
   expect trial.report(of_a.view, :stayed, start) == :recorded
   expect trial.review(start + 2m) == no_news
   expect shares(trial) == [0.5, 0.5]
@@ -48,30 +27,30 @@ test "views that were waiting at a crash take reports and are counted, but only 
 
   for visit in visits {
     choice = trial.assign(visit.reader)
-    expect choice.headline == visit.headline and choice.assignment.is_returning
+    expect choice.headline == visit.choice.headline and choice.assignment.is_returning
   }
 
-  _ = show_to_crowd(edit trial, "A", start + 2m)
+  _ = show_to_crowd(edit trial, "late", [100, 0], start + 2m, size: 3000)
   expect trial.review(start + 4m) == Review { dropped: [1], verdict: :winner(0) }
 }
 
 test "views that had been counted before the save still weigh after a crash" {
-  var trial = new_trial()
-  visits = show_to_crowd(edit trial, "B", start)
+  var trial = new_trial(["A", "B"])
+  visits = show_to_crowd(edit trial, "early", [0, 100], start, size: 3000)
   _ = trial.record_view(trial.assign(visits[0].reader).assignment, 1, start + 3m)
   trial = crashed(trial, start + 3m)
   expect trial.review(start + 3m) == Review { dropped: [0], verdict: :winner(1) }
 }
 
 test "a view is still waiting if no call has come since its window passed" {
-  var trial = new_trial()
-  _ = show_to_crowd(edit trial, "B", start)
+  var trial = new_trial(["A", "B"])
+  _ = show_to_crowd(edit trial, "early", [0, 100], start, size: 3000)
   trial = crashed(trial, start + 3m)
   expect trial.review(start + 3m) == no_news
 }
 
 test "a reader who had no view before the save is still new after a crash" {
-  var trial = new_trial()
+  var trial = new_trial(["A", "B"])
   ann = trial.assign("ann").assignment
   trial = crashed(trial, start)
   _ = trial.record_view(ann, 1, start)
@@ -80,11 +59,11 @@ test "a reader who had no view before the save is still new after a crash" {
 }
 
 test "a trial that crashes in every report window learns nothing, and ends in a draw" {
-  var trial = Trial.new(["A", "B"], Settings { time_limit: 6m }, 1, start)
+  var trial = new_trial(["A", "B"], Settings { time_limit: 6m })
   for minutes in [0, 2, 4] {
     now = start + minutes * 1m
     expect trial.review(now) == no_news
-    _ = show_to_crowd(edit trial, "B", now)
+    _ = show_to_crowd(edit trial, "at {minutes}", [0, 100], now, size: 3000)
     trial = crashed(trial, now + 1m)
   }
 

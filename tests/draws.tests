@@ -1,33 +1,19 @@
 // Which version a draw goes to, when few new readers or none have seen a rewording.
 import /core/judging { Verdict }
-import /core/settings { Settings }
 import /headlines { Trial }
+import ./helpers { new_trial, show_to_crowd, start }
 
-const start = Moment.epoch()
 const reworded_at = start + 5m
 const time_limit = reworded_at + 1h
 
-// Each reader has one view, and stays if it's of the headline that's `liked`. Returns what they
-// saw.
-fn show(edit trial: Trial, crowd: Str, readers: Int, now: Moment, liked: Str = "") -> Set<Text> {
-  var seen = Set<Text>()
-  for reader in 0..readers {
-    choice = trial.assign("{crowd} {reader}")
-    view = trial.record_view(choice.assignment, 1, now)
-    if choice.headline == liked { _ = trial.report(view, :stayed, now) }
-    seen.add(choice.headline)
-  }
-
-  seen
-}
-
 // Readers see the headlines, some are reworded into "X" and "Y", and the same readers come back.
 fn reworded_trial(headlines: [Text], reworded: [Int]) -> Trial {
-  var trial = Trial.new(headlines, Settings {}, 1, start)
-  _ = show(edit trial, "early", 1500 * headlines.size, start)
+  (nobody_stays, size) = (List.filled(headlines.size, 0), 1500 * headlines.size)
+  var trial = new_trial(headlines)
+  _ = show_to_crowd(edit trial, "early", nobody_stays, start, size)
   expect trial.review(reworded_at).verdict == :running
   for at, version in reworded { trial.reword(version, ["X", "Y"][at], reworded_at) }
-  _ = show(edit trial, "early", 1500 * headlines.size, reworded_at)
+  _ = show_to_crowd(edit trial, "early", nobody_stays, reworded_at, size)
   trial
 }
 
@@ -48,9 +34,10 @@ test "a draw goes to the first listed if neither was reworded, or both were" {
 }
 
 test "words that a few new readers saw only get a draw by leading" {
-  (liked, chosen) = each(("", 1), ("X", 0))
+  (percent_of_x, chosen) = each((0, 1), (100, 0))
   var trial = reworded_trial(["A", "B"], reworded: [0])
-  expect show(edit trial, "late", 10, reworded_at, liked) == Set.of(["X", "B"])
+  visits = show_to_crowd(edit trial, "late", [percent_of_x, 0], reworded_at, size: 10)
+  expect Set.of(visits.map(visit => visit.choice.headline)) == Set.of(["X", "B"])
   expect trial.review(time_limit).verdict == :draw(chosen)
 }
 

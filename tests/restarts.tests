@@ -4,17 +4,7 @@ import /core/settings { Settings }
 import /core/tally { Counts }
 import /core/views { Assignment, Receipt }
 import /headlines { Review, Trial }
-
-const start = Moment.epoch()
-
-fn new_trial() -> Trial { Trial.new(["A", "B"], Settings {}, 1, start) }
-
-// It uses the seed that the trial began with, as a test of the page service might.
-fn restarted(trial: Trial, now: Moment) -> Trial { Trial.restore(trial.save(now), 1, now) }
-
-fn visit(edit trial: Trial, reader: Str, now: Moment) -> Int {
-  trial.record_view(trial.assign(reader).assignment, 1, now)
-}
+import ./helpers { new_trial, restarted, start, visit }
 
 fn totals(trial: Trial) -> (Int, Int) {
   counts = trial.standings().map(standing => standing.counts)
@@ -22,7 +12,7 @@ fn totals(trial: Trial) -> (Int, Int) {
 }
 
 test "open views keep the rest of their windows, whatever the clock says at the restore" {
-  var trial = new_trial()
+  var trial = new_trial(["A", "B"])
   (ann, bob) = (visit(edit trial, "ann", start), visit(edit trial, "bob", start))
   restored_at = start + 30s + each(3h, -24h)
   trial = Trial.restore(trial.save(start + 30s), 2, restored_at)
@@ -33,7 +23,7 @@ test "open views keep the rest of their windows, whatever the clock says at the 
 }
 
 test "a view whose window passed just before the save is counted by the next call, as ever" {
-  var trial = new_trial()
+  var trial = new_trial(["A", "B"])
   ann = visit(edit trial, "ann", start)
   trial = restarted(trial, start + 5m)
   expect totals(trial) == (0, 0)
@@ -42,7 +32,7 @@ test "a view whose window passed just before the save is counted by the next cal
 }
 
 test "the time limit keeps what it had left, and a verdict stands" {
-  var trial = Trial.new(["A", "B"], Settings { min_views: 1, time_limit: 10m }, 1, start)
+  var trial = new_trial(["A", "B"], Settings { min_views: 1, time_limit: 10m })
   readers = List.filled_by(10, reader => "reader {reader}")
   var reader_of = Map<Text, Text>()
   for reader in readers {
@@ -65,7 +55,7 @@ test "the time limit keeps what it had left, and a verdict stands" {
 }
 
 test "an unseen reader is still new after three restarts, and only their first view weighs" {
-  var trial = new_trial(), other = Trial.new(["A", "B"], Settings {}, 2, start)
+  var trial = new_trial(["A", "B"]), other = new_trial(["A", "B"], seed: 2)
   earlier = trial.assign("ann")
   for _ in 0..3 { trial = restarted(trial, start) }
   later = trial.assign("ann")
@@ -84,7 +74,7 @@ test "an unseen reader is still new after three restarts, and only their first v
 }
 
 test "what happened elsewhere after a save is refused, and never taken for something else" {
-  var original = new_trial()
+  var original = new_trial(["A", "B"])
   ann = original.assign("ann").assignment
   anns_view = original.record_view(ann, 1, start)
   save = original.save(start)
@@ -116,7 +106,7 @@ test "what happened elsewhere after a save is refused, and never taken for somet
 }
 
 test "a reader who was met after the save is still refused once the restored trial is over" {
-  var original = Trial.new(["A", "B"], Settings { min_views: 1 }, 1, start)
+  var original = new_trial(["A", "B"], Settings { min_views: 1 })
   for reader in 0..10 { _ = visit(edit original, "{reader}", start) }
   var trial = restarted(original, start)
   bob = original.assign("bob").assignment
@@ -126,7 +116,7 @@ test "a reader who was met after the save is still refused once the restored tri
 }
 
 test "a view with a made-up reader's number, which is taken after the verdict, spoils no save" {
-  var trial = Trial.new(["A", "B"], Settings { min_views: 1 }, 1, start)
+  var trial = new_trial(["A", "B"], Settings { min_views: 1 })
   for reader in 0..10 { _ = visit(edit trial, "{reader}", start) }
   expect trial.review(start + 1h).verdict is :draw(_)
   made_up = Assignment { ..trial.assign("ann").assignment, newcomer: 99 }
@@ -137,7 +127,7 @@ test "a view with a made-up reader's number, which is taken after the verdict, s
 }
 
 test "an assignment from before a restart that has lost a field gets the error that it would have" {
-  var trial = new_trial()
+  var trial = new_trial(["A", "B"])
   ann = trial.assign("ann").assignment
   trial = restarted(trial, start)
   expect trial.record_view(Assignment { ..ann, trial: 0 }, 1, start) fails :other_trial
@@ -146,7 +136,7 @@ test "an assignment from before a restart that has lost a field gets the error t
 }
 
 test "a save has no reader's id, and any damage to it is refused" {
-  var trial = new_trial()
+  var trial = new_trial(["A", "B"])
   _ = trial.report(visit(edit trial, "ann@example.com", start), :stayed, start)
   trial.reword(0, "C", start + 1m)
   _ = visit(edit trial, "bob", start + 2m)

@@ -4,6 +4,7 @@ import /core/judging { Verdict }
 import /core/settings { Settings }
 import /core/views { Assignment }
 import /headlines { Trial }
+import ./helpers { new_trial, shares, show, start }
 
 const window = 10s
 
@@ -23,27 +24,22 @@ type Step =
 
 type Twins { trial: Trial, twin: Trial, now: Moment, readers: List<Assignment> = [] }
 
-fn show(edit trial: Trial, assignment: Assignment, position: Int, taste: Taste, now: Moment) {
-  view = trial.record_view(assignment, position, now)
-  if taste == assignment.version { _ = trial.report(view, :stayed, now) }
-}
-
 fn Twins.visit(edit self, reader: Int, position: Int, taste: Taste) {
   assignment = @trial.assign("{reader}").assignment
-  show(edit @trial, assignment, position, taste, @now)
+  _ = show(edit @trial, assignment, @now, stays: taste == assignment.version, position)
   if reader < @readers.size { return }
 
   // The twin has to meet the reader too, but it may pick another version, so that's ignored.
   @readers.push(assignment)
   _ = @twin.assign("{reader}")
-  show(edit @twin, assignment, position, taste, @now)
+  _ = show(edit @twin, assignment, @now, stays: taste == assignment.version, position)
 }
 
 // The twin only takes a number for them, so that it has the same ones for later readers.
 fn Twins.come_from_alert(edit self, version: Int, position: Int, taste: Taste) {
   reader = "{@readers.size}"
   assignment = @trial.assign_from_alert(reader, version).assignment
-  show(edit @trial, assignment, position, taste, @now)
+  _ = show(edit @trial, assignment, @now, stays: taste == assignment.version, position)
   @readers.push(assignment)
   _ = @twin.assign(reader)
 }
@@ -52,8 +48,7 @@ fn Twins.come_from_alert(edit self, version: Int, position: Int, taste: Taste) {
 fn run(steps: [Step], seed: u64) -> Verdict {
   // Returning views do count toward the minimum, so neither it nor the time limit plays a part.
   settings = Settings { min_views: 1, report_window: window, risk: 0.5, time_limit: 1_000_000h }
-  start = Moment.epoch()
-  trial = Trial.new(["a", "b", "c"], settings, seed, start)
+  trial = new_trial(["a", "b", "c"], settings, seed)
   var twins = Twins { trial, twin: trial, now: start }, verdict = Verdict.running
   for index, step in steps {
     match step {
@@ -69,7 +64,13 @@ fn run(steps: [Step], seed: u64) -> Verdict {
         }
       }
       :kept_assignments(position, taste) => for assignment in twins.readers {
-        show(edit twins.trial, assignment, position, taste, twins.now)
+        _ = show(
+          edit twins.trial,
+          assignment,
+          twins.now,
+          stays: taste == assignment.version,
+          position,
+        )
       }
       :alert(version, position, taste) => for _ in 0..60 {
         twins.come_from_alert(version, position, taste)
@@ -91,8 +92,6 @@ fn run(steps: [Step], seed: u64) -> Verdict {
 
   verdict
 }
-
-fn shares(trial: Trial) -> List<F64> { trial.standings().map(standing => standing.share) }
 
 test "returning readers change no drop, share or verdict" (steps: List<Step>, seed: u64) {
   set_time_limit(120s)
