@@ -1,65 +1,102 @@
 // Saves that were made on purpose, with the right checksum.
-const saved_at = Moment.epoch() + 3m
+import ./tests/helpers { new_trial, restarted, show, start, visit }
 
-// It has a dropped version, a rewording, an earlier run, an unseen reader, and open and closed
-// views.
+const saved_at = start + 3m
+
+// It has a dropped version, a rewording, an earlier run, and open and closed views. The first open
+// view is Ann's, who's reader 61. Bob is reader 62, and reader 63 has had no view.
 fn busy_save() -> Save {
-  begun = Moment.epoch()
-  var trial = Trial.new(["A", "B", "C"], Settings { min_views: 5, risk: 0.9 }, 1, begun)
+  var trial = new_trial(["A", "B", "C"], Settings { min_views: 5, risk: 0.9 })
   for reader in 0..60 {
     assignment = trial.assign("{reader}").assignment
-    view = trial.record_view(assignment, 1, begun)
-    if assignment.version != 2 { _ = trial.report(view, :stayed, begun) }
+    _ = show(edit trial, assignment, start, stays: assignment.version != 2)
   }
 
-  expect trial.review(begun + 2m).dropped == [2]
-  trial.reword(1, "D", begun + 2m)
-  trial = Trial.restore(trial.save(begun + 2m), 1, begun + 2m)
-  for reader in ["ann", "bob", "0"] {
-    _ = trial.record_view(trial.assign(reader).assignment, 1, saved_at)
-  }
-
+  expect trial.review(start + 2m).dropped == [2]
+  trial.reword(1, "D", start + 2m)
+  trial = restarted(trial, start + 2m)
+  for reader in ["ann", "bob", "0"] { _ = visit(edit trial, reader, saved_at) }
   _ = trial.assign("unseen")
   trial.to_save(saved_at)
 }
 
 fn forge(save: Save) -> List<u8> { envelope.wrap(bytes.encode(save)) }
 
+// Each case names the rule that it breaks.
+type Forgery =
+  | risk_is_out_of_range
+  | has_no_versions
+  | has_twin_headlines
+  | dropped_before_minimum
+  | last_left_has_not_won
+  | winner_has_a_rival
+  | draw_before_minimum
+  | awaits_unmet_reader
+  | rounds_are_out_of_order
+  | round_ends_after_last_reader
+  | wording_began_after_last_reader
+  | rewordings_outnumber_rounds
+  | run_id_is_out_of_range
+  | run_met_more_readers
+  | run_had_later_wording
+  | run_had_other_versions
+  | run_was_over_before_verdict
+  | view_is_of_other_trial
+  | view_is_of_reader_met_after_its_run
+  | view_is_of_unknown_version
+  | view_is_of_unknown_wording
+  | view_has_no_given_id
+  | view_has_stay_without_click
+  | view_is_open_past_window
+  | returning_view_weighs
+  | unnumbered_view_weighs
+  | two_views_of_one_reader_weigh
+  | view_weighs_while_still_awaited
+  | views_outnumber_ids
+  | weighing_views_outnumber_readers
+  | successes_outnumber_clicks
+
+fn apply(forgery: Forgery, edit save: Save) {
+  match forgery {
+    :risk_is_out_of_range => save.settings.risk = 0.0 / 0.0
+    :has_no_versions => save.versions.clear()
+    :has_twin_headlines => save.versions[1].headline = "A"
+    :dropped_before_minimum => save.settings.min_views = 1000
+    :last_left_has_not_won => save.versions[0].is_dropped = true
+    :winner_has_a_rival => save.verdict = :winner(0)
+    :draw_before_minimum => save.verdict = :draw(each(-1, 0, 2, 3))
+    :awaits_unmet_reader => save.awaits_view.push(true)
+    :rounds_are_out_of_order => save.round_ends.push(0)
+    :round_ends_after_last_reader => save.round_ends.push(64)
+    :wording_began_after_last_reader => save.versions[1].readers_before = 64
+    :rewordings_outnumber_rounds => save.versions[1].revision = 1 << 56
+    :run_id_is_out_of_range => save.runs[each(0, 1 << 53)] = save.runs.value_at(0)
+    :run_met_more_readers => save.runs.value_at(0).readers = 64
+    :run_had_later_wording => save.runs.value_at(0).revisions[0] = 1
+    :run_had_other_versions => save.runs.value_at(0).revisions.clear()
+    :run_was_over_before_verdict => save.runs.value_at(0).is_over = true
+    :view_is_of_other_trial => save.views.open[0].assignment.trial = 1
+    :view_is_of_reader_met_after_its_run =>
+      save.views.open[0].assignment.trial = save.runs.key_at(0)
+    :view_is_of_unknown_version => save.views.open[0].assignment.version = each(-1, 3)
+    :view_is_of_unknown_wording => save.views.open[0].assignment.revision = each(-1, 2)
+    :view_has_no_given_id => save.views.ids.clear()
+    :view_has_stay_without_click => save.views.open[0].stayed = true
+    :view_is_open_past_window => save.views.clock += 2m
+    :returning_view_weighs => save.views.open[0].assignment.is_returning = true
+    :unnumbered_view_weighs => save.views.open[0].assignment.newcomer = 0
+    :two_views_of_one_reader_weigh => save.views.open[0].assignment.newcomer = 62
+    :view_weighs_while_still_awaited => save.views.open[0].assignment.newcomer = 63
+    :views_outnumber_ids => save.versions[0].tally.total.views += 1 << 50
+    :weighing_views_outnumber_readers => save.versions[0].tally.groups.value_at(0).views += 40
+    :successes_outnumber_clicks => save.versions[0].tally.total.successes += 1
+  }
+}
+
 test "a save that breaks a rule is refused, though its checksum is right" {
   var save = busy_save()
   _ = Trial.restore(forge(save), 1, saved_at)
-
-  match each(0..28) {
-    0 => save.settings.risk = 0.0 / 0.0
-    1 => save.settings.min_views = 1000
-    2 => save.versions[1].headline = "A"
-    3 => save.versions[0].is_dropped = true
-    4 => save.versions.clear()
-    5 => save.verdict = :winner(0)
-    6 => save.verdict = :draw(each(-1, 0, 2, 3))
-    7 => save.awaits_view.push(true)
-    8 => save.round_ends.push(each(0, 64))
-    9 => save.versions[1].readers_before = 64
-    10 => save.runs[each(0, 1 << 53)] = save.runs.value_at(0)
-    11 => save.runs.value_at(0).readers = 64
-    12 => save.runs.value_at(0).revisions[0] = 1
-    13 => save.runs.value_at(0).revisions.clear()
-    14 => save.views.open[0].assignment.trial = 1
-    15 => save.views.open[0].assignment.trial = save.runs.key_at(0)
-    16 => save.views.open[0].assignment.version = each(-1, 3)
-    17 => save.views.open[0].assignment.revision = each(-1, 2)
-    18 => save.views.open[0].assignment.is_returning = true
-    19 => save.views.open[0].assignment.newcomer = each(0, 62, 63)
-    20 => save.views.open[0].stayed = true
-    21 => save.versions[1].revision = 1 << 56
-    22 => save.versions[0].tally.total.views += 1 << 50
-    23 => save.versions[0].tally.groups.value_at(0).views += 40
-    24 => save.versions[0].tally.total.successes += 1
-    25 => save.views.ids.clear()
-    26 => save.runs.value_at(0).is_over = true
-    else => save.views.clock += 2m
-  }
-
+  apply(each(Forgery.all), edit save)
   expect Trial.restore(forge(save), 1, saved_at, is_after_crash: each(false, true)) fails :bad_save
 }
 
