@@ -383,12 +383,12 @@ test "a rewording gains nothing from being new to readers who had seen the story
   expect trial.review(start + 4m) == Review { dropped: [], verdict: :running }
 }
 
-test "a rewording gains nothing from a rise in interest partway through a minute" {
+test "a rewording gains nothing from a rise in interest that comes with it" {
   var trial = new_trial(["A", "B", "C"])
   _ = show_to_crowd(edit trial, "early", [5, 5, 5], start)
-  trial.reword(1, "Other words", start + 30s)
-  _ = show_to_crowd(edit trial, "late", [30, 30, 30], start + 30s)
-  expect trial.review(start + 3m) == Review { dropped: [], verdict: :running }
+  trial.reword(1, "Other words", start)
+  _ = show_to_crowd(edit trial, "late", [30, 30, 30], start)
+  expect trial.review(start + 2m) == Review { dropped: [], verdict: :running }
 }
 
 test "a loser that's reworded in time needs a new minimum of views" {

@@ -1,5 +1,6 @@
 // Runs a trial that keeps being restarted beside one that never stops. They have to give the same
-// answers, and the restarted one has to refuse what its lost runs went on to give.
+// answers, and the restarted one has to refuse what its lost runs went on to give. No restore here
+// is as after a crash, since that does change answers. crashes.tests and model.tests have those.
 import /core/judging { Verdict }
 import /core/settings { Settings }
 import /core/views { Assignment, Report }
@@ -20,8 +21,8 @@ type Step =
   | wait(Few)
   | step_back
   | review
-  | restart(u64, i16)  // A seed, and how many minutes the new machine's clock is ahead.
-  | crash(u64, Bool)   // A seed, and whether what's lost happened in another restore of the save.
+  | restart(u64, i16)      // A seed, and how many minutes the new machine's clock is ahead.
+  | lose_calls(u64, Bool)  // A seed, and whether they went to another restore of the save.
 
 // Each pair has the unbroken trial's part first.
 type Pair {
@@ -71,7 +72,8 @@ fn reword(edit trial: Trial, version: Int, headline: Str, now: Moment) -> headli
   none
 }
 
-fn Pair.crash(edit self, seed: u64, is_in_another_restore: Bool) {
+// Saves the trial, makes calls that the unbroken one never gets, and goes back to the save.
+fn Pair.lose_calls(edit self, seed: u64, is_in_another_restore: Bool) {
   save = @trial.save(@trials_now)
   var lost = if is_in_another_restore {
     Trial.restore(save, ~seed, @trials_now)
@@ -129,7 +131,8 @@ fn run(steps: [Step], seed: u64) -> Verdict {
         pair.trials_now += Int(minutes) * 1m
         pair.trial = Trial.restore(save, new_seed, pair.trials_now)
       }
-      :crash(new_seed, is_in_another_restore) => pair.crash(new_seed, is_in_another_restore)
+      :lose_calls(new_seed, is_in_another_restore) =>
+        pair.lose_calls(new_seed, is_in_another_restore)
     }
 
     expect pair.trial.standings() == pair.unbroken.standings()
@@ -148,13 +151,16 @@ fn run(steps: [Step], seed: u64) -> Verdict {
   verdict
 }
 
-test "restarts and crashes change no answer" (steps: List<Step>, seed: u64) {
+test "restarts change no answer, and what was given after a save is refused" (
+  steps: List<Step>,
+  seed: u64,
+) {
   set_time_limit(120s)
   _ = run(steps, seed)
 }
 
 fn with_restarts(steps: [Step]) -> List<Step> {
-  steps.flat_map(step => List<Step>() + [step, :restart(1, -90), :crash(1, false)])
+  steps.flat_map(step => List<Step>() + [step, :restart(1, -90), :lose_calls(1, false)])
 }
 
 test "that holds through drops, and past a winner or a draw" {

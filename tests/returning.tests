@@ -1,5 +1,5 @@
-// Runs a trial beside a twin that only hears of each new reader's first visit. Whoever comes back
-// or comes from an alert, and whatever they do, the two have to make the same decisions.
+// Runs a trial beside a control that only hears of each new reader's first visit. Whoever comes
+// back or comes from an alert, and whatever they do, the two have to make the same decisions.
 import /core/judging { Verdict }
 import /core/settings { Settings }
 import /core/views { Assignment }
@@ -22,26 +22,26 @@ type Step =
   | reword(Few)
   | review
 
-type Twins { trial: Trial, twin: Trial, now: Moment, readers: List<Assignment> = [] }
+type Pair { trial: Trial, control: Trial, now: Moment, readers: List<Assignment> = [] }
 
-fn Twins.visit(edit self, reader: Int, position: Int, taste: Taste) {
+fn Pair.visit(edit self, reader: Int, position: Int, taste: Taste) {
   assignment = @trial.assign("{reader}").assignment
   _ = show(edit @trial, assignment, @now, stays: taste == assignment.version, position)
   if reader < @readers.size { return }
 
-  // The twin has to meet the reader too, but it may pick another version, so that's ignored.
+  // The control has to meet the reader too, but it may pick another version, so that's ignored.
   @readers.push(assignment)
-  _ = @twin.assign("{reader}")
-  _ = show(edit @twin, assignment, @now, stays: taste == assignment.version, position)
+  _ = @control.assign("{reader}")
+  _ = show(edit @control, assignment, @now, stays: taste == assignment.version, position)
 }
 
-// The twin only takes a number for them, so that it has the same ones for later readers.
-fn Twins.come_from_alert(edit self, version: Int, position: Int, taste: Taste) {
+// The control only takes a number for them, so that it has the same ones for later readers.
+fn Pair.come_from_alert(edit self, version: Int, position: Int, taste: Taste) {
   reader = "{@readers.size}"
   assignment = @trial.assign_from_alert(reader, version).assignment
   _ = show(edit @trial, assignment, @now, stays: taste == assignment.version, position)
   @readers.push(assignment)
-  _ = @twin.assign(reader)
+  _ = @control.assign(reader)
 }
 
 // Returns the verdict that the steps led to.
@@ -49,41 +49,39 @@ fn run(steps: [Step], seed: u64) -> Verdict {
   // Returning views do count toward the minimum, so neither it nor the time limit plays a part.
   settings = Settings { min_views: 1, report_window: window, risk: 0.5, time_limit: 1_000_000h }
   trial = new_trial(["a", "b", "c"], settings, seed)
-  var twins = Twins { trial, twin: trial, now: start }, verdict = Verdict.running
+  var pair = Pair { trial, control: trial, now: start }, verdict = Verdict.running
   for index, step in steps {
     match step {
       :newcomers(position, taste) => for _ in 0..60 {
-        twins.visit(twins.readers.size, position, taste)
+        pair.visit(pair.readers.size, position, taste)
       }
-      :everyone_returns(position, taste) => for reader in 0..twins.readers.size {
-        twins.visit(reader, position, taste)
+      :everyone_returns(position, taste) => for reader in 0..pair.readers.size {
+        pair.visit(reader, position, taste)
       }
-      :reloads(reader, position, taste) => if twins.readers.size > 0 {
-        for _ in 0..60 {
-          twins.visit(Int(reader) % twins.readers.size, position, taste)
-        }
+      :reloads(reader, position, taste) => if pair.readers.size > 0 {
+        for _ in 0..60 { pair.visit(Int(reader) % pair.readers.size, position, taste) }
       }
-      :kept_assignments(position, taste) => for assignment in twins.readers {
+      :kept_assignments(position, taste) => for assignment in pair.readers {
         _ = show(
-          edit twins.trial,
+          edit pair.trial,
           assignment,
-          twins.now,
+          pair.now,
           stays: taste == assignment.version,
           position,
         )
       }
       :alert(version, position, taste) => for _ in 0..60 {
-        twins.come_from_alert(version, position, taste)
+        pair.come_from_alert(version, position, taste)
       }
-      :reword(version) => if not twins.trial.versions[version].is_dropped {
-        twins.trial.reword(version, "wording {index}", twins.now)
-        twins.twin.reword(version, "wording {index}", twins.now)
+      :reword(version) => if not pair.trial.versions[version].is_dropped {
+        pair.trial.reword(version, "wording {index}", pair.now)
+        pair.control.reword(version, "wording {index}", pair.now)
       }
       :review => {
-        twins.now += window
-        review = twins.trial.review(twins.now)
-        expect review == twins.twin.review(twins.now)
-        expect shares(twins.trial) == shares(twins.twin)
+        pair.now += window
+        review = pair.trial.review(pair.now)
+        expect review == pair.control.review(pair.now)
+        expect shares(pair.trial) == shares(pair.control)
         verdict = review.verdict
         if verdict is not :running { break }
       }
