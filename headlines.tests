@@ -31,6 +31,13 @@ test "a headline with anything to see in it is kept exactly as given" {
   expect List.filled_by(20, reader => reworded.assign("{reader}").headline).has(headline)
 }
 
+test "other invisible characters aren't blank, and readers get just those" {
+  var trial = new_trial(["\u{200e}", "B"])
+  trial.reword(1, "\u{ad}", start)
+  expect Set.of(List.filled_by(20, reader => trial.assign("{reader}").headline))
+    == Set.of(["\u{200e}", "\u{ad}"])
+}
+
 test "a trial can't start with two headlines that are the same, character for character" {
   expect new_trial(["A", "B", "A"]) fails :twin_headline
   _ = new_trial(["A", "a", "A ", "\u{e9}", "e\u{301}"])
@@ -372,6 +379,22 @@ test "views and reports of an earlier wording don't count for the new one" {
   _ = trial.record_view(trial.assign("ann").assignment, 1, start)
   _ = trial.review(start + 2m)
   expect trial.standings()[stale.version].counts == Counts { views: 1 }
+}
+
+test "words that are reworded away and back are a new wording, to an unseen reader too" {
+  var trial = new_trial(["A", "B"])
+  first = trial.assign("ann")
+  version = first.assignment.version
+  for words in ["X", first.headline] { trial.reword(version, words, start) }
+  second = trial.assign("ann")
+  expect second.headline == first.headline
+  expect second.assignment.revision == 2 and second.assignment.is_returning
+
+  view = trial.record_view(first.assignment, 1, start)
+  expect trial.report(view, :stayed, start) == :recorded
+  _ = trial.record_view(second.assignment, 1, start)
+  _ = trial.review(start + 2m)
+  expect trial.standings()[version].counts == Counts { views: 1 }
 }
 
 test "a rewording gains nothing from being new to readers who had seen the story" {

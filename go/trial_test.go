@@ -203,6 +203,23 @@ func TestBadInputLeavesTheTrialWorking(t *testing.T) {
 	expect(t, errorOf(trial.Assign("ann")), ErrClosed)
 }
 
+func TestClosedTrialRefusesEveryCall(t *testing.T) {
+	trial, _ := newTrial(t)
+	assignment, view := visit(trial, "ann")
+	trial.Close()
+	trial.Close()
+
+	expect(t, errorOf(trial.Assign("ann")), ErrClosed)
+	expect(t, errorOf(trial.AssignFromAlert("ann", 0)), ErrClosed)
+	expect(t, errorOf(trial.RecordView(assignment, 1)), ErrClosed)
+	expect(t, errorOf(trial.ReportClick(view)), ErrClosed)
+	expect(t, errorOf(trial.ReportReading(view, true)), ErrClosed)
+	expect(t, trial.Reword(0, "Delta"), ErrClosed)
+	expect(t, errorOf(trial.Review()), ErrClosed)
+	expect(t, errorOf(trial.Standings()), ErrClosed)
+	expect(t, errorOf(trial.Save()), ErrClosed)
+}
+
 func TestNewRefusesBadInput(t *testing.T) {
 	expect(t, errorOf(New(nil, DefaultSettings())), ErrTooFewHeadlines)
 	expect(t, errorOf(New([]string{"Alpha", ""}, DefaultSettings())), ErrBlankHeadline)

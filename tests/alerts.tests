@@ -108,6 +108,23 @@ test "a reader whose own version has been dropped gets the alert's" {
   }
 }
 
+test "naming a dropped version doesn't send a reader back to its words, when another takes them" {
+  var trial = new_trial(["A", "B", "C"])
+  visits = show_to_crowd(edit trial, "early", [0, 100, 100], start, size: 4500)
+  expect trial.review(start + 2m) == Review { dropped: [0], verdict: :running }
+  readers = visits.filter(visit => visit.choice.headline == "A").map(visit => visit.reader)
+  moved_to = readers.map(reader => trial.assign_from_alert(reader, 0).headline)
+  expect Set.of(moved_to) == Set.of(["B", "C"])
+
+  trial.reword(1, "A", start + 2m)
+  (a, c) = (returning(trial, "A", 1, revision: 1), returning(trial, "C", 2))
+  for at, reader in readers {
+    expect trial.assign_from_alert(reader, 0) == if moved_to[at] == "C" { c } else { a }
+  }
+
+  expect trial.standings()[0].is_dropped
+}
+
 test "a version that the trial never had is refused, after an empty id, and changes nothing" {
   var trial = new_trial(["A", "B"])
   _ = trial.assign("unseen")

@@ -1,7 +1,7 @@
 // Restores trials as after a crash.
 import /core/settings { Settings }
-import /headlines { Review }
-import ./helpers { crashed, new_trial, restarted, shares, show_to_crowd, start }
+import /headlines { Review, Trial }
+import ./helpers { crashed, new_trial, restarted, shares, show, show_to_crowd, start }
 
 const no_news = Review { dropped: [], verdict: :running }
 
@@ -68,4 +68,41 @@ test "a trial that crashes in every report window learns nothing, and ends in a 
   }
 
   expect trial.review(start + 6m) == Review { dropped: [], verdict: :draw(0) }
+}
+
+test "a reader who's met after a verdict has no number, so a crash that loses it refuses their view" {
+  var trial = new_trial(["A", "B"])
+  _ = show_to_crowd(edit trial, "early", [0, 100], start, size: 3000)
+  save = trial.save(start)
+  expect trial.review(start + 2m).verdict == :winner(1)
+
+  before = trial.standings()[1].counts
+  bob = trial.assign("bob")
+  _ = show(edit trial, bob.assignment, start + 2m, stays: true)
+  expect bob.headline == "B" and not bob.assignment.is_returning and bob.assignment.newcomer == 0
+  expect trial.assign("bob") == bob
+  _ = trial.review(start + 4m)
+  after = trial.standings()[1].counts
+  expect (after.views, after.successes) == (before.views + 1, before.successes + 1)
+
+  trial = Trial.restore(save, 1, start + 4m, is_after_crash: true)
+  expect trial.record_view(bob.assignment, 1, start + 4m) fails :unknown_newcomer
+  expect trial.review(start + 4m + 1h).verdict == :draw(0)
+  _ = trial.record_view(bob.assignment, 1, start + 4m + 1h)
+}
+
+test "a crash that loses a drop gives a reader who was moved their first headline again" {
+  var trial = new_trial(["A", "B", "C"])
+  visits = show_to_crowd(edit trial, "early", [100, 100, 0], start, size: 4500)
+  save = trial.save(start)
+  expect trial.review(start + 2m) == Review { dropped: [2], verdict: :running }
+  of_c = visits.first_where(visit => visit.choice.headline == "C") else panic("about a third are")
+  moved = trial.assign_from_alert(of_c.reader, 2)
+  _ = show(edit trial, moved.assignment, start + 2m)
+  expect moved.headline is "A" | "B"
+
+  trial = Trial.restore(save, 1, start + 2m, is_after_crash: true)
+  again = trial.assign_from_alert(of_c.reader, moved.assignment.version)
+  expect again.headline == "C" and again.assignment.is_returning
+  expect trial.review(start + 4m) == no_news
 }

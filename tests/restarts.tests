@@ -22,6 +22,15 @@ test "open views keep the rest of their windows, whatever the clock says at the 
   expect totals(trial) == (2, 1)
 }
 
+test "a clock that had stepped back before the save still has to catch up after the restore" {
+  var trial = new_trial(["A", "B"])
+  ann = visit(edit trial, "ann", start + 60s)
+  restored_at = start + 24h
+  trial = Trial.restore(trial.save(start), 1, restored_at)
+  expect trial.report(ann, :clicked, restored_at + 179s) == :recorded
+  expect trial.report(ann, :stayed, restored_at + 180s) == :too_late
+}
+
 test "a view whose window passed just before the save is counted by the next call, as ever" {
   var trial = new_trial(["A", "B"])
   ann = visit(edit trial, "ann", start)
