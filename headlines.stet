@@ -5,6 +5,7 @@ import siphash
 import ./core/envelope
 import ./core/judging { Verdict }
 import ./core/lineup { SavedVersion, Version, is_in_trial }
+import ./core/readers { Reader, Readers, has_one_first_view_each, is_ticked_off }
 import ./core/rounds { Rounds }
 import ./core/runs { Run }
 import ./core/settings { Settings }
@@ -58,12 +59,7 @@ pub type Trial {
   settings: Settings,
   pub readonly versions: List<Version>,
   views: OpenViews,
-  // The version that each reader was last given, by a hash of the reader's id, so that ids aren't
-  // kept and a long one costs nothing. Two readers with the same hash just share a version.
-  // They stay in the order that they came, so a reader's number is one more than their position.
-  readers: Map<u64, Int> = Map(),
-  // For each reader, in that order, whether they've yet to have a view or be assigned as returning.
-  awaits_view: List<Bool> = [],
+  pub readonly readers: Readers = Readers(),
   pub readonly rounds: Rounds = Rounds(),
   hash_key: [u8; 16],
   rng: random.Rng,
@@ -121,17 +117,14 @@ pub type Trial {
     }
   }
   // No reader is forgotten or given another number, and only an assignment meets one.
-  claim every method {
-    every key: u64 {
-      if (old self).has_met(key) { @number_of(key) == (old self).number_of(key) }
-    }
+  claim every method { @readers.remembers(old @readers) }
+  claim every method except [assign, assign_from_alert] {
+    identical(@readers.versions, old @readers.versions)
   }
-  claim every method except [assign, assign_from_alert] { identical(@readers, old @readers) }
   // No reader has two views that weigh in a comparison, however their assignments are used.
-  claim @awaits_view.size == @readers.size
-  claim has_one_first_view_each(@views.history(), @awaits_view)
+  claim has_one_first_view_each(@views.history(), @readers.awaits_view)
   claim every method except [assign, assign_from_alert, record_view] {
-    @awaits_view == old @awaits_view
+    @readers.awaits_same(old @readers)
   }
   // A wording keeps the counts that a restore carried over, for as long as it lasts.
   claim every method {
@@ -141,14 +134,14 @@ pub type Trial {
     }
   }
   // A wording's `readers_before` tells who was first assigned before it began.
-  claim every version in @versions { version.readers_before <= @readers.size }
+  claim every version in @versions { version.readers_before <= @readers.count() }
   claim every method {
     every index, was in old @versions {
       @versions[index].readers_before
         == if @versions[index].revision == was.revision {
           was.readers_before
         } else {
-          @readers.size
+          @readers.count()
         }
     }
   }
@@ -168,69 +161,43 @@ pub type Trial {
     every index, was in old @versions { @versions[index].weight == was.weight }
   }
   // Whatever changes a weight or a wording ends the round, just after the latest newcomer.
-  claim every end in @rounds.ends { end <= @awaits_view.size }
+  claim every end in @rounds.ends { end <= @readers.count() }
   claim every method {
-    @rounds.ends == old @rounds.ends + [old @awaits_view.size]
+    @rounds.ends == old @rounds.ends + [(old @readers).count()]
       or (@rounds.ends == old @rounds.ends and lineup.is_same_raffle(old @versions, @versions))
   }
   // These are what a restore checks, so that it never refuses a real save.
   claim @versions.size >= 2 and every version in @versions { version.revision <= @rounds.ends.size }
   claim every id, run in @earlier_runs {
-    0 < id < 1 << 53 and run.is_behind(@readers.size, @versions, @is_over())
+    0 < id < 1 << 53 and run.is_behind(@readers.count(), @versions, @is_over())
   }
   claim every view in @views.history() { not @is_ahead(view.assignment) }
   claim lineup.views_in(@versions) + @views.open.size <= @views.ids_given()
-  claim lineup.first_views_in(@versions) + @views.open_first_views()
-    <= @awaits_view.count(awaits => not awaits)
+  claim lineup.first_views_in(@versions) + @views.open_first_views() <= @readers.ticked_off()
   // A reader stays in the round that they were assigned in, however late their view is.
   claim every method {
-    every newcomer in 1..=old @awaits_view.size {
+    every newcomer in 1..=(old @readers).count() {
       @rounds.round_of(newcomer) == (old self).rounds.round_of(newcomer)
     }
   }
 
 // The version that a reader is bound to get, or none if one has yet to be picked for them.
 pub spec fn Trial.kept_version(self, key: u64) -> Int? {
-  if @readers.get(key) is some(version) and is_in_trial(@versions, version) { return version }
-  if @verdict is :winner(version) | :draw(version) { version } else { none }
-}
-
-// Each first view is of a newcomer who has been ticked off, and no two are of the same one.
-spec fn has_one_first_view_each(views: [View], awaits_view: [Bool]) -> Bool {
-  every i, view in views {
-    Assignment { is_returning, newcomer, .. } = view.assignment
-    if view.is_first {
-      not is_returning
-        and 1 <= newcomer <= awaits_view.size
-        and not awaits_view[newcomer - 1]
-        and every j, other in views {
-          if other.is_first and other.assignment.newcomer == newcomer { j == i }
-        }
-    }
+  if @readers.versions.get(key) is some(version) and is_in_trial(@versions, version) {
+    return version
   }
-}
 
-pub spec fn Trial.has_met(self, key: u64) -> Bool { @readers.has(key) }
-
-// A reader's number, or 0 if the trial hasn't met them.
-pub spec fn Trial.number_of(self, key: u64) -> Int {
-  if @readers.position(key) is some(index) { index + 1 } else { 0 }
-}
-
-pub spec fn Trial.newcomers(self) -> Int { @awaits_view.size }
-
-pub spec fn Trial.is_awaiting(self, newcomer: Int) -> Bool {
-  1 <= newcomer <= @awaits_view.size and @awaits_view[newcomer - 1]
+  if @verdict is :winner(version) | :draw(version) { version } else { none }
 }
 
 // Whether a running trial awaits this reader's first view, of the wording that they were first
 // given.
 pub spec fn Trial.is_still_new(self, key: u64) -> Bool {
-  version = @readers.get(key) else return false
+  version = @readers.versions.get(key) else return false
   not @is_over()
-    and @is_awaiting(@number_of(key))
+    and @readers.is_awaiting(@readers.number_of(key))
     and is_in_trial(@versions, version)
-    and @number_of(key) > @versions[version].readers_before
+    and @readers.number_of(key) > @versions[version].readers_before
 }
 
 pub spec fn Trial.latest_view_weighs(self) -> Bool {
@@ -246,7 +213,7 @@ pub spec fn Trial.weighs(self, id: Int) -> Bool {
 }
 
 pub spec fn Trial.has_numbered(self, assignment: Assignment) -> Bool {
-  assignment.is_returning or @is_over() or 1 <= assignment.newcomer <= @awaits_view.size
+  assignment.is_returning or @is_over() or @readers.has_number(assignment.newcomer)
 }
 
 pub spec fn Trial.is_over(self) -> Bool { @verdict is not :running }
@@ -282,7 +249,7 @@ export fn Trial.new(headlines: [Text], settings: Settings, seed: u64, now: Momen
       and result.views.history().size == 0
       and (every id: Int { not result.views.has_given(id) })
       and result.earlier_runs.is_empty()
-      and result.readers.is_empty()
+      and result.readers.count() == 0
       and result.versions.all(version => not version.is_dropped and lineup.is_fresh(version))
       and result.verdict == :running
       and result.deadline == now + settings.time_limit
@@ -341,12 +308,12 @@ export fn Trial.assign(edit self, reader: [u8]) -> Choice fails Problem {
   // A reader is new on their first visit, and for as long as their first view is awaited.
   claim if succeeds {
     result.assignment.is_returning
-      == ((old self).has_met(@key_of(reader)) and not (old self).is_still_new(@key_of(reader)))
+      == ((old @readers).has_met(@key_of(reader)) and not (old self).is_still_new(@key_of(reader)))
   }
 
-  claim if succeeds and @verdict is :running { @has_met(@key_of(reader)) }
+  claim if succeeds and @verdict is :running { @readers.has_met(@key_of(reader)) }
   claim every key: u64 {
-    key == @key_of(reader) or @has_met(key) == (old self).has_met(key)
+    key == @key_of(reader) or @readers.has_met(key) == (old @readers).has_met(key)
   }
 
   // A reader who has no version to keep gets the one whose ticket is drawn.
@@ -359,35 +326,35 @@ export fn Trial.assign(edit self, reader: [u8]) -> Choice fails Problem {
   // Only a running trial's new reader is given their number, and it's one that nobody else has had.
   claim if succeeds {
     result.assignment.newcomer
-      == if result.assignment.is_returning { 0 } else { @number_of(@key_of(reader)) }
+      == if result.assignment.is_returning { 0 } else { @readers.number_of(@key_of(reader)) }
   }
 
   claim if fails {
     identical(self, old self)
   } else if result.assignment.is_returning {
-    @awaits_view == (old @awaits_view).with_item_at(@number_of(@key_of(reader)) - 1, false)
-  } else if (old self).has_met(@key_of(reader)) or @is_over() {
+    @readers.awaits_all_but(old @readers, @readers.number_of(@key_of(reader)))
+  } else if (old @readers).has_met(@key_of(reader)) or @is_over() {
     identical(self, old self)
   } else {
-    @awaits_view == old @awaits_view + [true] and result.assignment.newcomer == @awaits_view.size
+    @readers.has_one_more(old @readers, is_awaited: true)
+      and result.assignment.newcomer == @readers.count()
   }
 
   // Every reader who had no id would be taken for the same one, and go to one version.
   if reader.is_empty() { fail :no_reader }
 
   key = @key_of(reader)
-  position = @readers.position(key)
-  is_returning = position is not none
-  if position is some(index) {
-    version = @readers.value_at(index)
+  known = @readers.find(key)
+  is_returning = known is not none
+  if known is some(Reader { number, version, is_awaited }) {
     is_kept = is_in_trial(@versions, version)
-    has_first_words = is_kept and index >= @versions[version].readers_before
-    if @awaits_view[index] and has_first_words and @verdict is :running {
-      return @choice(version, is_returning: false, newcomer: index + 1)
+    has_first_words = is_kept and number > @versions[version].readers_before
+    if is_awaited and has_first_words and @verdict is :running {
+      return @choice(version, is_returning: false, newcomer: number)
     }
 
     // A reader who's moved off a dropped version mustn't pass for a newcomer to their next one.
-    @awaits_view[index] = false
+    _ = @readers.tick_off(number)
     if is_kept { return @choice(version, is_returning) }
   }
 
@@ -395,11 +362,13 @@ export fn Trial.assign(edit self, reader: [u8]) -> Choice fails Problem {
   if @verdict is :winner(version) | :draw(version) { return @choice(version, is_returning) }
 
   version = lineup.pick(@versions, edit @rng)
-  @readers[key] = version
-  if is_returning { return @choice(version, is_returning) }
+  if is_returning {
+    @readers.move(key, version)
+    return @choice(version, is_returning)
+  }
 
-  @awaits_view.push(true)
-  @choice(version, is_returning, newcomer: @awaits_view.size)
+  newcomer = @readers.add(key, version, is_awaited: true)
+  @choice(version, is_returning, newcomer)
 }
 
 // Chooses the headline for a reader who last saw `version`, in an alert or on the page. They get
@@ -439,21 +408,20 @@ export fn Trial.assign_from_alert(edit self, reader: [u8], version: Int) -> Choi
 
   // A running trial remembers them, and no longer awaits a first view of theirs.
   claim if succeeds {
-    result.assignment.is_returning == (not @is_over() or (old self).has_met(@key_of(reader)))
-      and @has_met(@key_of(reader)) == result.assignment.is_returning
-      and @awaits_view
-        == if (old self).has_met(@key_of(reader)) {
-          (old @awaits_view).with_item_at(@number_of(@key_of(reader)) - 1, false)
-        } else if @is_over() {
-          old @awaits_view
-        } else {
-          old @awaits_view + [false]
-        }
-      and not @is_awaiting(@number_of(@key_of(reader)))
+    result.assignment.is_returning == (not @is_over() or (old @readers).has_met(@key_of(reader)))
+      and @readers.has_met(@key_of(reader)) == result.assignment.is_returning
+      and not @readers.is_awaiting(@readers.number_of(@key_of(reader)))
+      and if (old @readers).has_met(@key_of(reader)) {
+        @readers.awaits_all_but(old @readers, @readers.number_of(@key_of(reader)))
+      } else if @is_over() {
+        @readers.awaits_same(old @readers)
+      } else {
+        @readers.has_one_more(old @readers, is_awaited: false)
+      }
   }
 
   claim every key: u64 {
-    key == @key_of(reader) or @has_met(key) == (old self).has_met(key)
+    key == @key_of(reader) or @readers.has_met(key) == (old @readers).has_met(key)
   }
 
   claim @views.clock == old @views.clock
@@ -464,12 +432,11 @@ export fn Trial.assign_from_alert(edit self, reader: [u8], version: Int) -> Choi
 
   // If it has been dropped, `assign` moves them off it as it does its other readers.
   key = @key_of(reader)
-  if @readers.position(key) is some(index) {
-    @awaits_view[index] = false
-    if not is_in_trial(@versions, @readers.value_at(index)) { @readers[key] = version }
+  if @readers.find(key) is some(known) {
+    _ = @readers.tick_off(known.number)
+    if not is_in_trial(@versions, known.version) { @readers.move(key, version) }
   } else {
-    @readers[key] = version
-    @awaits_view.push(false)
+    _ = @readers.add(key, version, is_awaited: false)
   }
 
   @assign(reader)
@@ -505,7 +472,7 @@ export fn Trial.record_view(edit self, assignment: Assignment, position: Int, no
         View {
           id: result,
           assignment,
-          is_first: is_new and old @awaits_view[assignment.newcomer - 1],
+          is_first: is_new and (old @readers).is_awaiting(assignment.newcomer),
           round: (old self).rounds.round_of(assignment.newcomer),
           position,
           shown_at: @views.clock,
@@ -525,20 +492,19 @@ export fn Trial.record_view(edit self, assignment: Assignment, position: Int, no
   }
 
   claim if fails { identical(self, old self) }
-  claim @awaits_view
-    == if succeeds and is_new {
-      (old @awaits_view).with_item_at(assignment.newcomer - 1, false)
-    } else {
-      old @awaits_view
-    }
+  claim if succeeds and is_new {
+    @readers.awaits_all_but(old @readers, assignment.newcomer)
+  } else {
+    @readers.awaits_same(old @readers)
+  }
 
   if not @is_own(assignment) { fail :other_trial }
   if not lineup.is_known(@versions, assignment) { fail :unknown_version }
   var is_first = false
   if not assignment.is_returning and @verdict is :running {
     // To carry on would leave a page service that loses the number with trials that never learn.
-    if not 1 <= assignment.newcomer <= @awaits_view.size { fail :unknown_newcomer }
-    is_first = replace(edit @awaits_view[assignment.newcomer - 1], false)
+    if not @readers.has_number(assignment.newcomer) { fail :unknown_newcomer }
+    is_first = @readers.tick_off(assignment.newcomer)
   }
 
   @advance(now)
@@ -622,8 +588,8 @@ export fn Trial.reword(edit self, version: Int, headline: Str, now: Moment) fail
 
   @advance(now)
   revision = Size.of(@versions[version].revision + 1) else panic("nobody rewords 2^56 times")
-  @versions[version] = Version { headline, revision, readers_before: @readers.size }
-  @rounds.end_after(@readers.size)
+  @versions[version] = Version { headline, revision, readers_before: @readers.count() }
+  @rounds.end_after(@readers.count())
   @deadline = @views.clock + @settings.time_limit
 }
 
@@ -679,7 +645,7 @@ export fn Trial.review(edit self, now: Moment) -> Review {
   if @verdict is not :running { return Review { dropped: [], verdict: @verdict } }
 
   dropped = judging.drop_losers(edit @versions, @settings)
-  if judging.shift_traffic(edit @versions) { @rounds.end_after(@readers.size) }
+  if judging.shift_traffic(edit @versions) { @rounds.end_after(@readers.count()) }
   @verdict = judging.verdict(@versions, @settings, is_out_of_time: @views.clock >= @deadline)
   Review { dropped, verdict: @verdict }
 }

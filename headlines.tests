@@ -286,7 +286,7 @@ test "after a draw, returning readers keep their headline and new ones get the l
     expect trial.assign("late {number}").headline == "B"
   }
 
-  expect trial.readers.size == visits.size
+  expect trial.readers.count() == visits.size
 }
 
 test "one reader's reloading doesn't sink their headline" {

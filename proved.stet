@@ -28,8 +28,8 @@ pub fn restart(edit trial: Trial, saved_at: Moment, seed: u64, now: Moment, is_a
   claim every reader: List<u8> { trial.key_of(reader) == (old trial).key_of(reader) }
   claim every key: u64 {
     trial.kept_version(key) == (old trial).kept_version(key)
-      and trial.has_met(key) == (old trial).has_met(key)
-      and trial.number_of(key) == (old trial).number_of(key)
+      and trial.readers.has_met(key) == (old trial).readers.has_met(key)
+      and trial.readers.number_of(key) == (old trial).readers.number_of(key)
       and trial.is_still_new(key) == (old trial).is_still_new(key)
   }
 
@@ -147,9 +147,10 @@ pub fn is_new_only_once(edit trial: Trial, reader: [u8], between: [Call]) -> Pro
 
   first = trial.assign(reader).assignment
   spec key = trial.key_of(reader)
-  spec number = trial.number_of(key)
+  spec number = trial.readers.number_of(key)
   for call in between {
-    invariant trial.is_over() or (trial.has_met(key) and trial.number_of(key) == number)
+    invariant trial.is_over()
+      or (trial.readers.has_met(key) and trial.readers.number_of(key) == number)
     invariant trial.key_of(reader) == key
     invariant is_known(trial.versions, first)
     invariant if trial.is_still_new(key) {
@@ -186,7 +187,7 @@ pub fn stays_new_until_seen(edit trial: Trial, reader: [u8], between: [Call]) ->
       or has_left(trial, first)
       or trial.is_over()
       or (trial.is_still_new(key)
-        and trial.number_of(key) == first.newcomer
+        and trial.readers.number_of(key) == first.newcomer
         and trial.kept_version(key) == first.version)
 
     spec has_come_from_alert = has_come_from_alert or is_alert_for(call, trial, key)
@@ -221,7 +222,8 @@ pub fn stays_returning(
   for call in between {
     invariant trial.key_of(reader) == key
     invariant (old trial).is_over()
-      or (trial.has_met(key) and not trial.is_awaiting(trial.number_of(key)))
+      or (trial.readers.has_met(key)
+        and not trial.readers.is_awaiting(trial.readers.number_of(key)))
 
     make(edit trial, call) catch _ {}
   }
@@ -244,16 +246,17 @@ pub fn weighs_only_first(
   spec key = trial.key_of(reader)
   var given: List<Assignment> = [visit(edit trial, reader, alert).assignment]
   var has_seen_story = alert is not none
-  spec number = trial.number_of(key)
+  spec number = trial.readers.number_of(key)
   spec var has_weighed_later = false
   for call in calls {
     invariant trial.key_of(reader) == key
     invariant not has_weighed_later
-    invariant trial.is_over() or (trial.has_met(key) and trial.number_of(key) == number)
-    invariant trial.is_over() or not (has_seen_story and trial.is_awaiting(number))
+    invariant trial.is_over()
+      or (trial.readers.has_met(key) and trial.readers.number_of(key) == number)
+    invariant trial.is_over() or not (has_seen_story and trial.readers.is_awaiting(number))
     invariant trial.is_over() or every assignment in given {
       if assignment.is_returning {
-        not trial.is_awaiting(number)
+        not trial.readers.is_awaiting(number)
       } else {
         assignment.newcomer == number
       }
@@ -313,14 +316,14 @@ pub fn had_same_odds(
   first = trial.assign(reader).assignment.newcomer
   spec raffle = trial.versions
   for call in between {
-    invariant first <= trial.newcomers()
+    invariant first <= trial.readers.count()
     invariant is_same_raffle(raffle, trial.versions)
       or (trial.rounds.ends.last() is some(end) and first <= end)
 
     make(edit trial, call) catch _ {}
   }
 
-  spec is_first_visit = not trial.has_met(trial.key_of(other))
+  spec is_first_visit = not trial.readers.has_met(trial.key_of(other))
   second = trial.assign(other).assignment.newcomer
   proof_only(
     not is_first_visit
@@ -431,8 +434,8 @@ pub fn risk_shared_out(rewordings: Int) -> F64 {
 fn make(edit trial: Trial, call: Call) {
   claim (trial.rounds.ends == old trial.rounds.ends
       and is_same_raffle(old trial.versions, trial.versions))
-    or trial.rounds.ends == old trial.rounds.ends + [(old trial).newcomers()]
-  claim trial.newcomers() >= (old trial).newcomers()
+    or trial.rounds.ends == old trial.rounds.ends + [(old trial).readers.count()]
+  claim trial.readers.count() >= (old trial).readers.count()
   claim trial.versions.size == old trial.versions.size
   claim every index, was in old trial.versions {
     if not was.is_dropped and is_running(trial.versions, was.headline) {
@@ -448,17 +451,18 @@ fn make(edit trial: Trial, call: Call) {
 
   claim if (old trial).is_over() { trial.is_over() }
   claim every key: u64 {
-    if (old trial).has_met(key) {
-      trial.has_met(key) and trial.number_of(key) == (old trial).number_of(key)
+    if (old trial).readers.has_met(key) {
+      trial.readers.has_met(key)
+        and trial.readers.number_of(key) == (old trial).readers.number_of(key)
     }
   }
 
-  claim every newcomer in 1..=(old trial).newcomers() {
-    if trial.is_awaiting(newcomer) { (old trial).is_awaiting(newcomer) }
+  claim every newcomer in 1..=(old trial).readers.count() {
+    if trial.readers.is_awaiting(newcomer) { (old trial).readers.is_awaiting(newcomer) }
   }
 
   claim every key: u64 {
-    if (old trial).has_met(key) and trial.is_still_new(key) {
+    if (old trial).readers.has_met(key) and trial.is_still_new(key) {
       (old trial).is_still_new(key)
         and (old trial).kept_version(key) is some(version)
         and trial.kept_version(key) == version

@@ -10,6 +10,7 @@ data Save is Bytes {
   settings: Settings,
   versions: List<SavedVersion>,
   views: SavedViews,
+  // These two are the columns of `Readers`.
   readers: Map<u64, Int>,
   awaits_view: List<Bool>,
   round_ends: List<Int>,
@@ -42,7 +43,6 @@ pub spec fn Trial.carries_on_from(self, was: Trial, is_after_crash: Bool) -> Boo
     })
     and (every id: Int { @views.has_given(id) == was.views.has_given(id) })
     and identical(@readers, was.readers)
-    and @awaits_view == was.awaits_view
     and @rounds.ends == was.rounds.ends
     and @hash_key == was.hash_key
     and identical(@rng, was.rng)
@@ -70,7 +70,7 @@ pub spec fn Trial.is_realistic(self) -> Bool {
 
 // Whether an assignment has a new reader's number or a wording that the trial has yet to give.
 pub spec fn Trial.is_ahead(self, assignment: Assignment) -> Bool {
-  not (@is_over() or assignment.is_returning or assignment.newcomer <= @readers.size)
+  not (@is_over() or assignment.is_returning or assignment.newcomer <= @readers.count())
     or (0 <= assignment.version < @versions.size
       and assignment.revision > @versions[assignment.version].revision)
 }
@@ -79,8 +79,8 @@ spec fn Trial.is_saved_as(self, save: Save) -> Bool {
   identical(@settings, save.settings)
     and lineup.are_saved_as(@versions, save.versions)
     and @views.is_saved_as(save.views)
-    and identical(@readers, save.readers)
-    and @awaits_view == save.awaits_view
+    and identical(@readers.versions, save.readers)
+    and @readers.awaits_view == save.awaits_view
     and @rounds.ends == save.round_ends
     and @hash_key == save.hash_key
     and @rng.stand_in() == save.rng_state
@@ -100,7 +100,7 @@ fn Trial.to_save(self, now: Moment) -> Save {
 
   var all_runs = copy @earlier_runs
   all_runs[@id] = Run {
-    readers: @readers.size,
+    readers: @readers.count(),
     revisions: @versions.map(version => version.revision),
     is_over: @verdict is not :running,
   }
@@ -111,8 +111,8 @@ fn Trial.to_save(self, now: Moment) -> Save {
     settings: @settings,
     versions: @versions.map(version => version.save()),
     views: @views.save(),
-    readers: copy @readers,
-    awaits_view: copy @awaits_view,
+    readers: copy @readers.versions,
+    awaits_view: copy @readers.awaits_view,
     round_ends: copy @rounds.ends,
     hash_key: @hash_key,
     rng_state: @rng.stand_in(),
@@ -179,8 +179,7 @@ fn Trial.from_save(take save: Save, edit ids: random.Rng, now: Moment) -> Trial?
     settings: save.settings,
     versions,
     views: try OpenViews.restore(take save.views, save.settings.report_window, edit ids),
-    readers: take save.readers,
-    awaits_view: take save.awaits_view,
+    readers: try Readers.restore(take save.readers, take save.awaits_view),
     rounds: try Rounds.restore(take save.round_ends),
     hash_key: save.hash_key,
     rng: try random.Rng.from_stand_in(save.rng_state),
@@ -226,8 +225,7 @@ proof fn judged_alike(save: Save, versions: [Version], others: [Version]) {
 
 // Nothing names a reader whom the trial hasn't met.
 fn Save.has_sound_readers(self) -> Bool {
-  @awaits_view.size == @readers.size
-    and @round_ends.all(end => end <= @readers.size)
+  @round_ends.all(end => end <= @readers.size)
     and @versions.all(version => version.readers_before <= @readers.size)
 }
 
@@ -255,8 +253,8 @@ fn Save.has_sound_views(self) -> Bool {
     if not @has_given(view.assignment) { return false }
     if not view.is_first { continue }
     Assignment { is_returning, newcomer, .. } = view.assignment
-    if is_returning or not 1 <= newcomer <= @awaits_view.size { return false }
-    if @awaits_view[newcomer - 1] or not newcomers.add(newcomer) { return false }
+    if is_returning or not is_ticked_off(@awaits_view, newcomer) { return false }
+    if not newcomers.add(newcomer) { return false }
   }
 
   true
