@@ -13,7 +13,7 @@ import ./core/spans
 import ./core/tally { Counts, is_count_of }
 import ./core/views { Assignment, OpenViews, Receipt, Report, SavedViews, View }
 
-part saving
+part assigning, saving
 
 // A panic would cost the page service its trial.
 must only panic explicitly
@@ -118,12 +118,12 @@ pub type Trial {
   }
   // No reader is forgotten or given another number, and only an assignment meets one.
   claim every method { @readers.remembers(old @readers) }
-  claim every method except [assign, assign_from_alert] {
+  claim every pub method except [assign, assign_from_alert] {
     identical(@readers.versions, old @readers.versions)
   }
   // No reader has two views that weigh in a comparison, however their assignments are used.
   claim has_one_first_view_each(@views.history(), @readers.awaits_view)
-  claim every method except [assign, assign_from_alert, record_view] {
+  claim every pub method except [assign, assign_from_alert, record_view] {
     @readers.awaits_same(old @readers)
   }
   // A wording keeps the counts that a restore carried over, for as long as it lasts.
@@ -181,25 +181,6 @@ pub type Trial {
     }
   }
 
-// The version that a reader is bound to get, or none if one has yet to be picked for them.
-pub spec fn Trial.kept_version(self, key: u64) -> Int? {
-  if @readers.versions.get(key) is some(version) and is_in_trial(@versions, version) {
-    return version
-  }
-
-  if @verdict is :winner(version) | :draw(version) { version } else { none }
-}
-
-// Whether a running trial awaits this reader's first view, of the wording that they were first
-// given.
-pub spec fn Trial.is_still_new(self, key: u64) -> Bool {
-  version = @readers.versions.get(key) else return false
-  not @is_over()
-    and @readers.is_awaiting(@readers.number_of(key))
-    and is_in_trial(@versions, version)
-    and @readers.number_of(key) > @versions[version].readers_before
-}
-
 pub spec fn Trial.latest_view_weighs(self) -> Bool {
   @views.history().last() is some(view) and view.is_first
 }
@@ -217,8 +198,6 @@ pub spec fn Trial.has_numbered(self, assignment: Assignment) -> Bool {
 }
 
 pub spec fn Trial.is_over(self) -> Bool { @verdict is not :running }
-
-pub fn Trial.key_of(self, reader: [u8]) -> u64 { siphash.siphash(@hash_key, reader) }
 
 // Whether an assignment is from this run, or means the same here as in the earlier one that gave
 // it.
@@ -288,168 +267,6 @@ fn find_problem(settings: Settings) -> Problem? {
   if not 0.0 <= settings.draw_margin < F64.infinity() { return :bad_draw_margin }
   if settings.time_limit <= 0s { return :bad_time_limit }
   none
-}
-
-// Chooses the headline for a reader, who is known by any id that's the same on each visit. A new
-// reader gets the same assignment until a view of theirs is recorded, unless they come from an
-// alert, their version is reworded or dropped, or the trial ends.
-export fn Trial.assign(edit self, reader: [u8]) -> Choice fails Problem {
-  claim fails == reader.is_empty()
-  claim if succeeds { is_in_trial(@versions, result.assignment.version) }
-  claim if succeeds {
-    result.headline == @versions[result.assignment.version].headline
-      and result.assignment.revision == @versions[result.assignment.version].revision
-      and result.assignment.trial == @id
-  }
-
-  claim @views.clock == old @views.clock
-  claim if succeeds { @kept_version(@key_of(reader)) == result.assignment.version }
-
-  // A reader is new on their first visit, and for as long as their first view is awaited.
-  claim if succeeds {
-    result.assignment.is_returning
-      == ((old @readers).has_met(@key_of(reader)) and not (old self).is_still_new(@key_of(reader)))
-  }
-
-  claim if succeeds and @verdict is :running { @readers.has_met(@key_of(reader)) }
-  claim every key: u64 {
-    key == @key_of(reader) or @readers.has_met(key) == (old @readers).has_met(key)
-  }
-
-  // A reader who has no version to keep gets the one whose ticket is drawn.
-  claim if succeeds and (old self).kept_version(@key_of(reader)) is none {
-    last random.Rng.below(_, tickets) returned ticket
-      and tickets == lineup.tickets_of(@versions)
-      and lineup.holds_ticket(@versions, result.assignment.version, ticket)
-  }
-
-  // Only a running trial's new reader is given their number, and it's one that nobody else has had.
-  claim if succeeds {
-    result.assignment.newcomer
-      == if result.assignment.is_returning { 0 } else { @readers.number_of(@key_of(reader)) }
-  }
-
-  claim if fails {
-    identical(self, old self)
-  } else if result.assignment.is_returning {
-    @readers.awaits_all_but(old @readers, @readers.number_of(@key_of(reader)))
-  } else if (old @readers).has_met(@key_of(reader)) or @is_over() {
-    identical(self, old self)
-  } else {
-    @readers.has_one_more(old @readers, is_awaited: true)
-      and result.assignment.newcomer == @readers.count()
-  }
-
-  // Every reader who had no id would be taken for the same one, and go to one version.
-  if reader.is_empty() { fail :no_reader }
-
-  key = @key_of(reader)
-  known = @readers.find(key)
-  is_returning = known is not none
-  if known is some(Reader { number, version, is_awaited }) {
-    is_kept = is_in_trial(@versions, version)
-    has_first_words = is_kept and number > @versions[version].readers_before
-    if is_awaited and has_first_words and @verdict is :running {
-      return @choice(version, is_returning: false, newcomer: number)
-    }
-
-    // A reader who's moved off a dropped version mustn't pass for a newcomer to their next one.
-    _ = @readers.tick_off(number)
-    if is_kept { return @choice(version, is_returning) }
-  }
-
-  // The answer can't change once the trial is over, so there's no need to remember more readers.
-  if @verdict is :winner(version) | :draw(version) { return @choice(version, is_returning) }
-
-  version = lineup.pick(@versions, edit @rng)
-  if is_returning {
-    @readers.move(key, version)
-    return @choice(version, is_returning)
-  }
-
-  newcomer = @readers.add(key, version, is_awaited: true)
-  @choice(version, is_returning, newcomer)
-}
-
-// Chooses the headline for a reader who last saw `version`, in an alert or on the page. They get
-// that version, unless they already have one that's still in the trial, and are a returning reader
-// from now on. Once there's a verdict, they're assigned like anyone else.
-export fn Trial.assign_from_alert(edit self, reader: [u8], version: Int) -> Choice fails Problem {
-  claim if reader.is_empty() {
-    fails :no_reader
-  } else if 0 <= version < @versions.size {
-    succeeds
-  } else {
-    fails :unknown_version
-  }
-
-  claim if fails { identical(self, old self) }
-  claim if succeeds {
-    is_in_trial(@versions, result.assignment.version)
-      and result.headline == @versions[result.assignment.version].headline
-      and result.assignment.revision == @versions[result.assignment.version].revision
-      and result.assignment.trial == @id
-      and result.assignment.newcomer == 0
-      and @kept_version(@key_of(reader)) == result.assignment.version
-  }
-
-  // A version that the reader is bound to get comes first, then the named one, and then the raffle.
-  claim if succeeds {
-    if (old self).kept_version(@key_of(reader)) is some(kept) {
-      result.assignment.version == kept
-    } else if is_in_trial(@versions, version) {
-      result.assignment.version == version
-    } else {
-      last random.Rng.below(_, tickets) returned ticket
-        and tickets == lineup.tickets_of(@versions)
-        and lineup.holds_ticket(@versions, result.assignment.version, ticket)
-    }
-  }
-
-  // A running trial remembers them, and no longer awaits a first view of theirs.
-  claim if succeeds {
-    result.assignment.is_returning == (not @is_over() or (old @readers).has_met(@key_of(reader)))
-      and @readers.has_met(@key_of(reader)) == result.assignment.is_returning
-      and not @readers.is_awaiting(@readers.number_of(@key_of(reader)))
-      and if (old @readers).has_met(@key_of(reader)) {
-        @readers.awaits_all_but(old @readers, @readers.number_of(@key_of(reader)))
-      } else if @is_over() {
-        @readers.awaits_same(old @readers)
-      } else {
-        @readers.has_one_more(old @readers, is_awaited: false)
-      }
-  }
-
-  claim every key: u64 {
-    key == @key_of(reader) or @readers.has_met(key) == (old @readers).has_met(key)
-  }
-
-  claim @views.clock == old @views.clock
-
-  if reader.is_empty() { fail :no_reader }
-  if not 0 <= version < @versions.size { fail :unknown_version }
-  if @verdict is not :running { return @assign(reader) }
-
-  // If it has been dropped, `assign` moves them off it as it does its other readers.
-  key = @key_of(reader)
-  if @readers.find(key) is some(known) {
-    _ = @readers.tick_off(known.number)
-    if not is_in_trial(@versions, known.version) { @readers.move(key, version) }
-  } else {
-    _ = @readers.add(key, version, is_awaited: false)
-  }
-
-  @assign(reader)
-}
-
-fn Trial.choice(self, version: Int, is_returning: Bool, newcomer: Int = 0) -> Choice {
-  require 0 <= version < @versions.size
-
-  Version { headline, revision, .. } = @versions[version]
-  Choice {
-    headline,
-    assignment: Assignment { version, revision, is_returning, newcomer, trial: @id },
-  }
 }
 
 // Records that a reader saw their headline, and returns the id to report on that view by.

@@ -7,7 +7,7 @@
 import ./views { Assignment, View }
 
 // One row of the table. `version` is the one that they were last given.
-pub data Reader { number: Int, version: Int, is_awaited: Bool }
+pub data Reader { key: u64, number: Int, version: Int, is_awaited: Bool }
 
 // The table is kept as two columns, as a save has it, so that being awaited takes only a byte.
 pub type Readers {
@@ -29,7 +29,7 @@ pub fn Readers.has_number(self, number: Int) -> Bool { 1 <= number <= @count() }
 
 pub fn Readers.find(self, key: u64) -> Reader? {
   row = try @versions.position(key)
-  Reader { number: row + 1, version: @versions.value_at(row), is_awaited: @awaits_view[row] }
+  Reader { key, number: row + 1, version: @versions.value_at(row), is_awaited: @awaits_view[row] }
 }
 
 // Returns their number.
