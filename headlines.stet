@@ -61,6 +61,7 @@ pub type Trial {
   views: OpenViews,
   pub readonly readers: Readers = Readers(),
   pub readonly rounds: Rounds = Rounds(),
+  // What readers' ids are hashed with. Two readers with the same hash just share a version.
   hash_key: [u8; 16],
   rng: random.Rng,
   // How far the caller's clock is ahead of the trial's, which stood still until it was restored.
@@ -68,46 +69,31 @@ pub type Trial {
   deadline: Moment,
   verdict: Verdict = :running,
 }
+  // Versions. One is always left, and none is blank or has a twin.
   claim @versions.any(version => not version.is_dropped)
   claim every version in @versions { lineup.has_words(version.headline) }
   claim lineup.has_no_twins(@versions)
-  // The id is exact as a JavaScript number, and no view is of another trial's assignment.
-  claim 0 < @id < 1 << 53 and not @earlier_runs.has(@id)
-  claim every method {
-    @id == old @id and identical(@earlier_runs, old @earlier_runs)
-  }
-  claim every view in @views.history() { @is_own(view.assignment) }
-  claim lineup.is_counted(@versions, @views)
-  // A view is counted by the first call whose time is past its window.
-  claim @views.has_none_due()
-  claim find_problem(@settings) is none
-  claim @views.window == @settings.report_window
   // No version is dropped before its minimum number of views have had time to report back.
   claim every version in @versions {
     if version.is_dropped { version.tally.total.views >= @settings.min_views }
   }
-  // Each view earns at most one success.
-  claim every version in @versions { version.tally.total.successes <= version.tally.total.views }
-  // Views and successes only come from the page service.
-  claim every method except [record_view] {
-    every id: Int { @views.has_given(id) == (old self).views.has_given(id) }
-  }
-  claim every method except [record_view, report] { @views.history() == (old self).views.history() }
-  claim judging.is_sound(@verdict, @versions, @settings)
+  // A dropped version never comes back, and only an editor changes a headline.
   claim every method {
-    identical(@settings, old @settings) and @clock_offset == old @clock_offset
+    @versions.size == old @versions.size and every index, was in old @versions {
+      if was.is_dropped { @versions[index].is_dropped }
+    }
   }
-  // The last version left is the winner at once.
-  claim @verdict is not :running
-    or every index, _ in @versions { not judging.is_last_left(@versions, index) }
-  // Only a review drops a version or gives a verdict, and only a rewording moves the deadline.
-  claim every method except [review] {
-    @verdict == old @verdict
-      and every index, was in old @versions { @versions[index].is_dropped == was.is_dropped }
+  claim every method except [reword] {
+    every index, was in old @versions {
+      @versions[index].headline == was.headline and @versions[index].revision == was.revision
+    }
   }
-  claim every method except [reword] { @deadline == old @deadline }
-  // A verdict is never taken back.
-  claim every method { old @verdict == :running or @verdict == old @verdict }
+
+  // Readers. None is forgotten or given another number, and only an assignment meets one.
+  claim every method { @readers.remembers(old @readers) }
+  claim every pub method except [assign, assign_from_alert] {
+    identical(@readers.versions, old @readers.versions)
+  }
   // A returning reader keeps their version for as long as it stays in the trial.
   claim every method {
     @hash_key == old @hash_key and every key: u64 {
@@ -116,22 +102,10 @@ pub type Trial {
       }
     }
   }
-  // No reader is forgotten or given another number, and only an assignment meets one.
-  claim every method { @readers.remembers(old @readers) }
-  claim every pub method except [assign, assign_from_alert] {
-    identical(@readers.versions, old @readers.versions)
-  }
-  // No reader has two views that weigh in a comparison, however their assignments are used.
+  // No reader has two views that weigh, however their assignments are used.
   claim has_one_first_view_each(@views.history(), @readers.awaits_view)
   claim every pub method except [assign, assign_from_alert, record_view] {
     @readers.awaits_same(old @readers)
-  }
-  // A wording keeps the counts that a restore carried over, for as long as it lasts.
-  claim every method {
-    every index, was in old @versions {
-      @versions[index].revision != was.revision
-        or identical(@versions[index].tally.carried, was.tally.carried)
-    }
   }
   // A wording's `readers_before` tells who was first assigned before it began.
   claim every version in @versions { version.readers_before <= @readers.count() }
@@ -145,28 +119,69 @@ pub type Trial {
         }
     }
   }
-  // A dropped version never comes back, and only an editor changes a headline.
-  claim every method {
-    @versions.size == old @versions.size and every index, was in old @versions {
-      if was.is_dropped { @versions[index].is_dropped }
-    }
-  }
-  claim every method except [reword] {
-    every index, was in old @versions {
-      @versions[index].headline == was.headline and @versions[index].revision == was.revision
-    }
-  }
-  // Traffic only shifts in a review, or when a new wording starts afresh.
+
+  // Rounds. Traffic only shifts in a review, or when a new wording starts afresh.
   claim every method except [review, reword] {
     every index, was in old @versions { @versions[index].weight == was.weight }
   }
-  // Whatever changes a weight or a wording ends the round, just after the latest newcomer.
+  // Whatever changes a weight or a wording ends the round, just after the latest reader.
   claim every end in @rounds.ends { end <= @readers.count() }
   claim every method {
     @rounds.ends == old @rounds.ends + [(old @readers).count()]
       or (@rounds.ends == old @rounds.ends and lineup.is_same_raffle(old @versions, @versions))
   }
-  // These are what a restore checks, so that it never refuses a real save.
+  // A reader stays in the round that they were assigned in, however late their view is.
+  claim every method {
+    every newcomer in 1..=(old @readers).count() {
+      @rounds.round_of(newcomer) == (old self).rounds.round_of(newcomer)
+    }
+  }
+
+  // Views. They and their successes only come from the page service.
+  claim every method except [record_view] {
+    every id: Int { @views.has_given(id) == (old self).views.has_given(id) }
+  }
+  claim every method except [record_view, report] { @views.history() == (old self).views.history() }
+  // A view is counted by the first call whose time is past its window.
+  claim lineup.is_counted(@versions, @views)
+  claim @views.has_none_due()
+  claim @views.window == @settings.report_window
+  // Each view earns at most one success.
+  claim every version in @versions { version.tally.total.successes <= version.tally.total.views }
+  // A wording keeps the counts that a restore carried over, for as long as it lasts.
+  claim every method {
+    every index, was in old @versions {
+      @versions[index].revision != was.revision
+        or identical(@versions[index].tally.carried, was.tally.carried)
+    }
+  }
+
+  // The verdict. It fits the versions, and the last one left is the winner at once.
+  claim judging.is_sound(@verdict, @versions, @settings)
+  claim @verdict is not :running
+    or every index, _ in @versions { not judging.is_last_left(@versions, index) }
+  // Only a review drops a version or gives a verdict, and only a rewording moves the deadline.
+  claim every method except [review] {
+    @verdict == old @verdict
+      and every index, was in old @versions { @versions[index].is_dropped == was.is_dropped }
+  }
+  claim every method except [reword] { @deadline == old @deadline }
+  // A verdict is never taken back.
+  claim every method { old @verdict == :running or @verdict == old @verdict }
+
+  // Settings and ids. The settings are valid, and neither they nor the clock's offset change.
+  claim find_problem(@settings) is none
+  claim every method {
+    identical(@settings, old @settings) and @clock_offset == old @clock_offset
+  }
+  // The id is exact as a JavaScript number, and no view is of another trial's assignment.
+  claim 0 < @id < 1 << 53 and not @earlier_runs.has(@id)
+  claim every method {
+    @id == old @id and identical(@earlier_runs, old @earlier_runs)
+  }
+  claim every view in @views.history() { @is_own(view.assignment) }
+
+  // Saves. These are the rest of what a restore checks, so that it never refuses a real save.
   claim @versions.size >= 2 and every version in @versions { version.revision <= @rounds.ends.size }
   claim every id, run in @earlier_runs {
     0 < id < 1 << 53 and run.is_behind(@readers.count(), @versions, @is_over())
@@ -174,12 +189,6 @@ pub type Trial {
   claim every view in @views.history() { not @is_ahead(view.assignment) }
   claim lineup.views_in(@versions) + @views.open.size <= @views.ids_given()
   claim lineup.first_views_in(@versions) + @views.open_first_views() <= @readers.ticked_off()
-  // A reader stays in the round that they were assigned in, however late their view is.
-  claim every method {
-    every newcomer in 1..=(old @readers).count() {
-      @rounds.round_of(newcomer) == (old self).rounds.round_of(newcomer)
-    }
-  }
 
 pub spec fn Trial.latest_view_weighs(self) -> Bool {
   @views.history().last() is some(view) and view.is_first
