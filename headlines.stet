@@ -5,7 +5,7 @@ import siphash
 import ./core/envelope
 import ./core/judging { Verdict }
 import ./core/lineup { SavedVersion, Version, is_in_trial }
-import ./core/readers { Reader, Readers, has_one_first_view_each, is_ticked_off }
+import ./core/readers { Reader, Readers, has_one_weighing_view_each, is_ticked_off }
 import ./core/rounds { Rounds }
 import ./core/runs { Run }
 import ./core/settings { Settings }
@@ -103,7 +103,7 @@ pub type Trial {
     }
   }
   // No reader has two views that weigh, however their assignments are used.
-  claim has_one_first_view_each(@views.history(), @readers.awaits_view)
+  claim has_one_weighing_view_each(@views.history(), @readers.awaits_view)
   claim every pub method except [assign, assign_from_alert, record_view] {
     @readers.awaits_same(old @readers)
   }
@@ -187,11 +187,11 @@ pub type Trial {
     0 < id < 1 << 53 and run.is_behind(@readers.count(), @versions, @is_over())
   }
   claim every view in @views.history() { not @is_ahead(view.assignment) }
-  claim lineup.views_in(@versions) + @views.open.size <= @views.ids_given()
-  claim lineup.first_views_in(@versions) + @views.open_first_views() <= @readers.ticked_off()
+  claim lineup.counted_views_in(@versions) + @views.open.size <= @views.ids_given()
+  claim lineup.weighing_views_in(@versions) + @views.open_weighing_views() <= @readers.ticked_off()
 
 pub spec fn Trial.latest_view_weighs(self) -> Bool {
-  @views.history().last() is some(view) and view.is_first
+  @views.history().last() is some(view) and view.weighs
 }
 
 pub spec fn Trial.has_had_view(self, id: Int) -> Bool { @views.has_given(id) }
@@ -199,7 +199,7 @@ pub spec fn Trial.has_had_view(self, id: Int) -> Bool { @views.has_given(id) }
 // Whether this view will go into the counts that versions are compared by, or has since the latest
 // restore.
 pub spec fn Trial.weighs(self, id: Int) -> Bool {
-  any view in @views.history() { view.id == id and view.is_first }
+  any view in @views.history() { view.id == id and view.weighs }
 }
 
 pub spec fn Trial.has_numbered(self, assignment: Assignment) -> Bool {
@@ -298,7 +298,7 @@ export fn Trial.record_view(edit self, assignment: Assignment, position: Int, no
         View {
           id: result,
           assignment,
-          is_first: is_new and (old @readers).is_awaiting(assignment.newcomer),
+          weighs: is_new and (old @readers).is_awaiting(assignment.newcomer),
           round: (old self).rounds.round_of(assignment.newcomer),
           position,
           shown_at: @views.clock,
@@ -326,15 +326,15 @@ export fn Trial.record_view(edit self, assignment: Assignment, position: Int, no
 
   if not @is_own(assignment) { fail :other_trial }
   if not lineup.is_known(@versions, assignment) { fail :unknown_version }
-  var is_first = false
+  var weighs = false
   if not assignment.is_returning and @verdict is :running {
     // To carry on would leave a page service that loses the number with trials that never learn.
     if not @readers.has_number(assignment.newcomer) { fail :unknown_newcomer }
-    is_first = @readers.tick_off(assignment.newcomer)
+    weighs = @readers.tick_off(assignment.newcomer)
   }
 
   @advance(now)
-  @views.add(assignment, is_first, @rounds.round_of(assignment.newcomer), position)
+  @views.add(assignment, weighs, @rounds.round_of(assignment.newcomer), position)
 }
 
 // Records what a view's reader did. Reports may come in any order, and more than once.

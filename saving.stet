@@ -39,7 +39,7 @@ pub spec fn Trial.carries_on_from(self, was: Trial, is_after_crash: Bool) -> Boo
     and @views.closed.size == 0
     and @views.open.size == was.views.open.size
     and (every i, view in was.views.open.items() {
-      @views.open.items()[i] == View { ..view, is_first: view.is_first and not is_after_crash }
+      @views.open.items()[i] == View { ..view, weighs: view.weighs and not is_after_crash }
     })
     and (every id: Int { @views.has_given(id) == was.views.has_given(id) })
     and identical(@readers, was.readers)
@@ -207,11 +207,11 @@ spec fn Save.is_sound(self, versions: [Version]) -> Bool {
     and @has_sound_readers()
     and @has_sound_runs(versions)
     and @views.open.all(view => @has_given(view.assignment))
-    and has_one_first_view_each(@views.open, @awaits_view)
+    and has_one_weighing_view_each(@views.open, @awaits_view)
     and versions.all(version => version.revision <= @round_ends.size)
     and spans.is_ordered(@views.ids)
-    and lineup.views_in(versions) + @views.open.size <= spans.size_of(@views.ids)
-    and lineup.first_views_in(versions) + @views.open.count(view => view.is_first)
+    and lineup.counted_views_in(versions) + @views.open.size <= spans.size_of(@views.ids)
+    and lineup.weighing_views_in(versions) + @views.open.count(view => view.weighs)
       <= @awaits_view.count(awaits => not awaits)
 }
 
@@ -241,17 +241,17 @@ fn Save.has_sound_runs(self, versions: [Version]) -> Bool {
 fn Save.has_sound_views(self) -> Bool {
   claim result
     == (@views.open.all(view => @has_given(view.assignment))
-      and has_one_first_view_each(@views.open, @awaits_view))
+      and has_one_weighing_view_each(@views.open, @awaits_view))
 
   var newcomers = Set<Int>()
   for at, view in @views.open {
     invariant every number: Int {
       newcomers.has(number)
-        == @views.open[..at].any(done => done.is_first and done.assignment.newcomer == number)
+        == @views.open[..at].any(done => done.weighs and done.assignment.newcomer == number)
     }
 
     if not @has_given(view.assignment) { return false }
-    if not view.is_first { continue }
+    if not view.weighs { continue }
     Assignment { is_returning, newcomer, .. } = view.assignment
     if is_returning or not is_ticked_off(@awaits_view, newcomer) { return false }
     if not newcomers.add(newcomer) { return false }
@@ -266,12 +266,12 @@ fn Save.has_given(self, assignment: Assignment) -> Bool {
   run.covers(assignment) and 0 <= assignment.revision <= version.revision
 }
 
-// Every view had an id, every first view a reader, and every rewording ended a round. That also
-// keeps the counts far too small to overflow.
+// Every view had an id, every one that weighs a reader, and every rewording ended a round. That
+// also keeps the counts far too small to overflow.
 fn Save.has_sound_counts(self, versions: [Version]) -> Bool {
   ids = spans.count(@views.ids) else return false
   seen_by = @awaits_view.count(awaits => not awaits)
-  open_first_views = @views.open.count(view => view.is_first)
+  open_weighing_views = @views.open.count(view => view.weighs)
   versions.all(version => version.revision <= @round_ends.size)
-    and lineup.has_at_most(versions, ids - @views.open.size, seen_by - open_first_views)
+    and lineup.has_at_most(versions, ids - @views.open.size, seen_by - open_weighing_views)
 }

@@ -1,4 +1,4 @@
-// Weighs one version against another, by the Cochran-Mantel-Haenszel test: each group of views is
+// Compares one version with another, by the Cochran-Mantel-Haenszel test: each group of views is
 // a small trial of its own, and only those trials' results are added up.
 import ./tally { Counts, Group, Tally }
 

@@ -2,7 +2,7 @@
 import ./evidence { compare, is_ever_behind, lead_over, share_a_position }
 import ./lineup { Version, Weight, is_in_trial, max_weight, min_weight }
 import ./settings { Settings }
-import ./tally { views_in }
+import ./tally { weighing_views_in }
 
 // A winner or a draw holds the version that new readers get from then on.
 pub type Verdict = running | winner(Int) | draw(Int)
@@ -149,8 +149,8 @@ pub spec fn only_dropped(
     }
 }
 
-// Weights each version by its chance of being better than its strongest rival. Returns whether that
-// was enough of a change to shift traffic.
+// Gives each version the weight that it has earned, if that's enough of a change to shift traffic.
+// Returns whether it was.
 pub fn shift_traffic(edit versions: [Version]) -> Bool {
   claim every index, was in old versions {
     earned_weight = versions[index].earned_weight
@@ -159,7 +159,9 @@ pub fn shift_traffic(edit versions: [Version]) -> Bool {
   }
 
   for index in 0..versions.size {
-    if not versions[index].is_dropped { versions[index].earned_weight = weigh(versions, index) }
+    if not versions[index].is_dropped {
+      versions[index].earned_weight = weight_earned_by(versions, index)
+    }
   }
 
   is_due = versions.any(version => (version.earned_weight - version.weight).abs() >= least_shift)
@@ -170,7 +172,8 @@ pub fn shift_traffic(edit versions: [Version]) -> Bool {
   is_due
 }
 
-fn weigh(versions: [Version], index: Int) -> Weight {
+// A version earns traffic by its chance of being better than its strongest rival.
+fn weight_earned_by(versions: [Version], index: Int) -> Weight {
   require 0 <= index < versions.size
 
   var chance = 1.0
@@ -216,7 +219,8 @@ spec fn is_in_lead(versions: [Version], index: Int) -> Bool {
 spec fn is_passed_over(versions: [Version], index: Int) -> Bool {
   version = versions.get(index) else return false
   version.revision > 0 and any other, rival in versions {
-    is_in_lead(versions, other) and views_in(rival.tally.groups) > views_in(version.tally.groups)
+    is_in_lead(versions, other)
+      and weighing_views_in(rival.tally.groups) > weighing_views_in(version.tally.groups)
   }
 }
 
@@ -334,7 +338,7 @@ fn find_leader(versions: [Version]) -> Int {
   versions[..most_tried].find_where(version => is_original_at(version, lead)) else most_tried
 }
 
-fn rank(version: Version) -> (Int, i128) { (version.earned_weight, version.tally.first_views()) }
+fn rank(version: Version) -> (Int, i128) { (version.earned_weight, version.tally.weighing_views()) }
 
 fn has_rival(versions: [Version], index: Int) -> Bool {
   any other, rival in versions { other != index and not rival.is_dropped }

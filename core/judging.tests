@@ -117,8 +117,8 @@ test "out of time, it's a draw in favor of the leader, but only once each has ha
 }
 
 // Its views are in a position of its own, so it's level with any other.
-fn tried(position: Int, first_views: Int, revision: Size) -> Version {
-  Version { ..version([(position, first_views, 0)]), revision }
+fn tried(position: Int, weighing_views: Int, revision: Size) -> Version {
+  Version { ..version([(position, weighing_views, 0)]), revision }
 }
 
 test "a rewording is only passed over for a leader that has had more views that weigh" {

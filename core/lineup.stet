@@ -53,7 +53,7 @@ pub spec fn is_fresh(version: Version) -> Bool {
 }
 
 // Whether any view of a version's present words has weighed.
-pub spec fn is_tried(version: Version) -> Bool { tally.views_in(version.tally.groups) > 0 }
+pub spec fn is_tried(version: Version) -> Bool { tally.weighing_views_in(version.tally.groups) > 0 }
 
 pub fn is_in_trial(versions: [Version], index: Int) -> Bool {
   0 <= index < versions.size and not versions[index].is_dropped
@@ -137,12 +137,12 @@ pub spec fn is_counted(versions: [Version], views: OpenViews) -> Bool {
     }
 }
 
-pub spec fn views_in(versions: [Version]) -> Int {
+pub spec fn counted_views_in(versions: [Version]) -> Int {
   versions.sum(version => version.tally.total.views)
 }
 
-pub spec fn first_views_in(versions: [Version]) -> Int {
-  versions.sum(version => tally.views_in(version.tally.groups))
+pub spec fn weighing_views_in(versions: [Version]) -> Int {
+  versions.sum(version => tally.weighing_views_in(version.tally.groups))
 }
 
 // Only the counts differ, and they've only grown.
@@ -162,15 +162,17 @@ pub fn count_closed_views(edit versions: [Version], edit views: OpenViews) {
   claim is_counted(versions, views)
   claim only_counts_grew(old versions, versions)
   claim views.has_none_due() and views.history() == (old views).history()
-  claim views_in(versions) + views.open.size <= views_in(old versions) + old views.open.size
-  claim first_views_in(versions) + views.open_first_views()
-    <= first_views_in(old versions) + (old views).open_first_views()
+  claim counted_views_in(versions) + views.open.size
+    <= counted_views_in(old versions) + old views.open.size
+  claim weighing_views_in(versions) + views.open_weighing_views()
+    <= weighing_views_in(old versions) + (old views).open_weighing_views()
 
   while views.close_next() is some(view) {
     invariant is_counted(versions, views)
-    invariant views_in(versions) + views.open.size <= views_in(old versions) + old views.open.size
-    invariant first_views_in(versions) + views.open_first_views()
-      <= first_views_in(old versions) + (old views).open_first_views()
+    invariant counted_views_in(versions) + views.open.size
+      <= counted_views_in(old versions) + old views.open.size
+    invariant weighing_views_in(versions) + views.open_weighing_views()
+      <= weighing_views_in(old versions) + (old views).open_weighing_views()
 
     edit version = versions[view.assignment.version]
     if version.revision == view.assignment.revision { version.tally.add(view) }
@@ -273,28 +275,29 @@ pub proof fn totals_agree(versions: [Version], others: [Version]) {
       and identical(others[index].tally.groups, version.tally.groups)
   }
 
-  claim views_in(versions) == views_in(others)
-    and first_views_in(versions) == first_views_in(others)
+  claim counted_views_in(versions) == counted_views_in(others)
+    and weighing_views_in(versions) == weighing_views_in(others)
 
   if versions.size > 0 {
     totals_agree(versions[..versions.size - 1], others[..others.size - 1])
   }
 }
 
-// Whether the versions have counted no more than so many views, and so many first views.
-pub fn has_at_most(versions: [Version], views: Int, first_views: Int) -> Bool {
-  claim result == (views_in(versions) <= views and first_views_in(versions) <= first_views)
+// Whether the versions have counted no more than so many views, and so many that weigh.
+pub fn has_at_most(versions: [Version], views: Int, weighing_views: Int) -> Bool {
+  claim result
+    == (counted_views_in(versions) <= views and weighing_views_in(versions) <= weighing_views)
 
-  var views_left = views, first_views_left = first_views
-  if views < 0 or first_views < 0 { return false }
+  var views_left = views, weighing_views_left = weighing_views
+  if views < 0 or weighing_views < 0 { return false }
   for at, version in versions {
-    invariant 0 <= views_left == views - views_in(versions[..at])
-    invariant 0 <= first_views_left == first_views - first_views_in(versions[..at])
+    invariant 0 <= views_left == views - counted_views_in(versions[..at])
+    invariant 0 <= weighing_views_left == weighing_views - weighing_views_in(versions[..at])
 
-    first = version.tally.first_views()
-    if version.tally.total.views > views_left or first > first_views_left { return false }
+    weighing = version.tally.weighing_views()
+    if version.tally.total.views > views_left or weighing > weighing_views_left { return false }
     views_left -= version.tally.total.views
-    first_views_left -= Int(first)
+    weighing_views_left -= Int(weighing)
   }
 
   true

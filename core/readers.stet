@@ -92,16 +92,16 @@ pub spec fn Readers.has_one_more(self, was: Readers, is_awaited: Bool) -> Bool {
   @awaits_view == was.awaits_view + [is_awaited]
 }
 
-// Each first view is of a newcomer who has been ticked off, and no two are of the same one.
-pub spec fn has_one_first_view_each(views: [View], awaits_view: [Bool]) -> Bool {
+// Each view that weighs is of a new reader who has been ticked off, and no two are of the same one.
+pub spec fn has_one_weighing_view_each(views: [View], awaits_view: [Bool]) -> Bool {
   every i, view in views {
     Assignment { is_returning, newcomer, .. } = view.assignment
-    if view.is_first {
+    if view.weighs {
       not is_returning
         and 1 <= newcomer <= awaits_view.size
         and not awaits_view[newcomer - 1]
         and every j, other in views {
-          if other.is_first and other.assignment.newcomer == newcomer { j == i }
+          if other.weighs and other.assignment.newcomer == newcomer { j == i }
         }
     }
   }

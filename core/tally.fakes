@@ -10,7 +10,7 @@ pub fn tally_of(rows: [(Int, Int, Int)]) -> Tally {
       tally.add(View {
         id,
         assignment,
-        is_first: true,
+        weighs: true,
         round: 0,
         position,
         shown_at: Moment.epoch(),

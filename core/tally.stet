@@ -3,9 +3,9 @@ import ./views { View }
 
 pub data Counts { views: Size = 0, clicks: Size = 0, successes: Size = 0 }
 
-// First views that had the same chance of success, apart from their headline. A story draws more
-// readers at the top of the page, and its audience changes from one round to the next. Shifting
-// traffic gives each version its own mix of both, so plain totals would mislead.
+// Views that weigh and had the same chance of success, apart from their headline. A story draws
+// more readers at the top of the page, and its audience changes from one round to the next.
+// Shifting traffic gives each version its own mix of both, so plain totals would mislead.
 pub data Group { position: Int, round: Int }
 
 pub data SavedTally { total: Counts = Counts {}, groups: Map<Group, Counts> = Map() }
@@ -18,7 +18,7 @@ pub type Tally {
   pub readonly counted: ProofOnly<List<View>> = proof_only([]),
 }
   claim is_count_of(@total, @carried.total, @counted)
-  // A group has the first views of its own position and round, and no others.
+  // A group has the views that weigh from its own position and round, and no others.
   claim every group: Group {
     carried = @carried.groups.get(group) else Counts {}
     @counts_in(group).views == carried.views + @counted.count(view => is_in(view, group))
@@ -37,10 +37,10 @@ pub spec fn is_count_of(counts: Counts, carried: Counts, views: [View]) -> Bool 
 pub fn Counts.is_possible(self) -> Bool { @successes <= @clicks <= @views }
 
 spec fn is_in(view: View, group: Group) -> Bool {
-  view.position == group.position and view.round == group.round and view.is_first
+  view.position == group.position and view.round == group.round and view.weighs
 }
 
-pub spec fn views_in(groups: Map<Group, Counts>) -> Int {
+pub spec fn weighing_views_in(groups: Map<Group, Counts>) -> Int {
   groups.values().sum(counts => counts.views)
 }
 
@@ -49,8 +49,8 @@ pub fn Tally.new() -> Tally { Tally {} }
 pub fn Tally.counts_in(self, group: Group) -> Counts { @groups.get(group) else Counts {} }
 
 // How many of the counted views weigh.
-pub fn Tally.first_views(self) -> i128 {
-  claim result == views_in(@groups)
+pub fn Tally.weighing_views(self) -> i128 {
+  claim result == weighing_views_in(@groups)
 
   @groups.values().sum(counts => i128(counts.views))
 }
@@ -59,14 +59,15 @@ pub fn Tally.add(edit self, view: View) {
   proved require view.clicked or not view.stayed
 
   claim @counted == old @counted + [view]
-  claim views_in(@groups) == views_in(old @groups) + if view.is_first { 1 } else { 0 }
+  claim weighing_views_in(@groups)
+    == weighing_views_in(old @groups) + if view.weighs { 1 } else { 0 }
 
   @total.add(view)
   @counted = proof_only(@counted + [view])
 
   // What a returning reader does depends on which words they've passed over and how often, and one
   // reader can return without limit. So no group of their views is a fair test of a headline.
-  if not view.is_first { return }
+  if not view.weighs { return }
 
   group = Group { position: view.position, round: view.round }
   @groups.get_or_insert(group, Counts {}).add(view)

@@ -2,17 +2,10 @@ import ./views { Assignment }
 
 fn view(position: Int, is_returning: Bool = false) -> View {
   assignment = Assignment { version: 0, revision: 0, is_returning }
-  View {
-    id: 0,
-    assignment,
-    is_first: not is_returning,
-    round: 0,
-    position,
-    shown_at: Moment.epoch(),
-  }
+  View { id: 0, assignment, weighs: not is_returning, round: 0, position, shown_at: Moment.epoch() }
 }
 
-test "first views are grouped by position and round, and a returning one is only in the total" {
+test "views that weigh are grouped by position and round, and any other is only in the total" {
   var tally = Tally()
   tally.add(View { ..view(1), clicked: true, stayed: true })
   tally.add(View { ..view(1), clicked: true })

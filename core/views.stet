@@ -1,4 +1,5 @@
 // Holds each view open while its reports come in, and gives it up once they've had time to.
+import bytes { Bytes }
 import random
 import ./packing { PackedViews }
 import ./spans { Span, id_limit }
@@ -29,16 +30,19 @@ pub data Assignment {
 pub data View {
   id: Int,
   assignment: Assignment,
-  // Whether it's a new reader's first view. No others are used to compare versions, and one that
-  // was open at a crash no longer passes for one.
-  is_first: Bool,
-  // For a first view, the round in which its reader was first assigned.
+  // Whether it's used to compare versions. Only a new reader's first view is, and not even that if
+  // it was open at a crash.
+  weighs: Bool,
+  // For a view that weighs, the round in which its reader was first assigned.
   round: Int,
   position: Int,
   shown_at: Moment,
   clicked: Bool = false,
   stayed: Bool = false,
 }
+
+// Saves keep the name that the field had in the first release.
+pub View is Bytes { weighs as "is_first" }
 
 // Views close in the order that they were shown, so a closed one takes no memory: any id that was
 // given and isn't open is closed.
@@ -95,7 +99,7 @@ pub spec fn OpenViews.has_given(self, id: Int) -> Bool {
 
 pub spec fn OpenViews.ids_given(self) -> Int { spans.size_of(@earlier_ids) + @next_id - @first_id }
 
-pub spec fn OpenViews.open_first_views(self) -> Int { @open.items().count(view => view.is_first) }
+pub spec fn OpenViews.open_weighing_views(self) -> Int { @open.items().count(view => view.weighs) }
 
 pub spec fn OpenViews.has_none_due(self) -> Bool {
   every view in @open.items() { @clock - view.shown_at < @window }
@@ -122,19 +126,19 @@ pub fn OpenViews.advance(edit self, now: Moment) { @clock = max(@clock, now) }
 pub fn OpenViews.add(
   edit self,
   assignment: Assignment,
-  is_first: Bool,
+  weighs: Bool,
   round: Int,
   position: Int,
 ) -> Int {
   claim @open.items()
     == old @open.items()
-      + [View { id: result, assignment, is_first, round, position, shown_at: @clock }]
+      + [View { id: result, assignment, weighs, round, position, shown_at: @clock }]
   claim not (old self).has_given(result) and 0 < result < id_limit
   claim every id: Int { @has_given(id) == ((old self).has_given(id) or id == result) }
 
   id = @next_id
   if id == @end_id { panic("a trial has more ids than it could ever use") }
-  @open.push_back(View { id, assignment, is_first, round, position, shown_at: @clock })
+  @open.push_back(View { id, assignment, weighs, round, position, shown_at: @clock })
   @next_id += 1
   id
 }
@@ -152,7 +156,7 @@ pub fn OpenViews.report(edit self, id: Int, report: Report) -> Receipt? {
 
   // Only the view that's named changes, and only a report that its reader stayed makes it a
   // success.
-  claim @open.size == old @open.size and @open_first_views() == (old self).open_first_views()
+  claim @open.size == old @open.size and @open_weighing_views() == (old self).open_weighing_views()
   claim every i, was in old @open.items() {
     @open.items()[i]
       == if was.id == id {
@@ -196,15 +200,15 @@ pub fn OpenViews.close_next(edit self) -> View? {
 
 // The views that are open now will still take reports and be counted, but never be compared.
 pub fn OpenViews.keep_open_from_weighing(edit self) {
-  claim @open.size == old @open.size and @open_first_views() == 0
-  claim every i, was in old @open.items() { @open.items()[i] == View { ..was, is_first: false } }
+  claim @open.size == old @open.size and @open_weighing_views() == 0
+  claim every i, was in old @open.items() { @open.items()[i] == View { ..was, weighs: false } }
 
   for at in 0..@open.size {
     invariant @open.size == old @open.size and every i, was in old @open.items() {
-      @open.items()[i] == View { ..was, is_first: was.is_first and i >= at }
+      @open.items()[i] == View { ..was, weighs: was.weighs and i >= at }
     }
 
-    @open[at].is_first = false
+    @open[at].weighs = false
   }
 }
 

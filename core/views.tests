@@ -15,7 +15,7 @@ test "a view stays open for its whole window, and then closes once" {
   expected = View {
     id,
     assignment,
-    is_first: true,
+    weighs: true,
     round: 0,
     position: 3,
     shown_at: start,
