@@ -184,7 +184,7 @@ pub type Trial {
   // Saves. These are the rest of what a restore checks, so that it never refuses a real save.
   claim @versions.size >= 2 and every version in @versions { version.revision <= @rounds.ends.size }
   claim every id, run in @earlier_runs {
-    0 < id < 1 << 53 and run.is_behind(@readers.count(), @versions, @is_over())
+    0 < id < 1 << 53 and run.is_no_further_than(@readers.count(), @versions, @is_over())
   }
   claim every view in @views.history() { not @is_ahead(view.assignment) }
   claim lineup.counted_views_in(@versions) + @views.open.size <= @views.ids_given()
@@ -443,11 +443,11 @@ export fn Trial.review(edit self, now: Moment) -> Review {
   }
 
   // A trial ends just when all that are left have had their minimum, and either its time is up or
-  // they're level, as one alone always is.
+  // they're shown to be close, as one alone always is.
   claim (old self).is_over()
     or @is_over()
       == (judging.all_had_minimum(@versions, @settings)
-        and (@views.clock >= @deadline or judging.are_level(@versions, @settings)))
+        and (@views.clock >= @deadline or judging.are_shown_close(@versions, @settings)))
 
   claim if not (old self).is_over() and @verdict is :draw(chosen) {
     judging.gets_draw(@versions, chosen)
@@ -483,7 +483,7 @@ fn Trial.advance(edit self, now: Moment) {
   lineup.count_closed_views(edit @versions, edit @views)
 }
 
-// Returns how each version was doing at the latest time that a call gave.
+// Returns how each version was doing at the latest view, report, rewording or review.
 export fn Trial.standings(self) -> List<Standing> {
   claim result.size == @versions.size
   claim every index, version in @versions {

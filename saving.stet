@@ -233,7 +233,7 @@ fn Save.has_sound_readers(self) -> Bool {
 fn Save.has_sound_runs(self, versions: [Version]) -> Bool {
   @runs.all(
     (id, run) => 0 < id < 1 << 53
-      and run.is_behind(@readers.size, versions, @verdict is not :running)
+      and run.is_no_further_than(@readers.size, versions, @verdict is not :running)
   )
 }
 

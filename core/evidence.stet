@@ -12,7 +12,7 @@ pub data Evidence { surplus: F64 = 0.0, variance: F64 = 0.0 }
 const prior_variance = 16.0
 
 // Whether both were shown to new readers in the same position, and in the same round.
-pub spec fn share_a_position(first: Tally, second: Tally) -> Bool {
+pub spec fn share_a_group(first: Tally, second: Tally) -> Bool {
   any group: Group {
     first.counts_in(group).views > 0 and second.counts_in(group).views > 0
   }
@@ -40,7 +40,7 @@ pub spec fn lead_over(first: Tally, second: Tally, groups: [Group]) -> F64 {
 pub fn compare(first: Tally, second: Tally) -> Evidence {
   claim identical(result.surplus, lead_over(first, second, first.groups.keys()))
   claim result.surplus >= 0.0 or is_ever_behind(first, second)
-  claim share_a_position(first, second) or identical(result, Evidence {})
+  claim share_a_group(first, second) or identical(result, Evidence {})
 
   // Counts are only ever set against those of the same group.
   claim before Evidence.add(_, ours, theirs) {

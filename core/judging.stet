@@ -1,5 +1,5 @@
 // Decides which versions to drop, how to share new readers, and when a trial is over.
-import ./evidence { compare, is_ever_behind, lead_over, share_a_position }
+import ./evidence { compare, is_ever_behind, lead_over, share_a_group }
 import ./lineup { Version, Weight, is_in_trial, max_weight, min_weight }
 import ./settings { Settings }
 import ./tally { weighing_views_in }
@@ -46,7 +46,7 @@ pub spec fn is_shown_worse(
 pub spec fn is_behind(version: Version, rival: Version, settings: Settings) -> Bool {
   version.tally.total.views >= settings.min_views
     and rival.tally.total.views >= settings.min_views
-    and share_a_position(version.tally, rival.tally)
+    and share_a_group(version.tally, rival.tally)
     and lead_over(version.tally, rival.tally, version.tally.groups.keys()) < 0.0
     and is_ever_behind(version.tally, rival.tally)
 }
@@ -202,7 +202,7 @@ spec fn is_settled(versions: [Version], index: Int, other: Int, settings: Settin
     or compare(version.tally, rival.tally).shows_close(risk, settings.draw_margin)
 }
 
-pub spec fn are_level(versions: [Version], settings: Settings) -> Bool {
+pub spec fn are_shown_close(versions: [Version], settings: Settings) -> Bool {
   every index in 0..versions.size {
     every other in 0..index { is_settled(versions, index, other, settings) }
   }
@@ -260,7 +260,8 @@ pub fn verdict(versions: [Version], settings: Settings, is_out_of_time: Bool) ->
   claim is_sound(result, versions, settings)
   claim if result is :draw(chosen) { gets_draw(versions, chosen) }
   claim (result is not :running)
-    == (all_had_minimum(versions, settings) and (is_out_of_time or are_level(versions, settings)))
+    == (all_had_minimum(versions, settings)
+      and (is_out_of_time or are_shown_close(versions, settings)))
 
   // A draw takes new readers away from all but one version, so it waits for the minimum as well.
   if versions.any(version => not version.is_dropped and not is_contender(version, settings)) {
@@ -345,7 +346,7 @@ fn has_rival(versions: [Version], index: Int) -> Bool {
 }
 
 fn are_all_close(versions: [Version], settings: Settings) -> Bool {
-  claim result == are_level(versions, settings)
+  claim result == are_shown_close(versions, settings)
 
   risk = risk_per_rival(versions, settings)
   for index, version in versions {

@@ -16,8 +16,8 @@ pub fn Run.covers(self, assignment: Assignment) -> Bool {
   assignment.revision <= revision
 }
 
-// Whether a trial has got at least as far as this run had.
-pub fn Run.is_behind(self, readers: Int, versions: [Version], is_over: Bool) -> Bool {
+// Whether a trial with these readers and versions has got at least as far as this run had.
+pub fn Run.is_no_further_than(self, readers: Int, versions: [Version], is_over: Bool) -> Bool {
   @readers <= readers
     and (is_over or not @is_over)
     and @revisions.size == versions.size

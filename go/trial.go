@@ -291,7 +291,7 @@ func (t *Trial) Review() (review Review, err error) {
 	return review, err
 }
 
-// Standings returns how each version was doing at the latest view, report or review.
+// Standings returns how each version was doing at the latest view, report, rewording or review.
 func (t *Trial) Standings() (standings []Standing, err error) {
 	err = t.use(func(s *C.state) error {
 		var result C.headlines_StandingList

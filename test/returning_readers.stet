@@ -14,7 +14,7 @@ fn reworded(page: Page, chance: F64) -> Page {
 }
 
 // Draws a page whose headlines and rewordings are all equally good, so any winner is a wrong one.
-fn draw_level_page(seed: u64) -> Page {
+fn draw_equal_page(seed: u64) -> Page {
   var rng = random.stream(seed, 2), rewordings = List<Rewording>(), second = 0
   chance = 0.02 + 0.06 * rng.float()
   for _ in 0..rng.between(0, 30) {
@@ -104,8 +104,8 @@ fn main() -> u8 {
   restless_editor = run_trials(Page { ..equal, chance_of_return: 0.0, rewordings })
   checks.at_most(16, winners(restless_editor), "twelve equal rewordings, winners")
 
-  level = cores.map(seeds(), seed => run_trial(draw_level_page(seed), seed))
-  checks.at_most(16, winners(level), "drawn pages of equal headlines, winners")
+  drawn = cores.map(seeds(), seed => run_trial(draw_equal_page(seed), seed))
+  checks.at_most(16, winners(drawn), "drawn pages of equal headlines, winners")
 
   checks.exit_code()
 }
