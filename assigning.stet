@@ -23,8 +23,8 @@ pub spec fn Trial.is_still_new(self, key: u64) -> Bool {
 }
 
 // Chooses the headline for a reader, who is known by any id that's the same on each visit. A new
-// reader gets the same assignment until a view of theirs is recorded, unless they come from an
-// alert, their version is reworded or dropped, or the trial ends.
+// reader gets the same assignment until a view of theirs is recorded, unless a version is named
+// for them, theirs is reworded or dropped, or the trial ends.
 export fn Trial.assign(edit self, reader: [u8]) -> Choice fails Problem {
   claim fails == reader.is_empty()
   claim if succeeds { is_in_trial(@versions, result.assignment.version) }
@@ -87,6 +87,9 @@ export fn Trial.assign(edit self, reader: [u8]) -> Choice fails Problem {
 // Chooses the headline for a reader who last saw `version`, in an alert or on the page. They get
 // that version, unless they already have one that's still in the trial, and are a returning reader
 // from now on. Once there's a verdict, they're assigned like anyone else.
+//
+// The page service names a version on every return visit, and not just after an alert. This keeps
+// the name of the Go method that calls it.
 export fn Trial.assign_from_alert(edit self, reader: [u8], version: Int) -> Choice fails Problem {
   claim if reader.is_empty() {
     fails :no_reader

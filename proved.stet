@@ -59,35 +59,35 @@ pub fn restart(edit trial: Trial, saved_at: Moment, seed: u64, now: Moment, is_a
   proof weighs_as_before(trial, old trial, is_after_crash)
 }
 
-// Assigns a reader, with the version of their alert if they've come from one.
-fn visit(edit trial: Trial, reader: [u8], alert: Int?) -> Choice {
-  if alert is some(version) {
+// Assigns a reader, and names the version that they last saw, if there is one.
+fn visit(edit trial: Trial, reader: [u8], named: Int?) -> Choice {
+  if named is some(version) {
     trial.assign_from_alert(reader, version)
   } else {
     trial.assign(reader)
   }
 }
 
-// Whether an alert, if there was one, is of a version that the trial has had.
-fn can_name(trial: Trial, alert: Int?) -> Bool {
-  version = alert else return true
+// Whether the trial has had the named version, if there is one.
+fn can_name(trial: Trial, named: Int?) -> Bool {
+  version = named else return true
   0 <= version < trial.versions.size
 }
 
-// Whatever happens between a reader's two visits, and whichever alerts they come from, they get the
+// Whatever happens between a reader's two visits, and whichever versions are named, they get the
 // same headline, unless its version was dropped or reworded.
 pub fn sees_same_headline(
   edit trial: Trial,
   reader: [u8],
-  alert: Int?,
+  named: Int?,
   between: [Call],
-  next_alert: Int?,
+  next_named: Int?,
 ) -> Bool {
-  require not reader.is_empty(), can_name(trial, alert), can_name(trial, next_alert)
+  require not reader.is_empty(), can_name(trial, named), can_name(trial, next_named)
 
   claim succeeds and result
 
-  first = visit(edit trial, reader, alert)
+  first = visit(edit trial, reader, named)
   Assignment { version, revision, .. } = first.assignment
   spec key = trial.key_of(reader)
   for call in between {
@@ -101,7 +101,7 @@ pub fn sees_same_headline(
     make(edit trial, call) catch _ {}  // A call that's refused mustn't break the rule either.
   }
 
-  second = visit(edit trial, reader, next_alert)
+  second = visit(edit trial, reader, next_named)
   is_gone = trial.versions[version].is_dropped or trial.versions[version].revision != revision
   is_gone or second.headline == first.headline
 }
@@ -110,20 +110,20 @@ pub fn sees_same_headline(
 pub fn keeps_running_words(
   edit trial: Trial,
   reader: [u8],
-  alert: Int?,
+  named: Int?,
   between: [Call],
-  next_alert: Int?,
+  next_named: Int?,
 ) -> ProofOnly<Bool> {
-  require not reader.is_empty(), can_name(trial, alert), can_name(trial, next_alert)
+  require not reader.is_empty(), can_name(trial, named), can_name(trial, next_named)
 
   claim succeeds and result
 
-  first = visit(edit trial, reader, alert)
+  first = visit(edit trial, reader, named)
   version = first.assignment.version
   spec key = trial.key_of(reader)
   spec var have_stayed = true
   for call in between {
-    invariant trial.key_of(reader) == key and can_name(trial, next_alert)
+    invariant trial.key_of(reader) == key and can_name(trial, next_named)
     invariant if have_stayed {
       is_in_trial(trial.versions, version)
         and trial.kept_version(key) == version
@@ -134,7 +134,7 @@ pub fn keeps_running_words(
     spec have_stayed = have_stayed and is_running(trial.versions, first.headline)
   }
 
-  second = visit(edit trial, reader, next_alert)
+  second = visit(edit trial, reader, next_named)
   proof_only(not have_stayed or second.headline == first.headline)
 }
 
@@ -169,7 +169,8 @@ pub fn is_new_only_once(edit trial: Trial, reader: [u8], between: [Call]) -> Pro
 }
 
 // Whatever happens after a new reader's visit, they get the same assignment again, until a view of
-// theirs is recorded, they come from an alert, their wording leaves the trial or the trial ends.
+// theirs is recorded, a version is named for them, their wording leaves the trial or the trial
+// ends.
 pub fn stays_new_until_seen(edit trial: Trial, reader: [u8], between: [Call]) -> ProofOnly<Bool> {
   require not reader.is_empty()
 
@@ -177,20 +178,20 @@ pub fn stays_new_until_seen(edit trial: Trial, reader: [u8], between: [Call]) ->
 
   first = trial.assign(reader).assignment
   spec key = trial.key_of(reader)
-  spec var has_come_from_alert = false
+  spec var was_named = false
   for at, call in between {
     invariant trial.key_of(reader) == key
     invariant is_known(trial.versions, first)
     invariant first.is_returning
       or is_viewed_in(between[..at], first)
-      or has_come_from_alert
+      or was_named
       or has_left(trial, first)
       or trial.is_over()
       or (trial.is_still_new(key)
         and trial.readers.number_of(key) == first.newcomer
         and trial.kept_version(key) == first.version)
 
-    spec has_come_from_alert = has_come_from_alert or is_alert_for(call, trial, key)
+    spec was_named = was_named or names_version_for(call, trial, key)
     make(edit trial, call) catch _ {}
   }
 
@@ -199,21 +200,21 @@ pub fn stays_new_until_seen(edit trial: Trial, reader: [u8], between: [Call]) ->
     second == Assignment { ..first, trial: trial.id }
       or first.is_returning
       or is_viewed_in(between, first)
-      or has_come_from_alert
+      or was_named
       or has_left(trial, first)
       or trial.is_over()
   )
 }
 
-// Whatever happens after a reader comes to a running trial from an alert, they're a returning one.
+// Whatever happens after a version is named for a running trial's reader, they're a returning one.
 pub fn stays_returning(
   edit trial: Trial,
   reader: [u8],
   version: Int,
   between: [Call],
-  next_alert: Int?,
+  next_named: Int?,
 ) -> Bool {
-  require not reader.is_empty(), can_name(trial, version), can_name(trial, next_alert)
+  require not reader.is_empty(), can_name(trial, version), can_name(trial, next_named)
 
   claim succeeds and (result or (old trial).is_over())
 
@@ -228,24 +229,24 @@ pub fn stays_returning(
     make(edit trial, call) catch _ {}
   }
 
-  visit(edit trial, reader, next_alert).assignment.is_returning
+  visit(edit trial, reader, next_named).assignment.is_returning
 }
 
 // However often a reader is assigned, and whichever of those assignments their views are recorded
-// with, no view but their first weighs, and not even that once they've come from an alert.
+// with, no view but their first weighs, and not even that once a version is named for them.
 pub fn weighs_only_first(
   edit trial: Trial,
   reader: [u8],
-  alert: Int?,
+  named: Int?,
   calls: [Call],
 ) -> ProofOnly<Bool> {
-  require not reader.is_empty(), can_name(trial, alert)
+  require not reader.is_empty(), can_name(trial, named)
 
   claim succeeds and result
 
   spec key = trial.key_of(reader)
-  var given: List<Assignment> = [visit(edit trial, reader, alert).assignment]
-  var has_seen_story = alert is not none
+  var given: List<Assignment> = [visit(edit trial, reader, named).assignment]
+  var has_seen_story = named is not none
   spec number = trial.readers.number_of(key)
   spec var has_weighed_later = false
   for call in calls {
@@ -287,8 +288,8 @@ spec fn is_viewed_in(calls: [Call], given: Assignment) -> Bool {
   }
 }
 
-// Whether the reader with this key comes from an alert in this call, and isn't refused.
-spec fn is_alert_for(call: Call, trial: Trial, key: u64) -> Bool {
+// Whether this call names a version for the reader with this key, and isn't refused.
+spec fn names_version_for(call: Call, trial: Trial, key: u64) -> Bool {
   call is :assign_from_alert(reader, version)
     and trial.key_of(reader) == key
     and not reader.is_empty()
@@ -337,16 +338,16 @@ pub fn had_same_odds(
 pub fn takes_view(
   edit trial: Trial,
   reader: [u8],
-  alert: Int?,
+  named: Int?,
   between: [Call],
   position: Int,
   now: Moment,
 ) -> Bool {
-  require not reader.is_empty(), can_name(trial, alert)
+  require not reader.is_empty(), can_name(trial, named)
 
   claim succeeds and result
 
-  assignment = visit(edit trial, reader, alert).assignment
+  assignment = visit(edit trial, reader, named).assignment
   for call in between {
     invariant is_known(trial.versions, assignment) and trial.has_numbered(assignment)
     invariant trial.is_own(assignment) and not trial.is_ahead(assignment)

@@ -97,9 +97,9 @@ func TestGoroutinesPrefetchForTheSameReaders(t *testing.T) {
 	}
 }
 
-// Whichever call meets a reader first settles their headline. Each goroutine's view comes after an
-// alert, so if any of them weighed, version 0 would win.
-func TestGoroutinesRaceAlertsAgainstPrefetches(t *testing.T) {
+// Whichever call meets a reader first settles their headline. Each goroutine's view comes after a
+// version is named, so if any of them weighed, version 0 would win.
+func TestGoroutinesRaceNamedVersionsAgainstPrefetches(t *testing.T) {
 	const goroutines, readers = 6, 3000
 	trial, clock := newTrial(t)
 

@@ -159,8 +159,8 @@ func (t *Trial) Close() {
 }
 
 // Assign chooses the headline for a reader, who is known by any id that's the same on each visit.
-// A new reader gets the same assignment until a view of theirs is recorded, unless they come from
-// an alert, their version is reworded or dropped, or the trial ends.
+// A new reader gets the same assignment until a view of theirs is recorded, unless a version is
+// named for them with AssignFromAlert, theirs is reworded or dropped, or the trial ends.
 func (t *Trial) Assign(reader string) (assignment Assignment, err error) {
 	err = t.use(func(s *C.state) error {
 		var result C.headlines_ChoiceOrProblem
@@ -171,9 +171,9 @@ func (t *Trial) Assign(reader string) (assignment Assignment, err error) {
 }
 
 // AssignFromAlert is Assign for a reader who last saw the given version, in an alert or on the page.
-// Call it on every visit of theirs, since a crash can make the trial forget them. They get that
-// version, unless they already have one that's still in the trial, and are a returning reader from
-// now on. Once there's a verdict, they're assigned like anyone else.
+// Despite its name, call it on every visit of theirs, since a crash can make the trial forget them.
+// They get that version, unless they already have one that's still in the trial, and are a
+// returning reader from now on. Once there's a verdict, they're assigned like anyone else.
 func (t *Trial) AssignFromAlert(reader string, version int) (assignment Assignment, err error) {
 	err = t.use(func(s *C.state) error {
 		var result C.headlines_ChoiceOrProblem

@@ -109,7 +109,7 @@ func TestReportsAndRewording(t *testing.T) {
 	expect(t, must(trial.Standings())[fresh.Version], want)
 }
 
-func TestReadersFromAnAlert(t *testing.T) {
+func TestNamingAVersion(t *testing.T) {
 	trial, clock := newTrial(t)
 	expect(t, errorOf(trial.AssignFromAlert("", 3)), ErrNoReader)
 	for _, version := range []int{3, -1, math.MinInt, math.MaxInt} {

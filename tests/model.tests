@@ -15,7 +15,7 @@ type Named = Int where -1 <= it <= 3
 type Step =
   | visit(Few, Few)     // A reader and a position.
   | prefetch(Few)       // A reader is assigned, and doesn't see the story yet.
-  | alert(Few, Named)   // A reader comes from an alert, and doesn't see the story yet.
+  | named(Few, Named)   // The same, with a version named for them.
   | late_view(u8, Few)  // A page that was prefetched, and a position.
   | crowd(Few, Few)     // A position, and the only version whose readers stay.
   | stray(Few, Bool)    // A reader of another trial, and whether it has recorded their view.
@@ -228,7 +228,7 @@ fn run(steps: [Step], seed: u64) -> Verdict {
     match step {
       :visit(reader, position) => _ = model.visit(edit trial, "regular {reader}", position)
       :prefetch(reader) => model.prefetched.push(model.assign(edit trial, "regular {reader}"))
-      :alert(reader, named) => {
+      :named(reader, named) => {
         page = model.assign_from_alert(edit trial, "regular {reader}", named)
         if page is some(given) { model.prefetched.push(given) }
       }

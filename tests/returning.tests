@@ -1,5 +1,5 @@
 // Runs a trial beside a control that only hears of each new reader's first visit. Whoever comes
-// back or comes from an alert, and whatever they do, the two have to make the same decisions.
+// back or has a version named, and whatever they do, the two have to make the same decisions.
 import /core/judging { Verdict }
 import /core/settings { Settings }
 import /core/views { Assignment }

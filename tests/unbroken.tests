@@ -13,7 +13,7 @@ type Few = Int where 0 <= it <= 2
 type Step =
   | visit(u8, Few)  // A reader and a position.
   | unseen_visit(u8)
-  | alert(u8, Few)      // A reader, and the version that's named.
+  | named(u8, Few)      // A reader, and the version that's named.
   | late_view(u8, Few)  // Any assignment so far, and a position.
   | crowd(Few, Few)     // A position, and the only version whose readers stay.
   | report(u8, Report)
@@ -105,7 +105,7 @@ fn run(steps: [Step], seed: u64) -> Verdict {
     match step {
       :visit(reader, position) => pair.show(pair.assign("{reader % 8}"), position)
       :unseen_visit(reader) => _ = pair.assign("{reader % 8}")
-      :alert(reader, version) => _ = pair.assign_from_alert("{reader % 8}", version)
+      :named(reader, version) => _ = pair.assign_from_alert("{reader % 8}", version)
       :late_view(at, position) => if pair.assignments.size > 0 {
         pair.show(pair.assignments[Int(at) % pair.assignments.size], position)
       }
@@ -167,7 +167,7 @@ test "that holds through drops, and past a winner or a draw" {
   after: List<Step> = [
     :review,
     :visit(0, 0),
-    :alert(1, 2),
+    :named(1, 2),
     :late_view(9, 1),
     :reword(1, 2),
     :crowd(0, 0),

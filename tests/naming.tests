@@ -1,4 +1,4 @@
-// Readers who saw one of the headlines in an alert, before they opened the page.
+// Naming the version that a reader last saw, in an alert or on the page.
 import /core/tally { Counts }
 import /core/views { Assignment }
 import /headlines { Choice, Review, Trial }
@@ -18,7 +18,7 @@ fn drop_c(edit trial: Trial) -> List<Text> {
   visits.filter(visit => visit.choice.headline == "C").map(visit => visit.reader)
 }
 
-test "readers from an alert get its version as returning readers, and needn't name it again" {
+test "readers get the named version as returning readers, and keep it if it isn't named again" {
   var trial = new_trial(["A", "B", "C"])
   b = returning(trial, "B", 1)
   for reader in 0..3000 { expect trial.assign_from_alert("{reader}", 1) == b }
@@ -44,7 +44,7 @@ test "their views count in the standings and toward the minimum, but don't weigh
   expect trial.review(start + 1h) == Review { dropped: [], verdict: :draw(0) }
 }
 
-test "a view of a page that was prefetched before the alert doesn't weigh" {
+test "a view of a page that was prefetched before a version was named doesn't weigh" {
   var trial = new_trial(["A", "B"])
   prefetched = List.filled_by(3000, reader => trial.assign("{reader}"))
   for reader, first in prefetched {
@@ -61,7 +61,7 @@ test "a view of a page that was prefetched before the alert doesn't weigh" {
   expect trial.standings().sum(standing => standing.counts.views) == 3000
 }
 
-test "a first view from before the alert still weighs" {
+test "a first view from before a version was named still weighs" {
   var trial = new_trial(["A", "B"])
   for visit in show_to_crowd(edit trial, "early", [0, 100], start, size: 3000) {
     _ = trial.assign_from_alert(visit.reader, 0)
@@ -70,7 +70,7 @@ test "a first view from before the alert still weighs" {
   expect trial.review(start + 2m).verdict == :winner(1)
 }
 
-test "a reader from an alert gets its version's present words" {
+test "a reader gets the named version's present words" {
   var trial = new_trial(["A", "B"])
   expect trial.assign_from_alert("ann", 0) == returning(trial, "A", 0)
   trial.reword(0, "X", start)
@@ -78,7 +78,7 @@ test "a reader from an alert gets its version's present words" {
   expect trial.assign_from_alert("bob", 0) == returning(trial, "X", 0, revision: 1)
 }
 
-test "readers from an alert of a dropped version are shared among the rest, and then stay put" {
+test "if the named version was dropped, readers are shared among the rest, and then stay put" {
   var trial = new_trial(["A", "B", "C"])
   _ = drop_c(edit trial)
   (a, b) = (returning(trial, "A", 0), returning(trial, "B", 1))
@@ -91,7 +91,7 @@ test "readers from an alert of a dropped version are shared among the rest, and 
   }
 }
 
-test "an alert doesn't move a reader off a headline that's still in the trial, seen or not" {
+test "a named version doesn't move a reader off a headline that's still in the trial, seen or not" {
   var trial = new_trial(["A", "B"])
   first = if each(true, false) { trial.assign("ann") } else { trial.assign_from_alert("ann", 1) }
   if each(true, false) { _ = show(edit trial, first.assignment, start) }
@@ -100,7 +100,7 @@ test "an alert doesn't move a reader off a headline that's still in the trial, s
   expect trial.assign("ann") == kept
 }
 
-test "a reader whose own version has been dropped gets the alert's" {
+test "a reader whose own version has been dropped gets the named one" {
   var trial = new_trial(["A", "B", "C"])
   for reader in drop_c(edit trial) {
     expect trial.assign_from_alert(reader, 1) == returning(trial, "B", 1)
@@ -153,7 +153,7 @@ test "after the verdict a named version is ignored, unless the trial never had i
   expect trial.save(start + 1h) == before
 }
 
-test "a restored trial knows who came from an alert, and who's still new" {
+test "a restored trial knows whom a version was named for, and who's still new" {
   var trial = new_trial(["A", "B"])
   view = trial.record_view(trial.assign_from_alert("ann", 1).assignment, 1, start)
   bob = trial.assign("bob")
