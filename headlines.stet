@@ -2,6 +2,7 @@
 import bytes { Bytes }
 import random
 import siphash
+import ./core/draws
 import ./core/envelope
 import ./core/judging { Verdict }
 import ./core/lineup { SavedVersion, Version, is_in_trial }
@@ -450,7 +451,7 @@ export fn Trial.review(edit self, now: Moment) -> Review {
         and (@views.clock >= @deadline or judging.are_shown_close(@versions, @settings)))
 
   claim if not (old self).is_over() and @verdict is :draw(chosen) {
-    judging.gets_draw(@versions, chosen)
+    draws.gets_draw(@versions, chosen)
   }
 
   // Readers aren't sent to an untried rewording, when words that were tried have done as well.

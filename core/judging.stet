@@ -1,8 +1,8 @@
 // Decides which versions to drop, how to share new readers, and when a trial is over.
+import ./draws { fits_draw, gets_draw }
 import ./evidence { compare, is_ever_behind, lead_over, share_a_group }
 import ./lineup { Version, Weight, is_in_trial, max_weight, min_weight }
 import ./settings { Settings }
-import ./tally { weighing_views_in }
 
 // A winner or a draw holds the version that new readers get from then on.
 pub type Verdict = running | winner(Int) | draw(Int)
@@ -208,39 +208,6 @@ pub spec fn are_shown_close(versions: [Version], settings: Settings) -> Bool {
   }
 }
 
-// It's in the trial, and no version there has earned a greater weight.
-spec fn is_in_lead(versions: [Version], index: Int) -> Bool {
-  is_in_trial(versions, index) and every version in versions {
-    version.is_dropped or version.earned_weight <= versions[index].earned_weight
-  }
-}
-
-// It has been reworded, and its present words have had fewer views that weigh than a leader's.
-spec fn is_passed_over(versions: [Version], index: Int) -> Bool {
-  version = versions.get(index) else return false
-  version.revision > 0 and any other, rival in versions {
-    is_in_lead(versions, other)
-      and weighing_views_in(rival.tally.groups) > weighing_views_in(version.tally.groups)
-  }
-}
-
-// It's the first listed of the leaders that aren't passed over.
-pub spec fn gets_draw(versions: [Version], chosen: Int) -> Bool {
-  is_in_lead(versions, chosen)
-    and not is_passed_over(versions, chosen)
-    and every index in 0..chosen {
-      not is_in_lead(versions, index) or is_passed_over(versions, index)
-    }
-}
-
-// What stays true of the version that got a draw. Views that were waiting are still counted after
-// it, and an earlier release's save may have a draw that passed nobody over.
-spec fn fits_draw(versions: [Version], chosen: Int) -> Bool {
-  is_in_lead(versions, chosen) and every index in 0..chosen {
-    not is_in_lead(versions, index) or versions[index].revision > 0
-  }
-}
-
 pub spec fn is_last_left(versions: [Version], last: Int) -> Bool {
   every index: Int { is_in_trial(versions, index) == (index == last) }
 }
@@ -264,82 +231,16 @@ pub fn verdict(versions: [Version], settings: Settings, is_out_of_time: Bool) ->
       and (is_out_of_time or are_shown_close(versions, settings)))
 
   // A draw takes new readers away from all but one version, so it waits for the minimum as well.
-  if versions.any(version => not version.is_dropped and not is_contender(version, settings)) {
-    return :running
-  }
+  if is_any_short_of_minimum(versions, settings) { return :running }
 
-  leader = find_leader(versions)
+  leader = draws.choose(versions) else panic("one is always left")
   if not has_rival(versions, leader) { return :winner(leader) }
   if is_out_of_time or are_all_close(versions, settings) { :draw(leader) } else { :running }
 }
 
-// Whether reviews could have left a trial with these drops and this verdict.
-pub spec fn is_reachable(reached: Verdict, versions: [Version], settings: Settings) -> Bool {
-  versions.size >= 2
-    and versions.any(version => not version.is_dropped)
-    and (every version in versions {
-      not version.is_dropped or version.tally.total.views >= settings.min_views
-    })
-    and is_sound(reached, versions, settings)
-    and (reached is not :running
-      or every index, _ in versions { not is_last_left(versions, index) })
+fn is_any_short_of_minimum(versions: [Version], settings: Settings) -> Bool {
+  versions.any(version => not version.is_dropped and not is_contender(version, settings))
 }
-
-pub fn could_have_reached(reached: Verdict, versions: [Version], settings: Settings) -> Bool {
-  claim result == is_reachable(reached, versions, settings)
-
-  first_left = versions.find_where(version => not version.is_dropped) else return false
-  versions.size >= 2
-    and versions.all(
-      version => not version.is_dropped or version.tally.total.views >= settings.min_views
-    )
-    and match reached {
-      :running => has_rival(versions, first_left)
-      :winner(_) => reached == verdict(versions, settings, is_out_of_time: true)
-      :draw(chosen) => verdict(versions, settings, is_out_of_time: true) is :draw(_)
-        and could_have_got_draw(versions, chosen)
-    }
-}
-
-fn could_have_got_draw(versions: [Version], chosen: Int) -> Bool {
-  claim result == fits_draw(versions, chosen)
-
-  if not is_in_trial(versions, chosen) { return false }
-  lead = versions[chosen].earned_weight
-  versions.all(version => version.is_dropped or version.earned_weight <= lead)
-    and not versions[..chosen].any(version => is_original_at(version, lead))
-}
-
-// Whether a version is in the trial with the words that it began with, and has earned this weight.
-fn is_original_at(version: Version, weight: Weight) -> Bool {
-  not version.is_dropped and version.revision == 0 and version.earned_weight == weight
-}
-
-// Returns the version that has earned the greatest weight. In a tie it's the first listed, but for
-// any rewording that has been tried less than another of them, and may only be level for that.
-fn find_leader(versions: [Version]) -> Int {
-  claim gets_draw(versions, result)
-
-  var most_tried =
-    versions.find_where(version => not version.is_dropped) else panic("one is always left")
-  for index, version in versions {
-    invariant is_in_trial(versions, most_tried)
-    invariant every done in versions[..index] {
-      done.is_dropped or rank(done) <= rank(versions[most_tried])
-    }
-
-    invariant every earlier in versions[..most_tried] {
-      earlier.is_dropped or rank(earlier) < rank(versions[most_tried])
-    }
-
-    if not version.is_dropped and rank(version) > rank(versions[most_tried]) { most_tried = index }
-  }
-
-  lead = versions[most_tried].earned_weight
-  versions[..most_tried].find_where(version => is_original_at(version, lead)) else most_tried
-}
-
-fn rank(version: Version) -> (Int, i128) { (version.earned_weight, version.tally.weighing_views()) }
 
 fn has_rival(versions: [Version], index: Int) -> Bool {
   any other, rival in versions { other != index and not rival.is_dropped }
@@ -366,4 +267,37 @@ fn are_all_close(versions: [Version], settings: Settings) -> Bool {
   }
 
   true
+}
+
+// Whether reviews could have left a trial with these drops and this verdict.
+pub spec fn is_reachable(reached: Verdict, versions: [Version], settings: Settings) -> Bool {
+  versions.size >= 2
+    and versions.any(version => not version.is_dropped)
+    and (every version in versions {
+      not version.is_dropped or version.tally.total.views >= settings.min_views
+    })
+    and is_sound(reached, versions, settings)
+    and (reached is not :running
+      or every index, _ in versions { not is_last_left(versions, index) })
+}
+
+// Checks a save's verdict. It doesn't ask whether a draw was due: versions that were shown to be
+// close may not look it once later views are counted, and any trial can run out of time.
+pub fn could_have_reached(reached: Verdict, versions: [Version], settings: Settings) -> Bool {
+  claim result == is_reachable(reached, versions, settings)
+
+  first_left = versions.find_where(version => not version.is_dropped) else return false
+  versions.size >= 2
+    and versions.all(
+      version => not version.is_dropped or version.tally.total.views >= settings.min_views
+    )
+    and match reached {
+      :running => has_rival(versions, first_left)
+      :winner(winner) => not is_any_short_of_minimum(versions, settings)
+        and winner == first_left
+        and not has_rival(versions, winner)
+      :draw(chosen) => not is_any_short_of_minimum(versions, settings)
+        and has_rival(versions, chosen)
+        and draws.could_have_chosen(versions, chosen)
+    }
 }
