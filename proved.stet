@@ -1,5 +1,4 @@
 // This file is only here for its proofs, which are about whole runs of calls.
-import ./core/judging { share_of_risk }
 import ./core/lineup { is_in_trial, is_known, is_running, is_same_raffle }
 import ./core/views { Assignment, Report }
 import ./headlines { Choice, Problem, Trial, weighs_as_before }
@@ -75,39 +74,9 @@ fn can_name(trial: Trial, named: Int?) -> Bool {
 }
 
 // Whatever happens between a reader's two visits, and whichever versions are named, they get the
-// same headline, unless its version was dropped or reworded.
+// same headline if their version was neither dropped nor reworded. So they do if their words have
+// stayed in the trial throughout, whichever version has had them.
 pub fn sees_same_headline(
-  edit trial: Trial,
-  reader: [u8],
-  named: Int?,
-  between: [Call],
-  next_named: Int?,
-) -> Bool {
-  require not reader.is_empty(), can_name(trial, named), can_name(trial, next_named)
-
-  claim succeeds and result
-
-  first = visit(edit trial, reader, named)
-  Assignment { version, revision, .. } = first.assignment
-  spec key = trial.key_of(reader)
-  for call in between {
-    invariant trial.key_of(reader) == key
-    invariant if is_in_trial(trial.versions, version) { trial.kept_version(key) == version }
-    invariant trial.versions[version].revision >= revision
-    invariant if trial.versions[version].revision == revision {
-      trial.versions[version].headline == first.headline
-    }
-
-    make(edit trial, call) catch _ {}  // A call that's refused mustn't break the rule either.
-  }
-
-  second = visit(edit trial, reader, next_named)
-  is_gone = trial.versions[version].is_dropped or trial.versions[version].revision != revision
-  is_gone or second.headline == first.headline
-}
-
-// A reader is never moved off words that have stayed in the trial, whichever version has them.
-pub fn keeps_running_words(
   edit trial: Trial,
   reader: [u8],
   named: Int?,
@@ -119,23 +88,28 @@ pub fn keeps_running_words(
   claim succeeds and result
 
   first = visit(edit trial, reader, named)
-  version = first.assignment.version
+  Assignment { version, revision, .. } = first.assignment
   spec key = trial.key_of(reader)
-  spec var have_stayed = true
+  spec var have_words_stayed = true
   for call in between {
     invariant trial.key_of(reader) == key and can_name(trial, next_named)
-    invariant if have_stayed {
+    invariant trial.versions[version].revision >= revision
+    invariant have_words_stayed or has_left(trial, first.assignment)
+    invariant if have_words_stayed {
       is_in_trial(trial.versions, version)
         and trial.kept_version(key) == version
         and trial.versions[version].headline == first.headline
     }
 
-    make(edit trial, call) catch _ {}
-    spec have_stayed = have_stayed and is_running(trial.versions, first.headline)
+    make(edit trial, call) catch _ {}  // A call that's refused mustn't break the rule either.
+    spec have_words_stayed = have_words_stayed and is_running(trial.versions, first.headline)
   }
 
   second = visit(edit trial, reader, next_named)
-  proof_only(not have_stayed or second.headline == first.headline)
+  proof_only(
+    second.headline == first.headline
+      or (has_left(trial, first.assignment) and not have_words_stayed)
+  )
 }
 
 // Whatever happens between a reader's two visits, a running trial only takes them for new at the
@@ -415,29 +389,16 @@ pub fn never_weighs_waiting_view(
   proof_only(not (is_from_before and trial.weighs(view)))
 }
 
-// All of a pair's wordings together are given no more than the whole risk. The limit is only there
-// because floats round.
-pub fn risk_shared_out(rewordings: Int) -> F64 {
-  require 0 <= rewordings <= 1_000_000
-
-  claim result <= 1.0
-
-  var total = share_of_risk(0)
-  for next in 1..rewordings + 1 {
-    invariant (total - (1.0 - 0.25 / F64(next))).abs() <= F64(next) * 4e-15
-
-    total += share_of_risk(next)
-  }
-
-  total
-}
-
+// Makes any one call. Its claims say what every call leaves alone, so that a proof above can carry
+// a fact around its loop without going through each kind of call.
 fn make(edit trial: Trial, call: Call) {
-  claim (trial.rounds.ends == old trial.rounds.ends
-      and is_same_raffle(old trial.versions, trial.versions))
-    or trial.rounds.ends == old trial.rounds.ends + [(old trial).readers.count()]
-  claim trial.readers.count() >= (old trial).readers.count()
+  // For most of them: a reader keeps their key, no version goes, and a verdict stands.
+  claim every reader: List<u8> { trial.key_of(reader) == (old trial).key_of(reader) }
   claim trial.versions.size == old trial.versions.size
+  claim if (old trial).is_over() { trial.is_over() }
+
+  // For `sees_same_headline`: words that are still running belong to the version that had them,
+  // and a reader keeps their version while it's in the trial.
   claim every index, was in old trial.versions {
     if not was.is_dropped and is_running(trial.versions, was.headline) {
       is_in_trial(trial.versions, index) and trial.versions[index].headline == was.headline
@@ -450,7 +411,8 @@ fn make(edit trial: Trial, call: Call) {
     }
   }
 
-  claim if (old trial).is_over() { trial.is_over() }
+  // For the proofs about who's new: a reader keeps their number, is never awaited again once
+  // they're ticked off, and is only still new if they were before, with the same wording.
   claim every key: u64 {
     if (old trial).readers.has_met(key) {
       trial.readers.has_met(key)
@@ -471,7 +433,13 @@ fn make(edit trial: Trial, call: Call) {
     }
   }
 
-  claim every reader: List<u8> { trial.key_of(reader) == (old trial).key_of(reader) }
+  // For `had_same_odds`: the odds only change when a round ends, just after the latest reader.
+  claim (trial.rounds.ends == old trial.rounds.ends
+      and is_same_raffle(old trial.versions, trial.versions))
+    or trial.rounds.ends == old trial.rounds.ends + [(old trial).readers.count()]
+  claim trial.readers.count() >= (old trial).readers.count()
+
+  // For `never_weighs_waiting_view`: a view that doesn't weigh never comes to.
   claim every id: Int {
     if (old trial).has_had_view(id) and not (old trial).weighs(id) {
       trial.has_had_view(id) and not trial.weighs(id)

@@ -28,6 +28,23 @@ pub fn share_of_risk(rewordings: Int) -> F64 {
   if rewordings == 0 { 0.75 } else { 0.25 / (F64(rewordings) * (F64(rewordings) + 1.0)) }
 }
 
+// This is only here for its proof, that all of a pair's wordings together are given no more than
+// the whole risk. The limit is because floats round.
+pub fn risk_shared_out(rewordings: Int) -> F64 {
+  require 0 <= rewordings <= 1_000_000
+
+  claim result <= 1.0
+
+  var total = share_of_risk(0)
+  for next in 1..rewordings + 1 {
+    invariant (total - (1.0 - 0.25 / F64(next))).abs() <= F64(next) * 4e-15
+
+    total += share_of_risk(next)
+  }
+
+  total
+}
+
 // Whether the evidence against a version has cleared the bar for this pair of wordings.
 pub spec fn is_shown_worse(
   version: Version,
