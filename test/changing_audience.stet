@@ -1,14 +1,12 @@
 // Runs 200 whole trials of each case, on a page whose audience changes while the versions' shares
 // do. Every reader is new, and is as likely to read one headline as another that's just as good.
-import cores
 import random
-import /core/judging { Verdict }
 import /core/settings { Settings }
 import /core/views { Assignment }
 import /headlines { Trial }
 import ./checks { Checks }
+import ./outcomes { Outcome, Simulation, run_trials, trials, winners, wins }
 
-const trials = 200
 const longest_delay = 300  // This and a Page's times are in seconds.
 
 data Page {
@@ -26,7 +24,11 @@ data Page {
 
 data Reader { assignment: Assignment, keenness: F64 }
 
-fn run_trial(page: Page, seed: u64) -> Verdict {
+Page is Simulation {
+  fn run_trial(self, seed: u64) -> Outcome { play(self, seed) }
+}
+
+fn play(page: Page, seed: u64) -> Outcome {
   start = Moment.epoch()
   var trial = Trial.new(["Alpha", "Bravo"], Settings { time_limit: page.time_limit }, seed, start)
   var rng = random.stream(seed, 1), next_id = u64(0), second = 0, interest = 1.0
@@ -57,38 +59,31 @@ fn run_trial(page: Page, seed: u64) -> Verdict {
 
     if second % 5 == 0 {
       verdict = trial.review(now).verdict
-      if verdict is not :running { return verdict }
+      if verdict is not :running { return Outcome { verdict, seconds: second } }
     }
 
     second += 1
   }
 }
 
-fn run_trials(page: Page) -> List<Verdict> {
-  cores.map(List.filled_by(trials, seed => u64(seed)), seed => run_trial(page, seed))
-}
-
-fn winners(page: Page) -> Int { run_trials(page).count(verdict => verdict is :winner(_)) }
-
-fn wins(page: Page) -> Int { run_trials(page).count(verdict => verdict == :winner(1)) }
-
 fn main() -> u8 {
   var checks = Checks()
   allowed = trials / 20
 
   late = Page { readers_per_second: 500, late_share: 0.4 }
-  checks.at_most(allowed, winners(late), "late views, winners")
+  checks.at_most(allowed, winners(run_trials(late)), "late views, winners")
   late_words = Page { ..late, readers_per_second: 100, reworded_at: 300 }
-  checks.at_most(allowed, winners(late_words), "late views and a rewording, winners")
+  checks.at_most(allowed, winners(run_trials(late_words)), "late views and a rewording, winners")
 
   surge = Page { readers_per_second: 500, surges_at: 150 }
-  checks.at_most(allowed, winners(surge), "a surge, winners")
+  checks.at_most(allowed, winners(run_trials(surge)), "a surge, winners")
   surge_words = Page { ..surge, readers_per_second: 100, reworded_at: 150 }
-  checks.at_most(allowed, winners(surge_words), "a surge and a rewording, winners")
+  checks.at_most(allowed, winners(run_trials(surge_words)), "a surge and a rewording, winners")
 
   better = Page { ..late, readers_per_second: 25, chances: [0.04, 0.06] }
-  checks.at_least(185, wins(better), "a better headline, its wins in 15 minutes")
-  checks.at_least(195, wins(Page { ..better, time_limit: 1h }), "a better headline, its wins")
+  checks.at_least(185, wins(run_trials(better), 1), "a better headline, its wins in 15 minutes")
+  unhurried = Page { ..better, time_limit: 1h }
+  checks.at_least(195, wins(run_trials(unhurried), 1), "a better headline, its wins")
 
   checks.exit_code()
 }

@@ -1,6 +1,7 @@
 // Runs 200 whole trials of each case, in which a crash loses what came after a save.
 import ./checks { Checks }
-import ./front_page { Crash, Page, median_seconds, run_trials, winners, wins }
+import ./front_page { Crash, Page }
+import ./outcomes { median_seconds, run_trials, winners, wins }
 
 fn check_lost_alert(edit checks: Checks) {
   crash = Crash { saved_at: 60, rush: 500, is_rush_alerted: true }

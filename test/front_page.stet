@@ -1,12 +1,10 @@
 // Plays whole trials on a front page whose readers keep coming back.
-import cores
 import random
-import /core/judging { Verdict }
 import /core/settings { Settings }
 import /core/views { Assignment }
 import /headlines { Trial }
+import ./outcomes { Outcome, Simulation }
 
-const trials = 200
 const longest_absence = 360  // This and the other Ints that are times are in seconds.
 
 pub data Rewording { second: Int, version: Int, chance: F64 }
@@ -71,9 +69,11 @@ fn Page.alerted_reader(self, id: u64) -> Reader {
   }
 }
 
-pub data Outcome { verdict: Verdict, seconds: Int }
+pub Page is Simulation {
+  fn run_trial(self, seed: u64) -> Outcome { play(self, seed) }
+}
 
-pub fn run_trial(page: Page, seed: u64) -> Outcome {
+fn play(page: Page, seed: u64) -> Outcome {
   start = Moment.epoch()
   headlines = List.filled_by(page.chances.size, version => "Headline {version}")
   var trial = Trial.new(headlines, Settings { time_limit: page.time_limit }, seed, start)
@@ -165,20 +165,4 @@ pub fn run_trial(page: Page, seed: u64) -> Outcome {
 
     second += 1
   }
-}
-
-pub fn seeds() -> List<u64> { List.filled_by(trials, seed => u64(seed)) }
-
-pub fn run_trials(page: Page) -> List<Outcome> { cores.map(seeds(), seed => run_trial(page, seed)) }
-
-pub fn winners(outcomes: [Outcome]) -> Int {
-  outcomes.count(outcome => outcome.verdict is :winner(_))
-}
-
-pub fn wins(outcomes: [Outcome], version: Int) -> Int {
-  outcomes.count(outcome => outcome.verdict == :winner(version))
-}
-
-pub fn median_seconds(outcomes: [Outcome]) -> Int {
-  outcomes.map(outcome => outcome.seconds).sorted()[outcomes.size / 2]
 }

@@ -3,9 +3,8 @@
 import cores
 import random
 import ./checks { Checks }
-import ./front_page {
-  Crash, Outcome, Page, Rewording, median_seconds, run_trial, run_trials, seeds, winners, wins,
-}
+import ./front_page { Crash, Page, Rewording }
+import ./outcomes { Outcome, median_seconds, run_trials, seeds, winners, wins }
 
 const reworded_at = 600  // This is in seconds.
 
@@ -104,7 +103,7 @@ fn main() -> u8 {
   restless_editor = run_trials(Page { ..equal, chance_of_return: 0.0, rewordings })
   checks.at_most(16, winners(restless_editor), "twelve equal rewordings, winners")
 
-  drawn = cores.map(seeds(), seed => run_trial(draw_equal_page(seed), seed))
+  drawn = cores.map(seeds(), seed => draw_equal_page(seed).run_trial(seed))
   checks.at_most(16, winners(drawn), "drawn pages of equal headlines, winners")
 
   checks.exit_code()
