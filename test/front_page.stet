@@ -59,110 +59,149 @@ data Reader {
   named: Int? = none,
 }
 
-// A reader who has seen the first headline once, in an alert.
-fn Page.alerted_reader(self, id: u64) -> Reader {
-  Reader {
-    id,
-    words: (0, 0),
-    chance: @chances[0],
-    named: if @naming is :nothing { none } else { 0 },
-  }
+// One trial on a page, partway through.
+type Play {
+  page: Page,
+  seed: u64,
+  trial: Trial,
+  rng: random.Rng,
+  // The page's chances, as rewordings have left them.
+  chances: List<F64>,
+  second: Int = 0,
+  next_id: u64 = 0,
+  // The readers who will come back and the views whose readers stayed, by when they're due.
+  visitors: Map<Int, List<Reader>> = Map(),
+  stays: Map<Int, List<Int>> = Map(),
+  save: List<u8> = [],
+  crashes_so_far: Int = 0,
 }
 
 pub Page is Simulation {
-  fn run_trial(self, seed: u64) -> Outcome { play(self, seed) }
+  fn run_trial(self, seed: u64) -> Outcome {
+    var play = Play(self, seed)
+    loop {
+      play.save_or_crash()
+      play.report_stays()
+      play.reword()
+      play.reload()
+      for reader in play.arrivals() { play.visit(reader) }
+      if play.review() is some(outcome) { return outcome }
+      play.second += 1
+    }
+  }
 }
 
-fn play(page: Page, seed: u64) -> Outcome {
-  start = Moment.epoch()
+fn Play.new(page: Page, seed: u64) -> Play {
   headlines = List.filled_by(page.chances.size, version => "Headline {version}")
-  var trial = Trial.new(headlines, Settings { time_limit: page.time_limit }, seed, start)
-  var rng = random.stream(seed, 1), chances = copy page.chances, next_id = u64(0), second = 0
-  var visitors = Map<Int, List<Reader>>(), stays = Map<Int, List<Int>>()  // By when they're due.
-  var save = List<u8>(), next_crash = 0
+  trial = Trial.new(headlines, Settings { time_limit: page.time_limit }, seed, Moment.epoch())
+  Play { page, seed, trial, rng: random.stream(seed, 1), chances: page.chances }
+}
 
-  loop {
-    now = start + second * 1s
-    if page.crashes.get(next_crash) is some(crash) {
-      if second == crash.saved_at { save = trial.save(now) }
-      if second == crash.saved_at + crash.lost_time {
-        trial = Trial.restore(save, seed, now, is_after_crash: page.admits_crashes)
-        next_crash += 1
-      }
-    }
+fn Play.now(self) -> Moment { Moment.epoch() + @second * 1s }
 
-    // There's one if this second will be lost.
-    lost_in = page.crashes[next_crash..].first_where(crash => second >= crash.saved_at)
-
-    for view in stays.swap_remove(second) else [] {
-      _ = trial.report(view, :stayed, now) catch problem {
-        if not (next_crash > 0 and problem == :unknown_view) { fail problem }
-      }
-    }
-
-    if page.rewordings.first_where(rewording => rewording.second == second) is some(rewording) {
-      trial.reword(rewording.version, "Reworded at {second}", now)
-      chances[rewording.version] = rewording.chance
-    }
-
-    for _ in 0..page.reloads_per_second {
-      _ = trial.record_view(trial.assign("reloader").assignment, 1, now)
-    }
-
-    var readers = visitors.swap_remove(second) else []
-    for _ in 0..page.new_readers_per_second {
-      if page.is_prefetched { _ = trial.assign(next_id.le_bytes()) }
-      is_alerted = page.alerted_share > 0.0 and rng.chance(page.alerted_share)
-      readers.push(if is_alerted { page.alerted_reader(next_id) } else { Reader { id: next_id } })
-      next_id += 1
-    }
-
-    if lost_in is some(crash) {
-      for _ in 0..crash.rush {
-        readers.push(
-          if crash.is_rush_alerted { page.alerted_reader(next_id) } else { Reader { id: next_id } }
-        )
-        next_id += 1
-      }
-    }
-
-    for edit reader in readers {
-      assignment = if reader.named is some(version) {
-        trial.assign_from_alert(reader.id.le_bytes(), version).assignment
-      } else {
-        reader.kept else trial.assign(reader.id.le_bytes()).assignment
-      }
-
-      if page.naming is :alerts_once { reader.named = none }
-      if page.keeps_assignments { reader.kept = assignment }
-      is_unseen = page.unseen_share > 0.0 and rng.chance(page.unseen_share)
-      if not is_unseen {
-        view = trial.record_view(assignment, 1, now)
-        words = (assignment.version, assignment.revision)
-        reader.chance = if reader.words == words {
-          reader.chance * page.fading
-        } else {
-          chances[words.0]
-        }
-
-        reader.words = words
-        if page.naming is :last_seen { reader.named = assignment.version }
-        if not reader.has_read and rng.chance(reader.chance) {
-          reader.has_read = true
-          stays.get_or_insert(second + page.stay_delays[assignment.version], []).push(view)
-        }
-      }
-
-      if rng.chance(page.chance_of_return) {
-        visitors.get_or_insert(second + rng.between(1, longest_absence), []).push(reader)
-      }
-    }
-
-    if second % 5 == 0 {
-      verdict = trial.review(now).verdict
-      if verdict is not :running and lost_in is none { return Outcome { verdict, seconds: second } }
-    }
-
-    second += 1
+fn Play.save_or_crash(edit self) {
+  crash = @page.crashes.get(@crashes_so_far) else return
+  if @second == crash.saved_at { @save = @trial.save(@now()) }
+  if @second == crash.saved_at + crash.lost_time {
+    @trial = Trial.restore(@save, @seed, @now(), is_after_crash: @page.admits_crashes)
+    @crashes_so_far += 1
   }
+}
+
+// The crash that will lose this second, if there is one.
+fn Play.coming_crash(self) -> Crash? {
+  @page.crashes[@crashes_so_far..].first_where(crash => @second >= crash.saved_at)
+}
+
+fn Play.report_stays(edit self) {
+  for view in @stays.swap_remove(@second) else [] {
+    _ = @trial.report(view, :stayed, @now()) catch problem {
+      was_lost = @crashes_so_far > 0 and problem == :unknown_view
+      if not was_lost { fail problem }
+    }
+  }
+}
+
+fn Play.reword(edit self) {
+  rewording = @page.rewordings.first_where(rewording => rewording.second == @second) else return
+  @trial.reword(rewording.version, "Reworded at {@second}", @now())
+  @chances[rewording.version] = rewording.chance
+}
+
+fn Play.reload(edit self) {
+  for _ in 0..@page.reloads_per_second {
+    _ = @trial.record_view(@trial.assign("reloader").assignment, 1, @now())
+  }
+}
+
+// Those who come back in this second, and then the new readers and any rush.
+fn Play.arrivals(edit self) -> List<Reader> {
+  var readers = @visitors.swap_remove(@second) else []
+  for _ in 0..@page.new_readers_per_second {
+    if @page.is_prefetched { _ = @trial.assign(@next_id.le_bytes()) }
+    is_alerted = @page.alerted_share > 0.0 and @rng.chance(@page.alerted_share)
+    readers.push(@new_reader(is_alerted))
+  }
+
+  if @coming_crash() is some(crash) {
+    for _ in 0..crash.rush { readers.push(@new_reader(crash.is_rush_alerted)) }
+  }
+
+  readers
+}
+
+// One who's alerted has seen the first headline once, in an alert.
+fn Play.new_reader(edit self, is_alerted: Bool) -> Reader {
+  id = @next_id
+  @next_id += 1
+  if not is_alerted { return Reader { id } }
+  Reader {
+    id,
+    words: (0, 0),
+    chance: @page.chances[0],
+    named: if @page.naming is :nothing { none } else { 0 },
+  }
+}
+
+fn Play.visit(edit self, take reader: Reader) {
+  assignment = @assign(edit reader)
+  is_unseen = @page.unseen_share > 0.0 and @rng.chance(@page.unseen_share)
+  if not is_unseen { @show(edit reader, assignment) }
+  if @rng.chance(@page.chance_of_return) {
+    @visitors.get_or_insert(@second + @rng.between(1, longest_absence), []).push(reader)
+  }
+}
+
+fn Play.assign(edit self, edit reader: Reader) -> Assignment {
+  assignment = if reader.named is some(version) {
+    @trial.assign_from_alert(reader.id.le_bytes(), version).assignment
+  } else {
+    reader.kept else @trial.assign(reader.id.le_bytes()).assignment
+  }
+
+  if @page.naming is :alerts_once { reader.named = none }
+  if @page.keeps_assignments { reader.kept = assignment }
+  assignment
+}
+
+// The reader sees their headline, and may stay to read the story if they haven't already.
+fn Play.show(edit self, edit reader: Reader, assignment: Assignment) {
+  view = @trial.record_view(assignment, 1, @now())
+  Assignment { version, revision, .. } = assignment
+  has_seen_words = reader.words == (version, revision)
+  reader.chance = if has_seen_words { reader.chance * @page.fading } else { @chances[version] }
+  reader.words = (version, revision)
+  if @page.naming is :last_seen { reader.named = version }
+  if not reader.has_read and @rng.chance(reader.chance) {
+    reader.has_read = true
+    @stays.get_or_insert(@second + @page.stay_delays[version], []).push(view)
+  }
+}
+
+// Reviews the trial every five seconds, and returns any verdict that a crash won't lose.
+fn Play.review(edit self) -> Outcome? {
+  if @second % 5 != 0 { return none }
+  verdict = @trial.review(@now()).verdict
+  if verdict is :running or @coming_crash() is not none { return none }
+  Outcome { verdict, seconds: @second }
 }
