@@ -5,7 +5,7 @@ import ./outcomes { median_seconds, run_trials, winners, wins }
 
 fn check_lost_alert(edit checks: Checks) {
   crash = Crash { saved_at: 60, rush: 500, is_rush_alerted: true }
-  equal = Page { chances: [0.04, 0.04], crashes: [crash], naming: :last_seen }
+  equal = Page { chances: [0.04, 0.04], crashes: [crash] }
   checks.at_most(16, winners(run_trials(equal)), "a lost alert, equal headlines, winners")
   better = run_trials(Page { ..equal, chances: [0.06, 0.04] })
   checks.at_least(195, wins(better, 0), "a lost alert, a better headline, its wins")
@@ -21,7 +21,7 @@ fn check_lost_alert(edit checks: Checks) {
 
 fn check_lost_rush(edit checks: Checks) {
   crash = Crash { saved_at: 300, rush: 2000 }
-  equal = Page { chances: [0.04, 0.04], crashes: [crash], naming: :last_seen }
+  equal = Page { chances: [0.04, 0.04], crashes: [crash] }
   checks.at_most(16, winners(run_trials(equal)), "a lost rush, equal headlines, winners")
   better = run_trials(Page { ..equal, chances: [0.05, 0.04] })
   checks.at_least(190, wins(better, 0), "a lost rush, a better headline, its wins")

@@ -18,7 +18,8 @@ pub data Crash {
   is_rush_alerted: Bool = false,
 }
 
-// Which versions the page service names. README.md asks for the one that the reader last saw.
+// Which versions the page service names. README.md asks for the one that the reader last saw, on
+// every visit. The other two are for page services that do less.
 pub type Naming = nothing | alerts_once | last_seen
 
 pub data Page {
@@ -35,6 +36,7 @@ pub data Page {
   // How often one more reader, who never clicks, loads the page.
   reloads_per_second: Int = 0,
   // Whether the page service keeps each reader's first assignment, and uses it for all their views.
+  // A version that's named comes before that.
   keeps_assignments: Bool = false,
   // Whether each reader is assigned once more, with no view, just before their first visit.
   is_prefetched: Bool = false,
@@ -45,7 +47,7 @@ pub data Page {
   admits_crashes: Bool = true,
   // The share of new readers who have seen the first headline once, in an alert.
   alerted_share: F64 = 0.0,
-  naming: Naming = :alerts_once,
+  naming: Naming = :last_seen,
 }
 
 // `words` is the version and revision that they last saw, and `chance` is for their next sight.

@@ -8,6 +8,10 @@ import ./outcomes { Outcome, median_seconds, run_trials, seeds, winners, wins }
 
 const reworded_at = 600  // This is in seconds.
 
+// These pages name no version, or an alert's just once, which is less than README.md asks. That
+// leaves the trial to recognize returning readers by itself, and that's what is checked here.
+fn page_of(chances: [F64]) -> Page { Page { chances, naming: :nothing } }
+
 fn reworded(page: Page, chance: F64) -> Page {
   Page { ..page, rewordings: [Rewording { second: reworded_at, version: 1, chance }] }
 }
@@ -22,7 +26,7 @@ fn draw_equal_page(seed: u64) -> Page {
   }
 
   Page {
-    chances: [chance, chance],
+    ..page_of([chance, chance]),
     fading: rng.float(),
     chance_of_return: 0.5 * rng.float(),
     rewordings,
@@ -37,7 +41,7 @@ fn wins_of_rewording(outcomes: [Outcome]) -> Int {
 
 fn main() -> u8 {
   var checks = Checks()
-  equal = Page { chances: [0.04, 0.04] }
+  equal = page_of([0.04, 0.04])
 
   worse_words = run_trials(reworded(equal, 0.036))
   checks.at_most(5, wins_of_rewording(worse_words), "a worse rewording, its wins")
@@ -48,7 +52,7 @@ fn main() -> u8 {
   slow_fading = run_trials(Page { ..equal, fading: 0.8 })
   checks.at_most(16, winners(slow_fading), "equal headlines that fade slowly, winners")
 
-  poor_third = run_trials(Page { chances: [0.04, 0.04, 0.02] })
+  poor_third = run_trials(page_of([0.04, 0.04, 0.02]))
   checks.at_most(16, winners(poor_third), "a poor third headline, winners")
   checks.at_most(0, wins(poor_third, 2), "a poor third headline, its wins")
 
@@ -58,7 +62,7 @@ fn main() -> u8 {
   kept = run_trials(Page { ..equal, keeps_assignments: true })
   checks.at_most(16, winners(kept), "assignments that are kept and used again, winners")
 
-  better = run_trials(Page { chances: [0.04, 0.06] })
+  better = run_trials(page_of([0.04, 0.06]))
   checks.at_least(195, wins(better, 1), "a better headline, its wins")
   checks.at_most(6 * 60, median_seconds(better), "a better headline, median seconds")
 
@@ -88,7 +92,7 @@ fn main() -> u8 {
   checks.at_least(195, wins(better_crashing, 1), "crashes, a better headline, its wins")
   checks.at_most(510, median_seconds(better_crashing), "crashes, median seconds")
 
-  alerted = Page { ..equal, alerted_share: 0.3 }
+  alerted = Page { ..equal, alerted_share: 0.3, naming: :alerts_once }
   checks.at_most(16, winners(run_trials(alerted)), "an alert, equal headlines, winners")
   better_alerted = run_trials(Page { ..alerted, chances: [0.06, 0.04] })
   checks.at_least(195, wins(better_alerted, 0), "an alert, a better headline, its wins")
