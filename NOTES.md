@@ -39,7 +39,8 @@ of it, and rule 9 has the limits that README.md gives.
   weighs, even if it's later reworded back.
 - A dropped version's readers are shared among the rest, and then keep their new headline.
 - After a draw, returning readers keep their headline.
-- Views are still counted after the verdict, but new readers are no longer remembered.
+- Views are still counted after the verdict. Everyone whom the trial had met is then a returning
+  reader, and anyone else stays new, and isn't remembered.
 
 **Rewordings**
 - A rewording restarts only that version's counts, and the time limit. The version keeps its
