@@ -204,7 +204,7 @@ pub spec fn Trial.weighs(self, id: Int) -> Bool {
 }
 
 pub spec fn Trial.has_numbered(self, assignment: Assignment) -> Bool {
-  assignment.is_returning or @is_over() or @readers.has_number(assignment.newcomer)
+  assignment.is_returning or @is_over() or 1 <= assignment.newcomer <= @readers.count()
 }
 
 pub spec fn Trial.is_over(self) -> Bool { @verdict is not :running }

@@ -84,7 +84,8 @@ pub spec fn Readers.awaits_same(self, was: Readers) -> Bool { @awaits_view == wa
 
 // The same are, but for the one with this number.
 pub spec fn Readers.awaits_all_but(self, was: Readers, number: Int) -> Bool {
-  was.has_number(number) and @awaits_view == was.awaits_view.with_item_at(number - 1, false)
+  1 <= number <= was.awaits_view.size
+    and @awaits_view == was.awaits_view.with_item_at(number - 1, false)
 }
 
 // The same are, and there's one more reader, who may be.
